@@ -1,0 +1,61 @@
+// A lamp is carried along a smooth curve through its keys.
+import ./frame { Across, Down, Point }
+import ./track { Track }
+
+pub table Gel | label: Str | rgb: Int {
+  gold        | "Gold"     | 0xffb84d
+  rose        | "Rose"     | 0xff5c96
+  teal        | "Teal"     | 0x45e6d4
+  violet      | "Violet"   | 0xa673ff
+  green       | "Green"    | 0x7df05f
+  white       | "White"    | 0xfff4e6
+}
+
+pub table Fitting | label: Str {
+  bulb            | "Bulb, for a line"
+  wand            | "Wand, for a ribbon"
+}
+
+// What a lamp does from one key until the next.
+pub table Glow | label: Str {
+  front        | "In front"
+  behind       | "Behind"
+  off          | "Off"
+}
+
+pub data Spot { x: Across, y: Down, glow: Glow = :front }
+
+pub type Brightness = Int where 1 <= it <= 10
+
+pub data Lamp { gel: Gel, fitting: Fitting = :wand, brightness: Brightness = 5, path: Track<Spot> }
+
+pub fn Spot.point(self) -> Point { Point(F64(@x), F64(@y)) }
+
+// A lamp is off until its first key.
+pub fn Lamp.glow(self, tick: Int) -> Glow {
+  index = @path.reached(tick) else return :off
+  @path.keys[index].value.glow
+}
+
+pub fn Lamp.position(self, tick: Int) -> Point {
+  index = @path.reached(tick) else return @point(0)
+  next = @path.keys.get(index + 1) else return @point(index)
+  if @point(index) == @point(index + 1) { return @point(index) }
+
+  start = @path.keys[index].at
+  part = F64(tick - start) / F64(next.at - start)
+  curve(@point(index - 1), @point(index), @point(index + 1), @point(index + 2), part)
+}
+
+// The first and last keys stand in for the neighbors that they lack.
+fn Lamp.point(self, index: Int) -> Point {
+  @path.keys[index.clamp(0, @path.keys.size - 1)].value.point()
+}
+
+// A Catmull-Rom curve, `part` of the way between `from` and `to`.
+fn curve(before: Point, from: Point, to: Point, after: Point, part: F64) -> Point {
+  linear = to - before
+  square = before * 2.0 - from * 5.0 + to * 4.0 - after
+  cube = (from - to) * 3.0 + after - before
+  from + (linear + (square + cube * part) * part) * (part / 2.0)
+}

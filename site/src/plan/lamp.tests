@@ -1,0 +1,23 @@
+fn sweep() -> Lamp {
+  var path = Track(20, Spot { x: 100, y: 50 })
+  path.set(40, Spot { x: 200, y: 50, glow: :behind })
+  path.set(60, Spot { x: 300, y: 50 })
+  path.set(80, Spot { x: 400, y: 50, glow: :off })
+  Lamp { gel: :gold, path }
+}
+
+test "a lamp passes through its keys, and waits at either end" {
+  across = [0, 20, 40, 50, 80, 99].map(tick => sweep().position(tick).x)
+  expect across == [100.0, 100.0, 200.0, 250.0, 400.0, 400.0]
+}
+
+test "a lamp is off until its first key, and then does what its latest key says" {
+  glows = [19, 20, 39, 40, 60, 80].map(tick => sweep().glow(tick))
+  expect glows == [:off, :front, :front, :behind, :front, :off]
+}
+
+test "a lamp stays put between two keys in one place" {
+  var lamp = sweep()
+  lamp.path.set(60, Spot { x: 200, y: 50 })
+  expect lamp.position(45) == Point(200.0, 50.0)
+}

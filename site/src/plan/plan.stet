@@ -1,0 +1,76 @@
+// All that the photographer has decided about one exposure.
+import ./frame { Across, width }
+import ./lamp { Lamp }
+import ./sitter { Sitter, Stance }
+import ./ticks { Span, Tick }
+
+pub table Cloth | label: Str {
+  bogolan       | "Bògòlan mud cloth"
+  indigo        | "Indigo rings"
+  wax           | "Wax-print flowers"
+  checks        | "Checked blanket"
+  black         | "Plain black"
+}
+
+// At 100, one flash is a full exposure.
+pub type Power = Int where 10 <= it <= 200
+
+// Half the width of a flash's pool of light, in pixels.
+pub type Spread = Int where 100 <= it <= 700
+
+pub data Flash { at: Tick, power: Power = 100, aim: Across = width / 2, spread: Spread = 220 }
+
+pub type RoomLight = Int where 0 <= it <= 10
+
+pub data Plan {
+  title: Text = "",
+  cloth: Cloth = :bogolan,
+  room_light: RoomLight = 0,
+  shutter: Span,
+  covers: List<Span> = [],
+  flashes: List<Flash> = [],
+  sitters: List<Sitter> = [],
+  lamps: List<Lamp> = [],
+}
+
+pub table Lens | label: Str {
+  closed       | "Shutter closed"
+  covered      | "Lens covered"
+  open         | "Gathering light"
+}
+
+pub fn Plan.lens(self, tick: Int) -> Lens {
+  if not @shutter.has(tick) { return :closed }
+  if @covers.any(cover => cover.has(tick)) { :covered } else { :open }
+}
+
+pub fn Plan.is_exposing(self, tick: Int) -> Bool {
+  spec is_uncovered = every cover in @covers { tick < cover.from or cover.to <= tick }
+  claim result == (@shutter.from <= tick < @shutter.to and is_uncovered)
+
+  @lens(tick) == :open
+}
+
+// How many of the ticks before `end` let light in.
+pub fn Plan.exposed_ticks(self, end: Int) -> Int {
+  var count = 0
+  for tick in 0..end {
+    if @is_exposing(tick) { count += 1 }
+  }
+
+  count
+}
+
+// Whether a flash has reached the film before `end`.
+pub fn Plan.has_caught(self, flash: Flash, end: Int) -> Bool {
+  flash.at < end and @is_exposing(flash.at)
+}
+
+pub fn Plan.stances(self, tick: Int) -> List<Stance> { @sitters.map(sitter => sitter.stance(tick)) }
+
+// A lamp goes by its color, with a number if an earlier one has that color too.
+pub fn Plan.lamp_name(self, index: Int) -> Text {
+  gel = @lamps[index].gel
+  earlier = @lamps[..index].count(lamp => lamp.gel == gel)
+  if earlier == 0 { gel.label } else { "{gel.label} {earlier + 1}" }
+}

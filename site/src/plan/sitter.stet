@@ -1,0 +1,73 @@
+// A sitter holds each pose until it's time to move to the next.
+import ./frame { Across }
+import ./ticks { Span, Tick, per_second }
+import ./track { Track }
+
+pub table Pose | label: Str      | call: Str {
+  seated       | "Seated"        | "sit"
+  thinking     | "Chin on hand"  | "chin on hand"
+  standing     | "Standing"      | "stand"
+  proud        | "Hands on hips" | "hands on hips"
+  offering     | "Hand held out" | "hand out"
+  rejoicing    | "Arms raised"   | "arms up"
+  dancing      | "Dancing"       | "dance"
+}
+
+pub table Facing | label: Str {
+  left           | "Left"
+  camera         | "Camera"
+  right          | "Right"
+}
+
+pub table Outfit | label: Str {
+  boubou         | "Boubou and head wrap"
+  suit           | "Suit and hat"
+}
+
+pub table Dye | label: Str | rgb: Int {
+  saffron     | "Saffron"  | 0xe8a820
+  white       | "White"    | 0xe9e2d2
+  emerald     | "Emerald"  | 0x1f9e70
+  hibiscus    | "Hibiscus" | 0xd13a5c
+  sky         | "Sky"      | 0x58a6dc
+}
+
+// Where a sitter is, and how.
+pub data Mark { x: Across, pose: Pose, facing: Facing = :camera }
+
+pub type Travel = Int where 1 <= it <= 10 * per_second
+
+// A mark, and how many ticks it takes to get there.
+pub data Move { mark: Mark, travel: Travel = 2 * per_second }
+
+pub data Sitter { name: Text, outfit: Outfit, dye: Dye, moves: Track<Move> }
+
+// A sitter at one moment, `percent` of the way between two marks.
+pub data Stance { outfit: Outfit, dye: Dye, from: Mark, to: Mark, percent: Int }
+
+pub fn Stance.nearest_mark(self) -> Mark {
+  if @percent < 50 { @from } else { @to }
+}
+
+pub fn Sitter.label(self) -> Text {
+  if @name.is_blank() { "Sitter" } else { @name.trim() }
+}
+
+// When the sitter is on the way to a key, or none if they're there already.
+pub fn Sitter.journey(self, index: Int) -> Span? {
+  before = try @moves.keys.get(index - 1)
+  key = try @moves.keys.get(index)
+  if before.value.mark == key.value.mark { return none }
+  Span { from: max(before.at, key.at - key.value.travel), to: key.at }
+}
+
+pub fn Sitter.stance(self, tick: Int) -> Stance {
+  index = @moves.reached(tick) else 0
+  mark = @moves.keys[index].value.mark
+  still = Stance { outfit: @outfit, dye: @dye, from: mark, to: mark, percent: 0 }
+  journey = @journey(index + 1) else return still
+  if tick <= journey.from { return still }
+
+  percent = 100 * (tick - journey.from) / journey.length()
+  Stance { ..still, to: @moves.keys[index + 1].value.mark, percent }
+}
