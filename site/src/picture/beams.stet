@@ -1,0 +1,90 @@
+// The shapes that light makes: a flash's pool, and a lamp's trail and the glow round it.
+// Strengths are fractions of a full exposure.
+import ../plan/frame { Point, ease }
+import ../plan/lamp { Fitting, Lamp }
+import ../plan/plan { Flash }
+import ./surface { Area, Color }
+
+const flash_height = 230.0
+const bounced_light = 0.025
+
+const glow_radius = 80.0
+const halo_radius = 15.0
+const core_radius = 2.2
+const wand_bulbs = 5
+const bulb_spacing = Point { x: 2.5, y: -5.5 }
+
+// A flash makes a tall oval pool, and a little of it bounces off the walls to everywhere else.
+pub fn pool(flash: Flash, point: Point) -> F64 {
+  spread = F64(flash.spread)
+  offset = Point((point.x - F64(flash.aim)) / spread, (point.y - flash_height) / (spread + 220.0))
+  direct = ease((1.3 - offset.length()) / 0.8)
+  F64(flash.power) / 100.0 * max(direct, bounced_light)
+}
+
+// The way that a lit lamp goes in one tick.
+pub data Stroke {
+  start: Point,
+  direction: Point,
+  length: F64,
+  fitting: Fitting,
+  color: Color,
+  is_behind: Bool,
+}
+
+// It's none while the lamp is off.
+pub fn stroke_of(lamp: Lamp, tick: Int) -> Stroke? {
+  if lamp.glow(tick) == :off { return none }
+
+  // A lamp at rest is given a very short stroke, which has a direction and piles its light up.
+  start = lamp.position(tick)
+  moved = lamp.position(tick + 1) - start
+  step = if moved.length() < 0.1 { Point(0.1, 0.0) } else { moved }
+  Stroke {
+    start,
+    direction: step * (1.0 / step.length()),
+    length: step.length(),
+    fitting: lamp.fitting,
+    color: Color(lamp.gel.rgb) * (F64(lamp.brightness) / 5.0),
+    is_behind: lamp.glow(tick) == :behind,
+  }
+}
+
+pub fn Stroke.reach(self) -> Area {
+  Area.around(@start, @start + @direction * @length, glow_radius)
+}
+
+// The light that a lamp throws on whatever is near it.
+pub fn Stroke.glow(self, point: Point) -> F64 {
+  offset = point - @start
+  nearness = max(1.0 - offset.dot(offset) / (glow_radius * glow_radius), 0.0)
+  0.012 * nearness * nearness * nearness
+}
+
+// The light that goes straight from a lamp to the lens.
+pub fn Stroke.trail(self, point: Point) -> F64 {
+  offset = point - @start
+  halo = @smear(offset, 2.0 * halo_radius)
+  if halo == 0.0 { return 0.0 }
+  if @fitting == :bulb {
+    return 22.0 * @smear(offset, 1.5 * core_radius) + 1.6 * @smear(offset, halo_radius)
+  }
+
+  var cores = 0.0
+  for bulb in 0..wand_bulbs {
+    cores += @smear(offset + bulb_spacing * F64(bulb - wand_bulbs / 2), core_radius)
+  }
+
+  9.0 * cores + 1.6 * halo
+}
+
+// The light of a round blur that's dragged along the stroke. It fades out at each end just as the
+// next stroke fades in, so they join without beads. A faster lamp spreads it thinner.
+fn Stroke.smear(self, offset: Point, radius: F64) -> F64 {
+  across = ease(1.0 - offset.cross(@direction).abs() / radius)
+  if across == 0.0 { return 0.0 }
+
+  along = offset.dot(@direction)
+  passed = ease(0.5 + along / (2.0 * radius)) - ease(0.5 + (along - @length) / (2.0 * radius))
+  across * passed / @length
+}
