@@ -5,26 +5,36 @@ import ./surface { Surface }
 
 pub type Pixel = Int where 0 <= it < pixel_count
 
-// What a source sends to one pixel.
-pub spec fn sent(source: Source, surface: Surface, pixel: Pixel, channel: Channel) -> Int {
-  claim result >= 0
-
-  (x, y) = (pixel % width, pixel / width)
-  if source.reach().has(x, y) { source.shine(surface[pixel], x, y).get(channel) } else { 0 }
-}
+// One of the numbers on a sheet.
+pub data Cell { pixel: Pixel, channel: Channel }
 
 pub type Sheet { pub readonly pixels: List<Light> }
   claim @pixels.size == pixel_count
 
+pub spec fn Sheet.at(self, cell: Cell) -> Int { @pixels[cell.pixel].get(cell.channel) }
+
+// What a source sends to one cell.
+pub spec fn sent(source: Source, surface: Surface, cell: Cell) -> Int {
+  opaque
+
+  claim result >= 0
+
+  (x, y) = (cell.pixel % width, cell.pixel / width)
+  if not source.reach().has(x, y) { return 0 }
+  source.shine(surface[cell.pixel], x, y).get(cell.channel)
+}
+
 pub fn Sheet.new() -> Sheet {
-  claim every light in result.pixels { light == Light {} }
+  claim every cell: Cell { result.at(cell) == 0 }
 
   Sheet { pixels: List.filled(pixel_count, Light {}) }
 }
 
 // Adds what a source sends off a surface, so many times over.
 pub fn Sheet.add(edit self, source: Source, surface: Surface, times: Int) {
-  claim is_added(old @pixels, @pixels, source, surface, times, pixel_count)
+  claim every cell: Cell {
+    @at(cell) == (old self).at(cell) + times * sent(source, surface, cell)
+  }
 
   area = source.reach()
   for y in area.top..area.bottom {
@@ -40,7 +50,7 @@ pub fn Sheet.add(edit self, source: Source, surface: Surface, times: Int) {
 }
 
 // The pixels before `end` have had the source's light added, and the rest are as they were.
-pub spec fn is_added(
+spec fn is_added(
   before: [Light],
   after: [Light],
   source: Source,
@@ -48,9 +58,9 @@ pub spec fn is_added(
   times: Int,
   end: Int,
 ) -> Bool {
-  before.size == after.size == pixel_count and every pixel: Pixel, channel: Channel {
-    added = if pixel < end { times * sent(source, surface, pixel, channel) } else { 0 }
-    after[pixel].get(channel) == before[pixel].get(channel) + added
+  before.size == after.size == pixel_count and every cell: Cell {
+    added = if cell.pixel < end { times * sent(source, surface, cell) } else { 0 }
+    after[cell.pixel].get(cell.channel) == before[cell.pixel].get(cell.channel) + added
   }
 }
 

@@ -1,0 +1,68 @@
+import ../plan/frame { pixel_count, width }
+import ../plan/lamp { Glow, Spot }
+import ../plan/sitter { Mark, Move, Sitter }
+import ../plan/ticks { Span }
+import ../plan/track { Track }
+import ./light { Light, full_light }
+import ./surface { Patch }
+
+const dark = Plan { shutter: Span { from: 10, to: 50 }, covers: [Span { from: 20, to: 30 }] }
+
+// The cloth is a plain gray that reflects half of the light.
+fn film_of(plan: Plan, end: End) -> Film {
+  backdrop: Surface = List.filled(pixel_count, Patch { red: 2048, green: 2048, blue: 2048 })
+  var film = Film(Scene { plan, backdrop })
+  film.seek(end)
+  film
+}
+
+fn red_at(film: Film, x: Int, y: Int) -> Int { film.sheet.pixels[y * width + x].red }
+
+// She is at 200 until tick 30, and at 500 from tick 34.
+fn walker() -> Sitter {
+  var moves = Track(0, Move { mark: Mark { x: 200, pose: :standing } })
+  moves.set(34, Move { mark: Mark { x: 500, pose: :standing }, travel: 4 })
+  Sitter { name: "Awa", outfit: :boubou, dye: :white, moves }
+}
+
+// It crosses the whole frame between ticks 10 and 20.
+fn crossing(glow: Glow) -> Lamp {
+  var path = Track(10, Spot { x: 0, y: 300, glow })
+  path.set(20, Spot { x: width, y: 300, glow: :off })
+  Lamp { gel: :gold, path }
+}
+
+test "a flash is caught only while the shutter is open and the lens uncovered" {
+  (at, caught) = each((9, 0), (10, 1), (19, 1), (20, 0), (29, 0), (30, 1), (49, 1), (50, 0))
+  film = film_of(Plan { ..dark, flashes: [Flash { at }] }, 60)
+  expect red_at(film, 360, 230) == caught * full_light / 2
+}
+
+test "two flashes at one moment each count once, however often they're passed" {
+  var film = film_of(Plan { ..dark, flashes: [Flash { at: 15 }, Flash { at: 15, power: 50 }] }, 0)
+  for end in [16, 15, 16, 16, 60, 3, 40] {
+    film.seek(end)
+    expect red_at(film, 360, 230) == if end > 15 { full_light * 3 / 4 } else { 0 }
+  }
+}
+
+test "the room's light builds up for each tick that's exposed" {
+  expect red_at(film_of(Plan { ..dark, room_light: 10 }, 60), 5, 5) == 30 * 600 * 2048
+}
+
+test "a lamp behind is hidden where the sitter is then, and not where she goes later" {
+  film = film_of(Plan { ..dark, sitters: [walker()], lamps: [crossing(:behind)] }, 60)
+  expect film.sheet.pixels[300 * width + 200] == Light {}
+  expect red_at(film, 500, 300) > 0
+  in_front = film_of(Plan { ..dark, sitters: [walker()], lamps: [crossing(:front)] }, 60)
+  expect red_at(in_front, 200, 300) > 0
+}
+
+test "scrubbing to and fro ends with the same film as going straight there" {
+  lit = Plan { ..dark, room_light: 4, flashes: [Flash { at: 12 }, Flash { at: 32 }] }
+  plan = Plan { ..lit, sitters: [walker()], lamps: [crossing(:behind)] }
+  var film = film_of(plan, 60)
+  for end in [13, 33, 12, 31, 45] { film.seek(end) }
+  is_same = film.sheet == film_of(plan, 45).sheet
+  expect is_same
+}
