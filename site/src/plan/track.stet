@@ -3,10 +3,9 @@ import ./ticks { Tick, last_tick }
 
 pub data Keyframe<T> { at: Tick, value: T }
 
-pub type Track<T> { pub readonly keys: List<Keyframe<T>> }
-  claim @keys.size > 0
-  // The keys are in order, and no two share a moment.
-  claim every i in 1..@keys.size { @keys[i - 1].at < @keys[i].at }
+// There's always a key, they're in order, and no two share a moment.
+pub data Track<T> { keys: List<Keyframe<T>> }
+  where keys.size > 0 and every i in 1..keys.size { keys[i - 1].at < keys[i].at }
 
 pub fn Track.new<T>(at: Tick, take value: T) -> Track<T> {
   Track { keys: [Keyframe { at, value }] }

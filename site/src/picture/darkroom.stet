@@ -1,0 +1,54 @@
+// Makes the page's two pictures. This module runs as Wasm, in workers.
+import ../plan/plan { Plan }
+import ../plan/ticks { Tick }
+import ./beams { stroke_of }
+import ./cloth { backdrop }
+import ./film { End, Film, Scene }
+import ./light { full_exposure }
+import ./sheet { Sheet }
+import ./tone { screen_pixels }
+
+// The real room is nearly dark. It's shown under a light that never reaches the film.
+const working_light = u16(full_exposure / 7)
+
+// To the eye, a lamp is much brighter than what one tick of it leaves on film.
+const lamp_dazzle = 14
+
+// The film is kept between pictures, so moving the playhead only costs the ticks that it passes.
+pub unique type Darkroom { film: Film }
+
+export fn open_darkroom(plan: Plan) -> Darkroom {
+  Darkroom { film: Film(Scene { plan, backdrop: backdrop(plan.cloth) }) }
+}
+
+// A plan that has changed gets a fresh film.
+fn Darkroom.load(edit self, plan: Plan) {
+  loaded = @film.scene
+  if loaded.plan == plan { return }
+
+  hung = if loaded.plan.cloth == plan.cloth { loaded.backdrop } else { backdrop(plan.cloth) }
+  @film = Film(Scene { plan, backdrop: hung })
+}
+
+export fn Darkroom.photograph(edit self, plan: Plan, end: End) -> List<u8> {
+  @load(plan)
+  @film.seek(end)
+  screen_pixels(@film.sheet)
+}
+
+// The room as someone standing by the camera sees it, whatever the shutter is doing.
+export fn Darkroom.room(edit self, plan: Plan, tick: Tick) -> List<u8> {
+  @load(plan)
+  surface = @film.scene.surface(tick)
+  var sheet = Sheet()
+  sheet.add(:room(working_light), surface, 1)
+  for flash in plan.flashes {
+    if flash.at == tick { sheet.add(:flash(flash), surface, 1) }
+  }
+
+  for lamp in plan.lamps {
+    if stroke_of(lamp, tick) is some(stroke) { sheet.add(:lamp(stroke), surface, lamp_dazzle) }
+  }
+
+  screen_pixels(sheet)
+}
