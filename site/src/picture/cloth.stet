@@ -6,6 +6,7 @@ import ./surface { Color, Surface }
 const hem = 478.0
 
 const soot = Color(0x1b1512)
+const velvet = Color(0x1a1a1a)
 const cream = Color(0xd9c9a3)
 const ochre = Color(0xb0702a)
 const rust = Color(0x8c2f1c)
@@ -47,7 +48,7 @@ fn pattern(cloth: Cloth, point: Point) -> Color {
     :indigo => indigo(point)
     :wax => wax_print(point)
     :checks => blanket(point)
-    :black => soot * 0.3
+    :black => velvet
   }
 }
 

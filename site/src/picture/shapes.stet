@@ -4,16 +4,47 @@ import ./surface { Area, Color, Patch, Surface, solid }
 
 pub type Outline =
   | oval(middle: Point, radii: Point)
-  | limb(from: Point, to: Point, from_radius: F64, to_radius: F64)
+  | rod(from: Point, to: Point, from_radius: F64, to_radius: F64)
+  | panel(corners: List<Point>, rounding: F64)
 
 // `depth` is how far in from the edge the shading reaches, in pixels. It's 0 for a flat shape.
-pub data Shape { outline: Outline, color: Color, depth: F64 = 0.0 }
+// A shape that's made of printed fabric has folds, which fan out from where it `hangs_from`.
+pub data Shape { outline: Outline, color: Color, depth: F64 = 0.0, hangs_from: Point? = none }
+
+pub fn oval(middle: Point, across: F64, down: F64, color: Color) -> Shape {
+  Shape { outline: :oval(middle, Point(across, down)), color }
+}
+
+pub fn rod(from: Point, to: Point, from_radius: F64, to_radius: F64, color: Color) -> Shape {
+  Shape { outline: :rod(from, to, from_radius, to_radius), color }
+}
+
+pub fn line(from: Point, to: Point, radius: F64, color: Color) -> Shape {
+  rod(from, to, radius, radius, color)
+}
+
+// A polygon that's grown by `rounding` on every side.
+pub fn panel(corners: [Point], rounding: F64, color: Color) -> Shape {
+  Shape { outline: :panel(corners, rounding), color }
+}
+
+pub fn Shape.rounded(self, depth: F64) -> Shape { Shape { ..self, depth } }
+pub fn Shape.draped(self, from: Point) -> Shape { Shape { ..self, hangs_from: from } }
 
 fn Outline.area(self) -> Area {
   match self {
     :oval(middle, radii) => Area.around(middle - radii, middle + radii, 1.0)
-    :limb(from, to, from_radius, to_radius) =>
+    :rod(from, to, from_radius, to_radius) =>
       Area.around(from, to, max(from_radius, to_radius) + 1.0)
+    :panel(corners, rounding) => {
+      var low = corners[0], high = corners[0]
+      for corner in corners {
+        low = Point(min(low.x, corner.x), min(low.y, corner.y))
+        high = Point(max(high.x, corner.x), max(high.y, corner.y))
+      }
+
+      Area.around(low, high, rounding + 1.0)
+    }
   }
 }
 
@@ -24,31 +55,67 @@ fn Outline.inset(self, point: Point) -> F64 {
       scaled = Point((point.x - middle.x) / radii.x, (point.y - middle.y) / radii.y)
       (1.0 - scaled.length()) * min(radii.x, radii.y)
     }
-    :limb(from, to, from_radius, to_radius) => {
-      axis = to - from
-      part = ((point - from).dot(axis) / max(axis.dot(axis), 0.01)).clamp(0.0, 1.0)
+    :rod(from, to, from_radius, to_radius) => {
+      part = nearest_part(from, to, point)
       from_radius + (to_radius - from_radius) * part - (point - from.toward(to, part)).length()
     }
+    :panel(corners, rounding) => polygon_inset(corners, point) + rounding
   }
+}
+
+// How far along a line its nearest approach to a point is, from 0 to 1.
+fn nearest_part(from: Point, to: Point, point: Point) -> F64 {
+  (along, whole) = ((point - from).dot(to - from), (to - from).dot(to - from))
+  if along <= 0.0 { 0.0 } else if along >= whole { 1.0 } else { along / whole }
+}
+
+fn polygon_inset(corners: [Point], point: Point) -> F64 {
+  var least_square = F64.infinity(), is_inside = false, from = corners[corners.size - 1]
+  for to in corners {
+    gap = point - from.toward(to, nearest_part(from, to, point))
+    if gap.dot(gap) < least_square { least_square = gap.dot(gap) }
+
+    // A point is inside if an odd number of edges pass to one side of it.
+    is_level = (from.y > point.y) != (to.y > point.y)
+    if is_level and ((to - from).cross(point - from) > 0.0) == (to.y > from.y) {
+      is_inside = not is_inside
+    }
+
+    from = to
+  }
+
+  if is_inside { least_square.sqrt() } else { -least_square.sqrt() }
 }
 
 pub fn Shape.paint(self, edit surface: Surface) {
   area = @outline.area()
   for y in area.top..area.bottom {
     for x in area.left..area.right {
-      inset = @outline.inset(Point(F64(x), F64(y)))
+      point = Point(F64(x), F64(y))
+      inset = @outline.inset(point)
       if inset <= -0.5 { continue }
 
       pixel = y * width + x
-      surface[pixel] = over(surface[pixel], @color_at(inset), inset + 0.5)
+      surface[pixel] = over(surface[pixel], @color_at(point, inset), inset + 0.5)
     }
   }
 }
 
-fn Shape.color_at(self, inset: F64) -> Color {
-  if inset >= @depth or @depth == 0.0 { return @color }
-  @color * (ease(0.5 + 0.5 * inset / @depth))
+fn Shape.color_at(self, point: Point, inset: F64) -> Color {
+  shading = if @depth == 0.0 { 1.0 } else { ease(0.5 + 0.5 * inset / @depth) }
+  weave = if @hangs_from is some(top) { fabric(point - top) } else { 1.0 }
+  @color * (shading * weave)
 }
+
+// How light a spotted fabric is, at an offset from where it hangs.
+fn fabric(offset: Point) -> F64 {
+  folds = ease(2.0 * zigzag(13.0 * offset.x / (offset.y.abs() + 160.0)))
+  spot = Point(zigzag((offset.x + offset.y) / 30.0), zigzag((offset.x - offset.y) / 30.0))
+  (1.0 - 0.32 * folds) * (0.3 + 0.7 * ease((spot.length() - 0.12) * 14.0))
+}
+
+// Goes from a half down to 0 and back, between each two whole numbers.
+fn zigzag(number: F64) -> F64 { (number - number.floor() - 0.5).abs() }
 
 // Lays a sitter's color over the part of a patch that the sitter fills.
 fn over(patch: Patch, color: Color, filled: F64) -> Patch {
@@ -60,9 +127,15 @@ fn over(patch: Patch, color: Color, filled: F64) -> Patch {
 
 test "a shape hides the cloth inside it, and half of it at its edge" {
   var surface: Surface = List.filled(frame.pixel_count, Patch { blue: 4000 })
-  red = Color(0xff0000)
-  Shape { outline: :oval(Point(0.0, 0.0), Point(10.0, 10.0)), color: red }.paint(edit surface)
+  oval(Point(0.0, 0.0), 10.0, 10.0, Color(0xff0000)).paint(edit surface)
   expect surface[9] == Patch { red: 4096, sitter: solid }
   expect surface[10] == Patch { red: 2048, blue: 2000, sitter: 127 }
   expect surface[11] == Patch { blue: 4000 }
+}
+
+test "a panel's inside doesn't depend on which way round its corners go" {
+  corners = [Point(0.0, 0.0), Point(10.0, 0.0), Point(10.0, 10.0), Point(0.0, 10.0)]
+  expect polygon_inset(corners, Point(3.0, 5.0)) == 3.0
+  expect polygon_inset(corners.reversed(), Point(3.0, 5.0)) == 3.0
+  expect polygon_inset(corners, Point(13.0, 14.0)) == -5.0
 }
