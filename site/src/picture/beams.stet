@@ -8,8 +8,8 @@ import ./surface { Area, Color }
 const flash_height = 230.0
 const bounced_light = 0.025
 
-const glow_radius = 80.0
-const halo_radius = 15.0
+const glow_radius = 64.0
+const halo_radius = 46.0
 const core_radius = 2.2
 const wand_bulbs = 5
 const bulb_spacing = Point { x: 2.5, y: -5.5 }
@@ -55,20 +55,15 @@ pub fn Stroke.reach(self) -> Area {
 }
 
 // The light that a lamp throws on whatever is near it.
-pub fn Stroke.glow(self, point: Point) -> F64 {
-  offset = point - @start
-  nearness = max(1.0 - offset.dot(offset) / (glow_radius * glow_radius), 0.0)
-  0.012 * nearness * nearness * nearness
-}
+pub fn Stroke.glow(self, point: Point) -> F64 { 0.06 * @nearness(point, glow_radius) }
 
 // The light that goes straight from a lamp to the lens.
 pub fn Stroke.trail(self, point: Point) -> F64 {
-  offset = point - @start
-  halo = @smear(offset, 2.0 * halo_radius)
+  halo = 2.6 * @nearness(point, halo_radius) / (@length + halo_radius / 2.0)
   if halo == 0.0 { return 0.0 }
-  if @fitting == :bulb {
-    return 22.0 * @smear(offset, 1.5 * core_radius) + 1.6 * @smear(offset, halo_radius)
-  }
+
+  offset = point - @start
+  if @fitting == :bulb { return 22.0 * @smear(offset, 1.5 * core_radius) + halo }
 
   var cores = 0.0
   for bulb in 0..wand_bulbs {
@@ -76,6 +71,15 @@ pub fn Stroke.trail(self, point: Point) -> F64 {
   }
 
   9.0 * cores + 1.6 * halo
+}
+
+// Falls away from 1 on the stroke to 0 at a distance of `radius`.
+fn Stroke.nearness(self, point: Point, radius: F64) -> F64 {
+  offset = point - @start
+  along = offset.dot(@direction)
+  nearest = if along < 0.0 { 0.0 } else if along > @length { @length } else { along }
+  left = 1.0 - (offset - @direction * nearest).length() / radius
+  if left > 0.0 { left * left * left } else { 0.0 }
 }
 
 // The light of a round blur that's dragged along the stroke. It fades out at each end just as the

@@ -16,7 +16,7 @@ const leaf = Color(0x0f4f4a)
 const marigold = Color(0xe39b22)
 
 // The cloth hangs well behind the sitters, so it gets less of the light than they do.
-const cloth_dimming = 0.5
+const cloth_dimming = 0.4
 
 pub fn backdrop(cloth: Cloth) -> Surface {
   List.filled_by(pixel_count, pixel => {

@@ -3,7 +3,7 @@ import ../plan/frame { pixel_count }
 import ./light { full_light }
 import ./sheet { Sheet }
 
-const steps_per_exposure = 4096
+const steps_per_exposure = 16384
 const step_count = 4 * steps_per_exposure
 const curve: List<u8> = List.filled_by(step_count, step => shade_of(step))
 

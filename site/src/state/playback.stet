@@ -1,6 +1,6 @@
 // Where the playhead is.
 import ../plan/ticks { Tick }
 
-pub var playhead: Tick = 400
+pub var playhead: Tick = 415
 
 pub fn seek(tick: Tick) { @playhead = tick }

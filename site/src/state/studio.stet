@@ -1,4 +1,4 @@
 // The plan that's being worked on.
 import ../plan/examples
 
-pub var plan = examples.twice_over()
+pub var plan = examples.Example.twice_over.plan()

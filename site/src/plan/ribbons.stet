@@ -1,0 +1,73 @@
+// Whole paths for a lamp, so that nobody has to place each key by hand.
+import math { tau }
+
+import ./frame { Point, height, width, wings }
+import ./lamp { Glow, Lamp, Spot }
+import ./ticks { Tick, last_tick, per_second }
+import ./track { Track }
+
+pub table Ribbon | label: Str {
+  spiral         | "Spiral"
+  ring           | "Ring"
+  halo           | "Halo"
+}
+
+// The ticks between a ribbon's spots.
+pub const ribbon_pace = 10
+const spots_per_turn = 6
+
+pub fn spot_at(point: Point, glow: Glow) -> Spot {
+  x = point.x.round().to_int_clamped(-wings, width + wings)
+  Spot { x, y: point.y.round().to_int_clamped(0, height), glow }
+}
+
+// The path round a sitter whose head is at this point.
+pub fn Ribbon.around(self, head: Point) -> List<Spot> {
+  match self {
+    :spiral => coil(Point(head.x, 470.0), head + Point(0.0, 5.0), 158.0, 92.0, 14)
+    :ring => {
+      // Its two ends overlap out of sight, behind the sitter.
+      waist = head + Point(0.0, 170.0)
+      coil(waist, waist, 165.0, 165.0, spots_per_turn + 2)[1..]
+    }
+    :halo => List.filled_by(9, step => {
+      angle = tau * F64(step) / 8.0
+      spot_at(head + Point(angle.sin(), angle.cos() - 0.1) * 92.0, :behind)
+    })
+  }
+}
+
+// Winds round an upright line from its left, going behind it first and then back in front.
+fn coil(bottom: Point, top: Point, first_radius: F64, last_radius: F64, steps: Size) -> List<Spot> {
+  List.filled_by(steps + 1, step => {
+    part = F64(step) / F64(steps)
+    angle = tau * F64(step) / F64(spots_per_turn)
+    radius = first_radius + (last_radius - first_radius) * part
+    offset = Point(-angle.cos(), 0.12 * angle.cos() - 0.26 * angle.sin()) * radius
+    is_behind = step % spots_per_turn < spots_per_turn / 2
+    spot_at(bottom.toward(top, part) + offset, if is_behind { :behind } else { :front })
+  })
+}
+
+// Sends a lamp through some spots, `pace` ticks apart, in place of what it did in that time. It's
+// dark on its way to the first and after the last. Returns the tick at which it goes off.
+pub fn follow(edit lamp: Lamp, spots: [Spot], from: Tick, pace: u8) -> Tick {
+  require spots.size > 0, pace > 0
+
+  // If a path has only just ended, the lamp needs a moment to get to the new one.
+  has_just_ended = lamp.glow(from - 1) != :off and lamp.glow(from) == :off
+  start = if has_just_ended { min(from + per_second, last_tick) } else { from }
+  steps = min(spots.size - 1, (last_tick - start) / pace)
+  end = start + steps * pace
+
+  var path = Track(end, Spot { ..spots[steps], glow: :off })
+  for step in 0..steps { path.set(start + step * pace, spots[step]) }
+  for index, key in lamp.path.keys {
+    if start <= key.at <= end { continue }
+    is_approach = lamp.path.reached(start - 1) == index
+    path.set(key.at, if is_approach { Spot { ..key.value, glow: :off } } else { key.value })
+  }
+
+  lamp.path = path
+  end
+}
