@@ -8,8 +8,9 @@ import ./surface { Area, Color }
 const flash_height = 230.0
 const bounced_light = 0.025
 
-const glow_radius = 64.0
+pub const glow_radius = 56.0
 const halo_radius = 46.0
+const wand_radius = 16.0
 const core_radius = 2.2
 const wand_bulbs = 5
 const bulb_spacing = Point { x: 2.5, y: -5.5 }
@@ -54,31 +55,36 @@ pub fn Stroke.reach(self) -> Area {
   Area.around(@start, @start + @direction * @length, glow_radius)
 }
 
-// The light that a lamp throws on whatever is near it.
-pub fn Stroke.glow(self, point: Point) -> F64 { 0.06 * @nearness(point, glow_radius) }
-
-// The light that goes straight from a lamp to the lens.
-pub fn Stroke.trail(self, point: Point) -> F64 {
-  halo = 2.6 * @nearness(point, halo_radius) / (@length + halo_radius / 2.0)
-  if halo == 0.0 { return 0.0 }
-
-  offset = point - @start
-  if @fitting == :bulb { return 22.0 * @smear(offset, 1.5 * core_radius) + halo }
-
-  var cores = 0.0
-  for bulb in 0..wand_bulbs {
-    cores += @smear(offset + bulb_spacing * F64(bulb - wand_bulbs / 2), core_radius)
-  }
-
-  9.0 * cores + 1.6 * halo
-}
-
-// Falls away from 1 on the stroke to 0 at a distance of `radius`.
-fn Stroke.nearness(self, point: Point, radius: F64) -> F64 {
+pub fn Stroke.distance(self, point: Point) -> F64 {
   offset = point - @start
   along = offset.dot(@direction)
   nearest = if along < 0.0 { 0.0 } else if along > @length { @length } else { along }
-  left = 1.0 - (offset - @direction * nearest).length() / radius
+  (offset - @direction * nearest).length()
+}
+
+// The light that a lamp throws on whatever is this far from its stroke.
+pub fn glow(distance: F64) -> F64 { 0.06 * fade(distance * (1.0 / glow_radius)) }
+
+// The light that goes straight from a lamp to the lens.
+pub fn Stroke.trail(self, point: Point, distance: F64) -> F64 {
+  halo = 3.4 * fade(distance * (1.0 / halo_radius)) / (@length + halo_radius / 2.0)
+  if distance > wand_radius { halo } else { halo + @cores(point - @start) }
+}
+
+fn Stroke.cores(self, offset: Point) -> F64 {
+  if @fitting == :bulb { return 22.0 * @smear(offset, 1.5 * core_radius) }
+
+  var total = 0.0
+  for bulb in 0..wand_bulbs {
+    total += 9.0 * @smear(offset + bulb_spacing * F64(bulb - wand_bulbs / 2), core_radius)
+  }
+
+  total
+}
+
+// Falls steeply from 1, and levels off at 0 as `part` reaches 1.
+fn fade(part: F64) -> F64 {
+  left = 1.0 - part
   if left > 0.0 { left * left * left } else { 0.0 }
 }
 

@@ -14,6 +14,9 @@ const working_light = u16(full_exposure / 7)
 // To the eye, a lamp is much brighter than what one tick of it leaves on film.
 const lamp_dazzle = 14
 
+// Developing stops this often, so that a slow job can be dropped if nobody wants it any more.
+const ticks_per_bath = 120
+
 // The film is kept between pictures, so moving the playhead only costs the ticks that it passes.
 pub unique type Darkroom { film: Film }
 
@@ -30,11 +33,17 @@ fn Darkroom.load(edit self, plan: Plan) {
   @film = Film(Scene { plan, backdrop: hung })
 }
 
-export fn Darkroom.photograph(edit self, plan: Plan, end: End) -> List<u8> {
+// Takes the film some of the way to `end`, and returns whether it's there.
+export fn Darkroom.develop(edit self, plan: Plan, end: End) -> Bool {
   @load(plan)
-  @film.seek(end)
-  screen_pixels(@film.sheet)
+
+  // A moment near the start is quicker to reach on a fresh film.
+  if end < @film.end / 2 { @film = Film(@film.scene) }
+  @film.seek(end.clamp(@film.end - ticks_per_bath, @film.end + ticks_per_bath))
+  @film.end == end
 }
+
+export fn Darkroom.print(self) -> List<u8> { screen_pixels(@film.sheet) }
 
 // The room as someone standing by the camera sees it, whatever the shutter is doing.
 export fn Darkroom.room(edit self, plan: Plan, tick: Tick) -> List<u8> {

@@ -1,7 +1,7 @@
 // How much light one source sends to the lens from one pixel.
 import ../plan/frame { Point }
 import ../plan/plan { Flash }
-import ./beams { Stroke, pool }
+import ./beams { Stroke, glow, glow_radius, pool }
 import ./surface { Area, Color, Patch, solid, white, whole_frame }
 
 // The light of a white patch under a full exposure. Light is counted in whole numbers, so that a
@@ -71,11 +71,13 @@ fn reflect_color(patch: Patch, color: Color) -> Light {
 
 fn lamplight(stroke: Stroke, patch: Patch, point: Point) -> Light {
   if stroke.is_behind and patch.sitter == solid { return Light {} }
+  distance = stroke.distance(point)
+  if distance >= glow_radius { return Light {} }
 
   // At a sitter's very edge, a lamp behind shows through the rest of the patch.
   shown = if stroke.is_behind { 1.0 - F64(patch.sitter) / F64(solid) } else { 1.0 }
-  reflected = reflect_color(patch, stroke.color * (stroke.glow(point) * shown))
-  direct = stroke.color * (stroke.trail(point) * shown)
+  reflected = reflect_color(patch, stroke.color * (glow(distance) * shown))
+  direct = stroke.color * (stroke.trail(point, distance) * shown)
   Light {
     red: reflected.red + to_strength(direct.red) * white,
     green: reflected.green + to_strength(direct.green) * white,

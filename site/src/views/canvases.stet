@@ -3,7 +3,9 @@
 import browser
 import worker
 
-import ../picture/darkroom { open_darkroom }
+import ../picture/darkroom { Darkroom, open_darkroom }
+import ../picture/film { End }
+import ../plan/plan { Plan }
 import ../plan/frame { height, width }
 import ../state/playback
 import ../state/studio
@@ -28,9 +30,21 @@ fn follow_photograph(canvas: HTMLCanvasElement) {
   var darkroom = await worker.keep(() => open_darkroom(first_plan)) else return
   loop {
     (plan, tick) = (studio.plan, playback.playhead)
-    put(canvas, await darkroom.run((edit it) => it.photograph(plan, tick + 1)))
+    if not await develop(edit darkroom, plan, tick + 1) { continue }
+    put(canvas, await darkroom.run(it => it.print()))
     await until studio.plan != plan or playback.playhead != tick
   }
+}
+
+// Returns false if it gave up. A quick job is finished even if it's out of date, so that the
+// photograph keeps changing during a drag.
+fn develop(edit darkroom: worker.Kept<Darkroom>, plan: Plan, end: End) -> Bool {
+  began = Clock.monotonic()
+  while not await darkroom.run((edit it) => it.develop(plan, end)) {
+    if studio.plan != plan and Clock.monotonic() - began > 700ms { return false }
+  }
+
+  true
 }
 
 pub view RoomCanvas() {
