@@ -1,21 +1,27 @@
 import site
 
 import ./state/playback
-import ./views/canvases { PhotographCanvas, RoomCanvas }
+import ./state/studio
+import ./views/photograph { Photograph }
+import ./views/room { Room }
+import ./views/transport { Transport }
 
 const config = site.Config { base: "./", wasm: ["site/src/picture/darkroom"] }
 
 view Page() {
-  <main>
-    <RoomCanvas/>
-    <PhotographCanvas/>
-    <input
-      type="range"
-      aria-label="Playhead"
-      min="0"
-      max="440"
-      value={playback.playhead}
-      on.input={playback.seek(value)}
-    />
-  </main>
+  <div class="planner dark">
+    <h1>"Long Exposure Portrait Planner"</h1>
+    <main class="desk">
+      <div class="viewers"><Room/><Photograph/></div>
+      <Transport/>
+      <input
+        type="range"
+        aria-label="Playhead"
+        min="0"
+        max={studio.length}
+        value={playback.playhead}
+        on.input={playback.seek(value)}
+      />
+    </main>
+  </div>
 }

@@ -45,14 +45,15 @@ export fn Darkroom.develop(edit self, plan: Plan, end: End) -> Bool {
 
 export fn Darkroom.print(self) -> List<u8> { screen_pixels(@film.sheet) }
 
-// The room as someone standing by the camera sees it, whatever the shutter is doing.
-export fn Darkroom.room(edit self, plan: Plan, tick: Tick) -> List<u8> {
+// The room as someone standing by the camera sees it, whatever the shutter is doing. It has
+// every flash from `since` to `tick`.
+export fn Darkroom.room(edit self, plan: Plan, since: Int, tick: Tick) -> List<u8> {
   @load(plan)
   surface = @film.scene.surface(tick)
   var sheet = Sheet()
   sheet.add(:room(working_light), surface, 1)
   for flash in plan.flashes {
-    if flash.at == tick { sheet.add(:flash(flash), surface, 1) }
+    if since <= flash.at <= tick { sheet.add(:flash(flash), surface, 1) }
   }
 
   for lamp in plan.lamps {

@@ -2,7 +2,7 @@
 import ./frame { Across, width }
 import ./lamp { Lamp }
 import ./sitter { Sitter, Stance }
-import ./ticks { Span, Tick }
+import ./ticks { Span, Tick, last_tick, per_second }
 
 pub table Cloth | label: Str {
   bogolan       | "Bògòlan mud cloth"
@@ -64,6 +64,17 @@ pub fn Plan.exposed_ticks(self, end: Int) -> Int {
 // Whether a flash has reached the film before `end`.
 pub fn Plan.has_caught(self, flash: Flash, end: Int) -> Bool {
   flash.at < end and @is_exposing(flash.at)
+}
+
+// Where the timeline ends, which leaves some room after everything that's planned.
+pub fn Plan.length(self) -> Tick {
+  ends = [@shutter.to]
+    + @covers.map(cover => cover.to)
+    + @flashes.map(flash => flash.at)
+    + @sitters.map(sitter => sitter.moves.end())
+    + @lamps.map(lamp => lamp.path.end())
+  block = 5 * per_second
+  min(((ends.max() else 0) + 2 * per_second).ceil_div(block) * block, last_tick)
 }
 
 pub fn Plan.stances(self, tick: Int) -> List<Stance> { @sitters.map(sitter => sitter.stance(tick)) }

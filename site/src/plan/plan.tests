@@ -21,3 +21,9 @@ test "lamps of one color are told apart" {
   plan = Plan { ..overlapping, lamps }
   expect [0, 1, 2].map(index => plan.lamp_name(index)) == ["Gold", "Rose", "Gold 2"]
 }
+
+test "the timeline reaches past the last thing on it, up to a minute" {
+  expect overlapping.length() == 200
+  expect Plan { ..overlapping, flashes: [Flash { at: 290 }] }.length() == 400
+  expect Plan { ..overlapping, flashes: [Flash { at: 1200 }] }.length() == 1200
+}

@@ -2,3 +2,4 @@
 import ../plan/examples
 
 pub var plan = examples.Example.twice_over.plan()
+pub live length = @plan.length()

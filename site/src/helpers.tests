@@ -1,0 +1,36 @@
+// What the page tests share. They start from the first example, whose times are:
+//
+//     1 s open, 2 s flash, 3 to 10 s gold, 12 s cover, 13 to 15 s Awa moves, 16 s uncover,
+//     17 s flash, 18 to 21.5 s teal, 22 s close
+import test_tabs { BrowserTab, TestColor, css, open_tab, wait }
+
+import ./plan/frame { width }
+
+// Lets both workers finish their pictures.
+pub fn settle() { wait(300ms) }
+
+pub fn open_planner() -> BrowserTab {
+  tab = open_tab("/")
+  settle()
+  tab
+}
+
+pub fn scrub_to(tab: BrowserTab, seconds: F64) {
+  tab.type("Playhead", (seconds * 20.0).to_fixed(0))
+  settle()
+}
+
+pub fn text_of(tab: BrowserTab, selector: Str) -> Text { tab.texts(css(selector)).join(" | ") }
+
+// These two take a place in the camera's frame, whatever size the canvas is shown at.
+pub fn in_photograph(tab: BrowserTab, x: Int, y: Int) -> TestColor {
+  color_in(tab, "#photograph", x, y)
+}
+
+pub fn in_room(tab: BrowserTab, x: Int, y: Int) -> TestColor { color_in(tab, "#room", x, y) }
+
+fn color_in(tab: BrowserTab, canvas: Str, x: Int, y: Int) -> TestColor {
+  settle()
+  scale = tab.bounding_box(css(canvas)).width / F64(width)
+  tab.color_at(css(canvas), (F64(x) + 0.5) * scale, (F64(y) + 0.5) * scale)
+}

@@ -1,0 +1,23 @@
+// The buttons that move the playhead, and the clock.
+import icons { Icon }
+
+import ../plan/ticks { to_seconds }
+import ../state/playback
+import ./photograph { Tally }
+
+pub view Transport() {
+  <div class="transport">
+    <button class="icon ghost" aria-label="Back to the start" on.click={playback.seek(0)}>
+      <Icon name={icons.skip_back}/>
+    </button>
+    <button class="primary play" on.click={playback.play_or_pause()}>
+      if playback.is_playing {
+        <Icon name={icons.pause}/>"Pause"
+      } else {
+        <Icon name={icons.play}/>"Play"
+      }
+    </button>
+    <p id="clock" class="clock">"{to_seconds(playback.playhead).to_fixed(2)} s"</p>
+    <Tally/>
+  </div>
+}
