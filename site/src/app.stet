@@ -1,9 +1,9 @@
 import site
 
 import ./state/playback
-import ./state/studio
 import ./views/photograph { Photograph }
 import ./views/room { Room }
+import ./views/timeline { Timeline }
 import ./views/transport { Transport }
 
 const config = site.Config { base: "./", wasm: ["site/src/picture/darkroom"] }
@@ -14,14 +14,7 @@ view Page() {
     <main class="desk">
       <div class="viewers"><Room/><Photograph/></div>
       <Transport/>
-      <input
-        type="range"
-        aria-label="Playhead"
-        min="0"
-        max={studio.length}
-        value={playback.playhead}
-        on.input={playback.seek(value)}
-      />
+      <Timeline/>
     </main>
   </div>
 }

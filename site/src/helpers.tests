@@ -34,3 +34,16 @@ fn color_in(tab: BrowserTab, canvas: Str, x: Int, y: Int) -> TestColor {
   scale = tab.bounding_box(css(canvas)).width / F64(width)
   tab.color_at(css(canvas), (F64(x) + 0.5) * scale, (F64(y) + 0.5) * scale)
 }
+
+// Presses a handle on a timeline of 25 seconds, and drags it along without letting go.
+pub fn pull(tab: BrowserTab, handle: Str, seconds: F64) {
+  (lanes, box) = (tab.bounding_box(css("#lanes")), tab.bounding_box(handle))
+  tab.hover(handle)
+  tab.pointer_down()
+  tab.point_at(css("#lanes"), box.x + box.width / 2.0 - lanes.x + lanes.width * seconds / 25.0, 5.0)
+}
+
+pub fn drag_by(tab: BrowserTab, handle: Str, seconds: F64) {
+  pull(tab, handle, seconds)
+  tab.pointer_up()
+}

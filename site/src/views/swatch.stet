@@ -1,0 +1,4 @@
+// A box whose text, and so its `currentColor`, is a dye's or a gel's color.
+pub view Tinted(rgb: Int, children: view(), ...div) {
+  <div ... style.color="rgb({rgb >> 16} {(rgb >> 8) & 255} {rgb & 255})">children()</div>
+}

@@ -1,0 +1,77 @@
+// The timeline, which has a lane for the shutter, the covers, the flashes, and each sitter and
+// lamp.
+import ../plan/ticks { per_second, time_text }
+import ../state/playback
+import ../state/studio
+import ../state/timeline_drag
+import ./lanes { CoverLane, FlashLane, LampLane, ShutterLane, SitterLane, percent }
+
+pub view Timeline() {
+  <section class="timeline" aria-label="Timeline">
+    <div class="names">
+      <p class="name">"Shutter"</p>
+      <p class="name">"Cover"</p>
+      <p class="name">"Flash"</p>
+      for row, sitter in studio.plan.sitters key row { <p class="name">{sitter.label()}</p> }
+      for row in 0..studio.plan.lamps.size {
+        <p class="name">"{studio.plan.lamp_name(row)} lamp"</p>
+      }
+    </div>
+    <Lanes/>
+  </section>
+}
+
+view Lanes() {
+  <div
+    id="lanes"
+    class="lanes"
+    on.pointerdown={timeline_drag.press_lanes(event)}
+    on.pointermove={timeline_drag.move(event)}
+    on.pointerup={timeline_drag.release(event)}
+    on.pointercancel={timeline_drag.abandon(event)}
+  >
+    <input
+      class="sr-only"
+      type="range"
+      aria-label="Playhead"
+      aria-valuetext={time_text(playback.playhead)}
+      min="0"
+      max={studio.length}
+      value={playback.playhead}
+      on.input={playback.seek(value)}
+    />
+    <Ruler/>
+    <Darkness from={0} to={studio.plan.shutter.from}/>
+    for i, cover in studio.plan.covers key i { <Darkness from={cover.from} to={cover.to}/> }
+    <Darkness from={studio.plan.shutter.to} to={studio.length}/>
+    <ShutterLane/>
+    <CoverLane/>
+    <FlashLane/>
+    for row, sitter in studio.plan.sitters key row { <SitterLane row={row} sitter={sitter}/> }
+    for row, lamp in studio.plan.lamps key row {
+      <LampLane row={row} lamp={lamp} name={studio.plan.lamp_name(row)}/>
+    }
+    <div class="playhead" style.left="{percent(playback.playhead)}%"></div>
+  </div>
+}
+
+view Ruler() {
+  live seconds = studio.length / per_second
+
+  <div class="ruler" class.crowded={@seconds > 30} aria-hidden="true">
+    for second in 0..@seconds {
+      <span class.fifth={second % 5 == 0} style.left="{percent(second * per_second)}%">
+        "{second}"
+      </span>
+    }
+  </div>
+}
+
+// Shades a time in which no light gets in.
+view Darkness(from: Int, to: Int) {
+  <div
+    class="darkness"
+    style.left="{percent(from)}%"
+    style.width="{percent(to) - percent(from)}%"
+  ></div>
+}
