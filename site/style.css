@@ -16,12 +16,14 @@ body { background: #110e0c; }
 
 .planner {
   display: grid;
+  grid-template-columns: minmax(0, 1fr) 21rem;
   gap: 0.6rem 1.1rem;
   max-width: 114rem;
   margin: auto;
   padding: 0.6rem 1.1rem 1.5rem;
 }
 
+.planner > :first-child { grid-column: 1 / -1; }
 .desk { display: flex; flex-direction: column; gap: 0.6rem; min-width: 0; }
 
 /* The two pictures. */
@@ -40,6 +42,18 @@ body { background: #110e0c; }
   border-radius: 1rem;
   background: #000c;
   pointer-events: none;
+}
+
+/* The side panel. */
+.panel { padding: 0.5rem 0.9rem 0.9rem; border: 1px solid var(--border); border-radius: 8px; background: var(--panel); }
+.inspector { display: flex; flex-direction: column; gap: 0.8rem; }
+.inspector header { display: flex; align-items: center; justify-content: space-between; min-height: 2rem; }
+.inspector h2 { overflow-wrap: anywhere; font-size: 1.15rem; font-weight: 500; }
+.inspector hr { margin: 0; }
+.inspector footer { display: flex; flex-wrap: wrap; gap: 0.4rem; }
+
+@media (max-width: 1000px) {
+  .planner { grid-template-columns: minmax(0, 1fr); }
 }
 
 @media (max-width: 620px) {

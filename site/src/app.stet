@@ -1,6 +1,9 @@
 import site
+import widgets/toasts
+import widgets/tooltips
 
 import ./state/playback
+import ./views/inspector { Inspector }
 import ./views/photograph { Photograph }
 import ./views/room { Room }
 import ./views/timeline { Timeline }
@@ -16,5 +19,8 @@ view Page() {
       <Transport/>
       <Timeline/>
     </main>
+    <aside class="panel"><Inspector/></aside>
+    <toasts.ToastList/>
+    <tooltips.Tooltips/>
   </div>
 }

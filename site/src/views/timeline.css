@@ -11,6 +11,7 @@
 
 .names { min-width: 0; padding: var(--ruler-height) 0.9rem 0 0.7rem; }
 .name { display: flex; align-items: center; justify-content: space-between; height: var(--lane-height); }
+.name span { overflow: hidden; text-overflow: ellipsis; white-space: nowrap; }
 .lanes { position: relative; cursor: col-resize; touch-action: pan-y; user-select: none; }
 
 .ruler { position: relative; height: var(--ruler-height); color: var(--muted-foreground); font-size: 0.75rem; }

@@ -1,6 +1,9 @@
 // The timeline, which has a lane for the shutter, the covers, the flashes, and each sitter and
 // lamp.
+import icons { Icon }
+
 import ../plan/ticks { per_second, time_text }
+import ../state/editing
 import ../state/playback
 import ../state/studio
 import ../state/timeline_drag
@@ -9,16 +12,37 @@ import ./lanes { CoverLane, FlashLane, LampLane, ShutterLane, SitterLane, percen
 pub view Timeline() {
   <section class="timeline" aria-label="Timeline">
     <div class="names">
-      <p class="name">"Shutter"</p>
-      <p class="name">"Cover"</p>
-      <p class="name">"Flash"</p>
-      for row, sitter in studio.plan.sitters key row { <p class="name">{sitter.label()}</p> }
+      <div class="name">"Shutter"</div>
+      <LaneName name="Cover" adds="Add a cover" on.add={editing.add_cover()}/>
+      <LaneName name="Flash" adds="Add a flash" on.add={editing.add_flash()}/>
+      for row, sitter in studio.plan.sitters key row {
+        <LaneName
+          name={sitter.label()}
+          adds="Add a pose for {sitter.label()}"
+          on.add={editing.add_pose(row)}
+        />
+      }
       for row in 0..studio.plan.lamps.size {
-        <p class="name">"{studio.plan.lamp_name(row)} lamp"</p>
+        name = "{studio.plan.lamp_name(row)} lamp"
+        <LaneName name={name} adds="Add a point for {name}" on.add={editing.add_spot(row)}/>
       }
     </div>
     <Lanes/>
   </section>
+}
+
+view LaneName(name: Str, adds: Str, on.add) {
+  <div class="name">
+    <span>{name}</span>
+    <button
+      class="icon small ghost"
+      aria-label={adds}
+      data-tip="{adds} at the playhead"
+      on.click={on.add()}
+    >
+      <Icon name={icons.plus}/>
+    </button>
+  </div>
 }
 
 view Lanes() {

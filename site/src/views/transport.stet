@@ -1,7 +1,8 @@
-// The buttons that move the playhead, and the clock.
+// The row of buttons above the timeline, and the clock.
 import icons { Icon }
 
 import ../plan/ticks { to_seconds }
+import ../state/editing
 import ../state/playback
 import ./photograph { Tally }
 
@@ -19,5 +20,13 @@ pub view Transport() {
     </button>
     <p id="clock" class="clock">"{to_seconds(playback.playhead).to_fixed(2)} s"</p>
     <Tally/>
+    <div class="row end">
+      <button class="small" on.click={editing.add_sitter()}>
+        <Icon name={icons.user_round_plus}/>"Add a sitter"
+      </button>
+      <button class="small" on.click={editing.add_lamp()}>
+        <Icon name={icons.flashlight}/>"Add a lamp"
+      </button>
+    </div>
   </div>
 }

@@ -1,0 +1,12 @@
+.slider { grid-template-columns: 1fr auto; gap: 0.1rem; }
+.slider input { grid-column: 1 / -1; width: 100%; }
+.reading { color: var(--muted-foreground); font-variant-numeric: tabular-nums; font-weight: 400; }
+.legend { margin-bottom: 0.35rem; font-weight: 500; }
+.choices { display: flex; flex-wrap: wrap; gap: 0.3rem; }
+.choices button { flex: auto; }
+
+.choices [aria-pressed="true"] {
+  border-color: var(--amber);
+  background: color-mix(in srgb, var(--amber) 16%, transparent);
+  color: var(--amber);
+}

@@ -1,0 +1,79 @@
+// The controls that the side panel is made of.
+import ../plan/frame
+import ../state/studio
+
+// The plan follows the slider as it moves, and the whole slide is one step for Undo.
+pub view Slider(
+  label: Str,
+  shown: Str,
+  amount: Int,
+  low: Int,
+  high: Int,
+  step: Int = 1,
+  on.slide: Int,
+) {
+  <label class="slider">
+    <span>{label}</span>
+    <span class="reading" aria-hidden="true">{shown}</span>
+    <input
+      type="range"
+      aria-label={label}
+      aria-valuetext={shown}
+      min={low}
+      max={high}
+      step={step}
+      value={amount}
+      on.input={
+        studio.begin(:in_field)
+        on.slide(value)
+      }
+      on.change={studio.finish(:in_field)}
+      on.blur={studio.finish(:in_field)}
+    />
+  </label>
+}
+
+pub view TextField(label: Str, text: Str, on.write: Text) {
+  <label>
+    {label}
+    <input
+      maxlength="40"
+      autocomplete="off"
+      value={text}
+      on.input={
+        studio.begin(:in_field)
+        on.write(value)
+      }
+      on.change={studio.finish(:in_field)}
+    />
+  </label>
+}
+
+// A row of buttons, of which one is pressed.
+pub view Choices<T: Copy + Equal + Owned>(
+  label: Str,
+  options: [T],
+  chosen: T,
+  option: view(T),
+  on.choose: T,
+) {
+  <div role="group" aria-label={label}>
+    <p class="legend" aria-hidden="true">{label}</p>
+    <div class="choices">
+      for i, each_option in options key i {
+        <button
+          class="small"
+          aria-pressed={each_option == chosen}
+          on.click={on.choose(each_option)}
+        >
+          option(each_option)
+        </button>
+      }
+    </div>
+  </div>
+}
+
+// Says how far across the frame a place is.
+pub fn across_text(x: Int) -> Text {
+  if x < 0 or x > frame.width { "out of frame" } else { "{100 * x / frame.width}% across" }
+}

@@ -1,0 +1,141 @@
+// The settings of whatever is selected, or else of the studio.
+import icons { Icon }
+
+import ../plan/edits { Grip, Item, retime, time_of }
+import ../plan/frame { width }
+import ../plan/plan { Cloth }
+import ../plan/ticks { time_text }
+import ../state/editing
+import ../state/playback
+import ../state/studio
+import ../state/timeline_drag { snap }
+import ./fields { Choices, Slider, TextField, across_text }
+
+pub view Inspector() {
+  <div class="inspector" key={studio.selected}>
+    match studio.selected {
+      none => <StudioSettings/>
+      some(:shutter) => <ShutterSettings/>
+      some(:cover(index)) => <CoverSettings item={:cover(index)}/>
+      some(:flash(index)) => <FlashSettings index={index}/>
+      some(item) => <TimeSlider label="At" item={item}/>
+    }
+  </div>
+}
+
+pub view Heading(title: Str) {
+  <header>
+    <h2>{title}</h2>
+    <button class="small ghost" on.click={studio.select(none)}>"Done"</button>
+  </header>
+}
+
+pub view TimeSlider(label: Str, item: Item, grip: Grip = :whole) {
+  live tick = time_of(studio.plan, item, grip: grip)
+
+  fn slide(wanted: Int) {
+    studio.preview(it => retime(edit it, item, grip, wanted))
+    playback.seek(@tick)
+  }
+
+  <Slider
+    label={label}
+    shown={time_text(@tick)}
+    amount={@tick}
+    low={0}
+    high={studio.length}
+    step={snap}
+    on.slide={slide(value)}
+  />
+}
+
+pub view RemoveButton(label: Str, ...button) {
+  <button ... class="small"><Icon name={icons.trash_2}/>{label}</button>
+}
+
+view StudioSettings() {
+  plan = studio.plan
+
+  <header><h2>"The studio"</h2></header>
+  <TextField
+    label="Title"
+    text={plan.title}
+    on.write={studio.preview(it => it.title = copy value)}
+  />
+  <Choices
+    label="Backdrop"
+    options={Cloth.all}
+    chosen={plan.cloth}
+    on.choose={studio.change(it => it.cloth = value)}
+  >
+    view option(cloth) { {cloth.label} }
+  </Choices>
+  <Slider
+    label="Light in the room"
+    shown={if plan.room_light == 0 { "pitch dark" } else { "{plan.room_light} of 10" }}
+    amount={plan.room_light}
+    low={0}
+    high={10}
+    on.slide={studio.preview(it => it.room_light = value)}
+  />
+  <p class="muted">
+    "Stray light builds up for as long as the lens is open. It blurs whoever moves, and prints the cloth wherever they aren't."
+  </p>
+  <hr/>
+  <p class="muted">
+    "Press Play to watch the photograph build up. Pick anything on the timeline to change it, or press + to add something at the playhead."
+  </p>
+}
+
+view ShutterSettings() {
+  <Heading title="Shutter"/>
+  <TimeSlider label="Opens at" item={:shutter} grip={:start}/>
+  <TimeSlider label="Closes at" item={:shutter} grip={:end}/>
+  <p class="muted">"The shutter opens once. To pause the exposure, cover the lens."</p>
+}
+
+view CoverSettings(item: Item) {
+  <Heading title="Covered lens"/>
+  <TimeSlider label="Cover at" item={item} grip={:start}/>
+  <TimeSlider label="Uncover at" item={item} grip={:end}/>
+  <p class="muted">"No light gets in, so a sitter can cross the room and leave no blur."</p>
+  <footer><RemoveButton label="Remove cover" on.click={editing.remove_selected()}/></footer>
+}
+
+view FlashSettings(index: Int) {
+  flash = studio.plan.flashes[index]
+
+  <Heading title="Flash"/>
+  <TimeSlider label="Fires at" item={:flash(index)}/>
+  <Slider
+    label="Power"
+    shown="{flash.power}%"
+    amount={flash.power}
+    low={10}
+    high={200}
+    step={5}
+    on.slide={studio.preview(it => it.flashes[index].power = value)}
+  />
+  <Slider
+    label="Aim"
+    shown={across_text(flash.aim)}
+    amount={flash.aim}
+    low={0}
+    high={width}
+    step={5}
+    on.slide={studio.preview(it => it.flashes[index].aim = value)}
+  />
+  <Slider
+    label="Width"
+    shown="{200 * flash.spread / width}% of the frame"
+    amount={flash.spread}
+    low={100}
+    high={700}
+    step={10}
+    on.slide={studio.preview(it => it.flashes[index].spread = value)}
+  />
+  <p class="muted">
+    "A flash prints the cloth wherever it lands. Narrow it to keep the pattern out of the sitter's other place."
+  </p>
+  <footer><RemoveButton label="Remove flash" on.click={editing.remove_selected()}/></footer>
+}
