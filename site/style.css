@@ -12,7 +12,8 @@
   --panel: #1d1916;
 }
 
-body { background: #110e0c; }
+h1, h2, h3, p { margin: 0; }
+h2 { font-family: var(--font-heading); }
 
 .planner {
   display: grid;
@@ -30,7 +31,7 @@ body { background: #110e0c; }
 .viewers { display: grid; grid-template-columns: 1fr 1fr; gap: 0.5rem 1rem; }
 .viewer { min-width: 0; }
 .viewer > header { display: flex; align-items: center; justify-content: space-between; height: 2.5rem; }
-.viewer h2 { font-size: 1.15rem; font-weight: 500; }
+.viewer h2 { font-size: 1.3rem; font-weight: 500; }
 .picture { position: relative; overflow: hidden; border-radius: 6px; box-shadow: 0 0 0 1px var(--border); }
 .picture > canvas { display: block; width: 100%; background: black; }
 
@@ -48,7 +49,7 @@ body { background: #110e0c; }
 .panel { padding: 0.5rem 0.9rem 0.9rem; border: 1px solid var(--border); border-radius: 8px; background: var(--panel); }
 .inspector { display: flex; flex-direction: column; gap: 0.8rem; }
 .inspector header { display: flex; align-items: center; justify-content: space-between; min-height: 2rem; }
-.inspector h2 { overflow-wrap: anywhere; font-size: 1.15rem; font-weight: 500; }
+.inspector h2 { overflow-wrap: anywhere; font-size: 1.3rem; font-weight: 500; }
 .inspector hr { margin: 0; }
 .inspector footer { display: flex; flex-wrap: wrap; gap: 0.4rem; }
 

@@ -45,3 +45,5 @@ pub fn Track.remove(edit self, index: Int) {
 }
 
 pub fn Track.end(self) -> Tick { @keys[@keys.size - 1].at }
+
+pub fn Track.value(self, index: Int) -> edit T { @keys[index].value }

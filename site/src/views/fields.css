@@ -3,9 +3,9 @@
 .reading { color: var(--muted-foreground); font-variant-numeric: tabular-nums; font-weight: 400; }
 .legend { margin-bottom: 0.35rem; font-weight: 500; }
 .choices { display: flex; flex-wrap: wrap; gap: 0.3rem; }
-.choices button { flex: auto; }
+.choices :global(button) { flex: auto; }
 
-.choices [aria-pressed="true"] {
+.choices :global([aria-pressed="true"]) {
   border-color: var(--amber);
   background: color-mix(in srgb, var(--amber) 16%, transparent);
   color: var(--amber);

@@ -57,19 +57,19 @@ pub view Choices<T: Copy + Equal + Owned>(
   option: view(T),
   on.choose: T,
 ) {
+  <ButtonRow label={label}>
+    for i, choice in options key i {
+      <button class="small" aria-pressed={choice == chosen} on.click={on.choose(choice)}>
+        option(choice)
+      </button>
+    }
+  </ButtonRow>
+}
+
+pub view ButtonRow(label: Str, children: view()) {
   <div role="group" aria-label={label}>
     <p class="legend" aria-hidden="true">{label}</p>
-    <div class="choices">
-      for i, each_option in options key i {
-        <button
-          class="small"
-          aria-pressed={each_option == chosen}
-          on.click={on.choose(each_option)}
-        >
-          option(each_option)
-        </button>
-      }
-    </div>
+    <div class="choices">children()</div>
   </div>
 }
 

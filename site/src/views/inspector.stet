@@ -10,6 +10,8 @@ import ../state/playback
 import ../state/studio
 import ../state/timeline_drag { snap }
 import ./fields { Choices, Slider, TextField, across_text }
+import ./lamp_settings { LampSettings }
+import ./sitter_settings { SitterSettings }
 
 pub view Inspector() {
   <div class="inspector" key={studio.selected}>
@@ -18,7 +20,8 @@ pub view Inspector() {
       some(:shutter) => <ShutterSettings/>
       some(:cover(index)) => <CoverSettings item={:cover(index)}/>
       some(:flash(index)) => <FlashSettings index={index}/>
-      some(item) => <TimeSlider label="At" item={item}/>
+      some(:pose(row, index)) => <SitterSettings row={row} index={index}/>
+      some(:spot(row, index)) => <LampSettings row={row} index={index}/>
     }
   </div>
 }

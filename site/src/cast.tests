@@ -1,0 +1,65 @@
+// Tests of editing sitters and lamps.
+import test_tabs
+
+import ./helpers { in_photograph, in_room, open_planner, scrub_to, text_of }
+
+with test_tabs
+
+test "a pose's place and a sitter's dye show in both pictures" {
+  tab = open_planner()
+  tab.click("Finished")
+  tab.click("Awa's pose at 15 s")
+  expect tab.is_visible("Awa, pose 2 of 2")
+  tab.type("Place", "650")
+  expect in_room(tab, 650, 400).r > 50 and in_room(tab, 500, 400).r < 50
+  expect in_photograph(tab, 650, 400).r > 150
+  tab.click("Emerald")
+  expect in_photograph(tab, 650, 400).g > in_photograph(tab, 650, 400).r
+}
+
+test "a pose is added between two others, and removed again" {
+  tab = open_planner()
+  scrub_to(tab, 8.0)
+  tab.click("Add a pose for Awa")
+  tab.click("Dancing")
+  expect text_of(tab, ".held") == "Chin on hand | Dancing | Hands on hips"
+  tab.click("Remove pose")
+  expect text_of(tab, ".held") == "Chin on hand | Hands on hips"
+}
+
+test "a name that's left half typed is kept, and a blank one has a stand-in" {
+  tab = open_planner()
+  tab.click("Awa's pose at 0 s")
+  tab.type("Name", "Kadi")
+  tab.click("Flash at 2 s")
+  tab.click("Kadi's pose at 0 s")
+  tab.type("Name", " ")
+  expect tab.is_visible("Sitter, pose 1 of 2")
+}
+
+test "Awa hides the ring behind her, until it's brought in front or she leaves" {
+  tab = open_planner()
+  tab.click("Finished")
+  hidden = in_photograph(tab, 560, 247)
+  tab.click("Teal lamp at 18 s")
+  tab.type("Brightness", "10")
+  expect in_photograph(tab, 560, 247) == hidden
+  tab.click("In front")
+  expect in_photograph(tab, 560, 247).g > hidden.g + 40
+  tab.click("Behind")
+  expect in_photograph(tab, 560, 247) == hidden
+  tab.click("Awa's pose at 0 s")
+  tab.click("Remove sitter")
+  expect in_photograph(tab, 560, 247).g > hidden.g + 40
+}
+
+test "a new lamp traces a halo round the sitter, and the shutter waits for it" {
+  tab = open_planner()
+  before = in_photograph(tab, 617, 115)
+  tab.click("Add a lamp")
+  tab.click("Halo")
+  expect tab.is_visible("Rose lamp, point 9 of 9") and tab.is_visible("Shutter closes at 27 s")
+  expect in_photograph(tab, 617, 115).r > 230
+  tab.click("Remove lamp")
+  expect in_photograph(tab, 617, 115).r <= before.r + 1
+}
