@@ -34,6 +34,7 @@ h2 { font-family: var(--font-heading); }
 .viewer h2 { font-size: 1.3rem; font-weight: 500; }
 .picture { position: relative; overflow: hidden; border-radius: 6px; box-shadow: 0 0 0 1px var(--border); }
 .picture > canvas { display: block; width: 100%; background: black; }
+.overlay { position: absolute; inset: 0; width: 100%; height: 100%; }
 
 .picture-note {
   position: absolute;

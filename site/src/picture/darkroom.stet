@@ -4,6 +4,7 @@ import ../plan/ticks { Tick }
 import ./beams { stroke_of }
 import ./cloth { backdrop }
 import ./film { End, Film, Scene }
+import ./ghosts { Face, faces_on, mark_ghosts }
 import ./light { full_exposure }
 import ./sheet { Sheet }
 import ./tone { screen_pixels }
@@ -43,7 +44,14 @@ export fn Darkroom.develop(edit self, plan: Plan, end: End) -> Bool {
   @film.end == end
 }
 
-export fn Darkroom.print(self) -> List<u8> { screen_pixels(@film.sheet) }
+pub data Print { pixels: List<u8>, faces: List<Face> }
+
+export fn Darkroom.print(self, marks_ghosts: Bool) -> Print {
+  faces = faces_on(@film.sheet, @film.scene.plan, @film.end)
+  var pixels = screen_pixels(@film.sheet)
+  if marks_ghosts { mark_ghosts(edit pixels, @film.sheet, faces) }
+  Print { pixels, faces }
+}
 
 // The room as someone standing by the camera sees it, whatever the shutter is doing. It has
 // every flash from `since` to `tick`.

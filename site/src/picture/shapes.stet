@@ -87,6 +87,8 @@ fn polygon_inset(corners: [Point], point: Point) -> F64 {
   if is_inside { least_square.sqrt() } else { -least_square.sqrt() }
 }
 
+pub fn Shape.has(self, point: Point) -> Bool { @outline.inset(point) > 0.0 }
+
 pub fn Shape.paint(self, edit surface: Surface) {
   area = @outline.area()
   for y in area.top..area.bottom {

@@ -5,6 +5,7 @@ import worker
 
 import ../picture/darkroom { Darkroom, open_darkroom }
 import ../picture/film { End }
+import ../picture/ghosts { Face }
 import ../plan/frame { height, width }
 import ../plan/plan { Plan }
 import ./playback
@@ -12,6 +13,8 @@ import ./studio
 
 // Whether the photograph shows the whole exposure, wherever the playhead is.
 pub var shows_finished = false
+pub var marks_ghosts = false
+pub var faces: List<Face> = []
 pub var is_developing = false
 pub var has_failed = false
 
@@ -19,6 +22,7 @@ pub var has_failed = false
 pub live end: End = if @shows_finished { studio.plan.shutter.to } else { playback.playhead + 1 }
 
 pub fn show_finished(is_wanted: Bool) { @shows_finished = is_wanted }
+pub fn mark_ghosts(is_wanted: Bool) { @marks_ghosts = is_wanted }
 
 pub fn follow_room(canvas: HTMLCanvasElement) {
   var darkroom = await hire_darkroom() else return
@@ -37,13 +41,15 @@ pub fn follow_room(canvas: HTMLCanvasElement) {
 pub fn follow_photograph(canvas: HTMLCanvasElement) {
   var darkroom = await hire_darkroom() else return
   loop {
-    (plan, wanted_end) = (studio.plan, @end)
+    (plan, wanted_end, is_marked) = (studio.plan, @end, @marks_ghosts)
     @is_developing = true
     if not await develop(edit darkroom, plan, wanted_end) { continue }
 
-    put(canvas, await darkroom.run(it => it.print()))
+    print = await darkroom.run(it => it.print(is_marked))
+    put(canvas, print.pixels)
+    @faces = print.faces
     @is_developing = false
-    await until studio.plan != plan or @end != wanted_end
+    await until studio.plan != plan or @end != wanted_end or @marks_ghosts != is_marked
   }
 }
 

@@ -6,6 +6,7 @@ import ../plan/ticks { to_seconds }
 import ../state/pictures
 import ../state/playback
 import ../state/studio
+import ./faces { FaceList, FaceRings }
 
 pub view Photograph() {
   <section class="viewer">
@@ -37,12 +38,14 @@ pub view Photograph() {
         aria-label="The light on the film"
         on.mount={await pictures.follow_photograph(element)}
       ></canvas>
+      if pictures.marks_ghosts { <FaceRings/> }
       if pictures.has_failed {
         <p class="picture-note" role="alert">"Part of the page didn't load. Please reload it."</p>
       } else if pictures.is_developing and not playback.is_playing {
         <p class="picture-note developing">"Developing…"</p>
       }
     </div>
+    <FaceList/>
   </section>
 }
 

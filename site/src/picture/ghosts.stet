@@ -1,0 +1,122 @@
+// Finds the faces in a photograph, and how much the cloth shows through each.
+import ../plan/frame { Point, width }
+import ../plan/plan { Plan }
+import ../plan/sitter { Pose, Stance }
+import ./beams { glow, pool, stroke_of }
+import ./body { shapes_of }
+import ./film { room_strength }
+import ./head { face_radii }
+import ./light { Light, full_exposure }
+import ./sheet { Sheet }
+import ./skeleton { skeleton_of }
+import ./surface { Area }
+
+// A face needs this much of a full exposure, in one place, to be made out.
+const least_exposure = 0.08
+
+// A pixel is marked if the cloth gave it this percentage of its light.
+const marked_percent = 20
+const mark_color: [u8; 3] = [111, 243, 255]
+
+// `cloth_percent` is how much of the light in the face's place came off the cloth.
+pub data Face { name: Text, pose: Pose, middle: Point, cloth_percent: Int }
+
+pub table Verdict | label: Str {
+  clear           | "clear"
+  faint           | "faint ghost"
+  strong          | "strong ghost"
+}
+
+pub table verdict(cloth_percent: Int) -> Verdict {
+  0..=4  => :clear
+  5..=19 => :faint
+  else   => :strong
+}
+
+// The faces that have reached the film before `end`, from left to right.
+pub fn faces_on(sheet: Sheet, plan: Plan, end: Int) -> List<Face> {
+  var faces = List<Face>()
+  for row, sitter in plan.sitters {
+    for sighting in sightings(plan, row, end) {
+      middle = sighting.middle
+      if sighting.exposure < least_exposure or not 0.0 <= middle.x <= F64(width) { continue }
+
+      cloth_percent = cloth_share(sheet, middle)
+      faces.push(Face { name: sitter.label(), pose: sighting.pose, middle, cloth_percent })
+    }
+  }
+
+  faces.sorted_by(face => face.middle.x.to_int_clamped())
+}
+
+// The light that has fallen on a face in one place, and the pose at its brightest moment.
+data Sighting { middle: Point, pose: Pose, exposure: F64 = 0.0, brightest: F64 = 0.0 }
+
+fn sightings(plan: Plan, row: Int, end: Int) -> List<Sighting> {
+  var found = Map<(Int, Int), Sighting>()
+  for tick in 0..end {
+    if not plan.is_exposing(tick) { continue }
+
+    stances = plan.stances(tick)
+    (middle, pose) = (skeleton_of(stances[row]).head, stances[row].nearest_mark().pose)
+    if stances[row + 1..].any(nearer => hides(nearer, middle)) { continue }
+
+    place = (middle.x.to_int_clamped(), middle.y.to_int_clamped())
+    light = light_on(plan, tick, middle)
+    edit sighting = found.get_or_insert(place, Sighting { middle, pose })
+    sighting.exposure += light
+    if light > sighting.brightest { (sighting.brightest, sighting.pose) = (light, pose) }
+  }
+
+  found.values()
+}
+
+fn hides(stance: Stance, point: Point) -> Bool { shapes_of(stance).any(shape => shape.has(point)) }
+
+// The part of a full exposure that falls on a sitter at this point, in one tick.
+fn light_on(plan: Plan, tick: Int, point: Point) -> F64 {
+  var light = F64(room_strength(plan.room_light)) / F64(full_exposure)
+  for flash in plan.flashes {
+    if flash.at == tick { light += pool(flash, point) }
+  }
+
+  for lamp in plan.lamps {
+    if stroke_of(lamp, tick) is some(stroke) and not stroke.is_behind {
+      light += glow(stroke.distance(point))
+    }
+  }
+
+  light
+}
+
+fn face_pixels(middle: Point) -> List<Int> {
+  area = Area.around(middle - face_radii, middle + face_radii, 0.0)
+  var pixels = List<Int>()
+  for y in area.top..area.bottom {
+    for x in area.left..area.right {
+      scaled = Point((F64(x) - middle.x) / face_radii.x, (F64(y) - middle.y) / face_radii.y)
+
+      // The very edge is left out, since a pixel there is partly cloth in any photograph.
+      if scaled.length() < 0.95 { pixels.push(y * width + x) }
+    }
+  }
+
+  pixels
+}
+
+fn cloth_share(sheet: Sheet, middle: Point) -> Int {
+  lights: List<Light> = face_pixels(middle).map(pixel => sheet.pixels[pixel])
+  total = lights.sum(light => light.total())
+  if total == 0 { 0 } else { (100 * lights.sum(light => light.cloth) + total / 2) / total }
+}
+
+// Colors the parts of each ghosted face that the cloth shows through, in a screen's pixels.
+pub fn mark_ghosts(edit screen: [u8], sheet: Sheet, faces: [Face]) {
+  // Even in a clear face, the cloth can outweigh the black of the eyes.
+  ghosted = faces.filter(face => verdict(face.cloth_percent) != :clear)
+  for pixel in ghosted.flat_map(face => face_pixels(face.middle)) {
+    light = sheet.pixels[pixel]
+    if 100 * light.cloth <= marked_percent * light.total() { continue }
+    for channel, level in mark_color { screen[4 * pixel + channel] = level }
+  }
+}
