@@ -17,11 +17,13 @@ const bulb_spacing = Point { x: 2.5, y: -5.5 }
 
 // A flash makes a tall oval pool, and a little of it bounces off the walls to everywhere else.
 pub fn pool(flash: Flash, point: Point) -> F64 {
-  spread = F64(flash.spread)
-  offset = Point((point.x - F64(flash.aim)) / spread, (point.y - flash_height) / (spread + 220.0))
-  direct = ease((1.3 - offset.length()) / 0.8)
+  (offset, radii) = (point - pool_middle(flash), pool_radii(flash))
+  direct = ease((1.3 - Point(offset.x / radii.x, offset.y / radii.y).length()) / 0.8)
   F64(flash.power) / 100.0 * max(direct, bounced_light)
 }
+
+pub fn pool_middle(flash: Flash) -> Point { Point(F64(flash.aim), flash_height) }
+pub fn pool_radii(flash: Flash) -> Point { Point(F64(flash.spread), F64(flash.spread + 220)) }
 
 // The way that a lit lamp goes in one tick.
 pub data Stroke {

@@ -1,5 +1,5 @@
 // The things on the timeline, and how they're added, moved and removed.
-import ./frame { height, width }
+import ./frame { Point, height, nearest_across, width }
 import ./lamp { Gel, Lamp, Spot }
 import ./plan { Flash, Plan }
 import ./ribbons { spot_at }
@@ -63,6 +63,22 @@ fn moved(span: Span, grip: Grip, tick: Tick) -> Span {
     :whole => {
       from = min(tick, last_tick - span.length())
       Span { from, to: from + span.length() }
+    }
+  }
+}
+
+// Moves an item about the room. Sitters and flashes only go from side to side.
+pub fn shift(edit plan: Plan, item: Item, by: Point) {
+  match item {
+    :shutter | :cover(_) => {}
+    :flash(index) => plan.flashes[index].aim = nearest_across(F64(plan.flashes[index].aim) + by.x)
+    :pose(sitter, index) => {
+      edit move = plan.sitters[sitter].moves.value(index)
+      move.mark.x = nearest_across(F64(move.mark.x) + by.x)
+    }
+    :spot(lamp, index) => {
+      edit spot = plan.lamps[lamp].path.value(index)
+      spot = spot_at(spot.point() + by, spot.glow)
     }
   }
 }

@@ -10,6 +10,8 @@ pub const wings = 200
 pub type Across = Int where -wings <= it <= width + wings
 pub type Down = Int where 0 <= it <= height
 
+pub fn nearest_across(x: F64) -> Across { x.round().to_int_clamped(-wings, width + wings) }
+
 pub data Point { x: F64, y: F64 }
 pub Point is vector
 

@@ -47,6 +47,13 @@ pub fn Lamp.position(self, tick: Int) -> Point {
   curve(@point(index - 1), @point(index), @point(index + 1), @point(index + 2), part)
 }
 
+// Where the lamp is at each tick from one key to the next.
+pub fn Lamp.way_from(self, index: Int) -> List<Point> {
+  start = @path.keys[index].at
+  end = @path.keys.get(index + 1)?.at else start
+  List.filled_by(end - start + 1, step => @position(start + step))
+}
+
 // The first and last keys stand in for the neighbors that they lack.
 fn Lamp.point(self, index: Int) -> Point {
   @path.keys[index.clamp(0, @path.keys.size - 1)].value.point()

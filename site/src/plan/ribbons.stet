@@ -1,7 +1,7 @@
 // Whole paths for a lamp, so that nobody has to place each key by hand.
 import math { tau }
 
-import ./frame { Point, height, width, wings }
+import ./frame { Point, height, nearest_across }
 import ./lamp { Glow, Lamp, Spot }
 import ./ticks { Tick, last_tick, per_second }
 import ./track { Track }
@@ -17,8 +17,7 @@ pub const ribbon_pace = 10
 const spots_per_turn = 6
 
 pub fn spot_at(point: Point, glow: Glow) -> Spot {
-  x = point.x.round().to_int_clamped(-wings, width + wings)
-  Spot { x, y: point.y.round().to_int_clamped(0, height), glow }
+  Spot { x: nearest_across(point.x), y: point.y.round().to_int_clamped(0, height), glow }
 }
 
 // The path round a sitter whose head is at this point.

@@ -45,6 +45,8 @@ pub data Sitter { name: Text, outfit: Outfit, dye: Dye, moves: Track<Move> }
 // A sitter at one moment, `percent` of the way between two marks.
 pub data Stance { outfit: Outfit, dye: Dye, from: Mark, to: Mark, percent: Int }
 
+pub fn Stance.is_moving(self) -> Bool { @from != @to }
+
 pub fn Stance.nearest_mark(self) -> Mark {
   if @percent < 50 { @from } else { @to }
 }

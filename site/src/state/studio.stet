@@ -6,7 +6,7 @@ import ../plan/examples { Example }
 import ../plan/plan { Plan }
 
 // A gesture shows its changes as it goes, and makes them one step for Undo when it's finished.
-pub type Gesture = in_field | on_timeline | in_room
+pub type Gesture = in_field | on_timeline | in_room | sketching
 data Draft { gesture: Gesture, plan: Plan }
 
 var settled = Example.twice_over.plan()

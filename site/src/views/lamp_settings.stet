@@ -3,6 +3,7 @@ import ../plan/frame { height, width }
 import ../plan/lamp { Fitting, Gel, Glow }
 import ../plan/ribbons { Ribbon }
 import ../state/editing
+import ../state/room_drag
 import ../state/studio
 import ./fields { ButtonRow, Choices, Slider, across_text }
 import ./inspector { Heading, RemoveButton, TimeSlider }
@@ -53,6 +54,13 @@ view PathButtons(row: Int) {
     for ribbon in Ribbon.all {
       <button class="small" on.click={editing.circle(row, ribbon)}>{ribbon.label}</button>
     }
+    <button
+      class="small"
+      aria-pressed={room_drag.is_sketching}
+      on.click={room_drag.start_or_stop_sketch()}
+    >
+      "By hand"
+    </button>
   </ButtonRow>
 }
 

@@ -4,7 +4,9 @@ import browser
 import ../plan/frame { height, width }
 import ../state/pictures
 import ../state/playback
+import ../state/room_drag
 import ../state/studio
+import ./room_handles { RoomHandles }
 
 pub view Room() {
   live lens = studio.plan.lens(playback.playhead)
@@ -23,6 +25,10 @@ pub view Room() {
         aria-label="The room"
         on.mount={await pictures.follow_room(element)}
       ></canvas>
+      <RoomHandles/>
+      if room_drag.is_sketching {
+        <p class="picture-note">"Draw the lamp's path here, in one stroke."</p>
+      }
     </div>
   </section>
 }

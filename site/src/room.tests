@@ -1,0 +1,71 @@
+import test_tabs { BrowserTab, css }
+
+import ./helpers { in_photograph, in_room, open_planner, scrub_to, text_of }
+
+with test_tabs
+
+// Presses at the first point and goes through the rest, without letting go.
+fn trace_in_room(tab: BrowserTab, points: [(F64, F64)]) {
+  for index, (x, y) in points {
+    tab.point_at(css("#room-handles"), x, y)
+    if index == 0 { tab.pointer_down() }
+  }
+}
+
+test "dragging a sitter moves the pose that she's holding" {
+  tab = open_planner()
+  trace_in_room(tab, [(525.0, 420.0), (363.0, 300.0)])
+  tab.pointer_up()
+  expect tab.is_visible("Awa, pose 2 of 2") and tab.is_visible("50% across")
+  expect in_room(tab, 360, 400).r > 50 and text_of(tab, "#clock") == "22.00 s"
+}
+
+test "a sitter who's caught on the move is taken where she's going" {
+  tab = open_planner()
+  scrub_to(tab, 14.0)
+  trace_in_room(tab, [(360.0, 500.0)])
+  tab.pointer_up()
+  expect tab.is_visible("Awa, pose 2 of 2") and text_of(tab, "#clock") == "15.00 s"
+}
+
+test "a lamp's trail follows a point that's dragged" {
+  tab = open_planner()
+  expect in_photograph(tab, 690, 100).g < 150
+  trace_in_room(tab, [(690.0, 274.0), (690.0, 100.0)])
+  tab.pointer_up()
+  expect tab.is_visible("Teal lamp, point 3 of 8") and in_photograph(tab, 690, 100).g > 200
+}
+
+test "a flash is aimed by dragging, and a press on the cloth lets go of it" {
+  tab = open_planner()
+  tab.click("Flash at 2 s")
+  trace_in_room(tab, [(215.0, 230.0), (75.0, 230.0)])
+  tab.pointer_up()
+  expect tab.is_visible("10% across")
+  trace_in_room(tab, [(400.0, 20.0)])
+  expect tab.is_visible("The studio")
+}
+
+test "a path that's drawn by hand is painted in light" {
+  tab = open_planner()
+  scrub_to(tab, 4.0)
+  tab.click("Add a lamp")
+  tab.click("By hand")
+  trace_in_room(tab, [(400.0, 60.0), (560.0, 60.0)])
+  tab.pointer_up()
+  expect tab.is_visible("Rose lamp, point 5 of 5") and text_of(tab, "#clock") == "5.00 s"
+  expect in_photograph(tab, 480, 60).r > 200
+}
+
+test "a drawing is dropped if it's only a tap, or something else is picked first" {
+  tab = open_planner()
+  tab.click("Add a lamp")
+  tab.click("By hand")
+  trace_in_room(tab, [(400.0, 60.0)])
+  tab.pointer_up()
+  expect tab.is_visible("Draw the lamp's path here, in one stroke.")
+  tab.click("Gold lamp at 4 s")
+  trace_in_room(tab, [(400.0, 20.0), (600.0, 20.0)])
+  tab.pointer_up()
+  expect tab.count(css(".dot")) == 15 + 8 + 1
+}
