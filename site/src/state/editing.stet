@@ -11,6 +11,16 @@ import ../plan/ticks { Tick, last_tick, per_second, time_text }
 import ./playback
 import ./studio
 
+pub fn open_plan(plan: Plan) {
+  studio.select(none)
+  if plan != studio.plan {
+    toasts.show("Opened. Undo brings back the plan that you had.")
+  }
+
+  studio.change(it => it = plan)
+  playback.seek(plan.shutter.to)
+}
+
 pub fn add_cover() {
   studio.change_and_select(it => edits.add_cover(edit it, playback.playhead))
 }

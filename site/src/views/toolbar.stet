@@ -1,0 +1,53 @@
+// The bar along the top of the page.
+import icons { Icon }
+import widgets/menus
+import widgets/shortcuts
+
+import ../plan/examples { Example }
+import ../state/editing
+import ../state/keys
+import ../state/studio
+
+pub view Toolbar() {
+  <header class="toolbar">
+    <h1><Icon name={icons.aperture}/>"Long Exposure Portrait Planner"</h1>
+    <div class="row">
+      <button
+        class="icon ghost"
+        aria-label="Undo"
+        data-tip="Undo"
+        disabled={not studio.can_undo}
+        on.click={studio.step_back()}
+      >
+        <Icon name={icons.undo_2}/>
+      </button>
+      <button
+        class="icon ghost"
+        aria-label="Redo"
+        data-tip="Redo"
+        disabled={not studio.can_redo}
+        on.click={studio.step_forward()}
+      >
+        <Icon name={icons.redo_2}/>
+      </button>
+      <menus.Popover
+        class="icon ghost wide-only"
+        aria-label="Shortcuts"
+        popup_label="Keyboard shortcuts"
+      >
+        view label() { <Icon name={icons.keyboard}/> }
+        <shortcuts.Sheet commands={keys.commands}/>
+      </menus.Popover>
+      <ExampleMenu/>
+    </div>
+  </header>
+}
+
+view ExampleMenu() {
+  <menus.Menu class="ghost">
+    view label() { "Start from" <Icon name={icons.chevron_down}/> }
+    for example in Example.all {
+      <menus.MenuItem on.click={editing.open_plan(example.plan())}>{example.label}</menus.MenuItem>
+    }
+  </menus.Menu>
+}
