@@ -53,6 +53,12 @@ export fn Darkroom.print(self, marks_ghosts: Bool) -> Print {
   Print { pixels, faces }
 }
 
+export fn finished_photograph(plan: Plan) -> List<u8> {
+  var darkroom = open_darkroom(plan)
+  darkroom.film.seek(plan.shutter.to)
+  screen_pixels(darkroom.film.sheet)
+}
+
 // The room as someone standing by the camera sees it, whatever the shutter is doing. It has
 // every flash from `since` to `tick`.
 export fn Darkroom.room(edit self, plan: Plan, since: Int, tick: Tick) -> List<u8> {

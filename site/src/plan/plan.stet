@@ -1,4 +1,6 @@
 // All that the photographer has decided about one exposure.
+import json { Json }
+
 import ./frame { Across, width }
 import ./lamp { Lamp }
 import ./sitter { Sitter, Stance }
@@ -32,6 +34,8 @@ pub data Plan {
   sitters: List<Sitter> = [],
   lamps: List<Lamp> = [],
 }
+
+pub Plan is Json
 
 pub table Lens | label: Str {
   closed       | "Shutter closed"

@@ -1,4 +1,5 @@
 // The plan that's being worked on, its history, and what's selected in it.
+import storage
 import extra/undo
 
 import ../plan/edits { Item, items_of }
@@ -9,7 +10,8 @@ import ../plan/plan { Plan }
 pub type Gesture = in_field | on_timeline | in_room | sketching
 data Draft { gesture: Gesture, plan: Plan }
 
-var settled = Example.twice_over.plan()
+live saved = storage.slot("plan", Example.twice_over.plan(), on.outside_change: start_afresh())
+live settled = @saved.value
 var draft: Draft? = none
 var history = undo.History<Plan>.new(max_steps: 200)
 pub var selected: Item? = none
@@ -30,7 +32,7 @@ pub fn select(item: Item?) {
 // Makes a change as one step.
 pub fn change(make_change: fn(edit Plan)) {
   keep_draft()
-  var next = @settled
+  var next = copy @settled
   make_change(edit next)
   settle(next)
 }
@@ -38,7 +40,7 @@ pub fn change(make_change: fn(edit Plan)) {
 // Makes a change that returns what to select afterward.
 pub fn change_and_select(make_change: fn(edit Plan) -> Item?) {
   keep_draft()
-  var next = @settled
+  var next = copy @settled
   @selected = make_change(edit next)
   settle(next)
 }
@@ -52,7 +54,7 @@ pub fn begin(started: Gesture) {
 // Shows a change to the plan as it was when the gesture began.
 pub fn preview(make_change: fn(edit Plan)) {
   current = @gesture else return
-  var next = @settled
+  var next = copy @settled
   make_change(edit next)
   @draft = Draft { gesture: current, plan: next }
 }
@@ -69,20 +71,26 @@ pub fn step_forward() { travel((edit it) => @history.redo(edit it)) }
 
 fn travel(step: fn(edit Plan) -> Bool) {
   keep_draft()
-  var next = @settled
+  var next = copy @settled
   if not step(edit next) { return }
 
   // Items go by their positions, so if one has come or gone, the selection may mean another.
   if items_of(next) != items_of(@settled) { @selected = none }
-  @settled = next
+  @saved.set(next)
 }
 
 fn keep_draft() {
   if @draft.take() is some(kept) { settle(kept.plan) }
 }
 
-fn settle(take next: Plan) {
+fn settle(next: Plan) {
   if next == @settled { return }
   @history.record(@settled)
-  @settled = next
+  @saved.set(next)
+}
+
+// Another tab has changed the plan, so Undo here would erase its work.
+fn start_afresh() {
+  (@draft, @selected) = (none, none)
+  @history.clear()
 }

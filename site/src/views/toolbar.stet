@@ -5,6 +5,7 @@ import widgets/shortcuts
 
 import ../plan/examples { Example }
 import ../state/editing
+import ../state/files
 import ../state/keys
 import ../state/studio
 
@@ -39,6 +40,7 @@ pub view Toolbar() {
         <shortcuts.Sheet commands={keys.commands}/>
       </menus.Popover>
       <ExampleMenu/>
+      <FileButtons/>
     </div>
   </header>
 }
@@ -49,5 +51,23 @@ view ExampleMenu() {
     for example in Example.all {
       <menus.MenuItem on.click={editing.open_plan(example.plan())}>{example.label}</menus.MenuItem>
     }
+  </menus.Menu>
+}
+
+view FileButtons() {
+  <label class="button ghost">
+    "Open"
+    <input
+      class="sr-only"
+      type="file"
+      accept=".json"
+      key={files.files_opened}
+      on.change={for file in event.files { files.open_plan(file) }}
+    />
+  </label>
+  <menus.Menu class="ghost">
+    view label() { "Save" <Icon name={icons.chevron_down}/> }
+    <menus.MenuItem on.click={files.save_photograph()}>"The finished photograph"</menus.MenuItem>
+    <menus.MenuItem on.click={files.save_plan()}>"The plan, to open later"</menus.MenuItem>
   </menus.Menu>
 }

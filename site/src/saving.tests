@@ -1,0 +1,64 @@
+import test_tabs { becomes_true, css, open_blank_tab }
+
+import ./helpers { drag_by, open_planner, settle }
+
+with test_tabs
+
+test "the plan is still there after a reload" {
+  tab = open_planner()
+  drag_by(tab, "Flash at 2 s", 1.0)
+  tab.reload()
+  expect tab.is_visible("Flash at 3 s")
+}
+
+test "a saved plan that can't be read gives way to the first example" {
+  tab = open_blank_tab()
+  tab.store(:local, "plan", `{"shutter":{"from":50,"to":10}}`)
+  tab.visit("/")
+  expect tab.value("Title") == "Awa, twice over"
+}
+
+test "if another tab removes what's selected, this one lets go and forgets its history" {
+  tab = open_planner()
+  drag_by(tab, "Flash at 17 s", 1.0)
+  tab.store(:local, "plan", `{"shutter":{"from":10,"to":50}}`)
+  settle()
+  expect tab.count(css(".bolt")) == 0 and tab.is_visible("The studio") and tab.is_disabled("Undo")
+}
+
+test "a plan that's saved as a file can be opened again" {
+  tab = open_planner()
+  tab.click("Save")
+  tab.click("The plan, to open later")
+  file = tab.downloads()[0]
+  expect file.name == "Awa, twice over.json"
+  drag_by(tab, "Flash at 2 s", 1.0)
+  tab.add_file(file.name, "application/json", file.body)
+  tab.type("Open", file.name)
+  expect becomes_true(1s, () => tab.is_visible("Flash at 2 s"))
+}
+
+test "a file whose lamp has no path is refused" {
+  tab = open_planner()
+  damaged = `{"shutter":{"from":0,"to":9},"lamps":[{"gel":"gold","path":{"keys":[]}}]}`
+  tab.add_file("damaged.json", "application/json", damaged.bytes)
+  tab.type("Open", "damaged.json")
+  refusal = "That file isn't a plan from this page, so nothing was changed."
+  expect becomes_true(1s, () => tab.is_visible(refusal))
+  expect tab.is_disabled("Undo")
+}
+
+test "the photograph that's saved doesn't depend on the playhead or the marks" {
+  tab = open_planner()
+  for saved in 1..=2 {
+    tab.click("Save")
+    tab.click("The finished photograph")
+    expect becomes_true(5s, () => tab.downloads().size == saved)
+    tab.click("Back to the start")
+    tab.click("Mark ghosts")
+  }
+
+  [first, second] = tab.downloads() else panic("two were saved")
+  expect first.name == "Awa, twice over.png" and first.body[1..4] == "PNG".bytes
+  expect first.body.size > 100_000 and first == second
+}

@@ -1,0 +1,48 @@
+// Saves the photograph or the plan as a file, and opens a plan.
+import browser
+import json
+import worker
+import widgets/toasts
+
+import ../picture/darkroom { finished_photograph }
+import ../plan/frame { height, width }
+import ../plan/plan { Plan }
+import ./editing
+import ./studio
+
+// A new key replaces the file field, so that the same file can be chosen again.
+pub var files_opened = 0
+
+fn file_name(plan: Plan, extension: Str) -> Text {
+  title = if plan.title.is_blank() { "Long exposure" } else { plan.title.trim() }
+  "{title}.{extension}"
+}
+
+pub fn save_plan() {
+  Files.download(File([json.encode(studio.plan)], file_name(studio.plan, "json")))
+}
+
+pub action open_plan(file: File) {
+  queue if running
+
+  text = await Files.read_text(file) else ""
+  @files_opened += 1
+  if json.try_decode<Plan>(text) is some(plan) {
+    editing.open_plan(plan)
+  } else {
+    toasts.show("That file isn't a plan from this page, so nothing was changed.", kind: :error)
+  }
+}
+
+// This is the whole exposure without any marks, whatever the page is showing.
+pub action save_photograph() {
+  skip if running
+
+  plan = studio.plan
+  pixels = await worker.run(() => finished_photograph(plan))
+    else return toasts.show("The photograph couldn't be made. Please reload.", kind: :error)
+  canvas = OffscreenCanvas(width, height)
+  pen = canvas.get_context("2d") else panic("a new canvas has a 2D context")
+  pen.put_image_data(ImageData(Uint8ClampedArray(pixels), width, height), 0, 0)
+  Files.download(File([await canvas.convert_to_blob()], file_name(plan, "png")))
+}
