@@ -43,9 +43,11 @@ pub table Lens | label: Str {
   open         | "Gathering light"
 }
 
+pub fn Plan.is_covered(self, tick: Int) -> Bool { @covers.any(cover => cover.has(tick)) }
+
 pub fn Plan.lens(self, tick: Int) -> Lens {
   if not @shutter.has(tick) { return :closed }
-  if @covers.any(cover => cover.has(tick)) { :covered } else { :open }
+  if @is_covered(tick) { :covered } else { :open }
 }
 
 pub fn Plan.is_exposing(self, tick: Int) -> Bool {
