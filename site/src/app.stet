@@ -3,12 +3,17 @@ import widgets/toasts
 import widgets/tooltips
 
 import ./state/keys
+import ./state/playback
+import ./state/voice { BrowserVoice, Voice }
 import ./views/inspector { Inspector }
 import ./views/photograph { Photograph }
 import ./views/room { Room }
+import ./views/shoot { Shoot }
 import ./views/timeline { Timeline }
 import ./views/toolbar { Toolbar }
 import ./views/transport { Transport }
+
+with Voice = BrowserVoice {}
 
 const config = site.Config { base: "./", wasm: ["site/src/picture/darkroom"] }
 
@@ -21,6 +26,7 @@ view Page() {
       <Timeline/>
     </main>
     <aside class="panel"><Inspector/></aside>
+    if playback.is_shooting { <Shoot/> }
     <toasts.ToastList/>
     <tooltips.Tooltips/>
   </div>

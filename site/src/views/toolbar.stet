@@ -7,6 +7,7 @@ import ../plan/examples { Example }
 import ../state/editing
 import ../state/files
 import ../state/keys
+import ../state/playback
 import ../state/studio
 
 pub view Toolbar() {
@@ -41,6 +42,9 @@ pub view Toolbar() {
       </menus.Popover>
       <ExampleMenu/>
       <FileButtons/>
+      <button on.click={playback.start_shoot()}>
+        <Icon name={icons.megaphone}/>"Call the shoot"
+      </button>
     </div>
   </header>
 }

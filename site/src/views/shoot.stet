@@ -1,0 +1,55 @@
+// The screen for the real shoot. It's nearly black, so that it doesn't fog the film.
+import browser
+import widgets/dialog
+
+import ../plan/ticks { per_second }
+import ../state/playback
+import ../state/voice { Voice }
+
+// A phone that locked its screen would stop the count. If the browser refuses, the shoot goes on.
+task stay_awake {
+  while window.supports("WakeLock") {
+    await until playback.is_shooting
+    lock: WakeLockSentinel? = await navigator.wake_lock.request() catch _ { none }
+    await until not playback.is_shooting
+    if lock is some(held) {
+      await held.release() catch _ {}
+    }
+  }
+}
+
+pub view Shoot() {
+  <dialog.AlertDialog class="shoot" aria-label="The shoot" on.close={playback.end_shoot()}>
+    <p id="call" class="call" aria-live="assertive">{playback.current_line?.words else ""}</p>
+    <p id="next-call" class="next">
+      if playback.next_call is some(next) {
+        "In {(next.at - playback.position).ceil_div(per_second)} s: {next.words}"
+      } else {
+        "That's the photograph."
+      }
+    </p>
+    <div class="row">
+      <button on.click={playback.end_shoot()}>
+        if playback.is_playing { "Stop" } else { "Back to the plan" }
+      </button>
+      <button on.click={playback.start_shoot()}>"Start again"</button>
+    </div>
+    <NoVoiceNote/>
+  </dialog.AlertDialog>
+}
+
+pub view NoVoiceNote() {
+  var has_voice = true
+
+  // A browser only begins to load its voices when it's first asked for them.
+  task look_for_voice {
+    while not Voice.is_available() {
+      await sleep(1s)
+      @has_voice = Voice.is_available()
+    }
+  }
+
+  if not @has_voice {
+    <p role="status">"This browser has no voice, so someone will have to read the count out."</p>
+  }
+}
