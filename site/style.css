@@ -62,3 +62,9 @@ h2 { font-family: var(--font-heading); }
   .planner { padding-inline: 0.7rem; }
   .viewers { grid-template-columns: 1fr; }
 }
+
+@media print {
+  .on-screen { display: none !important; }
+  .planner { display: block; }
+  .panel { padding: 1rem 0; border: 0; background: none; }
+}

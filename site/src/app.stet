@@ -5,10 +5,10 @@ import widgets/tooltips
 import ./state/keys
 import ./state/playback
 import ./state/voice { BrowserVoice, Voice }
-import ./views/inspector { Inspector }
 import ./views/photograph { Photograph }
 import ./views/room { Room }
 import ./views/shoot { Shoot }
+import ./views/side_panel { SidePanel }
 import ./views/timeline { Timeline }
 import ./views/toolbar { Toolbar }
 import ./views/transport { Transport }
@@ -20,12 +20,12 @@ const config = site.Config { base: "./", wasm: ["site/src/picture/darkroom"] }
 view Page() {
   <div class="planner dark" on.keydown={keys.press(event)}>
     <Toolbar/>
-    <main class="desk">
+    <main class="desk on-screen">
       <div class="viewers"><Room/><Photograph/></div>
       <Transport/>
       <Timeline/>
     </main>
-    <aside class="panel"><Inspector/></aside>
+    <SidePanel/>
     if playback.is_shooting { <Shoot/> }
     <toasts.ToastList/>
     <tooltips.Tooltips/>

@@ -1,6 +1,6 @@
 import test_tabs { BrowserTab, open_blank_tab, wait }
 
-import ./helpers { text_of }
+import ./helpers { drag_by, open_planner, text_of }
 import ./state/voice { Voice }
 
 with test_tabs
@@ -72,4 +72,42 @@ test "the browser's own voice can be started and stopped" {
   wait(3100ms)
   expect text_of(tab, "#call") == "0"
   tab.click("Stop")
+}
+
+test "playing is silent unless it's asked to speak" with Voice = FakeVoice {} {
+  tab = open_short_plan()
+  tab.click("Play")
+  wait(1200ms)
+  tab.click("Count")
+  tab.click("Speak while playing")
+  wait(2s)
+  expect heard() == "Flash! 2 Close."
+}
+
+test "pausing on a flash doesn't call it twice" with Voice = FakeVoice {} {
+  tab = open_short_plan()
+  tab.click("Count")
+  tab.click("Speak while playing")
+  tab.type("Playhead", "20")
+  for _ in 0..2 {
+    tab.click("Play")
+    wait(510ms)
+    tab.click("Pause")
+  }
+
+  expect heard() == "1 Flash! 2"
+}
+
+test "the written count follows the plan and the playhead, and is all that's printed" {
+  tab = open_planner()
+  drag_by(tab, "Flash at 2 s", -1.0)
+  tab.click("Count")
+  expect text_of(tab, "tbody tr").starts_with("1 s Open. Flash! | 3 s Gold on, behind. | 4.5 s")
+  expect text_of(tab, ".now") == "1 s | Open. Flash!"
+  tab.set_printing(true)
+  expect text_of(tab, "h2") == "Awa, twice over"
+    and text_of(tab, "tbody tr").ends_with("22 s Close.")
+  tab.set_printing(false)
+  tab.click("Flash at 1 s")
+  expect tab.is_visible("Remove flash")
 }

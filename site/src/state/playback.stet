@@ -8,7 +8,11 @@ const tick_time = 1s / per_second
 
 // It's negative during a shoot's lead-in.
 pub var position: Int = studio.plan.shutter.to
+
+// The count has been spoken up to this tick.
+var spoken = @position
 pub var is_playing = false
+pub var counts_aloud = false
 pub var is_shooting = false
 
 // The timeline may have shrunk since the playhead was put there.
@@ -25,19 +29,28 @@ pub fn pause() {
 
 pub fn seek(tick: Int) {
   pause()
-  @position = tick.clamp(0, studio.length)
+  jump(tick.clamp(0, studio.length))
 }
+
+fn jump(tick: Int) { (@position, @spoken) = (tick, tick - 1) }
 
 // Once the shutter has closed there's nothing more to see, so playing starts again from the top.
 pub fn play_or_pause() {
   if @is_playing { return pause() }
-  play_from(if @playhead >= studio.plan.shutter.to { 0 } else { @playhead })
+  if @playhead >= studio.plan.shutter.to { jump(0) }
+  play()
+}
+
+pub fn count_aloud(is_wanted: Bool) {
+  @counts_aloud = is_wanted
+  if not is_wanted { Voice.hush() }
 }
 
 pub fn start_shoot() {
   pause()
   @is_shooting = true
-  play_from(-lead_in)
+  jump(-lead_in)
+  play()
 }
 
 pub fn end_shoot() {
@@ -45,34 +58,30 @@ pub fn end_shoot() {
   @is_shooting = false
 }
 
-fn play_from(tick: Int) {
-  (@position, @is_playing) = (tick, true)
-  speak(tick - 1)
-  advance()
-}
-
 // This goes by the clock, so a slow device skips pictures and keeps time.
-action advance() {
+action play() {
   restart if running
 
+  @is_playing = true
+  speak()
   (first, began) = (@position, Clock.monotonic())
   while @position < studio.plan.shutter.to {
     await sleep(tick_time / 2)
     if not @is_playing { return }
 
-    before = @position
     passed = (Clock.monotonic() - began).ms() / tick_time.ms()
     @position = min(first + passed, studio.plan.shutter.to)
-    speak(before)
+    speak()
   }
 
   @is_playing = false
 }
 
-// Says the lines that have come due since a tick. A call waits its turn, since it mustn't be lost,
+// Says the lines that have come due. A call waits its turn, since it mustn't be lost,
 // but a number is dropped if it would be late.
-fn speak(since: Int) {
-  if not @is_shooting { return }
+fn speak() {
+  since = replace(edit @spoken, @position)
+  if not @counts_aloud and not @is_shooting { return }
   for line in @count {
     is_due = since < line.at <= @position
     if is_due and (line.is_call or not Voice.is_speaking()) { Voice.say(line.words) }

@@ -13,7 +13,7 @@ import ../state/studio
 pub view Toolbar() {
   <header class="toolbar">
     <h1><Icon name={icons.aperture}/>"Long Exposure Portrait Planner"</h1>
-    <div class="row">
+    <div class="row on-screen">
       <button
         class="icon ghost"
         aria-label="Undo"

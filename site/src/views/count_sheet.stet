@@ -1,0 +1,47 @@
+// The count, written out to read through or to print.
+import fields
+import icons { Icon }
+import extra/data_table
+
+import ../plan/ticks { time_text }
+import ../state/playback
+import ../state/studio
+import ./shoot { NoVoiceNote }
+
+data Row is fields.Fields { time: Text, words: Text, at: Int }
+
+pub view CountSheet() {
+  live calls = playback.count.filter(line => line.is_call and line.at >= 0)
+  live rows = @calls.map(line => Row { time: time_text(line.at), words: line.words, at: line.at })
+  live latest = @calls.last_where(line => line.at <= playback.position)?.at
+  live columns = [
+    data_table.column("time", "At", sortable: false, width: 72),
+    data_table.column("words", "Say", sortable: false),
+  ]
+  live table = data_table.table(@rows, row => row.time, @columns, is_paged: false)
+
+  <div class="inspector">
+    <h2 class="on-paper">{studio.plan.title}</h2>
+    <header class="on-screen">
+      <label>
+        <input
+          type="checkbox"
+          role="switch"
+          checked={playback.counts_aloud}
+          on.change={playback.count_aloud(checked)}
+        />
+        "Speak while playing"
+      </label>
+      <button class="small" on.click={Window.print()}><Icon name={icons.printer}/>"Print"</button>
+    </header>
+    if playback.counts_aloud { <NoVoiceNote/> }
+    <data_table.Table class="count" table={@table} label="The count" cards={false}>
+      view cell(row, field) {
+        <span class.now={row.at == @latest}>{@table.cell_text(row, field)}</span>
+      }
+    </data_table.Table>
+    <p class="muted">
+      "The seconds are counted between calls. Left and right are the sitter's own."
+    </p>
+  </div>
+}
