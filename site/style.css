@@ -46,6 +46,10 @@ h2 { font-family: var(--font-heading); }
   pointer-events: none;
 }
 
+/* The lines under a picture. Their height is fixed, so the timeline doesn't jump as they change. */
+.remarks { height: 3.6rem; margin: 0; padding: 0; overflow-y: auto; font-size: 0.85rem; line-height: 1.2rem; list-style: none; }
+.remarks li { margin: 0; }
+
 /* The side panel. */
 .panel { padding: 0.5rem 0.9rem 0.9rem; border: 1px solid var(--border); border-radius: 8px; background: var(--panel); }
 .inspector { display: flex; flex-direction: column; gap: 0.8rem; }

@@ -42,7 +42,7 @@ test "Finished shows the whole exposure, wherever the playhead is" {
   expect in_photograph(tab, 525, 400) != finished
   tab.click("Finished")
   expect in_photograph(tab, 525, 400) == finished
-  expect text_of(tab, "#tally") == "On the film: 17.00 s of light, 2 of 2 flashes"
+  expect text_of(tab, "#tally") == "On the film: 18.00 s of light, 2 of 2 flashes"
 }
 
 test "playing starts from the top, can be paused, and ends as the shutter closes" {
@@ -55,5 +55,5 @@ test "playing starts from the top, can be paused, and ends as the shutter closes
   scrub_to(tab, 21.5)
   tab.click("Play")
   wait(2s)
-  expect text_of(tab, "#clock") == "22.00 s" and tab.is_visible("Play")
+  expect text_of(tab, "#clock") == "23.00 s" and tab.is_visible("Play")
 }

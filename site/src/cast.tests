@@ -58,7 +58,7 @@ test "a new lamp traces a halo round the sitter, and the shutter waits for it" {
   before = in_photograph(tab, 617, 115)
   tab.click("Add a lamp")
   tab.click("Halo")
-  expect tab.is_visible("Rose lamp, point 9 of 9") and tab.is_visible("Shutter closes at 27 s")
+  expect tab.is_visible("Rose lamp, point 9 of 9") and tab.is_visible("Shutter closes at 28 s")
   expect in_photograph(tab, 617, 115).r > 230
   tab.click("Remove lamp")
   expect in_photograph(tab, 617, 115).r <= before.r + 1

@@ -36,16 +36,16 @@ test "a new cover takes its time off the exposure, and can't end before it begin
   tab.click("Finished")
   scrub_to(tab, 1.5)
   tab.click("Add a cover")
-  expect text_of(tab, "#tally") == "On the film: 15.00 s of light, 1 of 2 flashes"
+  expect text_of(tab, "#tally") == "On the film: 16.00 s of light, 1 of 2 flashes"
   tab.type("Uncover at", "0")
-  expect text_of(tab, "#tally") == "On the film: 16.95 s of light, 2 of 2 flashes"
+  expect text_of(tab, "#tally") == "On the film: 17.95 s of light, 2 of 2 flashes"
 }
 
 test "the shutter waits for a flash that's added as it closes" {
   tab = open_planner()
   tab.click("Add a flash")
-  expect tab.is_visible("The shutter now stays open until 23 s.")
-  expect text_of(tab, "#tally") == "On the film: 17.05 s of light, 3 of 3 flashes"
+  expect tab.is_visible("The shutter now stays open until 24 s.")
+  expect text_of(tab, "#tally") == "On the film: 18.05 s of light, 3 of 3 flashes"
 }
 
 test "a new sitter and a new lamp each get a lane" {

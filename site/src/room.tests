@@ -17,7 +17,7 @@ test "dragging a sitter moves the pose that she's holding" {
   trace_in_room(tab, [(525.0, 420.0), (363.0, 300.0)])
   tab.pointer_up()
   expect tab.is_visible("Awa, pose 2 of 2") and tab.is_visible("50% across")
-  expect in_room(tab, 360, 400).r > 50 and text_of(tab, "#clock") == "22.00 s"
+  expect in_room(tab, 360, 400).r > 50 and text_of(tab, "#clock") == "23.00 s"
 }
 
 test "a sitter who's caught on the move is taken where she's going" {

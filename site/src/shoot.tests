@@ -106,7 +106,7 @@ test "the written count follows the plan and the playhead, and is all that's pri
   expect text_of(tab, ".now") == "1 s | Open. Flash!"
   tab.set_printing(true)
   expect text_of(tab, "h2") == "Awa, twice over"
-    and text_of(tab, "tbody tr").ends_with("22 s Close.")
+    and text_of(tab, "tbody tr").ends_with("23 s Close.")
   tab.set_printing(false)
   tab.click("Flash at 1 s")
   expect tab.is_visible("Remove flash")

@@ -33,8 +33,11 @@ test "a flash that's dragged under the cover is lost" {
   expect in_photograph(tab, 525, 400).r > 150
   drag_by(tab, "Flash at 17 s", -1.45)
   expect tab.is_visible("Lost flash at 15.5 s")
+  expect text_of(tab, ".caution")
+    == "The flash at 15.5 s is lost, since the lens is covered. | "
+      + "There's no time to say “Awa, hold.” before 15.5 s."
   expect in_photograph(tab, 525, 400).r < 100
-  expect text_of(tab, "#tally") == "On the film: 17.00 s of light, 1 of 2 flashes"
+  expect text_of(tab, "#tally") == "On the film: 18.00 s of light, 1 of 2 flashes"
 }
 
 test "a cover is moved by its middle, and stretched by its end" {
@@ -46,7 +49,7 @@ test "a cover is moved by its middle, and stretched by its end" {
 
 test "the timeline grows once the shutter has been pulled to its end" {
   tab = open_planner()
-  drag_by(tab, "Shutter closes at 22 s", 3.2)
+  drag_by(tab, "Shutter closes at 23 s", 2.2)
   expect tab.is_visible("Shutter closes at 25 s") and tab.attribute("Playhead", "max") == "600"
 }
 

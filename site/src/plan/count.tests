@@ -12,7 +12,7 @@ test "the first example's count" {
     "4.5 Gold in front.", "6 Gold behind.", "7 7", "7.5 Gold in front.", "9 Gold behind.",
     "10 Gold off.", "11 11", "12 Cover.", "13 Awa, your left, hands on hips.", "15 Awa, hold.",
     "16 Uncover.", "17 Flash!", "18 Teal on, behind.", "19 Teal in front.", "20 20",
-    "20.5 Teal behind.", "21.5 Teal off.", "22 Close.",
+    "20.5 Teal behind.", "21.5 Teal off.", "23 Close.",
   ]
 }
 

@@ -31,7 +31,7 @@ fn twice_over() -> Plan {
   Plan {
     cloth: :indigo,
     room_light: 1,
-    shutter: Span { from: 20, to: 440 },
+    shutter: Span { from: 20, to: 460 },
     covers: [Span { from: 240, to: 320 }],
     flashes: [Flash { at: 40, aim: 215, spread: 320 }, Flash { at: 340, aim: 545, spread: 250 }],
     sitters: [Sitter { name: "Awa", outfit: :boubou, dye: :hibiscus, moves }],

@@ -5,7 +5,7 @@ import ../state/pictures
 
 pub view FaceList() {
   <div class="faces">
-    <ul aria-label="Faces on the film">
+    <ul class="remarks" aria-label="Faces on the film">
       for i, face in pictures.faces key i {
         found = verdict(face.cloth_percent)
         <li>

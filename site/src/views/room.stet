@@ -2,6 +2,7 @@
 import browser
 
 import ../plan/frame { height, width }
+import ../plan/warnings { warnings_for }
 import ../state/pictures
 import ../state/playback
 import ../state/room_drag
@@ -30,5 +31,21 @@ pub view Room() {
         <p class="picture-note">"Draw the lamp's path here, in one stroke."</p>
       }
     </div>
+    <Warnings/>
   </section>
+}
+
+view Warnings() {
+  live warnings = warnings_for(studio.plan)
+
+  <ul class="remarks" aria-label="Warnings">
+    for i, warning in @warnings key i { <li class="caution">{warning}</li> }
+    if studio.plan.sitters.is_empty() {
+      <li class="muted">"Nobody is here yet. Add a sitter, and then a flash to catch them."</li>
+    } else if @warnings.is_empty() {
+      <li class="muted">
+        "Drag a sitter or a lamp's points. A dashed path goes behind the sitters."
+      </li>
+    }
+  </ul>
 }
