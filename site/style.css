@@ -19,7 +19,8 @@ h2 { font-family: var(--font-heading); }
   display: grid;
   grid-template-columns: minmax(0, 1fr) 21rem;
   gap: 0.6rem 1.1rem;
-  max-width: 114rem;
+  /* The pictures grow only as far as leaves room for the timeline under them. */
+  max-width: max(80rem, (100dvh - 29.5rem) * 8 / 3 + 25.5rem);
   margin: auto;
   padding: 0.6rem 1.1rem 1.5rem;
 }
@@ -52,7 +53,7 @@ h2 { font-family: var(--font-heading); }
 
 /* The side panel. */
 .panel { padding: 0.5rem 0.9rem 0.9rem; border: 1px solid var(--border); border-radius: 8px; background: var(--panel); }
-.inspector { display: flex; flex-direction: column; gap: 0.8rem; }
+.inspector { display: flex; flex-direction: column; gap: 0.75rem; padding-top: 0.6rem; }
 .inspector header { display: flex; align-items: center; justify-content: space-between; min-height: 2rem; }
 .inspector h2 { overflow-wrap: anywhere; font-size: 1.3rem; font-weight: 500; }
 .inspector hr { margin: 0; }
@@ -64,7 +65,12 @@ h2 { font-family: var(--font-heading); }
 
 @media (max-width: 620px) {
   .planner { padding-inline: 0.7rem; }
-  .viewers { grid-template-columns: 1fr; }
+  .desk, .viewers { display: contents; }
+}
+
+/* On a phone, the photograph stays in view while the controls under it are used. */
+@media (max-width: 620px) and (min-height: 640px) {
+  .viewer:last-child { position: sticky; top: -2.5rem; z-index: 2; background: var(--background); }
 }
 
 @media print {

@@ -1,4 +1,4 @@
-import test_tabs { wait }
+import test_tabs { css, wait }
 
 import ./helpers { in_photograph, in_room, open_planner, scrub_to, text_of }
 
@@ -56,4 +56,16 @@ test "playing starts from the top, can be paused, and ends as the shutter closes
   tab.click("Play")
   wait(2s)
   expect text_of(tab, "#clock") == "23.00 s" and tab.is_visible("Play")
+}
+
+test "the page fits a phone, where a finger scrubs on the ruler and not on the lanes" {
+  tab = open_planner()
+  tab.resize(390, 800)
+  expect not tab.overflows_horizontally(css("html"))
+  x = tab.bounding_box(css("#lanes")).width / 5.0
+  for (y, clock) in [(140.0, "23.00 s"), (10.0, "5.00 s")] {
+    tab.finger_down(css("#lanes"), x, y)
+    tab.finger_up()
+    expect text_of(tab, "#clock") == clock
+  }
 }

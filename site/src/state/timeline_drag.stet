@@ -10,6 +10,8 @@ pub const snap = per_second / 4
 // A press that moves by fewer pixels than this is only a click.
 const click_slack = 4.0
 
+const ruler_height = 38.0
+
 data Hold { item: Item, grip: Grip, first_tick: Int, first_x: F64, has_moved: Bool = false }
 
 var pointer: Int? = none
@@ -31,6 +33,9 @@ pub fn press_item(event: PointerEvent, item: Item, grip: Grip) {
 
 pub fn press_lanes(event: PointerEvent) {
   if event.button != 0 or is_second_finger(event) { return }
+
+  // A finger scrubs only on the ruler, which leaves the lanes free to scroll.
+  if event.touch and @hold is none and event.y > ruler_height { return }
 
   @pointer = event.id
   move(event)

@@ -22,6 +22,7 @@
 .handle[aria-current="true"]:not(.bar) { box-shadow: 0 0 0 2px var(--panel), 0 0 0 4px white; }
 
 .bar {
+  container-type: inline-size;
   height: 1.5rem;
   overflow: hidden;
   border-radius: 0;
@@ -30,6 +31,9 @@
   white-space: nowrap;
   translate: 0 -50%;
 }
+
+@container (width < 7.2rem) { .bar-title { display: none; } }
+@container (width < 2.6rem) { .bar span { display: none; } }
 
 .edge { width: 9px; height: 1.5rem; border-radius: 3px; cursor: ew-resize; }
 .bolt { width: 1.6rem; height: 1.6rem; border-radius: 50%; background: #fff3d6; color: #3a2a0c; }

@@ -98,7 +98,7 @@ view Bar(item: Item, span: Span, title: Str, start: Str, end: Str) {
     name="{title} for {time_text(span.length())}"
     style.width="{percent(span.to) - percent(span.from)}%"
   >
-    "{title} for {time_text(span.length())}"
+    <span><span class="bar-title">"{title} for "</span>{time_text(span.length())}</span>
   </Handle>
   <Handle class="edge" item={item} grip={:start} at={span.from} name={start}/>
   <Handle class="edge" item={item} grip={:end} at={span.to} name={end}/>

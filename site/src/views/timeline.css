@@ -12,9 +12,9 @@
 .names { min-width: 0; padding: var(--ruler-height) 0.9rem 0 0.7rem; }
 .name { display: flex; align-items: center; justify-content: space-between; height: var(--lane-height); }
 .name span { overflow: hidden; text-overflow: ellipsis; white-space: nowrap; }
-.lanes { position: relative; cursor: col-resize; touch-action: pan-y; user-select: none; }
+.lanes { position: relative; cursor: col-resize; user-select: none; }
 
-.ruler { position: relative; height: var(--ruler-height); color: var(--muted-foreground); font-size: 0.75rem; }
+.ruler { position: relative; height: var(--ruler-height); color: var(--muted-foreground); font-size: 0.75rem; touch-action: none; }
 .ruler span { position: absolute; bottom: 0; padding: 0 0 0.15rem 0.25rem; border-left: 1px solid var(--border); }
 .ruler .fifth { color: var(--foreground); }
 .crowded span:not(.fifth) { color: transparent; }
@@ -42,7 +42,8 @@
 
 input:focus-visible ~ .playhead { background: white; box-shadow: 0 0 0 2px var(--ring); }
 
+/* On a phone, the lanes scroll sideways, so that a finger can tell their keys apart. */
 @media (max-width: 620px) {
-  .timeline { --lane-height: 2.9rem; grid-template-columns: 7rem 1fr; }
-  .ruler span:not(.fifth) { display: none; }
+  .timeline { --lane-height: 2.7rem; --ruler-height: 2.4rem; grid-template-columns: 8rem 40rem; overflow-x: auto; }
+  .names { position: sticky; left: 0; z-index: 1; margin-right: 0.7rem; padding-right: 0; background: var(--panel); }
 }

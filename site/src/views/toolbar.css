@@ -3,3 +3,9 @@
 h1 { display: flex; align-items: center; gap: 0.6rem; font-size: 1.55rem; font-weight: 500; letter-spacing: 0; }
 h1 :global(svg) { color: var(--amber); }
 label:has(:focus-visible) { outline: 2px solid var(--ring); }
+
+@media (max-width: 620px) {
+  h1 { font-size: 1.35rem; }
+  .toolbar .row { flex: 1; justify-content: space-between; }
+  .row > button:last-child { flex: 1 0 100%; }
+}
