@@ -1,7 +1,7 @@
 // Tests of Undo, the examples and the keyboard.
 import test_tabs { css, wait }
 
-import ./helpers { open_planner, pull, settle, text_of }
+import ./helpers { open_planner, pull, scrub_to, settle, text_of }
 
 with test_tabs
 
@@ -57,4 +57,17 @@ test "shortcuts move the playhead and add things, but not while typing" {
   tab.press("k")
   expect tab.is_visible("Lost flash at 3 s") and tab.count(css(".bolt")) == 3
   expect text_of(tab, "#clock") == "3.25 s"
+}
+
+test "a lane's name selects its key at the playhead, and Space and Backspace work too" {
+  tab = open_planner()
+  tab.press("space")
+  expect tab.is_visible("Pause")
+  scrub_to(tab, 4.2)
+  tab.click("Awa")
+  expect tab.is_visible("Awa, pose 1 of 2")
+  tab.click("Gold lamp")
+  expect tab.is_visible("Gold lamp, point 3 of 15")
+  tab.press("backspace")
+  expect tab.count(css(".dot")) == 14 + 8
 }

@@ -46,6 +46,15 @@ pub fn add_flash() {
   })
 }
 
+// These two select the key that's in force at the playhead.
+pub fn select_sitter(row: Int) {
+  studio.select(:pose(row, studio.plan.sitters[row].moves.reached(playback.playhead) else 0))
+}
+
+pub fn select_lamp(row: Int) {
+  studio.select(:spot(row, studio.plan.lamps[row].path.reached(playback.playhead) else 0))
+}
+
 pub fn remove_selected() {
   item = studio.selected else return
   remove_by(it => edits.remove(edit it, item))

@@ -23,7 +23,7 @@ pub const commands: List<Command<Shortcut>> = [
 var listener = shortcuts.Listener()
 
 pub fn press(event: KeyEvent) {
-  match (@listener.press(event, commands) else return) {
+  match (@listener.press(event, commands) else second_key(event) else return) {
     :play => playback.play_or_pause()
     :earlier => playback.seek(playback.playhead - per_second)
     :later => playback.seek(playback.playhead + per_second)
@@ -34,4 +34,16 @@ pub fn press(event: KeyEvent) {
     :redo => studio.step_forward()
     :escape => if studio.gesture is none { studio.select(none) } else { studio.cancel() }
   }
+}
+
+// Space plays unless a control has the focus, and a Mac's Delete key is Backspace.
+fn second_key(event: KeyEvent) -> Shortcut? {
+  shortcut: Shortcut = match event.key {
+    " " if event.target_is_self => :play
+    "Backspace" if not event.in_text_field => :remove
+    else => return none
+  }
+
+  event.prevent_default()
+  shortcut
 }

@@ -11,7 +11,9 @@
 
 .names { min-width: 0; padding: var(--ruler-height) 0.9rem 0 0.7rem; }
 .name { display: flex; align-items: center; justify-content: space-between; height: var(--lane-height); }
-.name span { overflow: hidden; text-overflow: ellipsis; white-space: nowrap; }
+.name .plain { display: block; min-width: 0; overflow: hidden; text-align: left; text-overflow: ellipsis; white-space: nowrap; }
+.name .plain:hover { color: var(--amber); }
+.name .icon { flex: none; }
 .lanes { position: relative; cursor: col-resize; user-select: none; }
 
 .ruler { position: relative; height: var(--ruler-height); color: var(--muted-foreground); font-size: 0.75rem; touch-action: none; }

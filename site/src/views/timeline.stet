@@ -13,27 +13,27 @@ pub view Timeline() {
   <section class="timeline" aria-label="Timeline">
     <div class="names">
       <div class="name">"Shutter"</div>
-      <LaneName name="Cover" adds="Add a cover" on.add={editing.add_cover()}/>
-      <LaneName name="Flash" adds="Add a flash" on.add={editing.add_flash()}/>
+      <LaneName adds="Add a cover" on.add={editing.add_cover()}>"Cover"</LaneName>
+      <LaneName adds="Add a flash" on.add={editing.add_flash()}>"Flash"</LaneName>
       for row, sitter in studio.plan.sitters key row {
-        <LaneName
-          name={sitter.label()}
-          adds="Add a pose for {sitter.label()}"
-          on.add={editing.add_pose(row)}
-        />
+        <LaneName adds="Add a pose for {sitter.label()}" on.add={editing.add_pose(row)}>
+          <button class="plain" on.click={editing.select_sitter(row)}>{sitter.label()}</button>
+        </LaneName>
       }
       for row in 0..studio.plan.lamps.size {
         name = "{studio.plan.lamp_name(row)} lamp"
-        <LaneName name={name} adds="Add a point for {name}" on.add={editing.add_spot(row)}/>
+        <LaneName adds="Add a point for {name}" on.add={editing.add_spot(row)}>
+          <button class="plain" on.click={editing.select_lamp(row)}>{name}</button>
+        </LaneName>
       }
     </div>
     <Lanes/>
   </section>
 }
 
-view LaneName(name: Str, adds: Str, on.add) {
+view LaneName(adds: Str, children: view(), on.add) {
   <div class="name">
-    <span>{name}</span>
+    children()
     <button
       class="icon small ghost"
       aria-label={adds}
