@@ -69,3 +69,8 @@ test "the page fits a phone, where a finger scrubs on the ruler and not on the l
     expect text_of(tab, "#clock") == clock
   }
 }
+
+test "pressing things at random breaks nothing" {
+  set_time_limit(5m)
+  open_planner().run_random_steps(60)
+}

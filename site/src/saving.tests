@@ -62,3 +62,11 @@ test "the photograph that's saved doesn't depend on the playhead or the marks" {
   expect first.name == "Awa, twice over.png" and first.body[1..4] == "PNG".bytes
   expect first.body.size > 100_000 and first == second
 }
+
+test "the plan can still be changed when the browser's storage is full" {
+  tab = open_planner()
+  tab.set_storage_full(true)
+  drag_by(tab, "Flash at 2 s", 1.0)
+  tab.click("Add a lamp")
+  expect tab.is_visible("Flash at 3 s") and tab.is_visible("Rose lamp, point 1 of 1")
+}

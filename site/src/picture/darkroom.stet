@@ -36,6 +36,8 @@ fn Darkroom.load(edit self, plan: Plan) {
 
 // Takes the film some of the way to `end`, and returns whether it's there.
 export fn Darkroom.develop(edit self, plan: Plan, end: End) -> Bool {
+  claim @film.scene.plan == plan and result == (@film.end == end)
+
   @load(plan)
 
   // A moment near the start is quicker to reach on a fresh film.

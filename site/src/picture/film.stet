@@ -1,5 +1,6 @@
 // The film holds exactly the light that the plan lets in before `end`, by whatever way the playhead
 // came there. `gathered` says what that light is, and the film is proved to match it.
+import ../plan/frame { pixel_count }
 import ../plan/lamp { Lamp }
 import ../plan/plan { Flash, Plan, RoomLight }
 import ../plan/ticks { last_tick }
@@ -13,7 +14,7 @@ import ./surface { Surface }
 pub type End = Int where 0 <= it <= last_tick + 1
 
 // A plan, and the cloth that has been hung for it.
-pub data Scene { plan: Plan, backdrop: Surface }
+pub data Scene { plan: Plan, backdrop: Surface } where backdrop.size == pixel_count
 
 pub fn Scene.surface(self, tick: Int) -> Surface { staged(@backdrop, @plan.stances(tick)) }
 
@@ -150,7 +151,7 @@ fn add_still_stretch(edit sheet: Sheet, scene: Scene, from: End, limit: End, sig
   tick
 }
 
-pub fn add_lamps(edit sheet: Sheet, lamps: [Lamp], tick: Int, surface: Surface, sign: Sign) {
+fn add_lamps(edit sheet: Sheet, lamps: [Lamp], tick: Int, surface: Surface, sign: Sign) {
   claim every cell: Cell {
     sheet.at(cell)
       == (old sheet).at(cell) + sign * lamps.sum(lamp => lamp_light(lamp, tick, surface, cell))

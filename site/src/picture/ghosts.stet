@@ -29,7 +29,7 @@ pub table Verdict | label: Str {
 
 pub table verdict(cloth_percent: Int) -> Verdict {
   0..=4  => :clear
-  5..=19 => :faint
+  5..=14 => :faint
   else   => :strong
 }
 

@@ -21,7 +21,8 @@ pub spec fn sent(source: Source, surface: Surface, cell: Cell) -> Int {
 
   (x, y) = (cell.pixel % width, cell.pixel / width)
   if not source.reach().has(x, y) { return 0 }
-  source.shine(surface[cell.pixel], x, y).get(cell.channel)
+  patch = surface.get(cell.pixel) else return 0
+  source.shine(patch, x, y).get(cell.channel)
 }
 
 pub fn Sheet.new() -> Sheet {

@@ -4,7 +4,7 @@ import ./body { shapes_of }
 import ./surface { Surface }
 
 pub fn staged(backdrop: Surface, stances: [Stance]) -> Surface {
-  var surface: Surface = backdrop
+  var surface = backdrop
   for stance in stances {
     for shape in shapes_of(stance) { shape.paint(edit surface) }
   }

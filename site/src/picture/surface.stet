@@ -9,7 +9,7 @@ pub const solid = 255
 pub data Patch { red: u16 = 0, green: u16 = 0, blue: u16 = 0, sitter: u8 = 0 }
 
 // A patch for each pixel, row by row.
-pub type Surface = List<Patch> where it.size == pixel_count
+pub type Surface = List<Patch>
 
 // A color whose parts are in proportion to the light, so that they can be mixed and scaled.
 pub data Color { red: F64, green: F64, blue: F64 }
