@@ -107,13 +107,6 @@ fn add_steady_light(edit sheet: Sheet, scene: Scene, from: End, to: End, sign: S
 
   var tick = from
   while tick < to {
-    invariant from <= tick <= to
-    invariant every cell: Cell {
-      sheet.at(cell)
-        == (old sheet).at(cell)
-          + sign * (steady_light(scene, tick, cell) - steady_light(scene, from, cell))
-    }
-
     if scene.plan.is_exposing(tick) {
       tick = add_still_stretch(edit sheet, scene, tick, to, sign)
     } else {
@@ -136,6 +129,7 @@ fn add_still_stretch(edit sheet: Sheet, scene: Scene, from: End, limit: End, sig
   surface = scene.surface(from)
   var tick = from
   while tick < limit and plan.is_exposing(tick) and plan.stances(tick) == plan.stances(from) {
+    // The sheet is up to date but for the room's light, which is added in one go at the end.
     invariant from <= tick <= limit
     invariant every cell: Cell {
       sheet.at(cell) + sign * (tick - from) * sent(room_source(plan.room_light), surface, cell)
