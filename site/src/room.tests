@@ -69,3 +69,16 @@ test "a drawing is dropped if it's only a tap, or something else is picked first
   tab.pointer_up()
   expect tab.count(css(".dot")) == 15 + 8 + 1
 }
+
+test "the room shows a lamp where it is now, and keeps no trail" {
+  tab = open_planner()
+  scrub_to(tab, 19.0)
+  expect in_room(tab, 690, 274).g > 200
+  scrub_to(tab, 20.5)
+  expect in_room(tab, 690, 274).g < 80 and in_photograph(tab, 690, 274).g > 200
+}
+
+test "a lamp's path is dashed where it goes behind" {
+  tab = open_planner()
+  expect tab.count(css(".way-behind")) == 8 + 4 and tab.count(css(".way-front")) == 6 + 3
+}

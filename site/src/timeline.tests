@@ -1,4 +1,4 @@
-import test_tabs { css }
+import test_tabs { BrowserTab, css }
 
 import ./helpers { drag_by, in_photograph, open_planner, text_of }
 
@@ -67,4 +67,22 @@ test "a drag that's interrupted is taken back" {
   expect not tab.is_visible("Flash at 2 s")
   tab.cancel_touch()
   expect tab.is_visible("Flash at 2 s")
+}
+
+test "the shaded times, Awa's journey and the lamps' turns in front are drawn to scale" {
+  tab = open_planner()
+  expect spans_of(tab, ".darkness") == "0.0-1.0 12.0-16.0 23.0-25.0"
+  expect spans_of(tab, ".journey") == "13.0-15.0"
+  expect spans_of(tab, ".glow-front").starts_with("4.5-5.0 5.0-5.5 5.5-6.0 7.5-8.0 ")
+}
+
+fn spans_of(tab: BrowserTab, selector: Str) -> Text {
+  lanes = tab.bounding_box(css("#lanes"))
+  scale = 25.0 / lanes.width
+  spans = tab.bounding_boxes(css(selector)).map(box => {
+    from = (box.x - lanes.x) * scale
+    "{from.to_fixed(1)}-{(from + box.width * scale).to_fixed(1)}"
+  })
+
+  spans.join(" ")
 }
