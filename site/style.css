@@ -31,9 +31,23 @@ h2 { font-family: var(--font-heading); }
 /* The two pictures. */
 .viewers { display: grid; grid-template-columns: 1fr 1fr; gap: 0.5rem 1rem; }
 .viewer { min-width: 0; }
-.viewer > header { display: flex; align-items: center; justify-content: space-between; height: 2.5rem; }
+
+.viewer > header {
+  display: flex;
+  align-items: center;
+  justify-content: space-between;
+  height: 2.5rem;
+}
+
 .viewer h2 { font-size: 1.3rem; font-weight: 500; }
-.picture { position: relative; overflow: hidden; border-radius: 6px; box-shadow: 0 0 0 1px var(--border); }
+
+.picture {
+  position: relative;
+  overflow: hidden;
+  border-radius: 6px;
+  box-shadow: 0 0 0 1px var(--border);
+}
+
 .picture > canvas { display: block; width: 100%; background: black; }
 .overlay { position: absolute; inset: 0; width: 100%; height: 100%; }
 
@@ -48,13 +62,35 @@ h2 { font-family: var(--font-heading); }
 }
 
 /* The lines under a picture. Their height is fixed, so the timeline doesn't jump as they change. */
-.remarks { height: 3.6rem; margin: 0; padding: 0; overflow-y: auto; font-size: 0.85rem; line-height: 1.2rem; list-style: none; }
+.remarks {
+  height: 3.6rem;
+  margin: 0;
+  padding: 0;
+  overflow-y: auto;
+  font-size: 0.85rem;
+  line-height: 1.2rem;
+  list-style: none;
+}
+
 .remarks li { margin: 0; }
 
 /* The side panel. */
-.panel { padding: 0.5rem 0.9rem 0.9rem; border: 1px solid var(--border); border-radius: 8px; background: var(--panel); }
+.panel {
+  padding: 0.5rem 0.9rem 0.9rem;
+  border: 1px solid var(--border);
+  border-radius: 8px;
+  background: var(--panel);
+}
+
 .inspector { display: flex; flex-direction: column; gap: 0.75rem; padding-top: 0.6rem; }
-.inspector header { display: flex; align-items: center; justify-content: space-between; min-height: 2rem; }
+
+.inspector header {
+  display: flex;
+  align-items: center;
+  justify-content: space-between;
+  min-height: 2rem;
+}
+
 .inspector h2 { overflow-wrap: anywhere; font-size: 1.3rem; font-weight: 500; }
 .inspector hr { margin: 0; }
 .inspector footer { display: flex; flex-wrap: wrap; gap: 0.4rem; }

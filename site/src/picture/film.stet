@@ -70,6 +70,7 @@ pub fn Film.seek(edit self, end: End) {
   @end = end
 }
 
+// It's 1 for going forward, and -1 for going back.
 type Sign = Int where it == 1 or it == -1
 
 fn add_flashes(edit sheet: Sheet, scene: Scene, from: End, to: End, sign: Sign) {

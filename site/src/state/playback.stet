@@ -11,6 +11,7 @@ pub var position: Int = studio.plan.shutter.to
 
 // The count has been spoken up to this tick.
 var spoken = @position
+
 pub var is_playing = false
 pub var counts_aloud = false
 pub var is_shooting = false

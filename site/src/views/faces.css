@@ -1,4 +1,11 @@
-.faces { display: flex; align-items: start; justify-content: space-between; gap: 0.6rem; padding-top: 0.45rem; }
+.faces {
+  display: flex;
+  align-items: start;
+  justify-content: space-between;
+  gap: 0.6rem;
+  padding-top: 0.45rem;
+}
+
 .faces label { flex: none; }
 
 .verdict-faint, .verdict-strong { color: var(--ghost); }

@@ -43,7 +43,21 @@
 .dot-behind { background: var(--panel); }
 .dot-off { border-color: #8b8178; background: var(--panel); }
 
-.journey { height: 13px; background: currentColor; clip-path: polygon(0 50%, 100% 0, 100% 100%); opacity: 0.5; }
-.held { overflow: hidden; color: var(--muted-foreground); font-size: 0.85rem; text-indent: 1.1rem; text-overflow: ellipsis; white-space: nowrap; }
+.journey {
+  height: 13px;
+  background: currentColor;
+  clip-path: polygon(0 50%, 100% 0, 100% 100%);
+  opacity: 0.5;
+}
+
+.held {
+  overflow: hidden;
+  color: var(--muted-foreground);
+  font-size: 0.85rem;
+  text-indent: 1.1rem;
+  text-overflow: ellipsis;
+  white-space: nowrap;
+}
+
 .glow-front { border-top: 4px solid; }
 .glow-behind { border-top: 2px dotted; }

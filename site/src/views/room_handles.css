@@ -16,5 +16,12 @@ polyline, .pool { fill: none; stroke: currentColor; stroke-width: 2; pointer-eve
 .lamp:hover, .lamp.selected { opacity: 1; }
 
 /* The clear stroke makes a knob easier to hit. */
-.knob { fill: currentColor; stroke: transparent; stroke-width: 20; cursor: grab; paint-order: stroke; }
+.knob {
+  fill: currentColor;
+  stroke: transparent;
+  stroke-width: 20;
+  cursor: grab;
+  paint-order: stroke;
+}
+
 .knob:hover, .knob.selected { stroke: #fff6; }

@@ -18,7 +18,14 @@
 }
 
 .shoot::backdrop { background: black; }
-.call { display: grid; place-items: center; min-height: 3.3em; font: clamp(2.5rem, 9vmin + 1vw, 8rem) / 1.1 var(--font-heading); }
+
+.call {
+  display: grid;
+  place-items: center;
+  min-height: 3.3em;
+  font: clamp(2.5rem, 9vmin + 1vw, 8rem) / 1.1 var(--font-heading);
+}
+
 .next { font-size: 1.6rem; font-variant-numeric: tabular-nums; }
 p { color: inherit; }
 button { border: 1px solid #5a1a14; outline-color: #5a1a14; background: none; color: inherit; }

@@ -1,6 +1,22 @@
-.toolbar { display: flex; flex-wrap: wrap; align-items: center; justify-content: space-between; gap: 0.4rem 1rem; }
+.toolbar {
+  display: flex;
+  flex-wrap: wrap;
+  align-items: center;
+  justify-content: space-between;
+  gap: 0.4rem 1rem;
+}
+
 .toolbar .row { --gap: 0.2rem; }
-h1 { display: flex; align-items: center; gap: 0.6rem; font-size: 1.55rem; font-weight: 500; letter-spacing: 0; }
+
+h1 {
+  display: flex;
+  align-items: center;
+  gap: 0.6rem;
+  font-size: 1.55rem;
+  font-weight: 500;
+  letter-spacing: 0;
+}
+
 h1 :global(svg) { color: var(--amber); }
 label:has(:focus-visible) { outline: 2px solid var(--ring); }
 
