@@ -66,11 +66,10 @@ In site/src, `plan/` has the plan, its edits and its count, and `picture/` turns
 as Wasm in workers. Neither has vars or views. `state/` has the page's vars and gestures, and
 `views/` draws them.
 
-The page uses Stet's look, icons, data table, undo, dialog, menus, tabs, toasts, tooltips and
-shortcuts. It leaves these parts:
+The page uses Stet's look, icons, data table, undo, dialog, menus, tabs, toasts, tooltips,
+shortcuts and uploads' file button. It leaves these parts:
 
 - `range_slider` and `sortable`, since a cover is also dragged whole and shares its lane, and the
   timeline's items have times and not an order.
 - `zoomable` and `panes`, since the pictures are 720 by 540 pixels with no more detail to zoom in
   on, and are easiest to compare at one size.
-- `uploads`, since a plan is one small file that's read at once and sent nowhere.

@@ -10,9 +10,6 @@ import ../plan/plan { Plan }
 import ./editing
 import ./studio
 
-// A new key replaces the file field, so that the same file can be chosen again.
-pub var files_opened = 0
-
 fn file_name(plan: Plan, extension: Str) -> Text {
   title = if plan.title.is_blank() { "Long exposure" } else { plan.title.trim() }
   "{title}.{extension}"
@@ -26,7 +23,6 @@ pub action open_plan(file: File) {
   queue if running
 
   text = await Files.read_text(file) else ""
-  @files_opened += 1
   if json.try_decode<Plan>(text) is some(plan) {
     editing.open_plan(plan)
   } else {

@@ -18,7 +18,6 @@ h1 {
 }
 
 h1 :global(svg) { color: var(--amber); }
-label:has(:focus-visible) { outline: 2px solid var(--ring); }
 
 @media (max-width: 620px) {
   h1 { font-size: 1.35rem; }

@@ -1,5 +1,6 @@
 // The bar along the top of the page.
 import icons { Icon }
+import uploads
 import widgets/menus
 import widgets/shortcuts
 
@@ -59,16 +60,14 @@ view ExampleMenu() {
 }
 
 view FileButtons() {
-  <label class="button ghost">
+  <uploads.FileButton
+    class="ghost"
+    accept=".json"
+    multiple={false}
+    on.files={for file in value { files.open_plan(file) }}
+  >
     "Open"
-    <input
-      class="sr-only"
-      type="file"
-      accept=".json"
-      key={files.files_opened}
-      on.change={for file in event.files { files.open_plan(file) }}
-    />
-  </label>
+  </uploads.FileButton>
   <menus.Menu class="ghost">
     view label() { "Save" <Icon name={icons.chevron_down}/> }
     <menus.MenuItem on.click={files.save_photograph()}>"The finished photograph"</menus.MenuItem>
