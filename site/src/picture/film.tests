@@ -46,6 +46,16 @@ test "two flashes at one moment each count once, however often they're passed" {
   }
 }
 
+test "flashes that are listed out of order, or are just alike, each count once" {
+  twin = Flash { at: 15, power: 25 }
+  flashes = [Flash { at: 40 }, twin, Flash { at: 25 }, twin, Flash { at: 12, power: 200 }]
+  var film = film_of(Plan { ..dark, flashes }, 0)
+  for (end, power) in [(41, 350), (13, 200), (26, 250)] {
+    film.seek(end)
+    expect red_at(film, 360, 230) == full_light / 2 * power / 100
+  }
+}
+
 test "the room's light builds up for each tick that's exposed" {
   expect red_at(film_of(Plan { ..dark, room_light: 10 }, 60), 5, 5) == 30 * 600 * 2048
 }

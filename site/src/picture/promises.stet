@@ -24,16 +24,24 @@ pub proof fn a_hidden_lamp_leaves_no_trail(lamp: Lamp, tick: Tick, surface: Surf
   claim lamp_light(lamp, tick, surface, cell) == 0
 }
 
-// Of two plans that differ by one flash, one has more light by just that flash, once it has fired.
-pub proof fn a_flash_counts_once(plain: Scene, flashed: Scene, flash: Flash, end: End, cell: Cell) {
-  require identical(flashed, Scene {
-    ..plain,
-    plan: Plan { ..plain.plan, flashes: flashed.plan.flashes },
-  })
+spec fn differ_only_in_flashes(one: Scene, other: Scene) -> Bool {
+  identical(one, Scene { ..other, plan: Plan { ..other.plan, flashes: one.plan.flashes } })
+}
 
-  require flashed.plan.flashes == plain.plan.flashes + [flash]
+// Take any one flash out of a plan, and the film loses just that flash's light, if it was caught.
+pub proof fn a_flash_counts_once(flashed: Scene, plain: Scene, index: Size, end: End, cell: Cell) {
+  require differ_only_in_flashes(flashed, plain), index < flashed.plan.flashes.size
+  require plain.plan.flashes == flashed.plan.flashes.without(index)
 
+  spec flash = flashed.plan.flashes[index]
   spec is_caught = flash.at < end and plain.plan.is_exposing(flash.at)
   spec extra = if is_caught { sent(:flash(flash), plain.surface(flash.at), cell) } else { 0 }
   claim gathered(flashed, end, cell) == gathered(plain, end, cell) + extra
+}
+
+// Flashes are listed as they were added, which needn't be the order in which they fire.
+pub proof fn the_order_of_flashes_is_ignored(one: Scene, other: Scene, end: End, cell: Cell) {
+  require differ_only_in_flashes(one, other), is_permutation(one.plan.flashes, other.plan.flashes)
+
+  claim gathered(one, end, cell) == gathered(other, end, cell)
 }
