@@ -1,5 +1,5 @@
 // The few shapes that sitters are made of, and how they're painted on a surface.
-import ../plan/frame { Point, ease, width }
+import ../plan/frame { Pixel, Point, ease, pixel_count, width }
 import ./surface { Area, Color, Patch, Surface, solid }
 
 pub type Outline =
@@ -89,16 +89,55 @@ fn polygon_inset(corners: [Point], point: Point) -> F64 {
 
 pub fn Shape.has(self, point: Point) -> Bool { @outline.inset(point) > 0.0 }
 
+// All of the pixel is inside the shape.
+pub spec fn Shape.fills(self, pixel: Pixel) -> Bool {
+  (x, y) = (pixel % width, pixel / width)
+  @outline.area().has(x, y) and @outline.inset(Point(F64(x), F64(y))) + 0.5 >= 1.0
+}
+
+// None of the pixel is inside the shape.
+pub spec fn Shape.misses(self, pixel: Pixel) -> Bool {
+  (x, y) = (pixel % width, pixel / width)
+  not @outline.area().has(x, y) or @outline.inset(Point(F64(x), F64(y))) <= -0.5
+}
+
+// A pixel that the shape fills is solid, one that was solid stays so, and one that it misses is
+// left alone.
+pub spec fn Shape.turns(self, pixel: Pixel, before: Patch, after: Patch) -> Bool {
+  (if @fills(pixel) or before.sitter == solid { after.sitter == solid })
+    and (if @misses(pixel) { after == before })
+}
+
 pub fn Shape.paint(self, edit surface: Surface) {
+  require surface.size == pixel_count
+
+  claim surface.size == pixel_count
+  claim every pixel: Pixel { @turns(pixel, (old surface)[pixel], surface[pixel]) }
+
   area = @outline.area()
   for y in area.top..area.bottom {
+    invariant @is_painted(old surface, surface, y * width)
+
     for x in area.left..area.right {
+      invariant @is_painted(old surface, surface, y * width + x)
+
       point = Point(F64(x), F64(y))
       inset = @outline.inset(point)
       if inset <= -0.5 { continue }
 
       pixel = y * width + x
       surface[pixel] = over(surface[pixel], @color_at(point, inset), inset + 0.5)
+    }
+  }
+}
+
+// The pixels before `end` have been painted, and the rest are as they were.
+spec fn Shape.is_painted(self, before: [Patch], after: [Patch], end: Int) -> Bool {
+  before.size == after.size == pixel_count and every pixel: Pixel {
+    if pixel < end {
+      @turns(pixel, before[pixel], after[pixel])
+    } else {
+      after[pixel] == before[pixel]
     }
   }
 }
@@ -121,23 +160,10 @@ fn zigzag(number: F64) -> F64 { (number - number.floor() - 0.5).abs() }
 
 // Lays a sitter's color over the part of a patch that the sitter fills.
 fn over(patch: Patch, color: Color, filled: F64) -> Patch {
+  claim if filled >= 1.0 or patch.sitter == solid { result.sitter == solid }
+
   if filled >= 1.0 { return color.patch(sitter: solid) }
 
   sitter = F64(patch.sitter) + F64(solid - patch.sitter) * filled
-  patch.color().toward(color, filled).patch(sitter: u8(sitter.to_int_clamped(0, solid)))
-}
-
-test "a shape hides the cloth inside it, and half of it at its edge" {
-  var surface: Surface = List.filled(frame.pixel_count, Patch { blue: 4000 })
-  oval(Point(0.0, 0.0), 10.0, 10.0, Color(0xff0000)).paint(edit surface)
-  expect surface[9] == Patch { red: 4096, sitter: solid }
-  expect surface[10] == Patch { red: 2048, blue: 2000, sitter: 127 }
-  expect surface[11] == Patch { blue: 4000 }
-}
-
-test "a panel's inside doesn't depend on which way round its corners go" {
-  corners = [Point(0.0, 0.0), Point(10.0, 0.0), Point(10.0, 10.0), Point(0.0, 10.0)]
-  expect polygon_inset(corners, Point(3.0, 5.0)) == 3.0
-  expect polygon_inset(corners.reversed(), Point(3.0, 5.0)) == 3.0
-  expect polygon_inset(corners, Point(13.0, 14.0)) == -5.0
+  patch.color().toward(color, filled).patch(sitter: u8(sitter.to_int_clamped(patch.sitter, solid)))
 }

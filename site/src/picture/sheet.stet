@@ -1,9 +1,7 @@
 // A running total of light for each pixel.
-import ../plan/frame { pixel_count, width }
+import ../plan/frame { Pixel, pixel_count, width }
 import ./light { Channel, Light, Source }
 import ./surface { Surface }
-
-pub type Pixel = Int where 0 <= it < pixel_count
 
 // One of the numbers on a sheet.
 pub data Cell { pixel: Pixel, channel: Channel }

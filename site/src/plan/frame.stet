@@ -4,6 +4,9 @@ pub const width = 720
 pub const height = 540
 pub const pixel_count = width * height
 
+// Pixels are numbered row by row.
+pub type Pixel = Int where 0 <= it < pixel_count
+
 // A sitter who is this far past an edge is wholly out of the picture.
 pub const wings = 200
 
