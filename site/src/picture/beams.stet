@@ -3,6 +3,7 @@
 import ../plan/frame { Point, ease }
 import ../plan/lamp { Fitting, Lamp }
 import ../plan/plan { Flash }
+import ../plan/ticks { Tick }
 import ./surface { Area, Color }
 
 const flash_height = 230.0
@@ -36,7 +37,9 @@ pub data Stroke {
 }
 
 // It's none while the lamp is off.
-pub fn stroke_of(lamp: Lamp, tick: Int) -> Stroke? {
+pub fn stroke_of(lamp: Lamp, tick: Tick) -> Stroke? {
+  claim never panics
+
   if lamp.glow(tick) == :off { return none }
 
   // A lamp at rest is given a very short stroke, which has a direction and piles its light up.

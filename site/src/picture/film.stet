@@ -16,7 +16,11 @@ pub type End = Int where 0 <= it <= last_tick + 1
 // A plan, and the cloth that has been hung for it.
 pub data Scene { plan: Plan, backdrop: Surface } where backdrop.size == pixel_count
 
-pub fn Scene.surface(self, tick: Int) -> Surface { staged(@backdrop, @plan.stances(tick)) }
+pub fn Scene.surface(self, tick: Int) -> Surface {
+  claim never panics
+
+  staged(@backdrop, @plan.stances(tick))
+}
 
 // At 10, the room makes a full exposure in about five seconds.
 pub fn room_strength(level: RoomLight) -> u16 { u16(6 * level * level) }

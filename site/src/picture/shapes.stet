@@ -2,10 +2,12 @@
 import ../plan/frame { Pixel, Point, ease, pixel_count, width }
 import ./surface { Area, Color, Patch, Surface, solid }
 
+pub type Corners = List<Point> where it.size >= 3
+
 pub type Outline =
   | oval(middle: Point, radii: Point)
   | rod(from: Point, to: Point, from_radius: F64, to_radius: F64)
-  | panel(corners: List<Point>, rounding: F64)
+  | panel(corners: Corners, rounding: F64)
 
 // `depth` is how far in from the edge the shading reaches, in pixels. It's 0 for a flat shape.
 // A shape that's made of printed fabric has folds, which fan out from where it `hangs_from`.
@@ -24,7 +26,7 @@ pub fn line(from: Point, to: Point, radius: F64, color: Color) -> Shape {
 }
 
 // A polygon that's grown by `rounding` on every side.
-pub fn panel(corners: [Point], rounding: F64, color: Color) -> Shape {
+pub fn panel(take corners: Corners, rounding: F64, color: Color) -> Shape {
   Shape { outline: :panel(corners, rounding), color }
 }
 
@@ -69,7 +71,7 @@ fn nearest_part(from: Point, to: Point, point: Point) -> F64 {
   if along <= 0.0 { 0.0 } else if along >= whole { 1.0 } else { along / whole }
 }
 
-fn polygon_inset(corners: [Point], point: Point) -> F64 {
+fn polygon_inset(corners: Corners, point: Point) -> F64 {
   var least_square = F64.infinity(), is_inside = false, from = corners[corners.size - 1]
   for to in corners {
     gap = point - from.toward(to, nearest_part(from, to, point))
