@@ -68,6 +68,35 @@ test "a lamp behind is hidden where the sitter is then, and not where she goes l
   expect red_at(in_front, 200, 300) > 0
 }
 
+// She walks from 200 to 500 in the first hundred ticks. The shutter is open for just one tick,
+// when a flash fires and a lamp is held behind her way.
+fn passing(tick: Int, lamp_x: Int) -> Plan {
+  var moves = Track(0, Move { mark: Mark { x: 200, pose: :standing } })
+  moves.set(100, Move { mark: Mark { x: 500, pose: :standing }, travel: 100 })
+  Plan {
+    shutter: Span { from: tick, to: tick + 1 },
+    flashes: [Flash { at: tick }],
+    sitters: [Sitter { ..walker(), moves }],
+    lamps: [Lamp { gel: :gold, path: Track(0, Spot { x: lamp_x, y: 124, glow: :behind }) }],
+  }
+}
+
+test "a sitter on the move hides the cloth and a lamp, from her first step to her last" {
+  (tick, x) = each((1, 200), (25, 247), (50, 350), (81, 472), (99, 500), (100, 500))
+  plan = passing(tick, x)
+  (lit, unlit) = (film_of(plan, 200).sheet, film_of(Plan { ..plan, lamps: [] }, 200).sheet)
+  nose = 124 * width + x
+  for face in [nose - 28, nose, nose + 28] {
+    expect lit.pixels[face] == unlit.pixels[face]
+    expect lit.pixels[face].red > 0 and lit.pixels[face].cloth == 0
+  }
+
+  for beside in [nose - 40, nose + 40] {
+    expect lit.pixels[beside].red > unlit.pixels[beside].red
+    expect unlit.pixels[beside].cloth == unlit.pixels[beside].total()
+  }
+}
+
 test "scrubbing to and fro ends with the same film as going straight there" {
   lit = Plan { ..dark, room_light: 4, flashes: [Flash { at: 12 }, Flash { at: 32 }] }
   plan = Plan { ..lit, sitters: [walker()], lamps: [crossing(:behind)] }

@@ -1,10 +1,17 @@
 // The brief's rules, stated about `gathered`, which every film is proved to hold.
+import ../plan/frame { Pixel }
+import ../plan/lamp { Lamp }
 import ../plan/plan { Flash, Plan }
 import ../plan/ticks { Tick }
 import ./film { End, Scene, gathered, lamp_light }
-import ../plan/lamp { Lamp }
+import ./light { Source }
 import ./sheet { Cell, sent }
+import ./stage { fills }
 import ./surface { Surface, solid }
+
+part proofs/promises
+
+pub proof fn the_film_starts_black(scene: Scene, cell: Cell) { claim gathered(scene, 0, cell) == 0 }
 
 pub proof fn nothing_gets_past_the_shutter_or_a_cover(scene: Scene, tick: Tick, cell: Cell) {
   require not scene.plan.shutter.has(tick) or any cover in scene.plan.covers { cover.has(tick) }
@@ -18,10 +25,64 @@ pub proof fn light_is_never_taken_away(scene: Scene, earlier: End, later: End, c
   claim gathered(scene, earlier, cell) <= gathered(scene, later, cell)
 }
 
-pub proof fn a_hidden_lamp_leaves_no_trail(lamp: Lamp, tick: Tick, surface: Surface, cell: Cell) {
-  require lamp.glow(tick) == :behind, surface[cell.pixel].sitter == solid
+// One of the sitters fills the pixel at this moment, whether holding a pose or on the move.
+spec fn is_filled(plan: Plan, tick: Int, pixel: Pixel) -> Bool {
+  any sitter in plan.sitters { fills(sitter.stance(tick), pixel) }
+}
 
-  claim lamp_light(lamp, tick, surface, cell) == 0
+// The lens can't see a lamp at this pixel and moment.
+spec fn is_hidden(plan: Plan, lamp: Lamp, tick: Int, pixel: Pixel) -> Bool {
+  not plan.is_exposing(tick)
+    or lamp.glow(tick) == :off
+    or (lamp.glow(tick) == :behind and is_filled(plan, tick, pixel))
+}
+
+// What the film gains between two moments.
+spec fn gained(scene: Scene, from: Int, to: Int, cell: Cell) -> Int {
+  gathered(scene, to, cell) - gathered(scene, from, cell)
+}
+
+// Two scenes are the same, but for one lamp.
+spec fn lacks_lamp(unlit: Scene, lit: Scene, row: Size) -> Bool {
+  identical(lit, Scene { ..unlit, plan: Plan { ..unlit.plan, lamps: lit.plan.lamps } })
+    and row < lit.plan.lamps.size
+    and unlit.plan.lamps == lit.plan.lamps.without(row)
+}
+
+// For as long as a lamp is hidden at a pixel, the film there gains just what it would if the lamp
+// weren't in the plan.
+pub proof fn a_hidden_lamp_leaves_no_trail(
+  lit: Scene,
+  unlit: Scene,
+  row: Size,
+  from: End,
+  to: End,
+  cell: Cell,
+) {
+  require lacks_lamp(unlit, lit, row), from <= to
+  require every tick in from..to { is_hidden(lit.plan, lit.plan.lamps[row], tick, cell.pixel) }
+
+  claim gained(lit, from, to, cell) == gained(unlit, from, to, cell)
+
+  if from < to {
+    a_hidden_lamp_leaves_no_trail(lit, unlit, row, from, to - 1, cell)
+    a_lamp_adds_nothing_while_hidden(lit, unlit, row, to - 1, cell)
+  }
+}
+
+// The cloth can only ghost through a sitter by light that fell while nobody was there.
+pub proof fn a_sitter_hides_the_cloth(scene: Scene, from: End, to: End, pixel: Pixel) {
+  require from <= to
+  require every tick in from..to {
+    if scene.plan.is_exposing(tick) { is_filled(scene.plan, tick, pixel) }
+  }
+
+  claim gained(scene, from, to, Cell { pixel, channel: :cloth }) == 0
+
+  if from < to {
+    a_sitter_hides_the_cloth(scene, from, to - 1, pixel)
+    the_cloth_adds_nothing_while_hidden(scene, to - 1, pixel)
+  }
 }
 
 spec fn differ_only_in_flashes(one: Scene, other: Scene) -> Bool {
