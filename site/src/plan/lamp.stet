@@ -33,6 +33,11 @@ pub fn Spot.point(self) -> Point { Point(F64(@x), F64(@y)) }
 
 // A lamp is off until its first key.
 pub fn Lamp.glow(self, tick: Int) -> Glow {
+  claim if tick < @path.keys[0].at { result == :off }
+  claim every i, key in @path.keys {
+    if @path.is_in_force(i, tick) { result == key.value.glow }
+  }
+
   index = @path.reached(tick) else return :off
   @path.keys[index].value.glow
 }

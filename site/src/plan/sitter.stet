@@ -47,6 +47,8 @@ pub data Stance { outfit: Outfit, dye: Dye, from: Mark, to: Mark, percent: Int }
 
 pub fn Stance.is_moving(self) -> Bool { @from != @to }
 
+pub spec fn Stance.holds(self, mark: Mark) -> Bool { @from == mark and @to == mark }
+
 pub fn Stance.nearest_mark(self) -> Mark {
   if @percent < 50 { @from } else { @to }
 }
@@ -64,6 +66,26 @@ pub fn Sitter.journey(self, index: Int) -> Span? {
 }
 
 pub fn Sitter.stance(self, tick: Int) -> Stance {
+  spec keys = @moves.keys
+  claim result.outfit == @outfit and result.dye == @dye and 0 <= result.percent < 100
+
+  // A sitter is on the first mark from the start, and stays on the last.
+  claim if tick <= keys[0].at { result.holds(keys[0].value.mark) }
+  claim if tick >= @moves.end() { result.holds(keys[keys.size - 1].value.mark) }
+
+  // In between, they wait on a mark until it's time to leave, and reach the next at its moment.
+  claim every i in 1..keys.size {
+    (last, next) = (keys[i - 1], keys[i])
+    leaves = max(last.at, next.at - next.value.travel)
+    if last.at <= tick <= leaves {
+      result.holds(last.value.mark)
+    } else if leaves < tick < next.at {
+      (result.from, result.to) == (last.value.mark, next.value.mark)
+        and (result.from == result.to
+          or result.percent == 100 * (tick - leaves) / (next.at - leaves))
+    }
+  }
+
   index = @moves.reached(tick) else 0
   mark = @moves.keys[index].value.mark
   still = Stance { outfit: @outfit, dye: @dye, from: mark, to: mark, percent: 0 }

@@ -11,8 +11,20 @@ pub fn Track.new<T>(at: Tick, take value: T) -> Track<T> {
   Track { keys: [Keyframe { at, value }] }
 }
 
+// A key is in force from its own moment until the next key's.
+pub spec fn Track.is_in_force(self, index: Int, tick: Int) -> Bool {
+  0 <= index < @keys.size
+    and @keys[index].at <= tick
+    and (index + 1 == @keys.size or tick < @keys[index + 1].at)
+}
+
 // The position of the latest key that has been reached, or none before the first.
-pub fn Track.reached(self, tick: Int) -> Size? { @keys.find_last_where(key => key.at <= tick) }
+pub fn Track.reached(self, tick: Int) -> Size? {
+  claim (result is none) == (tick < @keys[0].at)
+  claim every index in 0..@keys.size { (result == index) == @is_in_force(index, tick) }
+
+  @keys.find_last_where(key => key.at <= tick)
+}
 
 // Adds a key, or replaces the one at that moment, and returns its position.
 pub fn Track.set(edit self, at: Tick, take value: T) -> ignorable Int {
