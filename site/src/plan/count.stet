@@ -76,7 +76,7 @@ fn sitter_call(sitter: Sitter, tick: Int) -> Text? {
 // Left and right are the sitter's own, which are the opposite of the camera's.
 fn directions(from: Mark, to: Mark) -> Text {
   side = if to.x > from.x { "your left" } else { "your right" }
-  if to.x != from.x and not 0 <= to.x <= width { return "leave to {side}" }
+  if to.x > max(from.x, width) or to.x < min(from.x, 0) { return "leave to {side}" }
 
   var parts = List<Text>()
   if to.x != from.x { parts.push(side) }

@@ -1,6 +1,9 @@
 import ./examples { Example }
+import ./lamp { Gel, Lamp, Spot }
 import ./plan { Flash }
+import ./sitter { Facing, Move, Pose }
 import ./ticks { Span, to_seconds }
+import ./track { Track }
 
 fn script(plan: Plan) -> List<Text> {
   count_for(plan).map(line => "{to_seconds(line.at)} {line.words}")
@@ -18,6 +21,11 @@ test "the first example's count" {
 
 test "a sitter who goes out of the frame is told to leave" {
   expect script(Example.visitor.plan()).has("9 Madou, leave to your left.")
+}
+
+test "a sitter who comes nearer in the wings isn't told to leave across the picture" {
+  (from, to, call) = each((-200, -50, "your left"), (920, 800, "your right"))
+  expect directions(Mark { x: from, pose: :standing }, Mark { x: to, pose: :standing }) == call
 }
 
 type Early = Int where 0 <= it <= 12
@@ -49,4 +57,162 @@ test "a crew that does just as it's told catches the flashes that the preview do
 
   expect not is_open
   expect caught == flashes.filter(at => plan.is_exposing(at)).map(at => Int(at)).sorted()
+}
+
+// The calls to sitters and lamps at one moment, without their full stops.
+fn heard_on_stage(count: [Line], tick: Int) -> List<Text> {
+  count
+    .filter(line => line.at == tick and line.is_call)
+    .flat_map(line => line.words.split('.').map(call => "{call.trim()}"))
+    .filter(call => call is not "" | "Open")
+}
+
+// What follows a name, in each call that begins with it.
+fn said_to(name: Str, calls: [Text]) -> List<Text> {
+  calls.filter_map(call => "{try call.strip_prefix(name)}")
+}
+
+// What whoever carries a lamp does with it. It's none if the call makes no sense just then.
+table carry_out(glow: Glow, call: Str) -> Glow? {
+  :off              | "on"         => :front
+  :off              | "on, behind" => :behind
+  :front            | "behind"     => :behind
+  :behind           | "in front"   => :front
+  :front or :behind | "off"        => :off
+  _                 | _            => none
+}
+
+fn lamp_with(gel: Gel, keys: [(Early, Glow)]) -> Lamp {
+  var path = Track(12, Spot { x: 0, y: 0 })
+  for (at, glow) in keys { path.set(at, Spot { x: 0, y: 0, glow }) }
+  Lamp { gel, path }
+}
+
+test "a crew that does just as it's told has every lamp lit as the preview does" (
+  opens: Early,
+  paths: [List<(Early, Glow)>; 8],
+) {
+  gels: List<Gel> = [:gold, :rose, :gold, :teal, :violet, :green, :white, :gold]
+  names = ["Gold", "Rose", "Gold 2", "Teal", "Violet", "Green", "White", "Gold 3"]
+  lamps = List.filled_by(8, row => lamp_with(gels[row], paths[row]))
+  count = count_for(Plan { shutter: Span { from: opens, to: 14 }, lamps })
+
+  var glows = List.filled(8, Glow.off)
+  for tick in 0..14 {
+    calls = heard_on_stage(count, tick)
+    var obeyed = 0
+    for row, name in names {
+      // "Gold 2 on" isn't for Gold.
+      for call in said_to("{name} ", calls).filter(words => not words[0].is_digit()) {
+        glows[row] = carry_out(glows[row], call) else panic("{name} can't follow “{call}”")
+        obeyed += 1
+      }
+    }
+
+    expect obeyed == calls.size
+    expect glows == lamps.map(lamp => lamp.glow(tick))
+  }
+}
+
+const stage_places = [-200, -50, 0, 300, 305, 720, 800, 920]
+type Place = Int where 0 <= it < 8
+data Key { at: Early, place: Place, pose: Pose, facing: Facing, slowness: Early }
+
+fn sitter_with(name: Str, keys: [Key]) -> Sitter {
+  var moves = Track(6, Move { mark: Mark { x: 300, pose: :standing } })
+  for key in keys {
+    mark = Mark { x: stage_places[key.place], pose: key.pose, facing: key.facing }
+    moves.set(key.at, Move { mark, travel: key.slowness + 1 })
+  }
+
+  Sitter { name, outfit: :boubou, dye: :white, moves }
+}
+
+// What a sitter makes of a call. They face the camera, so their left is toward a greater x.
+data Errand { heading: Int = 0, pose: Pose, is_leaving: Bool = false }
+
+fn understand(call: Str, pose: Pose) -> Errand {
+  var errand = Errand { pose }
+  for part in call.split_text(", ") {
+    match part {
+      "your left" => errand.heading = 1
+      "your right" => errand.heading = -1
+      "leave to your left" => (errand.heading, errand.is_leaving) = (1, true)
+      "leave to your right" => (errand.heading, errand.is_leaving) = (-1, true)
+      "sit" => errand.pose = :seated
+      "chin on hand" => errand.pose = :thinking
+      "stand" => errand.pose = :standing
+      "hands on hips" => errand.pose = :proud
+      "hand out" => errand.pose = :offering
+      "arms up" => errand.pose = :rejoicing
+      "dance" => errand.pose = :dancing
+      "turn" => {}
+      else => panic("a sitter can't follow “{call}”")
+    }
+  }
+
+  errand
+}
+
+fn expect_to_lead(call: Str, from: Mark, to: Mark) {
+  errand = understand(call, from.pose)
+  expect errand.heading == (to.x - from.x).clamp(-1, 1)
+
+  // Someone who's told to leave keeps walking until they're past the edge that's ahead of them.
+  expect errand.is_leaving
+    == ((errand.heading == 1 and to.x > 720) or (errand.heading == -1 and to.x < 0))
+  expect errand.is_leaving or errand.pose == to.pose
+}
+
+test "sitters who do just as they're told go where the preview has them, at the same moments" (
+  opens: Early,
+  keys: [List<Key>; 4],
+) {
+  names = ["Awa", "Madou", "Fanta", "Sékou"]
+  sitters = List.filled_by(4, row => sitter_with(names[row], keys[row]))
+  count = count_for(Plan { shutter: Span { from: opens, to: 14 }, sitters })
+  for tick in 0..14 {
+    for sitter in sitters {
+      calls = said_to("{sitter.name}, ", heard_on_stage(count, tick))
+      (last, now, next) = (sitter.stance(tick - 1), sitter.stance(tick), sitter.stance(tick + 1))
+      if now.is_moving() or last == now == next {
+        expect calls == []
+      } else if now == next {
+        expect calls == ["hold"]
+      } else {
+        expect calls.size == 1
+        expect_to_lead(calls[0], now.from, next.to)
+      }
+    }
+  }
+}
+
+test "a move between any two places and poses is called so that a sitter can follow it" {
+  marks = stage_places.flat_map(x => Pose.all.map(pose => Mark { x, pose }))
+  for from in marks {
+    for to in marks {
+      expect_to_lead(directions(from, Mark { ..to, facing: :left }), from, to)
+    }
+  }
+}
+
+type WithinTenSeconds = Int where 0 <= it <= 200
+
+test "the count is in order, and says each second unless a call is in its way" (
+  closes: WithinTenSeconds,
+  flashes: List<WithinTenSeconds>,
+) {
+  shutter = Span { from: closes / 3, to: closes + 1 }
+  count = count_for(Plan { shutter, flashes: flashes.map(at => Flash { at }) })
+  for index in 1..count.size { expect count[index - 1].at < count[index].at }
+  expect count.last() == Line { at: shutter.to, words: "Close." }
+
+  // A word takes six ticks to say.
+  calls = count.filter(line => line.is_call)
+  free = List.filled_by(closes / 20 + 1, second => second).filter(second => {
+    not calls.any(call => call.at - 6 < 20 * second < call.at + 6 * call.words.words().list().size)
+  })
+
+  numbers = count.filter(line => not line.is_call).map(line => (line.at, line.words))
+  expect numbers == free.map(second => (20 * second, "{second}"))
 }
