@@ -23,9 +23,7 @@ pub fn Scene.surface(self, tick: Int) -> Surface {
 }
 
 // At 10, the room makes a full exposure in about five seconds.
-pub fn room_strength(level: RoomLight) -> u16 { u16(6 * level * level) }
-
-fn room_source(level: RoomLight) -> Source { :room(room_strength(level)) }
+pub fn room_source(level: RoomLight) -> Source { :room(u16(6 * level * level)) }
 
 // The light on a pixel is each caught flash once, and the room and the lamps at each exposed tick.
 pub spec fn gathered(scene: Scene, end: Int, cell: Cell) -> Int {

@@ -2,17 +2,20 @@
 import ../plan/frame { Point, width }
 import ../plan/plan { Plan }
 import ../plan/sitter { Pose, Stance }
-import ./beams { glow, pool, stroke_of }
+import ../plan/ticks { Tick }
+import ./beams { stroke_of }
 import ./body { shapes_of }
-import ./film { room_strength }
+import ./film { room_source }
 import ./head { face_radii }
-import ./light { Light, full_exposure }
+import ./light { Light, Source, full_exposure }
 import ./sheet { Sheet }
 import ./skeleton { skeleton_of }
-import ./surface { Area }
+import ./surface { Area, Patch, white }
 
-// A face needs this much of a full exposure, in one place, to be made out.
-const least_exposure = 0.08
+// A face needs this percentage of a full exposure, in one place, to be made out. The three colors
+// are taken together.
+const least_percent = 8
+const least_exposure = 3 * white * (full_exposure * least_percent / 100)
 
 // A pixel is marked if the cloth gave it this percentage of its light.
 const marked_percent = 20
@@ -50,7 +53,7 @@ pub fn faces_on(sheet: Sheet, plan: Plan, end: Int) -> List<Face> {
 }
 
 // The light that has fallen on a face in one place, and the pose at its brightest moment.
-data Sighting { middle: Point, pose: Pose, exposure: F64 = 0.0, brightest: F64 = 0.0 }
+data Sighting { middle: Point, pose: Pose, exposure: Int = 0, brightest: Int = 0 }
 
 fn sightings(plan: Plan, row: Int, end: Int) -> List<Sighting> {
   var found = Map<(Int, Int), Sighting>()
@@ -62,7 +65,7 @@ fn sightings(plan: Plan, row: Int, end: Int) -> List<Sighting> {
     if stances[row + 1..].any(nearer => hides(nearer, middle)) { continue }
 
     place = (middle.x.to_int_clamped(), middle.y.to_int_clamped())
-    light = light_on(plan, tick, middle)
+    light = light_on(plan, tick, place.0, place.1)
     edit sighting = found.get_or_insert(place, Sighting { middle, pose })
     sighting.exposure += light
     if light > sighting.brightest { (sighting.brightest, sighting.pose) = (light, pose) }
@@ -73,20 +76,25 @@ fn sightings(plan: Plan, row: Int, end: Int) -> List<Sighting> {
 
 fn hides(stance: Stance, point: Point) -> Bool { shapes_of(stance).any(shape => shape.has(point)) }
 
-// The part of a full exposure that falls on a sitter at this point, in one tick.
-fn light_on(plan: Plan, tick: Int, point: Point) -> F64 {
-  var light = F64(room_strength(plan.room_light)) / F64(full_exposure)
+// The light that falls on a sitter at this pixel, in one tick.
+fn light_on(plan: Plan, tick: Tick, x: Int, y: Int) -> Int {
+  var light = metered(room_source(plan.room_light), x, y)
   for flash in plan.flashes {
-    if flash.at == tick { light += pool(flash, point) }
+    if flash.at == tick { light += metered(:flash(flash), x, y) }
   }
 
   for lamp in plan.lamps {
     if stroke_of(lamp, tick) is some(stroke) and not stroke.is_behind {
-      light += glow(stroke.distance(point))
+      light += metered(:lamp(stroke), x, y)
     }
   }
 
   light
+}
+
+// What a white cloth there would send to the film. That leaves out a lamp's own trail.
+fn metered(source: Source, x: Int, y: Int) -> Int {
+  source.shine(Patch { red: white, green: white, blue: white }, x, y).cloth
 }
 
 fn face_pixels(middle: Point) -> List<Int> {

@@ -1,9 +1,12 @@
 import ../plan/frame { pixel_count }
+import ../plan/lamp { Brightness, Gel, Glow, Lamp, Spot }
 import ../plan/plan { Flash }
 import ../plan/sitter { Mark, Move, Sitter }
 import ../plan/ticks { Span }
 import ../plan/track { Track }
-import ./surface { Patch, Surface, solid }
+import ./film { Film, Scene }
+import ./light { full_light }
+import ./surface { Patch, Surface, solid, white }
 
 // Awa stands on the right for a flash at 10, and sits on the left for one at 90.
 fn two_places() -> Plan {
@@ -59,4 +62,73 @@ test "one part of cloth to three of sitter is a quarter, and is marked inside th
   var screen = List.filled(4 * pixel_count, u8(0))
   mark_ghosts(edit screen, sheet, [Face { name: "", pose: :seated, middle, cloth_percent: 25 }])
   expect screen[4 * (100 * width + 125)] == 111 and screen[4 * (100 * width + 135)] == 0
+}
+
+// Awa stands still in the dark, with the middle of her face at 124 down.
+fn standing_at(x: Int) -> Plan {
+  moves = Track(0, Move { mark: Mark { x, pose: :standing } })
+  sitter = Sitter { name: "Awa", outfit: :boubou, dye: :white, moves }
+  Plan { shutter: Span { from: 0, to: 1200 }, sitters: [sitter] }
+}
+
+// How many ticks go by before a face is listed.
+fn wait_for_face(plan: Plan) -> Int {
+  List.filled_by(1201, end => end).partition_point(end => seen(plan, end).is_empty())
+}
+
+test "a face is listed at the very tick that brings it to 8% of a full exposure" {
+  // The dimmest room gives 6 parts in 65,536 at each tick, so 8% takes 873.8 ticks.
+  plan = Plan { ..standing_at(360), room_light: 1 }
+  expect seen(plan, 873) == [] and seen(plan, 874) == ["Awa standing"]
+  expect wait_for_face(Plan { ..plan, covers: [Span { from: 100, to: 150 }] }) == 924
+}
+
+test "flashes that only bounce onto a face add up to list it" {
+  // A fortieth of each gets there, which makes 7.975%, just 8% or 8.025%.
+  (power, faces) = each((119, 0), (120, 1), (121, 1))
+  flashes = [Flash { at: 5, power: 200, aim: -200 }, Flash { at: 9, power, aim: -200 }]
+  expect seen(Plan { ..standing_at(360), flashes }, 10).size == faces
+}
+
+test "light that falls on a face in two places doesn't add up" {
+  // Each flash gives the face 5%.
+  flashes = [10, 90].map(at => Flash { at, power: 200, aim: -200 })
+  expect seen(Plan { ..two_places(), flashes }, 100) == []
+  expect seen(Plan { ..standing_at(550), flashes }, 100) == ["Awa standing"]
+}
+
+fn beside_face(gel: Gel, brightness: Brightness, glow: Glow) -> Plan {
+  lamp = Lamp { gel, brightness, path: Track(0, Spot { x: 340, y: 124, glow }) }
+  Plan { ..standing_at(360), lamps: [lamp] }
+}
+
+test "a lamp lists a face just when a white card in its place would have had 8% on the film" {
+  (gel, brightness) = (each(Gel.white, Gel.violet), each(1, 5, 10))
+  plan = beside_face(gel, brightness, :front)
+  card: Surface = List.filled(pixel_count, Patch { red: white, green: white, blue: white })
+  var film = Film(Scene { plan: Plan { ..plan, sitters: [] }, backdrop: card })
+  listed = wait_for_face(plan)
+  for end in [listed - 1, listed] {
+    film.seek(end)
+    reflected = film.sheet.pixels[124 * width + 360].cloth
+    expect (100 * reflected >= 8 * 3 * full_light) == (end == listed)
+  }
+}
+
+test "a lamp behind doesn't light a face" {
+  expect seen(beside_face(:white, 10, :behind), 1200) == []
+}
+
+test "a face is listed only if its middle is in the frame" {
+  (x, faces) = each((-5, 0), (0, 1), (720, 1), (725, 0))
+  expect seen(Plan { ..standing_at(x), room_light: 10 }, 100).size == faces
+}
+
+test verdict {
+  0   => :clear
+  4   => :clear
+  5   => :faint
+  14  => :faint
+  15  => :strong
+  100 => :strong
 }
