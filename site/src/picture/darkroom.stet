@@ -1,13 +1,14 @@
 // Makes the page's two pictures. This module runs as Wasm, in workers.
+import ../plan/frame { Pixel, pixel_count }
 import ../plan/plan { Plan }
 import ../plan/ticks { Tick }
 import ./beams { stroke_of }
 import ./cloth { backdrop }
-import ./film { End, Film, Scene }
+import ./film { End, Film, Scene, gathered }
 import ./ghosts { Face, faces_on, mark_ghosts }
 import ./light { full_exposure }
-import ./sheet { Sheet }
-import ./tone { screen_pixels }
+import ./sheet { Cell, Sheet }
+import ./tone { screen_pixels, shade_for }
 
 // The real room is nearly dark. It's shown under a light that never reaches the film.
 const working_light = u16(full_exposure / 7)
@@ -20,6 +21,8 @@ const ticks_per_bath = 120
 
 // The film is kept between pictures, so moving the playhead only costs the ticks that it passes.
 pub unique type Darkroom { film: Film }
+  // The cloth is kept between plans too, and is never an earlier plan's.
+  claim @film.scene.backdrop == backdrop(@film.scene.plan.cloth)
 
 export fn open_darkroom(plan: Plan) -> Darkroom {
   Darkroom { film: Film(Scene { plan, backdrop: backdrop(plan.cloth) }) }
@@ -46,9 +49,21 @@ export fn Darkroom.develop(edit self, plan: Plan, end: End) -> Bool {
   @film.end == end
 }
 
+// Each color of each pixel on a screen is the shade of the light that's been gathered there.
+pub spec fn shows(screen: [u8], scene: Scene, end: End) -> Bool {
+  screen.size == 4 * pixel_count and every pixel: Pixel {
+    screen[4 * pixel] == shade_for(gathered(scene, end, Cell { pixel, channel: :red }))
+      and screen[4 * pixel + 1] == shade_for(gathered(scene, end, Cell { pixel, channel: :green }))
+      and screen[4 * pixel + 2] == shade_for(gathered(scene, end, Cell { pixel, channel: :blue }))
+      and screen[4 * pixel + 3] == 255
+  }
+}
+
 pub data Print { pixels: List<u8>, faces: List<Face> }
 
 export fn Darkroom.print(self, marks_ghosts: Bool) -> Print {
+  claim marks_ghosts or shows(result.pixels, @film.scene, @film.end)
+
   faces = faces_on(@film.sheet, @film.scene.plan, @film.end)
   var pixels = screen_pixels(@film.sheet)
   if marks_ghosts { mark_ghosts(edit pixels, @film.sheet, faces) }
@@ -56,6 +71,8 @@ export fn Darkroom.print(self, marks_ghosts: Bool) -> Print {
 }
 
 export fn finished_photograph(plan: Plan) -> List<u8> {
+  claim shows(result, Scene { plan, backdrop: backdrop(plan.cloth) }, plan.shutter.to)
+
   var darkroom = open_darkroom(plan)
   darkroom.film.seek(plan.shutter.to)
   screen_pixels(darkroom.film.sheet)

@@ -3,11 +3,13 @@ import ../plan/frame { Pixel }
 import ../plan/lamp { Lamp }
 import ../plan/plan { Flash, Plan }
 import ../plan/ticks { Tick }
+import ./darkroom { shows }
 import ./film { End, Scene, gathered, lamp_light }
-import ./light { Source }
+import ./light { Channel, Source }
 import ./sheet { Cell, sent }
 import ./stage { fills }
 import ./surface { Surface, solid }
+import ./tone { more_light_is_never_darker, shade_for }
 
 part proofs/promises
 
@@ -23,6 +25,28 @@ pub proof fn light_is_never_taken_away(scene: Scene, earlier: End, later: End, c
   require earlier <= later
 
   claim gathered(scene, earlier, cell) <= gathered(scene, later, cell)
+}
+
+pub proof fn the_photograph_never_darkens(
+  scene: Scene,
+  earlier: End,
+  later: End,
+  before: [u8],
+  after: [u8],
+  pixel: Pixel,
+) {
+  require earlier <= later, shows(before, scene, earlier), shows(after, scene, later)
+
+  claim every byte in 4 * pixel..4 * pixel + 4 { before[byte] <= after[byte] }
+
+  prove every channel: Channel {
+    cell = Cell { pixel, channel }
+    shade_for(gathered(scene, earlier, cell)) <= shade_for(gathered(scene, later, cell))
+  } by {
+    spec cell = Cell { pixel, channel }
+    light_is_never_taken_away(scene, earlier, later, cell)
+    more_light_is_never_darker(gathered(scene, earlier, cell), gathered(scene, later, cell))
+  }
 }
 
 // One of the sitters fills the pixel at this moment, whether holding a pose or on the move.
