@@ -1,5 +1,5 @@
 // How much light one source sends to the lens from one pixel.
-import ../plan/frame { Point }
+import ../plan/frame { Point, height, width }
 import ../plan/plan { Flash }
 import ./beams { Stroke, glow, glow_radius, pool }
 import ./surface { Area, Color, Patch, solid, white, whole_frame }
@@ -29,6 +29,8 @@ pub fn Light.total(self) -> Int { @red + @green + @blue }
 pub type Source = room(u16) | flash(Flash) | lamp(Stroke)
 
 pub fn Source.reach(self) -> Area {
+  claim self is :lamp(_) or (result.has(0, 0) and result.has(width - 1, height - 1))
+
   if self is :lamp(stroke) { stroke.reach() } else { whole_frame }
 }
 
