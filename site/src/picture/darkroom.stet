@@ -41,6 +41,11 @@ fn Darkroom.load(edit self, plan: Plan) {
 export fn Darkroom.develop(edit self, plan: Plan, end: End) -> Bool {
   claim @film.scene.plan == plan and result == (@film.end == end)
 
+  // Each call gets nearer, so a caller who keeps asking isn't left waiting.
+  claim if old @film.scene.plan == plan {
+    result or (@film.end - end).abs() < (old @film.end - end).abs()
+  }
+
   @load(plan)
 
   // A moment near the start is quicker to reach on a fresh film.

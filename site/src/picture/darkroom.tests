@@ -1,4 +1,10 @@
 import ../plan/examples { Example }
+import ../plan/frame { width }
+import ../plan/lamp { Glow, Lamp, Spot }
+import ../plan/plan { Cloth, Flash }
+import ../plan/sitter { Mark, Move, Sitter }
+import ../plan/ticks { Span }
+import ../plan/track { Track }
 
 fn printed_at(edit darkroom: Darkroom, plan: Plan, end: End) -> List<u8> {
   while not darkroom.develop(plan, end) {}
@@ -29,4 +35,47 @@ test "a darkroom that has had other plans and moments makes the same print as a 
   for end in [270, 100, 60] { _ = printed_at(edit darkroom, plan, end) }
   is_same = printed_at(edit darkroom, plan, 400) == finished_photograph(plan)
   expect is_same
+}
+
+// Madou stands with the middle of his face at (360, 124).
+fn portrait() -> Plan {
+  moves = Track(0, Move { mark: Mark { x: 360, pose: :standing } })
+  Plan {
+    shutter: Span { from: 10, to: 20 },
+    flashes: [Flash { at: 15 }],
+    sitters: [Sitter { name: "Madou", outfit: :suit, dye: :white, moves }],
+  }
+}
+
+fn red_at_face_height(screen: [u8], x: Int) -> u8 { screen[4 * (124 * width + x)] }
+
+test "each cloth is hung in its turn, and none shows in a face that holds still" {
+  set_time_limit(2m)
+  var darkroom = open_darkroom(portrait()), prints = List<List<u8>>()
+  for cloth in Cloth.all {
+    print = printed_at(edit darkroom, Plan { ..portrait(), cloth }, 20)
+    is_new = not prints.has(print)
+    expect is_new
+    expect darkroom.print(false).faces.map(face => face.cloth_percent) == [0]
+    prints.push(print)
+  }
+}
+
+test "the room shows a flash that playing has skipped, but not one that it has shown" {
+  var darkroom = open_darkroom(portrait())
+  unlit = red_at_face_height(darkroom.room(portrait(), 0, 0), 360)
+  for (since, tick, is_lit) in [(12, 14, false), (15, 15, true), (14, 17, true), (16, 17, false)] {
+    expect (red_at_face_height(darkroom.room(portrait(), since, tick), 360) > unlit) == is_lit
+  }
+}
+
+test "in the room too, a sitter hides a lamp that's behind" {
+  var darkroom = open_darkroom(portrait())
+  unlit = darkroom.room(portrait(), 0, 0)
+  for glow in Glow.all {
+    lamp = Lamp { gel: :gold, path: Track(0, Spot { x: 380, y: 124, glow }) }
+    lit = darkroom.room(Plan { ..portrait(), lamps: [lamp] }, 0, 0)
+    is_seen = [380, 405].map(x => red_at_face_height(lit, x) > red_at_face_height(unlit, x))
+    expect is_seen == [glow == :front, glow != :off]
+  }
 }
