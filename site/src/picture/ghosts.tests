@@ -49,6 +49,47 @@ test "a face that's behind another sitter doesn't appear" {
   expect seen(plan, 100) == ["Madou standing", "Awa standing"]
 }
 
+test "any later sitter can hide a face, and no earlier one can" {
+  (here, away) = (standing_at(360).sitters[0], standing_at(100).sitters[0])
+  sitters = [here, Sitter { ..away, name: "Madou" }, Sitter { ..here, name: "Fanta" }]
+  plan = Plan { ..standing_at(360), sitters, room_light: 10 }
+  expect seen(plan, 20) == ["Madou standing", "Fanta standing"]
+}
+
+test "a face that stays in one place goes by its pose at the brightest moment" {
+  var plan = Plan { ..standing_at(360), room_light: 1, flashes: [Flash { at: 50 }] }
+  plan.sitters[0].moves.set(50, Move { mark: Mark { x: 360, pose: :proud } })
+  plan.sitters[0].moves.set(90, Move { mark: Mark { x: 360, pose: :rejoicing } })
+  expect seen(plan, 100) == ["Awa proud"]
+}
+
+// Each pixel has had a thousand parts of light, so many of which came off the cloth.
+fn ghosted(cloth_parts: fn(Int, Int) -> u16) -> Sheet {
+  cloth: Surface =
+    List.filled_by(pixel_count, pixel => Patch { blue: cloth_parts(pixel % width, pixel / width) })
+  var sheet = Sheet()
+  sheet.add(:room(1), cloth, 1)
+  sheet.add(:room(1), cloth.map(patch => Patch { red: 1000 - patch.blue, sitter: solid }), 1)
+  sheet
+}
+
+test "a face's share of cloth is taken over all of it, to the nearest percent" {
+  middle = Point(99.5, 99.5)
+  expect cloth_share(ghosted((x, y) => if x < 100 and y < 100 { 1000 } else { 0 }), middle) == 25
+  expect cloth_share(ghosted((_, _) => 44), middle) == 4
+  expect cloth_share(ghosted((_, _) => 45), middle) == 5
+}
+
+test "a pixel is marked if over a fifth of it is cloth, unless its face is clear" {
+  sheet = ghosted((x, _) => if x < 100 { 200 } else { 201 })
+  for (cloth_percent, is_marked) in [(4, false), (5, true)] {
+    var screen = List.filled(4 * pixel_count, u8(0))
+    face = Face { name: "", pose: :seated, middle: Point(100.0, 100.0), cloth_percent }
+    mark_ghosts(edit screen, sheet, [face])
+    expect [99, 100].map(x => screen[4 * (100 * width + x)] > 0) == [false, is_marked]
+  }
+}
+
 test "one part of cloth to three of sitter is a quarter, and is marked inside the face alone" {
   cloth: Surface = List.filled(pixel_count, Patch { blue: 1000 })
   sitter: Surface = List.filled(pixel_count, Patch { red: 1000, sitter: solid })
