@@ -1,4 +1,7 @@
 import ./examples { Example }
+import ./lamp { Gel, Lamp, Spot }
+import ./ticks { Span, Tick }
+import ./track { Track }
 
 test "no example needs a warning" {
   for example in Example.all { expect warnings_for(example.plan()) == [] }
@@ -27,4 +30,30 @@ test "a call that comes too soon after another" {
   var plan = Example.twice_over.plan()
   plan.flashes[0].at = 25
   expect warnings_for(plan) == ["There's no time to say “Open.” before 1.25 s."]
+}
+
+test "a call may come just as the last one ends" {
+  (at, warnings) = each((25, 1), (26, 0))
+  var plan = Example.twice_over.plan()
+  plan.flashes[0].at = at
+  expect warnings_for(plan).size == warnings
+}
+
+fn lit_from(gel: Gel, from: Tick, off_at: Tick? = none) -> Lamp {
+  var path = Track(from, Spot { x: 0, y: 0 })
+  if off_at is some(at) { path.set(at, Spot { x: 0, y: 0, glow: :off }) }
+  Lamp { gel, path }
+}
+
+test "every lamp is checked against the shutter, and only one that's on film can burn it" {
+  lamps = [
+    lit_from(:gold, 100, off_at: 200),
+    lit_from(:rose, 200),
+    lit_from(:teal, 80, off_at: 210),
+    lit_from(:gold, 199),
+  ]
+  expect wasted_lamps(Plan { shutter: Span { from: 100, to: 200 }, lamps }) == [
+    "Teal is lit for 1.5 s while no light gets in.",
+    "Gold 2 is left on at 9.95 s, and may burn a bright spot.",
+  ]
 }
