@@ -154,13 +154,7 @@ fn add_lamps(edit sheet: Sheet, lamps: [Lamp], tick: Int, surface: Surface, sign
       == (old sheet).at(cell) + sign * lamps.sum(lamp => lamp_light(lamp, tick, surface, cell))
   }
 
-  for index, lamp in lamps {
-    invariant every cell: Cell {
-      sheet.at(cell)
-        == (old sheet).at(cell)
-          + sign * lamps[..index].sum(done => lamp_light(done, tick, surface, cell))
-    }
-
+  for lamp in lamps {
     if stroke_of(lamp, tick) is some(stroke) { sheet.add(:lamp(stroke), surface, sign) }
   }
 }

@@ -45,6 +45,8 @@ pub proof fn the_photograph_never_darkens(
   } by {
     spec cell = Cell { pixel, channel }
     light_is_never_taken_away(scene, earlier, later, cell)
+
+    // The screen keeps the order that the film has.
     more_light_is_never_darker(gathered(scene, earlier, cell), gathered(scene, later, cell))
   }
 }

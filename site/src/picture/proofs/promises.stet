@@ -22,6 +22,7 @@ proof fn a_lamp_adds_nothing_while_hidden(
 
   claim gained(lit, tick, tick + 1, cell) == gained(unlit, tick, tick + 1, cell)
 
+  // A sitter makes the pixel solid, and a solid pixel stops the lamp.
   a_filled_pixel_is_solid(lit, tick, cell.pixel)
   spec lamp = lit.plan.lamps[row]
   if lit.plan.is_exposing(tick) and lamp.glow(tick) == :behind {
@@ -34,6 +35,7 @@ proof fn the_cloth_adds_nothing_while_hidden(scene: Scene, tick: Tick, pixel: Pi
 
   claim gained(scene, tick, tick + 1, Cell { pixel, channel: :cloth }) == 0
 
+  // A sitter makes the pixel solid, and then no source finds any cloth there.
   a_filled_pixel_is_solid(scene, tick, pixel)
   prove if scene.plan.is_exposing(tick) {
     every source: Source {
