@@ -34,7 +34,8 @@ pub fn Source.reach(self) -> Area {
   if self is :lamp(stroke) { stroke.reach() } else { whole_frame }
 }
 
-pub fn Source.shine(self, patch: Patch, x: Int, y: Int) -> Light {
+// The film calls this for every pixel, and is slower unless it and `lamplight` are inline.
+pub inline fn Source.shine(self, patch: Patch, x: Int, y: Int) -> Light {
   // Nothing sends out darkness.
   claim every channel: Channel { result.get(channel) >= 0 }
 
@@ -71,7 +72,7 @@ fn reflect_color(patch: Patch, color: Color) -> Light {
   reflect(patch, to_strength(color.red), to_strength(color.green), to_strength(color.blue))
 }
 
-fn lamplight(stroke: Stroke, patch: Patch, point: Point) -> Light {
+inline fn lamplight(stroke: Stroke, patch: Patch, point: Point) -> Light {
   if stroke.is_behind and patch.sitter == solid { return Light {} }
   distance = stroke.distance(point)
   if distance >= glow_radius { return Light {} }
