@@ -24,23 +24,42 @@ The plan is kept in the browser. *Save* writes it, or the photograph, to a file.
 
 ## The rules
 
-These are proved for every plan and every pixel of the film, in
-[promises.stet](site/src/picture/promises.stet) and [film.stet](site/src/picture/film.stet).
+These are proved for every plan and every pixel of the film. They're stated in
+[promises.stet](site/src/picture/promises.stet), and the last in [film.stet](site/src/picture/film.stet).
 
-1. No light is added while the shutter is closed or the lens is covered.
-2. Light is never taken away: a later moment has at least as much as an earlier one.
-3. While a lamp is behind, it adds nothing to any pixel that a sitter fills at that moment.
-   Painting the sitters, which decides what they fill, is only tested, as is reading a lamp's keys.
-4. A flash adds its light exactly once if it has fired with the lens open, and otherwise not at all.
-5. The film at a moment is the same, however the playhead got there.
+1. The film starts black, and no light is added while the shutter is closed or the lens is covered.
+2. Light is never taken away: a later moment has at least as much as an earlier one, and with
+   *Mark ghosts* off, no pixel of its photograph is darker.
+3. For as long as a lamp is off, or is behind while a sitter fills a pixel, the film there gains just
+   what it would without that lamp. That goes for every sitter, still or on the move.
+4. While a sitter fills a pixel, none of the light that it gains counts as the cloth's.
+5. Each flash adds its light exactly once if it has fired with the lens open, and otherwise not at
+   all, wherever it comes in the plan's list.
+6. The film at a moment is the same, however the playhead got there.
 
-The proofs take for granted that painting the sitters and placing the lamps don't panic. They don't
-say how bright anything is.
+It's also proved that a lamp is off, behind or in front as its keys say, that a sitter leaves and
+reaches each mark on time, and that the unmarked and the saved photograph are made from that film,
+with the plan's own cloth.
 
-**Only tested:** that flashes, lamps and the room give the light that they should; turning the film
-into the screen's pixels, none of which gets darker; the room's view; finding the faces and their
-ghosts; the count, including that a crew who follows it catches the flashes that the preview does;
-the warnings; and all of the page's controls, dragging, Undo and saving.
+**Where the proofs stop.** What's left over in each of these is only tested.
+
+- A sitter *fills* a pixel that's at least half a pixel inside one of their shapes. Every such pixel
+  is proved to be painted solid. Working out a shape's inside and its bounds isn't proved, nor that
+  the shapes make a whole body, which the tests try in each outfit and pose and in generated moves.
+  At a sitter's very edge, part of a lamp shows through.
+- They say when light is added, and not how much. The brightness and color of flashes, lamps, the
+  room and the screen are left over, as is where a lamp's trail falls, or that it leaves one at all.
+- They end at the photograph's pixels. That leaves asking for the playhead's moment, and putting the
+  pixels on the canvas or in a PNG.
+
+**Also only tested:** the room's view; finding the faces and their ghosts, with the 8%, 5% and 15%
+below; the warnings; all of the page's controls, dragging, Undo and saving; and the count. On
+generated plans, a crew that follows the count's words catches the preview's flashes and lights its
+lamps, and sitters set off and hold at its moments, going the right way and to the right pose.
+
+**Checked as it runs:** a plan that's read from storage or a file has its numbers in range and its
+keys in order. Painting the sitters and placing the lamps are proved never to panic, but elsewhere
+an index or a sum may be guarded, and the rules say nothing about a call that panics.
 
 **Neither:** how the voice sounds and whether it keeps up, since the tests hear a fake one, and
 keeping a phone awake during the shoot.
@@ -56,9 +75,13 @@ keeping a phone awake during the shoot.
 - The room is flat. A lamp is in front of all the sitters or behind them all, a later sitter stands
   in front of an earlier one, nothing casts a shadow, and whoever carries a lamp isn't seen.
 - Brightness is relative, so the page doesn't replace a light meter.
-- A face is listed once it has had 8% of a full exposure in one place. It has a faint ghost if 5% of
-  the light there came off the cloth, and a strong one from 15%.
+- A face is listed once its middle has had 8% of a full exposure in one place, in the frame and with
+  nobody in front of it. Colored light counts as the average of its red, green and blue. A face has a
+  faint ghost if 5% of the light there came off the cloth, to the nearest percent, and a strong one
+  from 15%.
 - The count is in English. If the voice falls behind, it drops numbers and never a call.
+- A sitter is called by name, and told their own left or right and any new pose, or to leave if
+  they're heading out past the frame's edge. How far to go and which way to face are left to rehearsal.
 
 ## The code
 
