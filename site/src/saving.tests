@@ -1,4 +1,4 @@
-import test_tabs { becomes_true, css, open_blank_tab }
+import test_tabs { BrowserTab, becomes_true, css, open_blank_tab }
 
 import ./helpers { drag_by, open_planner, settle }
 
@@ -9,6 +9,29 @@ test "the plan is still there after a reload" {
   drag_by(tab, "Flash at 2 s", 1.0)
   tab.reload()
   expect tab.is_visible("Flash at 3 s")
+}
+
+test "a title that's still being typed is there after a reload" {
+  tab = open_planner()
+  tab.type("Title", "Wedding")
+  tab.reload()
+  expect tab.value("Title") == "Wedding"
+}
+
+// A finger doesn't take the focus from a text field, as a mouse does.
+fn slide_by_finger(tab: BrowserTab, slider: Str) {
+  box = tab.bounding_box(slider)
+  tab.finger_down(slider, box.width * 0.3, box.height / 2.0)
+  tab.finger_move(slider, box.width * 0.4, box.height / 2.0)
+  tab.finger_up()
+}
+
+test "a title that's still being typed is kept when a finger moves a slider" {
+  tab = open_planner()
+  tab.type("Title", "Wedding")
+  slide_by_finger(tab, "Light in the room")
+  expect tab.value("Light in the room") == "4"
+  expect tab.value("Title") == "Wedding"
 }
 
 test "a saved plan that can't be read gives way to the first example" {
