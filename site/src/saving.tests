@@ -1,6 +1,6 @@
 import test_tabs { BrowserTab, becomes_true, css, open_blank_tab }
 
-import ./helpers { drag_by, open_planner, settle }
+import ./helpers { drag_by, open_planner, pull, settle }
 
 with test_tabs
 
@@ -32,6 +32,56 @@ test "a title that's still being typed is kept when a finger moves a slider" {
   slide_by_finger(tab, "Light in the room")
   expect tab.value("Light in the room") == "4"
   expect tab.value("Title") == "Wedding"
+}
+
+type Edit = title | name | slider | on_timeline | in_room
+
+// Starts an edit, and stops short of whatever would finish it.
+fn begin(tab: BrowserTab, kind: Edit) {
+  match kind {
+    :title => tab.type("Title", "Wedding")
+    :name => {
+      tab.click("Awa")
+      tab.type("Name", "Kadi")
+    }
+    :slider => {
+      tab.point_at("Light in the room", 150.0, 8.0)
+      tab.pointer_down()
+    }
+    :on_timeline => pull(tab, "Flash at 2 s", 1.0)
+    :in_room => {
+      tab.point_at(css("#room-handles"), 525.0, 420.0)
+      tab.pointer_down()
+      tab.point_at(css("#room-handles"), 400.0, 420.0)
+    }
+  }
+}
+
+test "any edit is kept as soon as it shows, and none of it once it's canceled" {
+  tab = open_planner()
+  tab.click("Plain black")
+  before = tab.stored(:local, "plan")
+  begin(tab, Edit.all[each(0..Edit.all.size)])
+  is_kept = tab.stored(:local, "plan") != before
+  expect is_kept
+  tab.press("escape")
+  expect tab.stored(:local, "plan") == before
+}
+
+test "a slider leaves the field before it as it was typed, and is a step of its own to undo" {
+  (kind, field, slider) = each(
+    (Edit.title, "Title", "Light in the room"),
+    (Edit.name, "Name", "Place"),
+    (Edit.name, "Name", "Is there by"),
+    (Edit.name, "Name", "Time to get there"),
+  )
+  tab = open_planner()
+  begin(tab, kind)
+  (typed, amount) = (tab.value(field), tab.value(slider))
+  slide_by_finger(tab, slider)
+  expect tab.value(field) == typed and tab.value(slider) != amount
+  tab.click("Undo")
+  expect tab.value(field) == typed and tab.value(slider) == amount
 }
 
 test "a saved plan that can't be read gives way to the first example" {
