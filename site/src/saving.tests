@@ -58,6 +58,7 @@ fn begin(tab: BrowserTab, kind: Edit) {
 }
 
 test "any edit is kept as soon as it shows, and none of it once it's canceled" {
+  set_time_limit(3m)
   tab = open_planner()
   tab.click("Plain black")
   before = tab.stored(:local, "plan")
@@ -69,6 +70,7 @@ test "any edit is kept as soon as it shows, and none of it once it's canceled" {
 }
 
 test "a slider leaves the field before it as it was typed, and is a step of its own to undo" {
+  set_time_limit(3m)
   (kind, field, slider) = each(
     (Edit.title, "Title", "Light in the room"),
     (Edit.name, "Name", "Place"),

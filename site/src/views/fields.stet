@@ -24,11 +24,11 @@ pub view Slider(
       step={step}
       value={amount}
       on.input={
-        studio.begin(:in_field)
+        studio.begin(:in_field(label))
         on.slide(value)
       }
-      on.change={studio.finish(:in_field)}
-      on.blur={studio.finish(:in_field)}
+      on.change={studio.finish(:in_field(label))}
+      on.blur={studio.finish(:in_field(label))}
     />
   </label>
 }
@@ -41,10 +41,10 @@ pub view TextField(label: Str, text: Str, on.write: Text) {
       autocomplete="off"
       value={text}
       on.input={
-        studio.begin(:in_field)
+        studio.begin(:in_field(label))
         on.write(value)
       }
-      on.change={studio.finish(:in_field)}
+      on.change={studio.finish(:in_field(label))}
     />
   </label>
 }
