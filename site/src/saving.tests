@@ -1,4 +1,4 @@
-import test_tabs { BrowserTab, becomes_true, css, open_blank_tab }
+import test_tabs { BrowserTab, becomes_true, css, open_blank_tab, wait }
 
 import ./helpers { drag_by, open_planner, pull, settle }
 
@@ -136,6 +136,19 @@ test "the photograph that's saved doesn't depend on the playhead or the marks" {
   [first, second] = tab.downloads() else panic("two were saved")
   expect first.name == "Awa, twice over.png" and first.body[1..4] == "PNG".bytes
   expect first.body.size > 100_000 and first == second
+}
+
+test "each photograph that's asked for is saved, of the plan as it was then" {
+  tab = open_planner()
+  for title in ["First", "Second", "Third"] {
+    tab.type("Title", title)
+    tab.click("Save")
+    tab.click("The finished photograph")
+  }
+
+  tab.type("Title", "Unsaved")
+  wait(5s)
+  expect tab.downloads().map(file => file.name) == ["First.png", "Second.png", "Third.png"]
 }
 
 test "the plan can still be changed when the browser's storage is full" {
