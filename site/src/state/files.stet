@@ -31,10 +31,9 @@ pub action open_plan(file: File) {
 }
 
 // This is the whole exposure without any marks, whatever the page is showing.
-pub action save_photograph() {
-  skip if running
+pub action save_photograph(plan: Plan) {
+  queue if running
 
-  plan = studio.plan
   pixels = await worker.run(() => finished_photograph(plan))
     else return toasts.show("The photograph couldn't be made. Please reload.", kind: :error)
   canvas = OffscreenCanvas(width, height)
