@@ -28,6 +28,18 @@ test "a sitter who comes nearer in the wings isn't told to leave across the pict
   expect directions(Mark { x: from, pose: :standing }, Mark { x: to, pose: :standing }) == call
 }
 
+test "a sitter is told to hold before the flash that she arrives for" {
+  var plan = Example.twice_over.plan()
+  (plan.covers[0].to, plan.flashes[1].at) = (300, 300)
+  expect script(plan).has("15 Awa, hold. Uncover. Flash!")
+}
+
+test "a lamp that goes off as the cover comes off is put out first" {
+  var plan = Example.twice_over.plan()
+  plan.covers[0] = Span { from: 190, to: 200 }
+  expect script(plan).has("10 Gold off. Uncover.")
+}
+
 type Early = Int where 0 <= it <= 12
 
 fn span(from: Early, extra: Early) -> Span { Span { from, to: from + extra + 1 } }
