@@ -199,6 +199,52 @@ test "sitters who do just as they're told go where the preview has them, at the 
   }
 }
 
+// Whether a sitter is on the way anywhere between this tick and the next.
+fn is_walking(sitter: Sitter, tick: Int) -> Bool {
+  sitter.stance(tick).is_moving() or sitter.stance(tick) != sitter.stance(tick + 1)
+}
+
+test "between two calls of one line, the film sees nothing that the preview doesn't" (
+  opens: Early,
+  covers: List<(Early, Early)>,
+  flashes: List<Early>,
+  path: List<(Early, Glow)>,
+  keys: List<Key>,
+) {
+  (lamp, sitter) = (lamp_with(:gold, path), sitter_with("Awa", keys))
+  plan = Plan {
+    shutter: Span { from: opens, to: 14 },
+    covers: covers.map(((from, extra)) => span(from, extra / 4)),
+    flashes: flashes.map(at => Flash { at }),
+    sitters: [sitter],
+    lamps: [lamp],
+  }
+
+  var is_open = false, is_covered = false, glow = Glow.off, is_moving = false
+  for line in count_for(plan).filter(line => line.is_call and line.at >= 0) {
+    // The preview has these on film, just before the line or just after it.
+    exposed = [line.at - 1, line.at].filter(tick => plan.is_exposing(tick))
+    for call in line.words.replace("!", ".").split('.').map(call => "{call.trim()}") {
+      match call {
+        "Open" | "Close" => is_open = call == "Open"
+        "Cover" | "Uncover" => is_covered = call == "Cover"
+        "Flash" => expect is_moving == ([line.at - 1, line.at].all(at => is_walking(sitter, at)))
+        else => {}
+      }
+
+      if call.strip_prefix("Awa, ") is some(words) { is_moving = words != "hold" }
+      if call.strip_prefix("Gold ") is some(words) {
+        glow = carry_out(glow, words) else panic("Gold can't follow “{words}”")
+      }
+
+      if is_open and not is_covered {
+        expect glow == :off or exposed.any(tick => lamp.glow(tick) == glow)
+        expect not is_moving or exposed.any(tick => is_walking(sitter, tick))
+      }
+    }
+  }
+}
+
 test "a move between any two places and poses is called so that a sitter can follow it" {
   marks = stage_places.flat_map(x => Pose.all.map(pose => Mark { x, pose }))
   for from in marks {
