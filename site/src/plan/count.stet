@@ -16,14 +16,23 @@ pub data Line { at: Int, words: Text, is_call: Bool = true }
 // About when a voice will have finished saying it.
 pub fn Line.end(self) -> Int { @at + ticks_per_word * @words.words().list().size }
 
+// Calls at one moment take turns in the order that makes the planned picture. A cover goes on
+// first. Sitters and lit lamps settle before the film sees them, and start after a flash.
+type Turn = cover | settle | expose | flash | start
+data Call { turn: Turn, words: Text }
+
+fn Call.new(turn: Turn, take words: Text) -> Call { Call { turn, words } }
+
 pub fn count_for(plan: Plan) -> List<Line> {
   var lines: List<Line> = [
     Line { at: -lead_in, words: "Places, please." },
     Line { at: -per_second, words: "Ready." },
   ]
   for at in 0..plan.shutter.to {
-    calls = camera_calls(plan, at) + stage_calls(plan, at)
-    if not calls.is_empty() { lines.push(Line { at, words: calls.join(" ") }) }
+    calls = (camera_calls(plan, at) + stage_calls(plan, at)).sorted_by(call => Int(call.turn))
+    if not calls.is_empty() {
+      lines.push(Line { at, words: calls.map(call => call.words).join(" ") })
+    }
   }
 
   lines.push(Line { at: plan.shutter.to, words: "Close." })
@@ -35,42 +44,43 @@ pub fn count_for(plan: Plan) -> List<Line> {
   lines.sorted_by(line => line.at)
 }
 
-// Calls at one moment come in the order that makes the planned picture. A cover goes on before the
-// shutter opens, and the lens is ready before a flash.
-fn camera_calls(plan: Plan, tick: Int) -> List<Text> {
-  var calls = List<Text>()
+fn camera_calls(plan: Plan, tick: Int) -> List<Call> {
+  var calls = List<Call>()
   if plan.is_covered(tick) != plan.is_covered(tick - 1) {
-    calls.push(if plan.is_covered(tick) { "Cover." } else { "Uncover." })
+    calls.push(
+      if plan.is_covered(tick) { Call(:cover, "Cover.") } else { Call(:expose, "Uncover.") }
+    )
   }
 
-  if tick == plan.shutter.from { calls.push("Open.") }
+  if tick == plan.shutter.from { calls.push(Call(:expose, "Open.")) }
   for flash in plan.flashes {
-    if flash.at == tick { calls.push("Flash!") }
+    if flash.at == tick { calls.push(Call(:flash, "Flash!")) }
   }
 
   calls
 }
 
-fn stage_calls(plan: Plan, tick: Int) -> List<Text> {
+fn stage_calls(plan: Plan, tick: Int) -> List<Call> {
   var calls = plan.sitters.filter_map(sitter => sitter_call(sitter, tick))
   for row, lamp in plan.lamps {
-    if lamp_call(lamp.glow(tick - 1), lamp.glow(tick)) is some(words) {
-      calls.push("{plan.lamp_name(row)} {words}.")
-    }
+    before = lamp.glow(tick - 1)
+    words = lamp_call(before, lamp.glow(tick)) else continue
+    turn: Turn = if before == :off { :start } else { :settle }
+    calls.push(Call(turn, "{plan.lamp_name(row)} {words}."))
   }
 
   calls
 }
 
 // Someone who sets off again as they arrive isn't told to hold.
-fn sitter_call(sitter: Sitter, tick: Int) -> Text? {
+fn sitter_call(sitter: Sitter, tick: Int) -> Call? {
   index = try sitter.moves.reached(tick)
   if sitter.journey(index + 1)?.from == tick {
     (from, to) = (sitter.moves.value(index).mark, sitter.moves.value(index + 1).mark)
-    return "{sitter.label()}, {directions(from, to)}."
+    return Call(:start, "{sitter.label()}, {directions(from, to)}.")
   }
 
-  if sitter.journey(index)?.to == tick { "{sitter.label()}, hold." } else { none }
+  if sitter.journey(index)?.to == tick { Call(:settle, "{sitter.label()}, hold.") } else { none }
 }
 
 // Left and right are the sitter's own, which are the opposite of the camera's.
