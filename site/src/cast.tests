@@ -37,6 +37,20 @@ test "a name that's left half typed is kept, and a blank one has a stand-in" {
   expect tab.is_visible("Sitter, pose 1 of 2")
 }
 
+test "a second sitter with the same name is numbered, wherever she's named" {
+  tab = open_planner()
+  tab.click("Add a sitter")
+  tab.type("Name", "Awa")
+  scrub_to(tab, 12.0)
+  expect text_of(tab, ".name").contains("Awa | Awa 2")
+  tab.click("Add a pose for Awa 2")
+  tab.click("Dancing")
+  expect tab.is_visible("Awa 2, pose 2 of 2") and tab.is_visible("Awa 2's pose at 12 s")
+  tab.click("Count")
+  expect text_of(tab, ".faces li").contains("Awa 2, standing")
+  expect text_of(tab, "tbody tr").contains("12 s Cover. Awa 2, hold. | 13 s Awa, your left")
+}
+
 test "Awa hides the ring behind her, until it's brought in front or she leaves" {
   tab = open_planner()
   tab.click("Finished")
