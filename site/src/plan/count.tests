@@ -1,3 +1,5 @@
+import unicode
+
 import ./examples { Example }
 import ./lamp { Gel, Lamp, Spot }
 import ./plan { Flash }
@@ -196,6 +198,38 @@ test "sitters who do just as they're told go where the preview has them, at the 
         expect_to_lead(calls[0], now.from, next.to)
       }
     }
+  }
+}
+
+const alike_names: List<Text> = [
+  "Awa",
+  "awa ",
+  "Awa 2",
+  "AWA 3",
+  "Sékou",
+  "SE\u{301}KOU",
+  "",
+  " ",
+  "\u{a0}",
+  "Sitter",
+  "Sitter 2",
+]
+
+type AlikeName = Int where 0 <= it < 11
+
+test "whatever the sitters are named, each is called by a name that no other is" (
+  picks: List<AlikeName>,
+) {
+  turns = [Key { at: 12, place: 3, pose: :proud, facing: :camera, slowness: 0 }]
+  sitters = picks.map(pick => sitter_with(alike_names[pick], turns))
+  calls = heard_on_stage(count_for(Plan { shutter: Span { from: 0, to: 14 }, sitters }), 12)
+  heard = calls.map(call => unicode.name_key(call.cut(',').0))
+  expect Set.of(heard).size == sitters.size and not heard.has("")
+
+  // The first to have a name keeps it.
+  typed = sitters.map(sitter => unicode.name_key(sitter.name))
+  for row, name in typed {
+    if name != "" and name != "sitter" and typed.find(name) == row { expect heard[row] == name }
   }
 }
 
