@@ -46,8 +46,9 @@ test "a second sitter with the same name is numbered, wherever she's named" {
   tab.click("Add a pose for Awa 2")
   tab.click("Dancing")
   expect tab.is_visible("Awa 2, pose 2 of 2") and tab.is_visible("Awa 2's pose at 12 s")
+  scrub_to(tab, 17.0)
+  expect text_of(tab, ".faces li").contains("Awa 2, dancing")
   tab.click("Count")
-  expect text_of(tab, ".faces li").contains("Awa 2, standing")
   expect text_of(tab, "tbody tr").contains("12 s Cover. Awa 2, hold. | 13 s Awa, your left")
 }
 

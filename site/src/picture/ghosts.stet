@@ -39,13 +39,13 @@ pub table verdict(cloth_percent: Int) -> Verdict {
 // The faces that have reached the film before `end`, from left to right.
 pub fn faces_on(sheet: Sheet, plan: Plan, end: Int) -> List<Face> {
   var faces = List<Face>()
-  for row, sitter in plan.sitters {
+  for row, name in plan.sitter_names() {
     for sighting in sightings(plan, row, end) {
       middle = sighting.middle
       if sighting.exposure < least_exposure or not 0.0 <= middle.x <= F64(width) { continue }
 
       cloth_percent = cloth_share(sheet, middle)
-      faces.push(Face { name: sitter.label(), pose: sighting.pose, middle, cloth_percent })
+      faces.push(Face { name, pose: sighting.pose, middle, cloth_percent })
     }
   }
 

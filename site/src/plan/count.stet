@@ -28,8 +28,10 @@ pub fn count_for(plan: Plan) -> List<Line> {
     Line { at: -lead_in, words: "Places, please." },
     Line { at: -per_second, words: "Ready." },
   ]
+  names = plan.sitter_names()
   for at in 0..plan.shutter.to {
-    calls = (camera_calls(plan, at) + stage_calls(plan, at)).sorted_by(call => Int(call.turn))
+    calls =
+      (camera_calls(plan, at) + stage_calls(plan, names, at)).sorted_by(call => Int(call.turn))
     if not calls.is_empty() {
       lines.push(Line { at, words: calls.map(call => call.words).join(" ") })
     }
@@ -60,8 +62,12 @@ fn camera_calls(plan: Plan, tick: Int) -> List<Call> {
   calls
 }
 
-fn stage_calls(plan: Plan, tick: Int) -> List<Call> {
-  var calls = plan.sitters.filter_map(sitter => sitter_call(sitter, tick))
+fn stage_calls(plan: Plan, names: [Text], tick: Int) -> List<Call> {
+  var calls = List<Call>()
+  for row, sitter in plan.sitters {
+    if sitter_call(sitter, names[row], tick) is some(call) { calls.push(call) }
+  }
+
   for row, lamp in plan.lamps {
     before = lamp.glow(tick - 1)
     words = lamp_call(before, lamp.glow(tick)) else continue
@@ -73,14 +79,14 @@ fn stage_calls(plan: Plan, tick: Int) -> List<Call> {
 }
 
 // Someone who sets off again as they arrive isn't told to hold.
-fn sitter_call(sitter: Sitter, tick: Int) -> Call? {
+fn sitter_call(sitter: Sitter, name: Str, tick: Int) -> Call? {
   index = try sitter.moves.reached(tick)
   if sitter.journey(index + 1)?.from == tick {
     (from, to) = (sitter.moves.value(index).mark, sitter.moves.value(index + 1).mark)
-    return Call(:start, "{sitter.label()}, {directions(from, to)}.")
+    return Call(:start, "{name}, {directions(from, to)}.")
   }
 
-  if sitter.journey(index)?.to == tick { Call(:settle, "{sitter.label()}, hold.") } else { none }
+  if sitter.journey(index)?.to == tick { Call(:settle, "{name}, hold.") } else { none }
 }
 
 // Left and right are the sitter's own, which are the opposite of the camera's.

@@ -1,5 +1,6 @@
 // All that the photographer has decided about one exposure.
 import json { Json }
+import unicode { name_key }
 
 import ./frame { Across, width }
 import ./lamp { Lamp }
@@ -84,6 +85,34 @@ pub fn Plan.length(self) -> Tick {
 }
 
 pub fn Plan.stances(self, tick: Int) -> List<Stance> { @sitters.map(sitter => sitter.stance(tick)) }
+
+// A sitter goes by their name, with a number if an earlier one has that name too.
+pub fn Plan.sitter_names(self) -> List<Text> {
+  // Everyone has a name to answer to, and no call is for two people.
+  claim result.size == @sitters.size
+  claim every later in 0..result.size {
+    every earlier in 0..later { name_key(result[earlier]) != name_key(result[later]) }
+  }
+
+  typed = @sitters.map(sitter => name_key(sitter.name))
+  var names = List<Text>()
+  for sitter in @sitters {
+    trimmed = unicode.trim(sitter.name)
+    plain: Text = if trimmed.is_empty() { "Sitter" } else { trimmed }
+    var name = copy plain, number = 1
+
+    // A number is passed over if it would make someone else's own name.
+    while names.any(taken => name_key(taken) == name_key(name))
+        or (number > 1 and typed.has(name_key(name))) {
+      number += 1
+      name = "{plain} {number}"
+    }
+
+    names.push(name)
+  }
+
+  names
+}
 
 // A lamp goes by its color, with a number if an earlier one has that color too.
 pub fn Plan.lamp_name(self, index: Int) -> Text {

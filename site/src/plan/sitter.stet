@@ -53,10 +53,6 @@ pub fn Stance.nearest_mark(self) -> Mark {
   if @percent < 50 { @from } else { @to }
 }
 
-pub fn Sitter.label(self) -> Text {
-  if @name.is_blank() { "Sitter" } else { @name.trim() }
-}
-
 // When the sitter is on the way to a key, or none if they're there already.
 pub fn Sitter.journey(self, index: Int) -> Span? {
   before = try @moves.keys.get(index - 1)

@@ -20,6 +20,7 @@ pub var selected: Item? = none
 live settled = @draft?.before else @plan
 
 pub live plan = @saved.value
+pub live sitter_names = @plan.sitter_names()
 pub live gesture = @draft?.gesture
 pub live can_undo = @history.can_undo() or @plan != @settled
 pub live can_redo = @history.can_redo()

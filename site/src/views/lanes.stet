@@ -49,7 +49,7 @@ pub view FlashLane() {
   </div>
 }
 
-pub view SitterLane(row: Int, sitter: Sitter) {
+pub view SitterLane(row: Int, sitter: Sitter, name: Str) {
   <Tinted class="lane" rgb={sitter.dye.rgb}>
     for index, key in sitter.moves.keys key index {
       pose = key.value.mark.pose.label
@@ -61,7 +61,7 @@ pub view SitterLane(row: Int, sitter: Sitter) {
       <Stretch class="held" from={key.at} to={held_until} label={pose}/>
     }
     for index, key in sitter.moves.keys key index {
-      <Handle class="diamond" item={:pose(row, index)} at={key.at} name="{sitter.label()}'s pose"/>
+      <Handle class="diamond" item={:pose(row, index)} at={key.at} name="{name}'s pose"/>
     }
   </Tinted>
 }

@@ -12,7 +12,7 @@ import ./swatch { Swatch }
 pub view SitterSettings(row: Int, index: Int) {
   sitter = studio.plan.sitters[row]
 
-  <Heading title="{sitter.label()}, pose {index + 1} of {sitter.moves.keys.size}"/>
+  <Heading title="{studio.sitter_names[row]}, pose {index + 1} of {sitter.moves.keys.size}"/>
   <PoseFields row={row} index={index}/>
   <hr/>
   <TextField

@@ -15,9 +15,9 @@ pub view Timeline() {
       <div class="name">"Shutter"</div>
       <LaneName adds="Add a cover" on.add={editing.add_cover()}>"Cover"</LaneName>
       <LaneName adds="Add a flash" on.add={editing.add_flash()}>"Flash"</LaneName>
-      for row, sitter in studio.plan.sitters key row {
-        <LaneName adds="Add a pose for {sitter.label()}" on.add={editing.add_pose(row)}>
-          <button class="plain" on.click={editing.select_sitter(row)}>{sitter.label()}</button>
+      for row, name in studio.sitter_names key row {
+        <LaneName adds="Add a pose for {name}" on.add={editing.add_pose(row)}>
+          <button class="plain" on.click={editing.select_sitter(row)}>{name}</button>
         </LaneName>
       }
       for row in 0..studio.plan.lamps.size {
@@ -71,7 +71,7 @@ view Lanes() {
     <ShutterLane/>
     <CoverLane/>
     <FlashLane/>
-    for row, sitter in studio.plan.sitters key row { <SitterLane row={row} sitter={sitter}/> }
+    for row, sitter in studio.plan.sitters key row { <SitterLane row={row} sitter={sitter} name={studio.sitter_names[row]}/> }
     for row, lamp in studio.plan.lamps key row {
       <LampLane row={row} lamp={lamp} name={studio.plan.lamp_name(row)}/>
     }
