@@ -1,9 +1,11 @@
+import ../plan/examples { Example }
 import ../plan/frame { pixel_count }
 import ../plan/lamp { Brightness, Gel, Glow, Lamp, Spot }
 import ../plan/plan { Flash }
 import ../plan/sitter { Mark, Move, Sitter }
 import ../plan/ticks { Span }
 import ../plan/track { Track }
+import ./cloth { backdrop }
 import ./film { Film, Scene }
 import ./light { full_light }
 import ./surface { Patch, Surface, solid, white }
@@ -103,6 +105,16 @@ test "one part of cloth to three of sitter is a quarter, and is marked inside th
   var screen = List.filled(4 * pixel_count, u8(0))
   mark_ghosts(edit screen, sheet, [Face { name: "", pose: :seated, middle, cloth_percent: 25 }])
   expect screen[4 * (100 * width + 125)] == 111 and screen[4 * (100 * width + 135)] == 0
+}
+
+test "a lamp that passes under a ghosted face's chin doesn't make the face clear" {
+  var path = Track(60, Spot { x: 440, y: 160 })
+  path.set(120, Spot { x: 520, y: 160, glow: :off })
+  plan = Plan { ..Example.visitor.plan(), lamps: [Lamp { gel: :gold, path }] }
+  var film = Film(Scene { plan, backdrop: backdrop(plan.cloth) })
+  film.seek(plan.shutter.to)
+  verdicts = faces_on(film.sheet, plan, film.end).map(face => verdict(face.cloth_percent))
+  expect verdicts == [:clear, :strong]
 }
 
 // Awa stands still in the dark, with the middle of her face at 124 down.
