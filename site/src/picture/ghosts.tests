@@ -82,6 +82,30 @@ test "a face's share of cloth is taken over all of it, to the nearest percent" {
   expect cloth_share(ghosted((_, _) => 45), middle) == 5
 }
 
+type Parts = Int where 0 <= it <= 1000
+type FaceRow = Int where 60 <= it <= 140
+
+test "however bright one part of a face is, the rest of it keeps its share of the ghost" (
+  cloth_parts: Parts,
+  first: FaceRow,
+  last: FaceRow,
+  glare: u16,
+) {
+  var sheet = ghosted((_, _) => u16(cloth_parts))
+  is_glaring = List.filled_by(pixel_count, pixel => first <= pixel / width <= last)
+  sheet.add(
+    :room(glare),
+    is_glaring.map(is_in => Patch { red: if is_in { white } else { 0 }, sitter: solid }),
+    1,
+  )
+
+  middle = Point(100.0, 100.0)
+  face = face_pixels(middle)
+  rest = F64(face.count(pixel => not is_glaring[pixel])) / F64(face.size)
+  percent = F64(cloth_parts) / 10.0
+  expect rest * percent - 0.5 <= F64(cloth_share(sheet, middle)) <= percent + 0.5
+}
+
 test "a pixel is marked if over a fifth of it is cloth, unless its face is clear" {
   sheet = ghosted((x, _) => if x < 100 { 200 } else { 201 })
   for (cloth_percent, is_marked) in [(4, false), (5, true)] {
