@@ -21,7 +21,7 @@ const least_exposure = 3 * white * (full_exposure * least_percent / 100)
 const marked_percent = 20
 const mark_color: [u8; 3] = [111, 243, 255]
 
-// `cloth_percent` is how much of the light in the face's place came off the cloth.
+// `cloth_percent` is how much of a pixel's light came off the cloth, averaged over the face.
 pub data Face { name: Text, pose: Pose, middle: Point, cloth_percent: Int }
 
 pub table Verdict | label: Str {
@@ -112,10 +112,15 @@ fn face_pixels(middle: Point) -> List<Int> {
   pixels
 }
 
+// Each pixel counts alike, since a lamp's trail across a few has more light than all the rest.
 fn cloth_share(sheet: Sheet, middle: Point) -> Int {
-  lights: List<Light> = face_pixels(middle).map(pixel => sheet.pixels[pixel])
-  total = lights.sum(light => light.total())
-  if total == 0 { 0 } else { (100 * lights.sum(light => light.cloth) + total / 2) / total }
+  pixels = face_pixels(middle)
+  parts = pixels.sum(pixel => ten_thousandths_of_cloth(sheet.pixels[pixel]))
+  (parts + 50 * pixels.size) / (100 * pixels.size)
+}
+
+fn ten_thousandths_of_cloth(light: Light) -> Int {
+  if light.total() == 0 { 0 } else { 10_000 * light.cloth / light.total() }
 }
 
 // Colors the parts of each ghosted face that the cloth shows through, in a screen's pixels.
