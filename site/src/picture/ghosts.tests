@@ -2,7 +2,7 @@ import ../plan/examples { Example }
 import ../plan/frame { pixel_count }
 import ../plan/lamp { Brightness, Gel, Glow, Lamp, Spot }
 import ../plan/plan { Flash }
-import ../plan/sitter { Mark, Move, Sitter }
+import ../plan/sitter { Mark, Move, Sitter, Travel }
 import ../plan/ticks { Span }
 import ../plan/track { Track }
 import ./cloth { backdrop }
@@ -172,6 +172,17 @@ test "light that falls on a face in two places doesn't add up" {
   flashes = [10, 90].map(at => Flash { at, power: 200, aim: -200 })
   expect seen(Plan { ..two_places(), flashes }, 100) == []
   expect seen(Plan { ..standing_at(550), flashes }, 100) == ["Awa standing"]
+}
+
+// She takes so many ticks to edge sideways in a bright room.
+fn drifting(by: Int, travel: Travel) -> Plan {
+  var plan = Plan { ..standing_at(360), room_light: 10 }
+  plan.sitters[0].moves.set(220, Move { mark: Mark { x: 360 + by, pose: :standing }, travel })
+  plan
+}
+
+test "a face that drifts by a few pixels is listed once" {
+  expect seen(drifting(5, 200), 240) == ["Awa standing"]
 }
 
 fn beside_face(gel: Gel, brightness: Brightness, glow: Glow) -> Plan {
