@@ -185,6 +185,17 @@ test "a face that drifts by a few pixels is listed once" {
   expect seen(drifting(5, 200), 240) == ["Awa standing"]
 }
 
+type Step = Int where -60 <= it <= 60
+
+test "no face is listed on top of itself, and none that was held is left out" (
+  by: Step,
+  travel: Travel,
+) {
+  places = faces_on(Sheet(), drifting(by, travel), 240).map(face => face.middle.x)
+  for index in 1..places.size { expect places[index] - places[index - 1] >= 16.0 }
+  for held in [360, 360 + by] { expect places.any(x => (x - F64(held)).abs() < 16.0) }
+}
+
 fn beside_face(gel: Gel, brightness: Brightness, glow: Glow) -> Plan {
   lamp = Lamp { gel, brightness, path: Track(0, Spot { x: 340, y: 124, glow }) }
   Plan { ..standing_at(360), lamps: [lamp] }
