@@ -17,6 +17,9 @@ import ./surface { Area, Patch, white }
 const least_percent = 8
 const least_exposure = 3 * white * (full_exposure * least_percent / 100)
 
+// Two places that are nearer than a quarter of a face's width make one blurred face.
+const least_gap = face_radii.x / 2.0
+
 // A pixel is marked if the cloth gave it this percentage of its light.
 const marked_percent = 20
 const mark_color: [u8; 3] = [111, 243, 255]
@@ -40,10 +43,8 @@ pub table verdict(cloth_percent: Int) -> Verdict {
 pub fn faces_on(sheet: Sheet, plan: Plan, end: Int) -> List<Face> {
   var faces = List<Face>()
   for row, name in plan.sitter_names() {
-    for sighting in sightings(plan, row, end) {
+    for sighting in made_out(sightings(plan, row, end)) {
       middle = sighting.middle
-      if sighting.exposure < least_exposure or not 0.0 <= middle.x <= F64(width) { continue }
-
       cloth_percent = cloth_share(sheet, middle)
       faces.push(Face { name, pose: sighting.pose, middle, cloth_percent })
     }
@@ -61,17 +62,29 @@ fn sightings(plan: Plan, row: Int, end: Int) -> List<Sighting> {
     if not plan.is_exposing(tick) { continue }
 
     stances = plan.stances(tick)
-    (middle, pose) = (skeleton_of(stances[row]).head, stances[row].nearest_mark().pose)
-    if stances[row + 1..].any(nearer => hides(nearer, middle)) { continue }
+    (head, pose) = (skeleton_of(stances[row]).head, stances[row].nearest_mark().pose)
+    if stances[row + 1..].any(nearer => hides(nearer, head)) { continue }
 
-    place = (middle.x.to_int_clamped(), middle.y.to_int_clamped())
-    light = light_on(plan, tick, place.0, place.1)
-    edit sighting = found.get_or_insert(place, Sighting { middle, pose })
+    (x, y) = (head.x.to_int_clamped(), head.y.to_int_clamped())
+    light = light_on(plan, tick, x, y)
+    edit sighting = found.get_or_insert((x, y), Sighting { middle: Point(F64(x), F64(y)), pose })
     sighting.exposure += light
     if light > sighting.brightest { (sighting.brightest, sighting.pose) = (light, pose) }
   }
 
   found.values()
+}
+
+// The sightings of one sitter that show as faces. A blurred face goes by its brightest place.
+fn made_out(all: [Sighting]) -> List<Sighting> {
+  var kept = List<Sighting>()
+  for sighting in all.sorted_by(sighting => -sighting.exposure) {
+    middle = sighting.middle
+    if sighting.exposure < least_exposure or not 0.0 <= middle.x <= F64(width) { continue }
+    if kept.all(other => (other.middle - middle).length() >= least_gap) { kept.push(sighting) }
+  }
+
+  kept
 }
 
 fn hides(stance: Stance, point: Point) -> Bool { shapes_of(stance).any(shape => shape.has(point)) }

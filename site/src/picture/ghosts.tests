@@ -185,6 +185,10 @@ test "a face that drifts by a few pixels is listed once" {
   expect seen(drifting(5, 200), 240) == ["Awa standing"]
 }
 
+test "a face is placed where it's held, and not where it first came into that pixel" {
+  expect faces_on(Sheet(), drifting(-16, 7), 240).map(face => face.middle.x) == [344.0, 360.0]
+}
+
 type Step = Int where -60 <= it <= 60
 
 test "no face is listed on top of itself, and none that was held is left out" (
