@@ -29,6 +29,14 @@ test "a second path leaves the whole of the first" {
   expect keys_of(lamp) == "0 1 front, 10 2 front, 20 3 off, 40 1 front, 50 2 front, 60 3 off"
 }
 
+test "a second ribbon doesn't bend the end of the first" {
+  var lamp = lit_lamp()
+  end = follow(edit lamp, Ribbon.spiral.around(Point(195.0, 204.0)), 0, ribbon_pace)
+  alone = lamp.position(end - 3)
+  _ = follow(edit lamp, Ribbon.spiral.around(Point(525.0, 124.0)), 300, ribbon_pace)
+  expect lamp.position(end - 3) == alone
+}
+
 test "a path is cut short at the end of the minute" {
   var lamp = lit_lamp()
   _ = follow(edit lamp, three_spots, 1185, 10)
