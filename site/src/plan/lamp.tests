@@ -21,3 +21,29 @@ test "a lamp stays put between two keys in one place" {
   lamp.path.set(60, Spot { x: 200, y: 50 })
   expect lamp.position(45) == Point(200.0, 50.0)
 }
+
+// Adds a key every four ticks from `start`. The lamp is lit at each of them but the last.
+fn add_run(edit lamp: Lamp, start: Int, spots: [Spot]) {
+  for step, spot in spots {
+    glow: Glow = if step + 1 == spots.size {
+      :off
+    } else if spot.glow == :off {
+      :front
+    } else {
+      spot.glow
+    }
+
+    lamp.path.set(start + 4 * step, Spot { ..spot, glow })
+  }
+}
+
+test "a trail is the same wherever the lamp goes while it's off" (runs: [[Spot; 4]; 3]) {
+  var lamp = Lamp { gel: :gold, path: Track(0, runs[0][0]) }
+  for index, run in runs { add_run(edit lamp, 20 * index, run) }
+  for index, run in runs {
+    start = 20 * index
+    var alone = Lamp { gel: :gold, path: Track(start, run[0]) }
+    add_run(edit alone, start, run)
+    for tick in start..=start + 12 { expect lamp.position(tick) == alone.position(tick) }
+  }
+}
