@@ -49,7 +49,11 @@ pub fn Lamp.position(self, tick: Int) -> Point {
 
   start = @path.keys[index].at
   part = F64(tick - start) / F64(next.at - start)
-  curve(@point(index - 1), @point(index), @point(index + 1), @point(index + 2), part)
+
+  // Where the lamp goes in the dark doesn't bend the ends of a trail.
+  before = if @glow(start - 1) == :off { index } else { index - 1 }
+  after = if next.value.glow == :off { index + 1 } else { index + 2 }
+  curve(@point(before), @point(index), @point(index + 1), @point(after), part)
 }
 
 // Where the lamp is at each tick from one key to the next.
