@@ -59,6 +59,16 @@ test "a shoot can be started again, and stopping it stops the voice" with Voice 
   expect text_of(tab, "#clock") == "0.00 s"
 }
 
+test "a voice that's still behind when the count ends is stopped before it starts again"
+    with Voice = FakeVoice { is_busy: true } {
+  tab = open_short_plan()
+  tab.click("Call the shoot")
+  wait(7s)
+  hushes = Voice.hush.calls.size
+  tab.click("Start again")
+  expect Voice.hush.calls.size > hushes
+}
+
 test "a browser with no voice says so" with Voice = FakeVoice { is_there: false } {
   tab = open_short_plan()
   tab.click("Call the shoot")
