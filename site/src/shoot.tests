@@ -69,6 +69,32 @@ test "a voice that's still behind when the count ends is stopped before it start
   expect Voice.hush.calls.size > hushes
 }
 
+test "every way of leaving a count stops the voice, whether or not its clock has run out"
+    with Voice = FakeVoice { is_busy: true } {
+  set_time_limit(3m)
+  (start, during, after) = each(
+    ("Call the shoot", "Start again", "Start again"),
+    ("Call the shoot", "Stop", "Back to the plan"),
+    ("Play", "Pause", "Play"),
+    ("Play", "Back to the start", "Back to the start"),
+    ("Play", "Call the shoot", "Call the shoot"),
+  )
+  (time, button) = each((60ms, during), (4s, after))
+  tab = open_blank_tab()
+  tab.store(:local, "plan", `{"shutter":{"from":0,"to":4}}`)
+  tab.visit("/")
+  if start == "Play" {
+    tab.click("Count")
+    tab.click("Speak while playing")
+  }
+
+  tab.click(start)
+  wait(time)
+  hushes = Voice.hush.calls.size
+  tab.click(button)
+  expect Voice.hush.calls.size > hushes
+}
+
 test "a browser with no voice says so" with Voice = FakeVoice { is_there: false } {
   tab = open_short_plan()
   tab.click("Call the shoot")
