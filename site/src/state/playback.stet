@@ -15,6 +15,7 @@ var spoken = @position
 pub var is_playing = false
 pub var counts_aloud = false
 pub var is_shooting = false
+live is_aloud = @counts_aloud or @is_shooting
 
 // The timeline may have shrunk since the playhead was put there.
 pub live playhead: Tick = @position.clamp(0, studio.length)
@@ -23,8 +24,9 @@ pub live count = count_for(studio.plan)
 pub live current_line = @count.last_where(line => line.at <= @position)
 pub live next_call = @count.first_where(line => line.is_call and line.at > @position)
 
+// A voice that's behind may still be speaking after the playhead has stopped.
 pub fn pause() {
-  if @is_playing { Voice.hush() }
+  if @is_aloud { Voice.hush() }
   @is_playing = false
 }
 
@@ -38,7 +40,7 @@ fn jump(tick: Int) { (@position, @spoken) = (tick, tick - 1) }
 // Once the shutter has closed there's nothing more to see, so playing starts again from the top.
 pub fn play_or_pause() {
   if @is_playing { return pause() }
-  if @playhead >= studio.plan.shutter.to { jump(0) }
+  if @playhead >= studio.plan.shutter.to { seek(0) }
   play()
 }
 
@@ -82,7 +84,7 @@ action play() {
 // but a number is dropped if it would be late.
 fn speak() {
   since = replace(edit @spoken, @position)
-  if not @counts_aloud and not @is_shooting { return }
+  if not @is_aloud { return }
   for line in @count {
     is_due = since < line.at <= @position
     if is_due and (line.is_call or not Voice.is_speaking()) { Voice.say(line.words) }
