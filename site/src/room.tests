@@ -46,6 +46,13 @@ test "a flash is aimed by dragging, and a press on the cloth lets go of it" {
   expect tab.is_visible("The studio")
 }
 
+test "the keyboard can take a lamp out of the frame" {
+  tab = open_planner()
+  tab.press_in("Teal lamp at 19 s", "enter")
+  tab.press_in("Place", "end")
+  expect tab.is_visible("out of frame")
+}
+
 test "a path that's drawn by hand is painted in light" {
   tab = open_planner()
   scrub_to(tab, 4.0)
