@@ -53,6 +53,31 @@ test "the keyboard can take a lamp out of the frame" {
   expect tab.is_visible("out of frame")
 }
 
+test "a slider goes just as far as dragging does" {
+  set_time_limit(3m)
+  (handle, from, slider, lowest, highest) = each(
+    ("Awa's pose at 15 s", (525.0, 420.0), "Place", (-250.0, 420.0), (970.0, 420.0)),
+    ("Flash at 2 s", (215.0, 230.0), "Aim", (-250.0, 230.0), (970.0, 230.0)),
+    ("Teal lamp at 19 s", (690.0, 274.0), "Place", (-250.0, 274.0), (970.0, 274.0)),
+    ("Teal lamp at 19 s", (690.0, 274.0), "Height", (690.0, 590.0), (690.0, -50.0)),
+  )
+  tab = open_planner()
+
+  // A wide window leaves the pointer room on each side.
+  tab.resize(2400, 900)
+  tab.press_in(handle, "enter")
+  for (key, to) in [("home", lowest), ("end", highest)] {
+    trace_in_room(tab, [from, to])
+    tab.pointer_up()
+    dragged = tab.stored(:local, "plan")
+    tab.click("Undo")
+    tab.press_in(slider, key)
+    is_same = tab.stored(:local, "plan") == dragged
+    expect is_same
+    tab.click("Undo")
+  }
+}
+
 test "a path that's drawn by hand is painted in light" {
   tab = open_planner()
   scrub_to(tab, 4.0)
