@@ -1,5 +1,5 @@
 // The controls that the side panel is made of.
-import ../plan/frame
+import ../plan/frame { width, wings }
 import ../state/studio
 
 // The plan follows the slider as it moves, and the whole slide is one step for Undo.
@@ -31,6 +31,19 @@ pub view Slider(
       on.blur={studio.finish(:in_field(label))}
     />
   </label>
+}
+
+// A place across the room, which goes as far into the wings as dragging does.
+pub view AcrossSlider(label: Str, x: Int, step: Int = 1, on.slide: Int) {
+  <Slider
+    label={label}
+    shown={if 0 <= x <= width { "{100 * x / width}% across" } else { "out of frame" }}
+    amount={x}
+    low={-wings}
+    high={width + wings}
+    step={step}
+    on.slide={on.slide(value)}
+  />
 }
 
 pub view TextField(label: Str, text: Str, on.write: Text) {
@@ -71,9 +84,4 @@ pub view ButtonRow(label: Str, children: view()) {
     <p class="legend" aria-hidden="true">{label}</p>
     <div class="choices">children()</div>
   </div>
-}
-
-// Says how far across the frame a place is.
-pub fn across_text(x: Int) -> Text {
-  if x < 0 or x > frame.width { "out of frame" } else { "{100 * x / frame.width}% across" }
 }

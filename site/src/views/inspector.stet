@@ -9,7 +9,7 @@ import ../state/editing
 import ../state/playback
 import ../state/studio
 import ../state/timeline_drag { snap }
-import ./fields { Choices, Slider, TextField, across_text }
+import ./fields { AcrossSlider, Choices, Slider, TextField }
 import ./lamp_settings { LampSettings }
 import ./sitter_settings { SitterSettings }
 
@@ -119,12 +119,9 @@ view FlashSettings(index: Int) {
     step={5}
     on.slide={studio.preview(it => it.flashes[index].power = value)}
   />
-  <Slider
+  <AcrossSlider
     label="Aim"
-    shown={across_text(flash.aim)}
-    amount={flash.aim}
-    low={0}
-    high={width}
+    x={flash.aim}
     step={5}
     on.slide={studio.preview(it => it.flashes[index].aim = value)}
   />

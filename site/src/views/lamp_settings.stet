@@ -1,11 +1,11 @@
 // The settings of one point on a lamp's path, and of the lamp.
-import ../plan/frame { height, width }
+import ../plan/frame { height }
 import ../plan/lamp { Fitting, Gel, Glow }
 import ../plan/ribbons { Ribbon }
 import ../state/editing
 import ../state/room_drag
 import ../state/studio
-import ./fields { ButtonRow, Choices, Slider, across_text }
+import ./fields { AcrossSlider, ButtonRow, Choices, Slider }
 import ./inspector { Heading, RemoveButton, TimeSlider }
 import ./swatch { Swatch }
 
@@ -76,12 +76,9 @@ view SpotFields(row: Int, index: Int) {
     view option(glow) { {glow.label} }
   </Choices>
   <TimeSlider label="Gets here at" item={:spot(row, index)}/>
-  <Slider
+  <AcrossSlider
     label="Place"
-    shown={across_text(spot.x)}
-    amount={spot.x}
-    low={0}
-    high={width}
+    x={spot.x}
     on.slide={studio.preview(it => it.lamps[row].path.value(index).x = value)}
   />
   <Slider

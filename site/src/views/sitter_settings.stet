@@ -1,11 +1,10 @@
 // The settings of one pose, and of the sitter who takes it.
-import ../plan/frame { width, wings }
 import ../plan/sitter { Dye, Facing, Outfit, Pose }
 import ../plan/ticks { per_second, time_text }
 import ../state/editing
 import ../state/studio
 import ../state/timeline_drag { snap }
-import ./fields { Choices, Slider, TextField, across_text }
+import ./fields { AcrossSlider, Choices, Slider, TextField }
 import ./inspector { Heading, RemoveButton, TimeSlider }
 import ./swatch { Swatch }
 
@@ -64,12 +63,9 @@ view PoseFields(row: Int, index: Int) {
   >
     view option(facing) { {facing.label} }
   </Choices>
-  <Slider
+  <AcrossSlider
     label="Place"
-    shown={across_text(mark.x)}
-    amount={mark.x}
-    low={-wings}
-    high={width + wings}
+    x={mark.x}
     step={5}
     on.slide={studio.preview(it => it.sitters[row].moves.value(index).mark.x = value)}
   />
