@@ -71,7 +71,9 @@ view Lanes() {
     <ShutterLane/>
     <CoverLane/>
     <FlashLane/>
-    for row, sitter in studio.plan.sitters key row { <SitterLane row={row} sitter={sitter} name={studio.sitter_names[row]}/> }
+    for row, sitter in studio.plan.sitters key row {
+      <SitterLane row={row} sitter={sitter} name={studio.sitter_names[row]}/>
+    }
     for row, lamp in studio.plan.lamps key row {
       <LampLane row={row} lamp={lamp} name={studio.plan.lamp_name(row)}/>
     }

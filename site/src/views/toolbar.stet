@@ -70,7 +70,9 @@ view FileButtons() {
   </uploads.FileButton>
   <menus.Menu class="ghost">
     view label() { "Save" <Icon name={icons.chevron_down}/> }
-    <menus.MenuItem on.click={files.save_photograph(studio.plan)}>"The finished photograph"</menus.MenuItem>
+    <menus.MenuItem on.click={files.save_photograph(studio.plan)}>
+      "The finished photograph"
+    </menus.MenuItem>
     <menus.MenuItem on.click={files.save_plan()}>"The plan, to open later"</menus.MenuItem>
   </menus.Menu>
 }
