@@ -1,5 +1,9 @@
+import json
+
 import ./lamp { Gel, Spot }
+import ./sitter { Mark, Move }
 import ./track { Track }
+import ./warnings { warnings_for }
 
 const overlapping = Plan {
   shutter: Span { from: 10, to: 100 },
@@ -26,4 +30,32 @@ test "the timeline reaches past the last thing on it, up to a minute" {
   expect overlapping.length() == 200
   expect Plan { ..overlapping, flashes: [Flash { at: 290 }] }.length() == 400
   expect Plan { ..overlapping, flashes: [Flash { at: 1200 }] }.length() == 1200
+}
+
+test "a file with every part of a plan is read as it was written" {
+  text = `{"title":"Sékou","cloth":"wax","room_light":2,"shutter":{"from":20,"to":90},`
+    + `"covers":[{"from":30,"to":40}],"flashes":[{"at":50,"power":80,"aim":-20,"spread":300}],`
+    + `"sitters":[{"name":"Awa","outfit":"suit","dye":"sky","moves":{"keys":[`
+    + `{"at":0,"value":{"mark":{"x":200,"pose":"proud","facing":"left"},"travel":15}}]}}],`
+    + `"lamps":[{"gel":"rose","fitting":"bulb","brightness":7,"path":{"keys":[`
+    + `{"at":60,"value":{"x":10,"y":30,"glow":"behind"}}]}}]}`
+  move = Move { mark: Mark { x: 200, pose: :proud, facing: :left }, travel: 15 }
+  path = Track(60, Spot { x: 10, y: 30, glow: :behind })
+  expect json.try_decode<Plan>(text) == Plan {
+    title: "Sékou",
+    cloth: :wax,
+    room_light: 2,
+    shutter: Span { from: 20, to: 90 },
+    covers: [Span { from: 30, to: 40 }],
+    flashes: [Flash { at: 50, power: 80, aim: -20, spread: 300 }],
+    sitters: [Sitter { name: "Awa", outfit: :suit, dye: :sky, moves: Track(0, move) }],
+    lamps: [Lamp { gel: :rose, fitting: :bulb, brightness: 7, path }],
+  }
+}
+
+test "any plan comes back from its file, and can be counted and checked" (plan: Plan) {
+  expect json.try_decode<Plan>(json.encode(plan)) == plan
+
+  // This works out the count too.
+  _ = warnings_for(plan)
 }
