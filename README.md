@@ -10,6 +10,18 @@ and has only been tried in Chromium.
     stet test           # runs the tests, for which it needs Chromium
     stet release        # writes the site to site/dist, for any static host
 
+## Questions for the owner
+
+1. **Should a hidden lamp still glow round a sitter's edge?** It leaves nothing on the sitter, but
+   its glow reaches 56 pixels, so one that's held behind a head leaves a rim of light. The glow could
+   go out whenever the lamp itself is hidden.
+2. **Should the count say which way to face, and how far to go?** It leaves both to rehearsal, so a
+   turn on the spot is only "turn". Someone whose mark is just past the frame's edge is told to leave,
+   and given no pose, though half of them shows. Saying more would need slower moves.
+3. **Should a plan that's replaced outlast a reload?** After *Start from* or *Open*, only Undo has the
+   old one. Undo is forgotten on a reload, or when another tab changes the plan. The page could ask
+   first, or keep a list of plans.
+
 ## Using it
 
 - **Watch.** Press Play, or drag along the ruler. *Finished* shows the whole exposure while you edit.
@@ -20,7 +32,7 @@ and has only been tried in Chromium.
   cloth, and *Mark ghosts* shows where. To cure the first example's, narrow its first flash.
 - **Shoot.** *Call the shoot* speaks the count from a nearly black screen. The Count tab prints it.
 
-The plan is kept in the browser. *Save* writes it, or the photograph, to a file.
+The plan is kept in the browser as it's edited. *Save* writes it, or the photograph, to a file.
 
 ## The rules
 
@@ -39,7 +51,8 @@ These are proved for every plan and every pixel of the film. They're stated in
 
 It's also proved that a lamp is off, behind or in front as its keys say, that a sitter leaves and
 reaches each mark on time, and that the unmarked and the saved photograph are made from that film,
-with the plan's own cloth.
+with the plan's own cloth. The list of sitters' names is proved to have one for each and no two
+alike, even in other capitals. That the count and the page use it is only tested.
 
 **Where the proofs stop.** What's left over in each of these is only tested.
 
@@ -56,6 +69,7 @@ with the plan's own cloth.
 below; the warnings; all of the page's controls, dragging, Undo and saving; and the count. On
 generated plans, a crew that follows the count's words catches the preview's flashes and lights its
 lamps, and sitters set off and hold at its moments, going the right way and to the right pose.
+Between two calls at one moment, its film sees no lamp or walk that the preview's doesn't.
 
 **Checked as it runs:** a plan that's read from storage or a file has its numbers in range and its
 keys in order. Painting the sitters and placing the lamps are proved never to panic, but elsewhere
@@ -69,19 +83,24 @@ keeping a phone awake during the shoot.
 - An exposure lasts up to a minute, in twentieths of a second. The shutter opens once.
 - A flash at the moment that the shutter opens or a cover comes off is caught. One at the moment
   that it closes or a cover goes on is lost. Adding a flash or a path past the end keeps the shutter
-  open for it.
+  open for it, up to the minute. A flash at 60 s is lost, and a path is cut short there.
+- A new path replaces what the lamp did in that time, and the lamp is off on its way there from its
+  last point. Where a lamp goes while it's off doesn't bend its trail.
 - Scrubbing back shows the film as it was then. Changing the plan develops a fresh one, which is
   slowest when sitters move with the lens open, and can then take many seconds.
 - The room is flat. A lamp is in front of all the sitters or behind them all, a later sitter stands
   in front of an earlier one, nothing casts a shadow, and whoever carries a lamp isn't seen.
 - Brightness is relative, so the page doesn't replace a light meter.
 - A face is listed once its middle has had 8% of a full exposure in one place, in the frame and with
-  nobody in front of it. Colored light counts as the average of its red, green and blue. A face has a
-  faint ghost if 5% of the light there came off the cloth, to the nearest percent, and a strong one
-  from 15%.
-- The count is in English. If the voice falls behind, it drops numbers and never a call.
+  nobody in front of it. Colored light counts as the average of its red, green and blue. One
+  sitter's places that are under 16 pixels apart are listed as one face.
+- A face's figure is the share of each pixel's light that came off the cloth, averaged over the face,
+  to the nearest percent. It has a faint ghost from 5%, and a strong one from 15%.
+- The count is in English. If the voice falls behind, it drops numbers and never a call. Calls at one
+  moment go in this order: covering, holding or changing a lit lamp, uncovering and opening, flashes,
+  and then setting off or lighting a lamp.
 - A sitter is called by name, and told their own left or right and any new pose, or to leave if
-  they're heading out past the frame's edge. How far to go and which way to face are left to rehearsal.
+  they're heading out past the frame's edge. A second Awa is "Awa 2".
 
 ## The code
 
