@@ -1,3 +1,7 @@
+import codec
+import json
+import sha256
+
 import ../plan/examples { Example }
 import ../plan/frame { width }
 import ../plan/lamp { Glow, Lamp, Spot }
@@ -78,4 +82,18 @@ test "in the room too, a sitter hides a lamp that's behind" {
     is_seen = [380, 405].map(x => red_at_face_height(lit, x) > red_at_face_height(unlit, x))
     expect is_seen == [glow == :front, glow != :off]
   }
+}
+
+// Madou moves with the lens open, so his times show. The file gives none for his last move.
+test "a saved plan's photograph doesn't change by a pixel" {
+  set_time_limit(2m)
+  saved = `{"cloth":"wax","room_light":3,"shutter":{"from":20,"to":200},"flashes":[{"at":150}],`
+    + `"sitters":[{"name":"Madou","outfit":"suit","dye":"white","moves":{"keys":[`
+    + `{"at":0,"value":{"mark":{"x":150,"pose":"dancing","facing":"right"},"travel":40}},`
+    + `{"at":80,"value":{"mark":{"x":360,"pose":"rejoicing","facing":"camera"},"travel":40}},`
+    + `{"at":190,"value":{"mark":{"x":570,"pose":"seated"}}}]}}],`
+    + `"lamps":[{"gel":"rose","path":{"keys":[{"at":90,"value":{"x":360,"y":124,"glow":"behind"}},`
+    + `{"at":110,"value":{"x":460,"y":124,"glow":"off"}}]}}]}`
+  digest = sha256.sha256(finished_photograph(json.decode<Plan>(saved)))
+  expect codec.hex(digest[..8]) == "f759b9f6dc723bcc"
 }
