@@ -3,7 +3,7 @@ import unicode
 import ./examples { Example }
 import ./lamp { Gel, Lamp, Spot }
 import ./plan { Flash }
-import ./sitter { Facing, Move, Pose }
+import ./sitter { Facing, Move, Outfit, Pose }
 import ./ticks { Span, to_seconds }
 import ./track { Track }
 
@@ -23,6 +23,51 @@ test "the first example's count" {
 
 test "a sitter who goes out of the frame is told to leave" {
   expect script(Example.visitor.plan()).has("9 Madou, leave to your left.")
+}
+
+// Awa takes 3 s to get to each mark, and the shutter closes once she's on the last.
+fn visiting(marks: [Mark], outfit: Outfit = :boubou) -> Plan {
+  var moves = Track(0, Move { mark: marks[0] })
+  for index, mark in marks { moves.set(80 * index, Move { mark, travel: 60 }) }
+  sitter = Sitter { name: "Awa", outfit, dye: :white, moves }
+  Plan { shutter: Span { from: 0, to: moves.end() + 1 }, sitters: [sitter] }
+}
+
+fn heard_by_awa(plan: Plan) -> List<Text> {
+  count_for(plan).map(line => line.words).filter(words => words.starts_with("Awa"))
+}
+
+test "a sitter who turns on the spot is told which way" {
+  (from, to, call) = each(
+    (Facing.right, Facing.left, "Awa, face your right."),
+    (Facing.camera, Facing.right, "Awa, face your left."),
+    (Facing.left, Facing.camera, "Awa, face the camera."),
+  )
+  marks = [from, to].map(facing => Mark { x: 360, pose: :standing, facing })
+  expect heard_by_awa(visiting(marks)) == [call, "Awa, hold."]
+}
+
+test "a sitter is given her pose past the edge, unless not even her hand will show" {
+  (to, call) = each(
+    (Mark { x: 730, pose: :offering, facing: :left }, "Awa, your left, hand out, face your right."),
+    (Mark { x: 880, pose: :offering, facing: :left }, "Awa, your left, hand out, face your right."),
+    (Mark { x: 880, pose: :standing }, "Awa, leave to your left."),
+  )
+  expect heard_by_awa(visiting([Mark { x: 360, pose: :seated }, to])) == [call, "Awa, hold."]
+}
+
+test "a sitter who comes back into the picture is told her pose and her facing" {
+  marks = [
+    Mark { x: 240, pose: :seated },
+    Mark { x: 920, pose: :proud },
+    Mark { x: 500, pose: :proud },
+  ]
+  expect heard_by_awa(visiting(marks)) == [
+    "Awa, leave to your left.",
+    "Awa, hold.",
+    "Awa, your right, hands on hips, face the camera.",
+    "Awa, hold.",
+  ]
 }
 
 test "a sitter who comes nearer in the wings isn't told to leave across the picture" {
