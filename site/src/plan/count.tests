@@ -1,9 +1,12 @@
 import unicode
 
+import ../picture/stage { staged }
+import ../picture/surface { Patch, white }
 import ./examples { Example }
+import ./frame { pixel_count }
 import ./lamp { Gel, Lamp, Spot }
 import ./plan { Flash }
-import ./sitter { Facing, Move, Outfit, Pose }
+import ./sitter { Facing, Move, Outfit, Pose, Stance }
 import ./ticks { Span, to_seconds }
 import ./track { Track }
 
@@ -188,10 +191,15 @@ fn sitter_with(name: Str, keys: [Key]) -> Sitter {
 }
 
 // What a sitter makes of a call. They face the camera, so their left is toward a greater x.
-data Errand { heading: Int = 0, pose: Pose, is_leaving: Bool = false }
+data Errand {
+  heading: Int = 0,
+  pose: Pose? = none,
+  facing: Facing? = none,
+  is_leaving: Bool = false,
+}
 
-fn understand(call: Str, pose: Pose) -> Errand {
-  var errand = Errand { pose }
+fn understand(call: Str) -> Errand {
+  var errand = Errand {}
   for part in call.split_text(", ") {
     match part {
       "your left" => errand.heading = 1
@@ -205,6 +213,9 @@ fn understand(call: Str, pose: Pose) -> Errand {
       "hand out" => errand.pose = :offering
       "arms up" => errand.pose = :rejoicing
       "dance" => errand.pose = :dancing
+      "face your left" => errand.facing = :right
+      "face your right" => errand.facing = :left
+      "face the camera" => errand.facing = :camera
       "turn" => {}
       else => panic("a sitter can't follow “{call}”")
     }
@@ -213,14 +224,64 @@ fn understand(call: Str, pose: Pose) -> Errand {
   errand
 }
 
+// This paints her as the photograph does, and looks for any pixel that isn't cloth.
+fn is_painted(outfit: Outfit, mark: Mark) -> Bool {
+  cloth = Patch { blue: white }
+  stance = Stance { outfit, dye: :hibiscus, from: mark, to: mark, percent: 0 }
+  staged(List.filled(pixel_count, cloth), [stance]).any(patch => patch != cloth)
+}
+
+type Region = left_wing | middle | right_wing
+type Depth = Int where 0 <= it <= 20
+data Stop { region: Region, depth: Depth, pose: Pose, facing: Facing }
+type Stops = List<Stop> where it.size <= 6
+
+fn Stop.mark(self) -> Mark {
+  x = match @region {
+    :left_wing => -10 * @depth
+    :middle => 360
+    :right_wing => 720 + 10 * @depth
+  }
+
+  Mark { x, pose: @pose, facing: @facing }
+}
+
+test "a sitter who follows the count has her pose and facing on every mark where she shows" (
+  outfit: Outfit,
+  first: Stop,
+  rest: Stops,
+) {
+  set_time_limit(2m)
+  marks = [first.mark()] + rest.map(stop => stop.mark())
+  count = count_for(visiting(marks, outfit: outfit))
+
+  // She knows only how she began, and what she has heard since.
+  var pose: Pose? = first.pose, facing: Facing? = first.facing
+  for index, mark in marks {
+    is_seen = is_painted(outfit, mark)
+    for call in said_to("Awa, ", heard_on_stage(count, 80 * index - 60)) {
+      errand = understand(call)
+      if errand.is_leaving {
+        expect not is_seen
+        (pose, facing) = (none, none)
+      }
+
+      if errand.pose is not none { pose = errand.pose }
+      if errand.facing is not none { facing = errand.facing }
+    }
+
+    if is_seen { expect pose == mark.pose and facing == mark.facing }
+  }
+}
+
 fn expect_to_lead(call: Str, from: Mark, to: Mark) {
-  errand = understand(call, from.pose)
+  errand = understand(call)
   expect errand.heading == (to.x - from.x).clamp(-1, 1)
 
   // Someone who's told to leave keeps walking until they're past the edge that's ahead of them.
   expect errand.is_leaving
     == ((errand.heading == 1 and to.x > 720) or (errand.heading == -1 and to.x < 0))
-  expect errand.is_leaving or errand.pose == to.pose
+  expect errand.is_leaving or (errand.pose else from.pose) == to.pose
 }
 
 test "sitters who do just as they're told go where the preview has them, at the same moments" (
