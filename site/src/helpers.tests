@@ -1,6 +1,6 @@
 // What the page tests share. They start from the first example, whose times are:
 //
-//     1 s open, 2 s flash, 3 to 10 s gold, 12 s cover, 13 to 15 s Awa moves, 16 s uncover,
+//     1 s open, 2 s flash, 3 to 10 s gold, 12 s cover, 12 to 15 s Awa moves, 16 s uncover,
 //     17 s flash, 18 to 21.5 s teal, 23 s close
 import test_tabs { BrowserTab, TestColor, css, open_tab, wait }
 

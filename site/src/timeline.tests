@@ -72,7 +72,7 @@ test "a drag that's interrupted is taken back" {
 test "the shaded times, Awa's journey and the lamps' turns in front are drawn to scale" {
   tab = open_planner()
   expect spans_of(tab, ".darkness") == "0.0-1.0 12.0-16.0 23.0-25.0"
-  expect spans_of(tab, ".journey") == "13.0-15.0"
+  expect spans_of(tab, ".journey") == "12.0-15.0"
   expect spans_of(tab, ".glow-front").starts_with("4.5-5.0 5.0-5.5 5.5-6.0 7.5-8.0 ")
 }
 

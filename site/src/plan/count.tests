@@ -16,16 +16,35 @@ fn script(plan: Plan) -> List<Text> {
 
 test "the first example's count" {
   expect script(Example.twice_over.plan()) == [
-    "-3 Places, please.", "-1 Ready.", "0 0", "1 Open.", "2 Flash!", "3 Gold on, behind.", "4 4",
-    "4.5 Gold in front.", "6 Gold behind.", "7 7", "7.5 Gold in front.", "9 Gold behind.",
-    "10 Gold off.", "11 11", "12 Cover.", "13 Awa, your left, hands on hips.", "15 Awa, hold.",
-    "16 Uncover.", "17 Flash!", "18 Teal on, behind.", "19 Teal in front.", "20 20",
-    "20.5 Teal behind.", "21.5 Teal off.", "23 Close.",
+    "-3 Places, please.",
+    "-1 Ready.",
+    "0 0",
+    "1 Open.",
+    "2 Flash!",
+    "3 Gold on, behind.",
+    "4 4",
+    "4.5 Gold in front.",
+    "6 Gold behind.",
+    "7 7",
+    "7.5 Gold in front.",
+    "9 Gold behind.",
+    "10 Gold off.",
+    "11 11",
+    "12 Cover. Awa, your left, hands on hips.",
+    "15 Awa, hold.",
+    "16 Uncover.",
+    "17 Flash!",
+    "18 Teal on, behind.",
+    "19 Teal in front.",
+    "20 20",
+    "20.5 Teal behind.",
+    "21.5 Teal off.",
+    "23 Close.",
   ]
 }
 
 test "a sitter who goes out of the frame is told to leave" {
-  expect script(Example.visitor.plan()).has("9 Madou, leave to your left.")
+  expect script(Example.visitor.plan()).has("8 Cover. Madou, leave to your left.")
 }
 
 // Awa takes 3 s to get to each mark, and the shutter closes once she's on the last.

@@ -124,7 +124,7 @@ pub fn add_pose(edit plan: Plan, row: Int, at: Tick) -> Item {
   if sitter.moves.keys.find_where(key => key.at == at) is some(index) { return :pose(row, index) }
 
   mark = sitter.stance(at).nearest_mark()
-  :pose(row, sitter.moves.set(at, Move { mark }))
+  :pose(row, sitter.moves.set(at, Move(mark)))
 }
 
 pub fn add_spot(edit plan: Plan, row: Int, at: Tick) -> Item {
@@ -141,7 +141,7 @@ pub fn add_sitter(edit plan: Plan) -> Item {
     name: names[turn],
     outfit: Outfit.all[turn % Outfit.all.size],
     dye: Dye.all[turn % Dye.all.size],
-    moves: Track(0, Move { mark }),
+    moves: Track(0, Move(mark)),
   })
 
   :pose(count, 0)

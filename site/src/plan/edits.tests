@@ -31,6 +31,14 @@ test "a new flash is aimed at where the sitter is then" {
   expect plan.flashes[2].aim == 525
 }
 
+test "a new pose takes 3 s to reach, and so does every move in an example" {
+  var plan = bare
+  _ = add_sitter(edit plan)
+  _ = add_pose(edit plan, 0, 90)
+  sitters = plan.sitters + Example.all.flat_map(example => example.plan().sitters)
+  for sitter in sitters { expect sitter.moves.keys.all(key => key.value.travel == 60) }
+}
+
 test "a new sitter takes a name that's free, and goes with their last pose" {
   var plan = bare
   first = add_sitter(edit plan)

@@ -37,8 +37,12 @@ pub data Mark { x: Across, pose: Pose, facing: Facing = :camera }
 
 pub type Travel = Int where 1 <= it <= 10 * per_second
 
-// A mark, and how many ticks it takes to get there.
+// A mark, and how many ticks it takes to get there. The default is for a saved plan that doesn't
+// say, so changing it would change that plan's photograph.
 pub data Move { mark: Mark, travel: Travel = 2 * per_second }
+
+// A new move leaves time to say where to go, in what pose and facing which way.
+pub fn Move.new(mark: Mark) -> Move { Move { mark, travel: 3 * per_second } }
 
 pub data Sitter { name: Text, outfit: Outfit, dye: Dye, moves: Track<Move> }
 
