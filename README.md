@@ -15,10 +15,7 @@ and has only been tried in Chromium.
 1. **Should a hidden lamp still glow round a sitter's edge?** It leaves nothing on the sitter, but
    its glow reaches 56 pixels, so one that's held behind a head leaves a rim of light. The glow could
    go out whenever the lamp itself is hidden.
-2. **Should the count say which way to face, and how far to go?** It leaves both to rehearsal, so a
-   turn on the spot is only "turn". Someone whose mark is just past the frame's edge is told to leave,
-   and given no pose, though half of them shows. Saying more would need slower moves.
-3. **Should a plan that's replaced outlast a reload?** After *Start from* or *Open*, only Undo has the
+2. **Should a plan that's replaced outlast a reload?** After *Start from* or *Open*, only Undo has the
    old one. Undo is forgotten on a reload, or when another tab changes the plan. The page could ask
    first, or keep a list of plans.
 
@@ -54,6 +51,10 @@ reaches each mark on time, and that the unmarked and the saved photograph are ma
 with the plan's own cloth. The list of sitters' names is proved to have one for each and no two
 alike, even in other capitals. That the count and the page use it is only tested.
 
+The words that send a sitter to a mark where any of them shows are proved never to be "leave", and to
+have the pose and the facing, unless the sitter already had it on a last mark where they showed. That
+the count says those words for each move, and what a sitter makes of them, is only tested.
+
 **Where the proofs stop.** What's left over in each of these is only tested.
 
 - A sitter *fills* a pixel that's at least half a pixel inside one of their shapes. Every such pixel
@@ -68,8 +69,9 @@ alike, even in other capitals. That the count and the page use it is only tested
 **Also only tested:** the room's view; finding the faces and their ghosts, with the 8%, 5% and 15%
 below; the warnings; all of the page's controls, dragging, Undo and saving; and the count. On
 generated plans, a crew that follows the count's words catches the preview's flashes and lights its
-lamps, and sitters set off and hold at its moments, going the right way and to the right pose.
-Between two calls at one moment, its film sees no lamp or walk that the preview's doesn't.
+lamps, and sitters set off and hold at its moments, going the right way. One who starts as planned
+has the planned pose and facing on every mark where any of them is painted. Between two calls at one
+moment, the crew's film sees no lamp or walk that the preview's doesn't.
 
 **Checked as it runs:** a plan that's read from storage or a file has its numbers in range and its
 keys in order. Painting the sitters and placing the lamps are proved never to panic, but elsewhere
@@ -99,8 +101,14 @@ keeping a phone awake during the shoot.
 - The count is in English. If the voice falls behind, it drops numbers and never a call. Calls at one
   moment go in this order: covering, holding or changing a lit lamp, uncovering and opening, flashes,
   and then setting off or lighting a lamp.
-- A sitter is called by name, and told their own left or right and any new pose, or to leave if
-  they're heading out past the frame's edge. A second Awa is "Awa 2".
+- A sitter is called by name, and a second Awa is "Awa 2". A call to set off gives the side, the pose
+  and the facing, in that order, each only if it changes. It doesn't say how far. Left and right are
+  the sitter's own, so facing Left is "face your right".
+- A sitter *shows* on a mark if any pixel of them is in the frame, even behind someone else or with
+  the lens covered. They're told just to leave if they're heading out and won't show on the new mark.
+  Going from a mark where they don't show to one where they do, they're told both pose and facing.
+- A new pose takes 3 s to reach, as the examples' do. A saved plan keeps its times, and gets a
+  warning if they're too short for its calls.
 
 ## The code
 

@@ -103,6 +103,26 @@ pub spec fn Shape.misses(self, pixel: Pixel) -> Bool {
   not @outline.area().has(x, y) or @outline.inset(Point(F64(x), F64(y))) <= -0.5
 }
 
+// Whether painting the shape would touch any pixel.
+pub fn Shape.is_in_frame(self) -> Bool {
+  claim result == any pixel: Pixel { not @misses(pixel) }
+
+  area = @outline.area()
+  for y in area.top..area.bottom {
+    invariant every pixel: Pixel { pixel >= y * width or @misses(pixel) }
+
+    for x in area.left..area.right {
+      invariant every pixel: Pixel { pixel >= y * width + x or @misses(pixel) }
+
+      is_missed = @outline.inset(Point(F64(x), F64(y))) <= -0.5
+      prove is_missed == @misses(y * width + x)
+      if not is_missed { return true }
+    }
+  }
+
+  false
+}
+
 // A pixel that the shape fills is solid, one that was solid stays so, and one that it misses is
 // left alone.
 pub spec fn Shape.turns(self, pixel: Pixel, before: Patch, after: Patch) -> Bool {

@@ -12,6 +12,13 @@ pub spec fn misses(stance: Stance, pixel: Pixel) -> Bool {
   every shape in shapes_of(stance) { shape.misses(pixel) }
 }
 
+// Whether any of a sitter shows, if only a fingertip.
+pub fn is_in_frame(stance: Stance) -> Bool {
+  claim result == any pixel: Pixel { not misses(stance, pixel) }
+
+  shapes_of(stance).any(shape => shape.is_in_frame())
+}
+
 pub fn staged(backdrop: Surface, stances: [Stance]) -> Surface {
   require backdrop.size == pixel_count
 

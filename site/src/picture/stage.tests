@@ -103,6 +103,24 @@ test "a sitter at the frame's edge is cut off there, and one in the wings isn't 
   expect on_stage(waiting).count(patch => patch != blue_cloth) == 0
 }
 
+test "a sitter is in the frame up to the very place where the last of them is painted" {
+  set_time_limit(2m)
+  (outfit, pose) = (Outfit.all[each(0..Outfit.all.size)], Pose.all[each(0..Pose.all.size)])
+  for facing in Facing.all {
+    for (edge, step) in [(0, -1), (width, 1)] {
+      outward = List.filled_by(wings + 1, past => holding(outfit, Mark {
+        x: edge + step * past,
+        pose,
+        facing,
+      }))
+
+      showing = outward.count(is_in_frame)
+      expect on_stage([outward[showing - 1]]).any(patch => patch != blue_cloth)
+      expect on_stage(outward[showing..]).all(patch => patch == blue_cloth)
+    }
+  }
+}
+
 test "the cloth shows under an arm and between the legs, unless a stool is there" {
   proud = on_stage([holding(:suit, Mark { x: 360, pose: :proud })])
   expect patch_at(proud, Point(425.0, 255.0)) == blue_cloth

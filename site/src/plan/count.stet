@@ -1,4 +1,5 @@
 // What's said aloud during the shoot: a call for each thing to do, and the seconds in between.
+import ../picture/stage { is_in_frame }
 import ./frame { width }
 import ./lamp { Glow }
 import ./plan { Plan }
@@ -83,21 +84,38 @@ fn sitter_call(sitter: Sitter, name: Str, tick: Int) -> Call? {
   index = try sitter.moves.reached(tick)
   if sitter.journey(index + 1)?.from == tick {
     (from, to) = (sitter.moves.value(index).mark, sitter.moves.value(index + 1).mark)
-    return Call(:start, "{name}, {directions(from, to)}.")
+    return Call(:start, "{name}, {directions(sitter, from, to)}.")
   }
 
   if sitter.journey(index)?.to == tick { Call(:settle, "{name}, hold.") } else { none }
 }
 
 // Left and right are the sitter's own, which are the opposite of the camera's.
-fn directions(from: Mark, to: Mark) -> Text {
-  side = if to.x > from.x { "your left" } else { "your right" }
-  if to.x > max(from.x, width) or to.x < min(from.x, 0) { return "leave to {side}" }
+fn directions(sitter: Sitter, from: Mark, to: Mark) -> Text {
+  spec showed = is_in_frame(sitter.holding(from))
+  spec shows = is_in_frame(sitter.holding(to))
 
+  // Wherever they'll show, they're told the pose and the facing, unless they showed in it already.
+  claim if shows { result.contains(to.pose.call) or (showed and from.pose == to.pose) }
+  claim if shows { result.contains(to.facing.call) or (showed and from.facing == to.facing) }
+
+  // Nobody is sent away from a mark where they're wanted in the picture.
+  claim if shows { not result.starts_with("leave") }
+
+  side = if to.x > from.x { "your left" } else { "your right" }
+  is_heading_out = to.x > max(from.x, width) or to.x < min(from.x, 0)
+  will_show = is_in_frame(sitter.holding(to))
+  if is_heading_out and not will_show { return "leave to {side}" }
+
+  // Someone who's out of the picture may have left with no pose or facing to keep.
+  is_entering = will_show and not is_in_frame(sitter.holding(from))
   var parts = List<Text>()
   if to.x != from.x { parts.push(side) }
-  if to.pose != from.pose { parts.push(to.pose.call) }
-  if parts.is_empty() { "turn" } else { parts.join(", ") }
+  if is_entering or to.pose != from.pose { parts.push(to.pose.call) }
+  if is_entering or to.facing != from.facing { parts.push(to.facing.call) }
+  words = parts.join(", ")
+  prove every part in parts { words.contains(part) }
+  words
 }
 
 table lamp_call(before: Glow, now: Glow) -> Str? {

@@ -30,7 +30,7 @@ test "the first example's count" {
     "9 Gold behind.",
     "10 Gold off.",
     "11 11",
-    "12 Cover. Awa, your left, hands on hips.",
+    "12 Cover. Awa, your left, hands on hips, face your right.",
     "15 Awa, hold.",
     "16 Uncover.",
     "17 Flash!",
@@ -93,8 +93,14 @@ test "a sitter who comes back into the picture is told her pose and her facing" 
 }
 
 test "a sitter who comes nearer in the wings isn't told to leave across the picture" {
-  (from, to, call) = each((-200, -50, "your left"), (920, 800, "your right"))
-  expect directions(Mark { x: from, pose: :standing }, Mark { x: to, pose: :standing }) == call
+  (from, to, call) = each(
+    (-200, -150, "Awa, your left."),
+    (920, 850, "Awa, your right."),
+    (-200, -50, "Awa, your left, stand, face the camera."),
+    (920, 800, "Awa, your right, stand, face the camera."),
+  )
+  marks = [from, to].map(x => Mark { x, pose: :standing })
+  expect heard_by_awa(visiting(marks)) == [call, "Awa, hold."]
 }
 
 test "a sitter is told to hold before the flash that she arrives for" {
@@ -235,7 +241,6 @@ fn understand(call: Str) -> Errand {
       "face your left" => errand.facing = :right
       "face your right" => errand.facing = :left
       "face the camera" => errand.facing = :camera
-      "turn" => {}
       else => panic("a sitter can't follow “{call}”")
     }
   }
@@ -293,14 +298,24 @@ test "a sitter who follows the count has her pose and facing on every mark where
   }
 }
 
-fn expect_to_lead(call: Str, from: Mark, to: Mark) {
+fn expect_to_lead(call: Str, sitter: Sitter, from: Mark, to: Mark) {
   errand = understand(call)
   expect errand.heading == (to.x - from.x).clamp(-1, 1)
 
   // Someone who's told to leave keeps walking until they're past the edge that's ahead of them.
-  expect errand.is_leaving
-    == ((errand.heading == 1 and to.x > 720) or (errand.heading == -1 and to.x < 0))
-  expect errand.is_leaving or (errand.pose else from.pose) == to.pose
+  (showed, shows) = (is_in_frame(sitter.holding(from)), is_in_frame(sitter.holding(to)))
+  is_past_edge = (errand.heading == 1 and to.x > 720) or (errand.heading == -1 and to.x < 0)
+  expect errand.is_leaving == (is_past_edge and not shows)
+
+  // They hear what they need to, and no more.
+  if errand.is_leaving {
+    expect errand.pose is none and errand.facing is none
+  } else if shows and not showed {
+    expect errand.pose == to.pose and errand.facing == to.facing
+  } else {
+    expect errand.pose == if to.pose == from.pose { none } else { some(to.pose) }
+    expect errand.facing == if to.facing == from.facing { none } else { some(to.facing) }
+  }
 }
 
 test "sitters who do just as they're told go where the preview has them, at the same moments" (
@@ -320,7 +335,7 @@ test "sitters who do just as they're told go where the preview has them, at the 
         expect calls == ["hold"]
       } else {
         expect calls.size == 1
-        expect_to_lead(calls[0], now.from, next.to)
+        expect_to_lead(calls[0], sitter, now.from, next.to)
       }
     }
   }
@@ -405,10 +420,12 @@ test "between two calls of one line, the film sees nothing that the preview does
 }
 
 test "a move between any two places and poses is called so that a sitter can follow it" {
+  set_time_limit(2m)
+  awa = sitter_with("Awa", [])
   marks = stage_places.flat_map(x => Pose.all.map(pose => Mark { x, pose }))
   for from in marks {
-    for to in marks {
-      expect_to_lead(directions(from, Mark { ..to, facing: :left }), from, to)
+    for to in marks.flat_map(mark => Facing.all.map(facing => Mark { ..mark, facing })) {
+      if to != from { expect_to_lead(directions(awa, from, to), awa, from, to) }
     }
   }
 }

@@ -13,10 +13,11 @@ pub table Pose | label: Str      | call: Str {
   dancing      | "Dancing"       | "dance"
 }
 
-pub table Facing | label: Str {
-  left           | "Left"
-  camera         | "Camera"
-  right          | "Right"
+// A label is as the camera sees it, and a call is as the sitter does.
+pub table Facing | label: Str | call: Str {
+  left           | "Left"     | "face your right"
+  camera         | "Camera"   | "face the camera"
+  right          | "Right"    | "face your left"
 }
 
 pub table Outfit | label: Str {
@@ -57,6 +58,10 @@ pub fn Stance.nearest_mark(self) -> Mark {
   if @percent < 50 { @from } else { @to }
 }
 
+pub fn Sitter.holding(self, mark: Mark) -> Stance {
+  Stance { outfit: @outfit, dye: @dye, from: mark, to: mark, percent: 0 }
+}
+
 // When the sitter is on the way to a key, or none if they're there already.
 pub fn Sitter.journey(self, index: Int) -> Span? {
   before = try @moves.keys.get(index - 1)
@@ -87,8 +92,7 @@ pub fn Sitter.stance(self, tick: Int) -> Stance {
   }
 
   index = @moves.reached(tick) else 0
-  mark = @moves.keys[index].value.mark
-  still = Stance { outfit: @outfit, dye: @dye, from: mark, to: mark, percent: 0 }
+  still = @holding(@moves.keys[index].value.mark)
   journey = @journey(index + 1) else return still
   if tick <= journey.from { return still }
 
