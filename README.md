@@ -12,10 +12,7 @@ and has only been tried in Chromium.
 
 ## Questions for the owner
 
-1. **Should a hidden lamp still glow round a sitter's edge?** It leaves nothing on the sitter, but
-   its glow reaches 56 pixels, so one that's held behind a head leaves a rim of light. The glow could
-   go out whenever the lamp itself is hidden.
-2. **Should a plan that's replaced outlast a reload?** After *Start from* or *Open*, only Undo has the
+1. **Should a plan that's replaced outlast a reload?** After *Start from* or *Open*, only Undo has the
    old one. Undo is forgotten on a reload, or when another tab changes the plan. The page could ask
    first, or keep a list of plans.
 
@@ -92,6 +89,8 @@ keeping a phone awake during the shoot.
   slowest when sitters move with the lens open, and can then take many seconds.
 - The room is flat. A lamp is in front of all the sitters or behind them all, a later sitter stands
   in front of an earlier one, nothing casts a shadow, and whoever carries a lamp isn't seen.
+- A hidden lamp still glows round a sitter's edge, as a real one does, for up to 56 pixels. Only the
+  sitter is free of its trail.
 - Brightness is relative, so the page doesn't replace a light meter.
 - A face is listed once its middle has had 8% of a full exposure in one place, in the frame and with
   nobody in front of it. Colored light counts as the average of its red, green and blue. One
