@@ -18,7 +18,7 @@ with Voice = BrowserVoice {}
 const config = site.Config { base: "./", wasm: ["site/src/picture/darkroom"] }
 
 view Page() {
-  <div class="planner dark" on.keydown={keys.press(event)}>
+  <div class="planner dark" data-wake-locks={shoot.wake_locks} on.keydown={keys.press(event)}>
     <Toolbar/>
     <main class="desk on-screen">
       <div class="viewers"><Room/><Photograph/></div>

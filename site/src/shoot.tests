@@ -1,4 +1,4 @@
-import test_tabs { BrowserTab, open_blank_tab, wait }
+import test_tabs { BrowserTab, css, open_blank_tab, wait }
 
 import ./helpers { drag_by, open_planner, text_of }
 import ./state/voice { Voice }
@@ -108,6 +108,23 @@ test "the browser's own voice can be started and stopped" {
   wait(3100ms)
   expect text_of(tab, "#call") == "0"
   tab.click("Stop")
+}
+
+// The browser takes a moment to grant a lock, or to let one go.
+fn wake_locks(tab: BrowserTab) -> Text? {
+  wait(100ms)
+  tab.attribute(css(".planner"), "data-wake-locks")
+}
+
+test "the screen is kept awake until the shoot's screen is left" with Voice = FakeVoice {} {
+  tab = open_short_plan()
+  expect wake_locks(tab) == "0"
+  tab.click("Call the shoot")
+  expect wake_locks(tab) == "1"
+  wait(7s)
+  expect wake_locks(tab) == "1"
+  tab.click("Back to the plan")
+  expect wake_locks(tab) == "0"
 }
 
 test "playing is silent unless it's asked to speak" with Voice = FakeVoice {} {

@@ -6,11 +6,20 @@ import ../plan/ticks { per_second }
 import ../state/playback
 import ../state/voice { Voice }
 
+// The locks that the browser has granted and not yet let go. The page carries this number in an
+// attribute, since a test has no other way to tell that the screen is being kept awake.
+pub var wake_locks = 0
+
 // A phone that locked its screen would stop the count. If the browser refuses, the shoot goes on.
 task stay_awake {
   while window.supports("WakeLock") {
     await until playback.is_shooting
     lock: WakeLockSentinel? = await navigator.wake_lock.request() catch _ { none }
+    if lock is some(held) {
+      @wake_locks += 1
+      held.on_release(_ => @wake_locks -= 1, once: true)
+    }
+
     await until not playback.is_shooting
     if lock is some(held) {
       await held.release() catch _ {}
