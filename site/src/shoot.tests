@@ -127,6 +127,21 @@ test "the screen is kept awake until the shoot's screen is left" with Voice = Fa
   expect wake_locks(tab) == "0"
 }
 
+test "the screen is kept awake again once the page has been hidden, but not after Stop"
+    with Voice = FakeVoice {} {
+  tab = open_short_plan()
+  tab.click("Call the shoot")
+  tab.hide()
+  tab.show()
+  tab.click("Start again")
+  expect wake_locks(tab) == "1"
+  tab.click("Stop")
+  expect wake_locks(tab) == "0"
+  tab.hide()
+  tab.show()
+  expect wake_locks(tab) == "0"
+}
+
 test "playing is silent unless it's asked to speak" with Voice = FakeVoice {} {
   tab = open_short_plan()
   tab.click("Play")
