@@ -142,6 +142,44 @@ test "the screen is kept awake again once the page has been hidden, but not afte
   expect wake_locks(tab) == "0"
 }
 
+type Happening = call | stop | hide | glance_away | run_out
+
+test "whatever happens, the screen is kept awake just while the shoot's screen is in view" (
+  happenings: [Happening; 8],
+) with Voice = FakeVoice {} {
+  set_time_limit(3m)
+  tab = open_short_plan()
+  var is_shooting = false
+  for happening in happenings {
+    match happening {
+      :call => {
+        tab.click(if is_shooting { "Start again" } else { "Call the shoot" })
+        is_shooting = true
+      }
+      :stop => {
+        tab.press("escape")
+        is_shooting = false
+      }
+      :hide => {
+        tab.hide()
+        expect wake_locks(tab) == "0"
+        tab.show()
+      }
+      :glance_away => {
+        tab.hide()
+        tab.show()
+      }
+      :run_out => {
+        tab.hide()
+        wait(7s)
+        tab.show()
+      }
+    }
+
+    expect wake_locks(tab) == if is_shooting { "1" } else { "0" }
+  }
+}
+
 test "playing is silent unless it's asked to speak" with Voice = FakeVoice {} {
   tab = open_short_plan()
   tab.click("Play")
