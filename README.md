@@ -25,6 +25,7 @@ and has only been tried in Chromium.
 - **Look for ghosts.** Under the photograph, each face says how much of its light came off the
   cloth, and *Mark ghosts* shows where. To cure the first example's, narrow its first flash.
 - **Shoot.** *Call the shoot* speaks the count from a nearly black screen. The Count tab prints it.
+  The phone is kept awake while that screen is up, and again each time that you come back to it.
 
 The plan is kept in the browser as it's edited. *Save* writes it, or the photograph, to a file.
 
@@ -64,9 +65,9 @@ the count says those words for each move, and what a sitter makes of them, is on
   pixels on the canvas or in a PNG.
 
 **Also only tested:** the room's view; finding the faces and their ghosts, with the 8%, 5% and 15%
-below; the warnings; all of the page's controls, dragging, Undo and saving; and the count. On
-generated plans, a crew that follows the count's words catches the preview's flashes and lights its
-lamps, and sitters set off and hold at its moments, going the right way. One who starts as planned
+below; the warnings; all of the page's controls, dragging, Undo and saving; holding a wake
+lock during the shoot; and the count. On generated plans, a crew that follows the count's words
+catches the preview's flashes and lights its lamps, and sitters set off and hold at its moments, going the right way. One who starts as planned
 has the planned pose and facing on every mark where any of them is painted. Between two calls at one
 moment, the crew's film sees no lamp or walk that the preview's doesn't.
 
@@ -75,7 +76,7 @@ keys in order. Painting the sitters and placing the lamps are proved never to pa
 an index or a sum may be guarded, and the rules say nothing about a call that panics.
 
 **Neither:** how the voice sounds and whether it keeps up, since the tests hear a fake one, and
-keeping a phone awake during the shoot.
+whether a real phone grants the wake lock that keeps it awake.
 
 ## Choices that the brief left open
 

@@ -144,10 +144,12 @@ test "the screen is kept awake again once the page has been hidden, but not afte
 
 type Happening = call | stop | hide | glance_away | run_out
 
-test "whatever happens, the screen is kept awake just while the shoot's screen is in view" (
-  happenings: [Happening; 8],
-) with Voice = FakeVoice {} {
+test "whatever happens, the screen is kept awake just while the shoot's screen is in view"
+    with Voice = FakeVoice {} {
   set_time_limit(3m)
+  first = each(Happening.call, Happening.stop)
+  happenings =
+    Happening.all.flat_map(second => Happening.all.flat_map(third => [first, second, third]))
   tab = open_short_plan()
   var is_shooting = false
   for happening in happenings {

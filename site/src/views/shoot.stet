@@ -1,5 +1,6 @@
 // The screen for the real shoot. It's nearly black, so that it doesn't fog the film.
 import browser
+import tab
 import widgets/dialog
 
 import ../plan/ticks { per_second }
@@ -10,17 +11,20 @@ import ../state/voice { Voice }
 // attribute, since a test has no other way to tell that the screen is being kept awake.
 pub var wake_locks = 0
 
+// The browser lets go of a lock when the page is hidden, and grants none until it's shown.
+live is_in_view = playback.is_shooting and tab.visible
+
 // A phone that locked its screen would stop the count. If the browser refuses, the shoot goes on.
 task stay_awake {
   while window.supports("WakeLock") {
-    await until playback.is_shooting
+    await until @is_in_view
     lock: WakeLockSentinel? = await navigator.wake_lock.request() catch _ { none }
     if lock is some(held) {
       @wake_locks += 1
       held.on_release(_ => @wake_locks -= 1, once: true)
     }
 
-    await until not playback.is_shooting
+    await until not @is_in_view
     if lock is some(held) {
       await held.release() catch _ {}
     }
