@@ -1,7 +1,7 @@
 import ../plan/examples { Example }
 import ../plan/frame { pixel_count }
 import ../plan/lamp { Brightness, Gel, Glow, Lamp, Spot }
-import ../plan/plan { Flash }
+import ../plan/plan { Flash, RoomLight }
 import ../plan/sitter { Mark, Move, Sitter, Travel }
 import ../plan/ticks { Span }
 import ../plan/track { Track }
@@ -187,6 +187,24 @@ test "a face that drifts by a few pixels is listed once" {
 
 test "a face is placed where it's held, and not where it first came into that pixel" {
   expect faces_on(Sheet(), drifting(-16, 7), 240).map(face => face.middle.x) == [344.0, 360.0]
+}
+
+// She's on her way for all of the 10 s that the shutter is open, with no light but the room's.
+fn crossing(from: Int, to: Int, room_light: RoomLight) -> Plan {
+  var plan = Plan { ..standing_at(from), shutter: Span { from: 20, to: 220 }, room_light }
+  plan.sitters[0].moves.set(220, Move { mark: Mark { x: to, pose: :standing }, travel: 200 })
+  plan
+}
+
+test "the light on a face that drifts near its marks adds up" {
+  expect seen(crossing(350, 365, 4), 220) == ["Awa standing"]
+  expect seen(crossing(350, 365, 2), 220) == []
+}
+
+test "a slow walk lists a face at each of its marks, and no row of them between" {
+  places = faces_on(Sheet(), crossing(200, 520, 10), 220).map(face => face.middle.x)
+  expect places.size == 2 and places[0] < 216.0 and places[1] > 504.0
+  expect seen(crossing(200, 520, 4), 220) == []
 }
 
 type Step = Int where -60 <= it <= 60
