@@ -218,6 +218,62 @@ test "no face is listed on top of itself, and none that was held is left out" (
   for held in [360, 360 + by] { expect places.any(x => (x - F64(held)).abs() < 16.0) }
 }
 
+test "two marks share their light if they're under 16 pixels apart" {
+  // Each flash gives the face 5%.
+  (by, faces) = each((-16, 0), (-15, 1), (15, 1), (16, 0))
+  flashes = [10, 230].map(at => Flash { at, power: 200, aim: -200 })
+  expect seen(Plan { ..drifting(by, 20), room_light: 0, flashes }, 240).size == faces
+}
+
+fn is_near(a: Point, b: Point) -> Bool { (a - b).length() < 16.0 }
+fn pixel_of(point: Point) -> Point { Point(point.x.floor(), point.y.floor()) }
+
+data Leg { by: Step, pose: Pose, travel: Travel, rest: Travel }
+
+fn wandering(start: Int, legs: [Leg], room_light: RoomLight) -> Plan {
+  var plan = Plan { ..standing_at(start), room_light }
+  edit moves = plan.sitters[0].moves
+  for leg in legs {
+    mark = Mark { x: start + leg.by, pose: leg.pose }
+    moves.set(moves.end() + leg.travel + leg.rest / 4, Move { mark, travel: leg.travel })
+  }
+
+  plan
+}
+
+test "a face is listed for each mark that has had 8% near it, and elsewhere only for 8% in a pixel" (
+  is_at_edge: Bool,
+  legs: [Leg; 3],
+  room_light: RoomLight,
+) {
+  plan = wandering(if is_at_edge { 715 } else { 360 }, legs, room_light)
+  (awa, end) = (plan.sitters[0], plan.sitters[0].moves.end())
+  heads = List.filled_by(end, tick => skeleton_of(awa.stance(tick)).head).filter(at => at.x < 721.0)
+  marks = awa.moves.keys.map(key => skeleton_of(awa.stance(key.at)).head)
+
+  // At each tick, the room gives a face this many parts in 65,536.
+  parts = 6 * room_light * room_light
+  lit = marks.filter(mark => {
+    100 * parts * heads.count(head => is_near(head, mark)) >= 8 * 65_536
+  })
+
+  pixels = heads.map(pixel_of)
+  held = pixels.filter(pixel => 100 * parts * pixels.count(other => other == pixel) >= 8 * 65_536)
+  near = lit.map(mark => heads.filter(head => is_near(head, mark)).map(pixel_of))
+  faces = faces_on(Sheet(), plan, end).map(face => face.middle)
+  for face in faces {
+    expect held.has(face) or near.any(places => places.has(face))
+    expect faces.count(other => is_near(other, face)) == 1
+  }
+
+  for place in held { expect faces.any(face => is_near(face, place)) }
+  for places in near {
+    expect places.any(place => faces.any(face => is_near(face, place)))
+  }
+
+  expect faces.count(face => not held.has(face)) <= lit.size
+}
+
 fn beside_face(gel: Gel, brightness: Brightness, glow: Glow) -> Plan {
   lamp = Lamp { gel, brightness, path: Track(0, Spot { x: 340, y: 124, glow }) }
   Plan { ..standing_at(360), lamps: [lamp] }
