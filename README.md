@@ -93,9 +93,11 @@ whether a real phone grants the wake lock that keeps it awake.
 - A hidden lamp still glows round a sitter's edge, as a real one does, for up to 56 pixels. Only the
   sitter is free of its trail.
 - Brightness is relative, so the page doesn't replace a light meter.
-- A face is listed once its middle has had 8% of a full exposure in one place, in the frame and with
-  nobody in front of it. Colored light counts as the average of its red, green and blue. One
-  sitter's places that are under 16 pixels apart are listed as one face.
+- A face is listed once its middle has had 8% of a full exposure, in the frame and with nobody in
+  front of it. Colored light counts as the average of its red, green and blue. All that it gets under
+  16 pixels from where it is on one of that sitter's marks adds up. Anywhere else the 8% has to fall in
+  one pixel, so a slow walk isn't a row of faces, and a dim blur far from any mark may not be listed.
+- One sitter's places that are under 16 pixels apart are listed as one face, at the brightest.
 - A face's figure is the share of each pixel's light that came off the cloth, averaged over the face,
   to the nearest percent. It has a faint ghost from 5%, and a strong one from 15%.
 - The count is in English. If the voice falls behind, it drops numbers and never a call. Calls at one

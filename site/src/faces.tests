@@ -1,4 +1,4 @@
-import test_tabs { BrowserTab }
+import test_tabs { BrowserTab, open_blank_tab }
 
 import ./helpers { in_photograph, open_planner, scrub_to, settle, text_of }
 
@@ -15,6 +15,20 @@ test "faces are listed as they reach the film" {
   expect faces(tab) == "No face is on the film yet."
   scrub_to(tab, 2.0)
   expect faces(tab) == "Awa, chin on hand: clear, 0% cloth"
+}
+
+test "a face that drifts in dim light is listed, with its share of cloth" {
+  tab = open_blank_tab()
+  tab.store(
+    :local,
+    "plan",
+    `{"room_light":4,"shutter":{"from":20,"to":220},`
+      + `"sitters":[{"name":"Awa","outfit":"boubou","dye":"saffron","moves":{"keys":[`
+      + `{"at":0,"value":{"mark":{"x":350,"pose":"standing"}}},`
+      + `{"at":220,"value":{"mark":{"x":365,"pose":"standing"},"travel":200}}]}}]}`,
+  )
+  tab.visit("/")
+  expect faces(tab) == "Awa, standing: clear, 4% cloth"
 }
 
 test "the first flash prints the cloth in the second face, until it's narrowed" {

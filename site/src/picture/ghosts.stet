@@ -1,7 +1,7 @@
 // Finds the faces in a photograph, and how much the cloth shows through each.
 import ../plan/frame { Point, width }
 import ../plan/plan { Plan }
-import ../plan/sitter { Pose, Stance }
+import ../plan/sitter { Pose, Sitter, Stance }
 import ../plan/ticks { Tick }
 import ./beams { stroke_of }
 import ./body { shapes_of }
@@ -12,8 +12,8 @@ import ./sheet { Sheet }
 import ./skeleton { skeleton_of }
 import ./surface { Area, Patch, white }
 
-// A face needs this percentage of a full exposure, in one place, to be made out. The three colors
-// are taken together.
+// A face needs this percentage of a full exposure, in one place or near one mark, to be made out.
+// The three colors are taken together.
 const least_percent = 8
 const least_exposure = 3 * white * (full_exposure * least_percent / 100)
 
@@ -43,7 +43,7 @@ pub table verdict(cloth_percent: Int) -> Verdict {
 pub fn faces_on(sheet: Sheet, plan: Plan, end: Int) -> List<Face> {
   var faces = List<Face>()
   for row, name in plan.sitter_names() {
-    for sighting in made_out(sightings(plan, row, end)) {
+    for sighting in made_out(plan.sitters[row], glimpses_of(plan, row, end)) {
       middle = sighting.middle
       cloth_percent = cloth_share(sheet, middle)
       faces.push(Face { name, pose: sighting.pose, middle, cloth_percent })
@@ -53,20 +53,34 @@ pub fn faces_on(sheet: Sheet, plan: Plan, end: Int) -> List<Face> {
   faces.sorted_by(face => face.middle.x.to_int_clamped())
 }
 
-// The light that has fallen on a face in one place, and the pose at its brightest moment.
-data Sighting { middle: Point, pose: Pose, exposure: Int = 0, brightest: Int = 0 }
+// The light that fell on the middle of a face in one tick, while the lens could see it.
+data Glimpse { head: Point, pose: Pose, light: Int }
 
-fn sightings(plan: Plan, row: Int, end: Int) -> List<Sighting> {
-  var found = Map<(Int, Int), Sighting>()
+fn glimpses_of(plan: Plan, row: Int, end: Int) -> List<Glimpse> {
+  var glimpses = List<Glimpse>()
   for tick in 0..end {
     if not plan.is_exposing(tick) { continue }
 
     stances = plan.stances(tick)
     (head, pose) = (skeleton_of(stances[row]).head, stances[row].nearest_mark().pose)
-    if stances[row + 1..].any(nearer => hides(nearer, head)) { continue }
+    (x, y) = pixel_at(head)
+    if not 0 <= x <= width or stances[row + 1..].any(nearer => hides(nearer, head)) { continue }
+    glimpses.push(Glimpse { head, pose, light: light_on(plan, tick, x, y) })
+  }
 
-    (x, y) = (head.x.to_int_clamped(), head.y.to_int_clamped())
-    light = light_on(plan, tick, x, y)
+  glimpses
+}
+
+fn pixel_at(point: Point) -> (Int, Int) { (point.x.to_int_clamped(), point.y.to_int_clamped()) }
+
+// The light that has fallen on a face in one place, and the pose at its brightest moment.
+data Sighting { middle: Point, pose: Pose, exposure: Int = 0, brightest: Int = 0 }
+
+fn sightings(glimpses: [Glimpse]) -> List<Sighting> {
+  var found = Map<(Int, Int), Sighting>()
+  for glimpse in glimpses {
+    (x, y) = pixel_at(glimpse.head)
+    (pose, light) = (glimpse.pose, glimpse.light)
     edit sighting = found.get_or_insert((x, y), Sighting { middle: Point(F64(x), F64(y)), pose })
     sighting.exposure += light
     if light > sighting.brightest { (sighting.brightest, sighting.pose) = (light, pose) }
@@ -76,16 +90,26 @@ fn sightings(plan: Plan, row: Int, end: Int) -> List<Sighting> {
 }
 
 // The sightings of one sitter that show as faces. A blurred face goes by its brightest place.
-fn made_out(all: [Sighting]) -> List<Sighting> {
+fn made_out(sitter: Sitter, glimpses: [Glimpse]) -> List<Sighting> {
+  var shown = sightings(glimpses).filter(sighting => sighting.exposure >= least_exposure)
+
+  // Light adds up from place to place only near a mark, or a slow walk would be a row of faces.
+  for key in sitter.moves.keys {
+    on_mark = skeleton_of(sitter.holding(key.value.mark)).head
+    near = glimpses.filter(glimpse => is_one_face(glimpse.head, on_mark))
+    if near.sum(glimpse => glimpse.light) < least_exposure { continue }
+    shown.push(sightings(near).max_by(sighting => sighting.exposure) else panic("some light fell"))
+  }
+
   var kept = List<Sighting>()
-  for sighting in all.sorted_by(sighting => -sighting.exposure) {
-    middle = sighting.middle
-    if sighting.exposure < least_exposure or not 0.0 <= middle.x <= F64(width) { continue }
-    if kept.all(other => (other.middle - middle).length() >= least_gap) { kept.push(sighting) }
+  for sighting in shown.sorted_by(sighting => -sighting.exposure) {
+    if not kept.any(other => is_one_face(other.middle, sighting.middle)) { kept.push(sighting) }
   }
 
   kept
 }
+
+fn is_one_face(a: Point, b: Point) -> Bool { (a - b).length() < least_gap }
 
 fn hides(stance: Stance, point: Point) -> Bool { shapes_of(stance).any(shape => shape.has(point)) }
 

@@ -228,6 +228,16 @@ test "two marks share their light if they're under 16 pixels apart" {
 fn is_near(a: Point, b: Point) -> Bool { (a - b).length() < 16.0 }
 fn pixel_of(point: Point) -> Point { Point(point.x.floor(), point.y.floor()) }
 
+test "light doesn't add up near a mark while the face is hidden, or near someone else's mark" {
+  var hidden = crossing(350, 365, 4), passing = crossing(200, 520, 10)
+  hidden.sitters.push(Sitter { ..standing_at(358).sitters[0], name: "Madou" })
+  expect seen(hidden, 220) == ["Madou standing"]
+
+  // Madou stands behind her path, just past where she has got going.
+  passing.sitters.insert(0, Sitter { ..standing_at(260).sitters[0], name: "Madou" })
+  expect seen(passing, 220).count(face => face == "Awa standing") == 2
+}
+
 data Leg { by: Step, pose: Pose, travel: Travel, rest: Travel }
 
 fn wandering(start: Int, legs: [Leg], room_light: RoomLight) -> Plan {
