@@ -1,7 +1,7 @@
 // Tests of what becomes of a plan that Start from or Open replaces.
-import test_tabs { BrowserTab, becomes_true, role }
+import test_tabs { BrowserTab, becomes_true, css, in_row, role }
 
-import ./helpers { open_planner }
+import ./helpers { drag_by, open_planner }
 
 with test_tabs
 
@@ -47,4 +47,72 @@ test "the last five plans are listed, and one that's replaced again moves to the
   start_from(tab, "D")
   start_from(tab, "The visitor")
   expect listed(tab) == ["D", "G", "F", "E", "C"]
+}
+
+type Way = example | file | listed_plan
+
+fn replace_by(tab: BrowserTab, way: Way) {
+  match way {
+    :example => start_from(tab, "An empty studio")
+    :file => open_file(tab, "From a file")
+    :listed_plan => start_from(tab, "Earlier")
+  }
+}
+
+// The plan that's open is the first example again, and "Earlier" has been replaced.
+fn open_with_a_past() -> BrowserTab {
+  tab = open_planner()
+  open_file(tab, "Earlier")
+  start_from(tab, "Awa, twice over")
+  tab
+}
+
+type Work = retitled | blank_title | dragged | in_another_tab
+
+test "however a plan was made and is replaced, all of it can be had back after a reload" {
+  set_time_limit(2m)
+  (work, way) = (Work.all[each(0..Work.all.size)], Way.all[each(0..Way.all.size)])
+  tab = open_with_a_past()
+  match work {
+    :retitled => tab.type("Title", "Wedding")
+    :blank_title => tab.type("Title", " \u{a0}")
+    :dragged => drag_by(tab, "Flash at 2 s", 1.0)
+    :in_another_tab => {
+      // This tab is asleep, and isn't told.
+      theirs = tab.stored(:local, "plan")?.replace("Awa, twice over", "Theirs")
+      tab.hide()
+      tab.store(:local, "plan", theirs, is_heard: false)
+      tab.show()
+    }
+  }
+
+  made = tab.stored(:local, "plan")
+  replace_by(tab, way)
+  expect tab.stored(:local, "plan") != made
+  tab.reload()
+  label = ["Wedding", "Untitled", "Awa, twice over", "Theirs"][Int(work)]
+  expect listed(tab) == [label, "Earlier"]
+  tab.click("Start from")
+  for key in ["end", "up", "enter"] { tab.press(key) }
+  expect tab.stored(:local, "plan") == made
+}
+
+test "however a plan is replaced, the page says so each time that the browser won't keep it" {
+  set_time_limit(2m)
+  way = Way.all[each(0..Way.all.size)]
+  tab = open_with_a_past()
+  tab.type("Title", "Wedding")
+  for is_full in [true, true, false] {
+    tab.set_storage_full(is_full)
+    replace_by(tab, way)
+    expect tab.has_text(css("body"), "This browser wouldn't keep “Wedding”") == is_full
+    if is_full {
+      tab.click(in_row("This browser wouldn't keep “Wedding”", "Dismiss"))
+      tab.click("Undo")
+      expect tab.value("Title") == "Wedding"
+    }
+  }
+
+  tab.reload()
+  expect listed(tab) == ["Wedding", "Earlier"]
 }
