@@ -96,8 +96,13 @@ fn directions(sitter: Sitter, from: Mark, to: Mark) -> Text {
   spec shows = is_in_frame(sitter.holding(to))
 
   // Wherever they'll show, they're told the pose and the facing, unless they showed in it already.
-  claim if shows { result.contains(to.pose.call) or (showed and from.pose == to.pose) }
-  claim if shows { result.contains(to.facing.call) or (showed and from.facing == to.facing) }
+  claim if shows {
+    result.contains(to.pose.call) or (showed and from.pose == to.pose)
+  }
+
+  claim if shows {
+    result.contains(to.facing.call) or (showed and from.facing == to.facing)
+  }
 
   // Nobody is sent away from a mark where they're wanted in the picture.
   claim if shows { not result.starts_with("leave") }
