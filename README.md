@@ -10,12 +10,6 @@ and has only been tried in Chromium.
     stet test           # runs the tests, for which it needs Chromium
     stet release        # writes the site to site/dist, for any static host
 
-## Questions for the owner
-
-1. **Should a plan that's replaced outlast a reload?** After *Start from* or *Open*, only Undo has the
-   old one. Undo is forgotten on a reload, or when another tab changes the plan. The page could ask
-   first, or keep a list of plans.
-
 ## Using it
 
 - **Watch.** Press Play, or drag along the ruler. *Finished* shows the whole exposure while you edit.
@@ -28,6 +22,7 @@ and has only been tried in Chromium.
   The phone is kept awake while that screen is up, and again each time that you come back to it.
 
 The plan is kept in the browser as it's edited. *Save* writes it, or the photograph, to a file.
+Below its examples, *Start from* lists the last five plans that it or *Open* replaced.
 
 ## The rules
 
@@ -52,6 +47,10 @@ alike, even in other capitals. That the count and the page use it is only tested
 The words that send a sitter to a mark where any of them shows are proved never to be "leave", and to
 have the pose and the facing, unless the sitter already had it on a last mark where they showed. That
 the count says those words for each move, and what a sitter makes of them, is only tested.
+
+A plan that's put on the list of replaced plans is proved to be at its top, and there only once. The
+list has at most five, and the four that were newest stay on it. That *Start from* and *Open* put the
+old plan there, or say that the browser refused, is only tested.
 
 **Where the proofs stop.** What's left over in each of these is only tested.
 
@@ -100,6 +99,11 @@ whether a real phone grants the wake lock that keeps it awake.
 - One sitter's places that are under 16 pixels apart are listed as one face, at the brightest.
 - A face's figure is the share of each pixel's light that came off the cloth, averaged over the face,
   to the nearest percent. It has a faint ghost from 5%, and a strong one from 15%.
+- The list of replaced plans has the newest first, by title or as "Untitled". It outlasts a reload, and
+  all tabs share it. An untouched example isn't kept, nor is a plan that its exact copy replaces. A
+  plan that's already listed, alike in every setting, moves to the top, and choosing one doesn't take
+  it off. If the browser won't keep a plan, the page says so until that's dismissed, and Undo has it.
+- An example that was saved when its moves took 2 s counts as a plan of your own, and is kept.
 - The count is in English. If the voice falls behind, it drops numbers and never a call. Calls at one
   moment go in this order: covering, holding or changing a lit lamp, uncovering and opening, flashes,
   and then setting off or lighting a lamp.

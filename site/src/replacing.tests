@@ -1,5 +1,5 @@
 // Tests of what becomes of a plan that Start from or Open replaces.
-import test_tabs { BrowserTab, becomes_true, css, in_row, role }
+import test_tabs { BrowserTab, becomes_true, css, role, wait }
 
 import ./helpers { drag_by, open_planner }
 
@@ -47,6 +47,23 @@ test "the last five plans are listed, and one that's replaced again moves to the
   start_from(tab, "D")
   start_from(tab, "The visitor")
   expect listed(tab) == ["D", "G", "F", "E", "C"]
+}
+
+test "a plan that's replaced by its exact copy isn't listed" {
+  tab = open_planner()
+  for _ in 0..2 { open_file(tab, "Wedding") }
+  wait(1s)
+  expect listed(tab) == []
+}
+
+test "two tabs share the list, and neither loses what the other put on it" {
+  (first, second) = (open_planner(), open_planner())
+  for (tab, title) in [(first, "A"), (second, "B"), (first, "C"), (second, "D")] {
+    tab.type("Title", title)
+    start_from(tab, "An empty studio")
+  }
+
+  expect listed(first) == ["D", "C", "B", "A"] and listed(second) == ["D", "C", "B", "A"]
 }
 
 type Way = example | file | listed_plan
@@ -101,13 +118,14 @@ test "however a plan is replaced, the page says so each time that the browser wo
   set_time_limit(2m)
   way = Way.all[each(0..Way.all.size)]
   tab = open_with_a_past()
+  tab.set_storage_full(true)
   tab.type("Title", "Wedding")
   for is_full in [true, true, false] {
     tab.set_storage_full(is_full)
     replace_by(tab, way)
     expect tab.has_text(css("body"), "This browser wouldn't keep “Wedding”") == is_full
     if is_full {
-      tab.click(in_row("This browser wouldn't keep “Wedding”", "Dismiss"))
+      tab.click(css("[data-kind=error] button"))
       tab.click("Undo")
       expect tab.value("Title") == "Wedding"
     }

@@ -44,6 +44,11 @@ pub table Lens | label: Str {
   open         | "Gathering light"
 }
 
+pub fn Plan.label(self) -> Text {
+  trimmed = unicode.trim(@title)
+  if trimmed.is_empty() { "Untitled" } else { trimmed }
+}
+
 pub fn Plan.is_covered(self, tick: Int) -> Bool { @covers.any(cover => cover.has(tick)) }
 
 pub fn Plan.lens(self, tick: Int) -> Lens {

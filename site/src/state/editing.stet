@@ -7,13 +7,22 @@ import ../plan/frame { Point, width }
 import ../plan/lamp { Spot }
 import ../plan/plan { Plan }
 import ../plan/ribbons { Ribbon, follow, ribbon_pace }
+import ../plan/shelf { needs_keeping }
 import ../plan/ticks { Tick, last_tick, per_second, time_text }
 import ./playback
+import ./replaced
 import ./studio
 
 pub fn open_plan(plan: Plan) {
+  studio.catch_up()
   studio.select(none)
-  if plan != studio.plan {
+  if needs_keeping(studio.plan, plan) and not replaced.keep(studio.plan) {
+    toasts.show(
+      "This browser wouldn't keep “{studio.plan.label()}”. Undo brings it back, to save as a file.",
+      kind: :error,
+      duration: 0s,
+    )
+  } else if plan != studio.plan {
     toasts.show("Opened. Undo brings back the plan that you had.")
   }
 

@@ -33,6 +33,9 @@ pub fn select(item: Item?) {
   @selected = item
 }
 
+// A tab that was asleep may not have heard that another has changed the plan.
+pub fn catch_up() { @saved.read_again() }
+
 // Makes a change as one step.
 pub fn change(make_change: fn(edit Plan)) {
   keep_draft()

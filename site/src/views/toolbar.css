@@ -8,6 +8,8 @@
 
 .toolbar .row { --gap: 0.2rem; }
 
+.plan-title { max-width: 20rem; overflow-wrap: anywhere; white-space: normal; }
+
 h1 {
   display: flex;
   align-items: center;

@@ -9,6 +9,7 @@ import ../state/editing
 import ../state/files
 import ../state/keys
 import ../state/playback
+import ../state/replaced
 import ../state/studio
 
 pub view Toolbar() {
@@ -41,7 +42,7 @@ pub view Toolbar() {
         view label() { <Icon name={icons.keyboard}/> }
         <shortcuts.Sheet commands={keys.commands}/>
       </menus.Popover>
-      <ExampleMenu/>
+      <StartMenu/>
       <FileButtons/>
       <button on.click={playback.start_shoot()}>
         <Icon name={icons.megaphone}/>"Call the shoot"
@@ -50,11 +51,17 @@ pub view Toolbar() {
   </header>
 }
 
-view ExampleMenu() {
+view StartMenu() {
   <menus.Menu class="ghost">
     view label() { "Start from" <Icon name={icons.chevron_down}/> }
     for example in Example.all {
       <menus.MenuItem on.click={editing.open_plan(example.plan())}>{example.label}</menus.MenuItem>
+    }
+    if not replaced.plans.is_empty() { <hr/> }
+    for i, plan in replaced.plans key i {
+      <menus.MenuItem on.click={editing.open_plan(plan)}>
+        <span class="plan-title">{plan.label()}</span>
+      </menus.MenuItem>
     }
   </menus.Menu>
 }
