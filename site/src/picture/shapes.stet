@@ -109,8 +109,6 @@ pub fn Shape.is_in_frame(self) -> Bool {
 
   area = @outline.area()
   for y in area.top..area.bottom {
-    invariant every pixel: Pixel { pixel >= y * width or @misses(pixel) }
-
     for x in area.left..area.right {
       invariant every pixel: Pixel { pixel >= y * width + x or @misses(pixel) }
 
