@@ -44,9 +44,10 @@ reaches each mark on time, and that the unmarked and the saved photograph are ma
 with the plan's own cloth. The list of sitters' names is proved to have one for each and no two
 alike, even in other capitals. That the count and the page use it is only tested.
 
-The words that send a sitter to a mark where any of them shows are proved never to be "leave", and to
-have the pose and the facing, unless the sitter already had it on a last mark where they showed. That
-the count says those words for each move, and what a sitter makes of them, is only tested.
+The call that sends a sitter to a mark where any of them shows is proved not to tell them to leave.
+It gives the pose and the facing, each unless they show with it on the mark that they're coming
+from. Which words mean which pose or facing, and that the count makes that call for each move, are
+only tested.
 
 A plan that's put on the list of replaced plans is proved to be at its top, and there only once. The
 list has at most five, and the four that were newest stay on it. That *Start from* and *Open* put the
@@ -64,11 +65,12 @@ old plan there, or say that the browser refused, is only tested.
   pixels on the canvas or in a PNG.
 
 **Also only tested:** the room's view; finding the faces and their ghosts, with the 8%, 5% and 15%
-below; the warnings; all of the page's controls, dragging, Undo and saving; holding a wake
-lock during the shoot; and the count. On generated plans, a crew that follows the count's words
-catches the preview's flashes and lights its lamps, and sitters set off and hold at its moments, going the right way. One who starts as planned
-has the planned pose and facing on every mark where any of them is painted. Between two calls at one
-moment, the crew's film sees no lamp or walk that the preview's doesn't.
+below; the warnings; all of the page's controls, dragging, Undo and saving; holding a wake lock
+during the shoot; and the count. On generated plans, a crew that follows the count's words catches
+the preview's flashes and lights its lamps, and sitters set off and hold at its moments, going the
+right way. One who starts as planned has the planned pose and facing on every mark where any of them
+is painted. Between two calls at one moment, the crew's film sees no lamp or walk that the preview's
+doesn't. One saved plan's photograph is compared with a digest, so that it can't change unnoticed.
 
 **Checked as it runs:** a plan that's read from storage or a file has its numbers in range and its
 keys in order. Painting the sitters and placing the lamps are proved never to panic, but elsewhere
@@ -119,8 +121,8 @@ whether a real phone grants the wake lock that keeps it awake.
 ## The code
 
 In site/src, `plan/` has the plan, its edits and its count, and `picture/` turns a plan into light,
-as Wasm in workers. Neither has vars or views. `state/` has the page's vars and gestures, and
-`views/` draws them.
+as Wasm in workers. The count asks `picture/` whether a sitter shows. Neither has vars or views.
+`state/` has the page's vars and gestures, and `views/` draws them.
 
 The page uses Stet's look, icons, data table, undo, dialog, menus, tabs, toasts, tooltips,
 shortcuts and uploads' file button. It leaves these parts:
