@@ -24,6 +24,27 @@ and has only been tried in Chromium.
 The plan is kept in the browser as it's edited. *Save* writes it, or the photograph, to a file.
 Below its examples, *Start from* lists the last five plans that it or *Open* replaced.
 
+## Distances, marks and the shoot sheet
+
+- *Frame width* is how wide the picture is where the sitters stand, from 150 to 600 cm in tens. It's
+  270 unless a plan says otherwise, and changes neither the photograph nor the count.
+- Distances go from the frame's middle, as the camera sees it. Heights go up from the floor, 522
+  pixels down the frame, and are never below 0. Lengths are to the nearest centimeter, halves up. The
+  Place, Height, Aim and Width sliders read this way, even out of the frame.
+- Marks are for the places where a sitter shows, and either starts or is sent before Close. Going
+  from the left, a place under 16 pixels from the latest mark shares it, even if the next mark is
+  nearer, and any other gets a new one. They're lettered A to Z, then AA, AB and so on. The room's
+  view shows those in the frame, and the photograph never does.
+- A call to a place where a sitter will show gives its mark in place of the side, unless they're
+  showing on that mark already.
+- So whenever a sitter holds a pose that shows before Close, the last mark that they were given is on
+  the floor plan, under 16 pixels from their place, and they have the planned pose and facing.
+- The sheet has the settings and the finished photograph, the warnings, a floor plan, where each
+  sitter starts, the flashes, each lamp's lit stretches with a drawing of each, and the calls. A part
+  with nothing in it is left out. All of it is of the plan as it is now, wherever the playhead is.
+- Flashes are numbered in order of time, and at one moment in the order added. A lost one keeps its
+  number. A lamp's stretch ends at Close at the latest, and is left out if it begins then or later.
+
 ## The rules
 
 These are proved for every plan and every pixel of the film. They're stated in
@@ -40,7 +61,7 @@ These are proved for every plan and every pixel of the film. They're stated in
 6. The film at a moment is the same, however the playhead got there.
 
 It's also proved that a lamp is off, behind or in front as its keys say, that a sitter leaves and
-reaches each mark on time, and that the unmarked and the saved photograph are made from that film,
+reaches each pose on time, and that the unmarked and the saved photograph are made from that film,
 with the plan's own cloth. The list of sitters' names is proved to have one for each and no two
 alike, even in other capitals. That the count and the page use it is only tested.
 
@@ -96,8 +117,8 @@ whether a real phone grants the wake lock that keeps it awake.
 - Brightness is relative, so the page doesn't replace a light meter.
 - A face is listed once its middle has had 8% of a full exposure, in the frame and with nobody in
   front of it. Colored light counts as the average of its red, green and blue. All that it gets under
-  16 pixels from where it is on one of that sitter's marks adds up. Anywhere else the 8% has to fall in
-  one pixel, so a slow walk isn't a row of faces, and a dim blur far from any mark may not be listed.
+  16 pixels from where it is in one of that sitter's poses adds up. Anywhere else the 8% has to fall in
+  one pixel, so a slow walk isn't a row of faces, and a dim blur far from any pose may not be listed.
 - One sitter's places that are under 16 pixels apart are listed as one face, at the brightest.
 - A face's figure is the share of each pixel's light that came off the cloth, averaged over the face,
   to the nearest percent. It has a faint ghost from 5%, and a strong one from 15%.
@@ -109,12 +130,12 @@ whether a real phone grants the wake lock that keeps it awake.
 - The count is in English. If the voice falls behind, it drops numbers and never a call. Calls at one
   moment go in this order: covering, holding or changing a lit lamp, uncovering and opening, flashes,
   and then setting off or lighting a lamp.
-- A sitter is called by name, and a second Awa is "Awa 2". A call to set off gives the side, the pose
-  and the facing, in that order, each only if it changes. It doesn't say how far. Left and right are
+- A sitter is called by name, and a second Awa is "Awa 2". A call to set off gives the mark or the
+  side, the pose and the facing, in that order, each only if it changes. In a call, left and right are
   the sitter's own, so facing Left is "face your right".
-- A sitter *shows* on a mark if any pixel of them is in the frame, even behind someone else or with
-  the lens covered. They're told just to leave if they're heading out and won't show on the new mark.
-  Going from a mark where they don't show to one where they do, they're told both pose and facing.
+- A sitter *shows* in a place if any pixel of them is in the frame, even behind someone else or with
+  the lens covered. They're told just to leave if they're heading out and won't show in the new place.
+  Going from a place where they don't show to one where they do, they're told both pose and facing.
 - A new pose takes 3 s to reach, as the examples' do. A saved plan keeps its times, and gets a
   warning if they're too short for its calls.
 
