@@ -25,7 +25,7 @@ test "a flash is added at the playhead, changed and removed" {
   tab.type("Aim", "540")
   tab.type("Width", "180")
   expect full > weak > in_photograph(tab, 195, 360).r
-  expect text_of(tab, ".reading") == "1.5 s | 20% | 75% across | 50% of the frame"
+  expect text_of(tab, ".reading") == "1.5 s | 20% | 68 cm right | 135 cm wide"
   tab.click("Remove flash")
   expect text_of(tab, "#tally") == "On the film: 0.55 s of light, 0 of 2 flashes"
   expect tab.is_visible("The studio")
@@ -54,4 +54,20 @@ test "a new sitter and a new lamp each get a lane" {
   tab.click("Add a lamp")
   expect text_of(tab, ".name")
     == "Shutter | Cover | Flash | Awa | Madou | Gold lamp | Teal lamp | Rose lamp"
+}
+
+test "the sliders read in centimeters, by the frame's width" {
+  (frame_width, flash, pose, spot) = each(
+    ("270", "54 cm left | 240 cm wide", "62 cm left", "121 cm left | 12 cm up"),
+    ("360", "73 cm left | 320 cm wide", "83 cm left", "162 cm left | 17 cm up"),
+  )
+  tab = open_planner()
+  tab.type("Frame width", frame_width)
+  expect text_of(tab, ".reading") == "1 of 10 | {frame_width} cm"
+  tab.click("Flash at 2 s")
+  expect text_of(tab, ".reading") == "2 s | 100% | {flash}"
+  tab.click("Awa's pose at 0 s")
+  expect text_of(tab, ".reading") == pose
+  tab.click("Gold lamp at 3 s")
+  expect text_of(tab, ".reading") == "3 s | {spot} | 5 of 10"
 }

@@ -16,7 +16,7 @@ test "dragging a sitter moves the pose that she's holding" {
   tab = open_planner()
   trace_in_room(tab, [(525.0, 420.0), (363.0, 300.0)])
   tab.pointer_up()
-  expect tab.is_visible("Awa, pose 2 of 2") and tab.is_visible("50% across")
+  expect tab.is_visible("Awa, pose 2 of 2") and tab.is_visible("1 cm right")
   expect in_room(tab, 360, 400).r > 50 and text_of(tab, "#clock") == "23.00 s"
 }
 
@@ -41,7 +41,7 @@ test "a flash is aimed by dragging, and a press on the cloth lets go of it" {
   tab.click("Flash at 2 s")
   trace_in_room(tab, [(215.0, 230.0), (75.0, 230.0)])
   tab.pointer_up()
-  expect tab.is_visible("10% across")
+  expect tab.is_visible("107 cm left")
   trace_in_room(tab, [(400.0, 20.0)])
   expect tab.is_visible("The studio")
 }
@@ -50,7 +50,7 @@ test "the keyboard can take a lamp out of the frame" {
   tab = open_planner()
   tab.press_in("Teal lamp at 19 s", "enter")
   tab.press_in("Place", "end")
-  expect tab.is_visible("out of frame")
+  expect tab.is_visible("210 cm right")
 }
 
 test "a slider goes just as far as dragging does" {

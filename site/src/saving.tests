@@ -11,6 +11,17 @@ test "the plan is still there after a reload" {
   expect tab.is_visible("Flash at 3 s")
 }
 
+test "the frame's width is undone, redone and kept" {
+  tab = open_planner()
+  tab.type("Frame width", "360")
+  tab.click("Undo")
+  expect tab.value("Frame width") == "270"
+  tab.click("Redo")
+  expect tab.value("Frame width") == "360"
+  tab.reload()
+  expect tab.value("Frame width") == "360"
+}
+
 test "a title that's still being typed is there after a reload" {
   tab = open_planner()
   tab.type("Title", "Wedding")
@@ -121,6 +132,20 @@ test "a file whose lamp has no path is refused" {
   refusal = "That file isn't a plan from this page, so nothing was changed."
   expect becomes_true(1s, () => tab.is_visible(refusal))
   expect tab.is_disabled("Undo")
+}
+
+test "a file with no frame width opens at 270 cm, and one with 100 is refused" {
+  tab = open_planner()
+  tab.type("Frame width", "360")
+  narrow = `{"frame_width":100,"shutter":{"from":0,"to":9}}`
+  tab.add_file("narrow.json", "application/json", narrow.bytes)
+  tab.type("Open", "narrow.json")
+  refusal = "That file isn't a plan from this page, so nothing was changed."
+  expect becomes_true(1s, () => tab.is_visible(refusal))
+  expect tab.value("Frame width") == "360"
+  tab.add_file("older.json", "application/json", `{"shutter":{"from":0,"to":9}}`.bytes)
+  tab.type("Open", "older.json")
+  expect becomes_true(1s, () => tab.value("Frame width") == "270")
 }
 
 test "the photograph that's saved doesn't depend on the playhead or the marks" {

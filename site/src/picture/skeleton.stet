@@ -1,8 +1,6 @@
 // Where a sitter's joints are in each pose, and on the way between two.
-import ../plan/frame { Point, ease }
+import ../plan/frame { Point, ease, floor_level }
 import ../plan/sitter { Mark, Pose, Stance }
-
-const floor_level = 522.0
 
 // An arm's elbow and hand, or a leg's knee and foot.
 pub data Limb { joint: Point, end: Point }

@@ -4,6 +4,9 @@ pub const width = 720
 pub const height = 540
 pub const pixel_count = width * height
 
+// The sitters stand this far down.
+pub const floor_level = 522.0
+
 // Pixels are numbered row by row.
 pub type Pixel = Int where 0 <= it < pixel_count
 

@@ -4,6 +4,7 @@ import unicode { name_key }
 
 import ./frame { Across, width }
 import ./lamp { Lamp }
+import ./scale { FrameWidth }
 import ./sitter { Sitter, Stance }
 import ./ticks { Span, Tick, last_tick, per_second }
 
@@ -29,6 +30,7 @@ pub data Plan {
   title: Text = "",
   cloth: Cloth = :bogolan,
   room_light: RoomLight = 0,
+  frame_width: FrameWidth = 270,
   shutter: Span,
   covers: List<Span> = [],
   flashes: List<Flash> = [],

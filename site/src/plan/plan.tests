@@ -33,7 +33,8 @@ test "the timeline reaches past the last thing on it, up to a minute" {
 }
 
 test "a file with every part of a plan is read as it was written" {
-  text = `{"title":"Sékou","cloth":"wax","room_light":2,"shutter":{"from":20,"to":90},`
+  text = `{"title":"Sékou","cloth":"wax","room_light":2,"frame_width":420,`
+    + `"shutter":{"from":20,"to":90},`
     + `"covers":[{"from":30,"to":40}],"flashes":[{"at":50,"power":80,"aim":-20,"spread":300}],`
     + `"sitters":[{"name":"Awa","outfit":"suit","dye":"sky","moves":{"keys":[`
     + `{"at":0,"value":{"mark":{"x":200,"pose":"proud","facing":"left"},"travel":15}}]}}],`
@@ -45,12 +46,22 @@ test "a file with every part of a plan is read as it was written" {
     title: "Sékou",
     cloth: :wax,
     room_light: 2,
+    frame_width: 420,
     shutter: Span { from: 20, to: 90 },
     covers: [Span { from: 30, to: 40 }],
     flashes: [Flash { at: 50, power: 80, aim: -20, spread: 300 }],
     sitters: [Sitter { name: "Awa", outfit: :suit, dye: :sky, moves: Track(0, move) }],
     lamps: [Lamp { gel: :rose, fitting: :bulb, brightness: 7, path }],
   }
+}
+
+test "a file's frame width is from 150 to 600 cm, in tens" {
+  read = [140, 150, 275, 600, 610].filter_map(frame_width => {
+    text = `{"shutter":{"from":0,"to":9},"frame_width":` + "{frame_width}}"
+    json.try_decode<Plan>(text)?.frame_width
+  })
+
+  expect read == [150, 600]
 }
 
 test "any plan comes back from its file, and can be counted and checked" (plan: Plan) {

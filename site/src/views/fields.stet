@@ -1,5 +1,6 @@
 // The controls that the side panel is made of.
 import ../plan/frame { width, wings }
+import ../plan/scale { distance_text }
 import ../state/studio
 
 // The plan follows the slider as it moves, and the whole slide is one step for Undo.
@@ -37,7 +38,7 @@ pub view Slider(
 pub view AcrossSlider(label: Str, x: Int, step: Int = 1, on.slide: Int) {
   <Slider
     label={label}
-    shown={if 0 <= x <= width { "{100 * x / width}% across" } else { "out of frame" }}
+    shown={distance_text(studio.plan.frame_width, F64(x))}
     amount={x}
     low={-wings}
     high={width + wings}

@@ -2,8 +2,8 @@
 import icons { Icon }
 
 import ../plan/edits { Grip, Item, retime, time_of }
-import ../plan/frame { width }
 import ../plan/plan { Cloth }
+import ../plan/scale { width_text }
 import ../plan/ticks { time_text }
 import ../state/editing
 import ../state/playback
@@ -84,6 +84,16 @@ view StudioSettings() {
   <p class="muted">
     "Stray light builds up for as long as the lens is open. It blurs whoever moves, and prints the cloth wherever they aren't."
   </p>
+  <Slider
+    label="Frame width"
+    shown="{plan.frame_width} cm"
+    amount={plan.frame_width}
+    low={150}
+    high={600}
+    step={10}
+    on.slide={studio.preview(it => it.frame_width = value)}
+  />
+  <p class="muted">"How wide the picture is where the sitters stand. It sets every distance."</p>
   <hr/>
   <p class="muted">
     "Press Play to watch the photograph build up. Pick anything on the timeline to change it, or press + to add something at the playhead."
@@ -127,7 +137,7 @@ view FlashSettings(index: Int) {
   />
   <Slider
     label="Width"
-    shown="{200 * flash.spread / width}% of the frame"
+    shown={width_text(studio.plan.frame_width, 2 * flash.spread)}
     amount={flash.spread}
     low={100}
     high={700}

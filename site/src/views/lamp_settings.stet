@@ -2,6 +2,7 @@
 import ../plan/frame { height }
 import ../plan/lamp { Fitting, Gel, Glow }
 import ../plan/ribbons { Ribbon }
+import ../plan/scale { height_text }
 import ../state/editing
 import ../state/room_drag
 import ../state/studio
@@ -83,7 +84,7 @@ view SpotFields(row: Int, index: Int) {
   />
   <Slider
     label="Height"
-    shown="{100 * (height - spot.y) / height}% up"
+    shown={height_text(studio.plan.frame_width, F64(spot.y))}
     amount={height - spot.y}
     low={0}
     high={height}
