@@ -114,3 +114,20 @@ test "a lamp's path is dashed where it goes behind" {
   tab = open_planner()
   expect tab.count(css(".way-behind")) == 8 + 4 and tab.count(css(".way-front")) == 6 + 3
 }
+
+// Where the middle of each cross is, in the camera's frame.
+fn crosses(tab: BrowserTab) -> List<Text> {
+  room = tab.bounding_box(css("#room"))
+  tab.bounding_boxes(css("#room-marks path")).map(box => {
+    (x, y) = (box.x + box.width / 2.0 - room.x, box.y + box.height / 2.0 - room.y)
+    "{(x * 720.0 / room.width).round()}, {(y * 540.0 / room.height).round()}"
+  })
+}
+
+test "the room's floor has the marks that are in the frame, under their own letters" {
+  tab = open_planner()
+  expect text_of(tab, "#room-marks text") == "A | B" and crosses(tab) == ["195, 522", "525, 522"]
+  tab.click("Awa's pose at 15 s")
+  tab.type("Place", "-20")
+  expect text_of(tab, "#room-marks text") == "B" and crosses(tab) == ["195, 522"]
+}

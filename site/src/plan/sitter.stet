@@ -70,6 +70,18 @@ pub fn Sitter.journey(self, index: Int) -> Span? {
   Span { from: max(before.at, key.at - key.value.travel), to: key.at }
 }
 
+// Where the sitter starts, and everywhere that they set off for before `end`.
+pub fn Sitter.stops(self, end: Int) -> List<Stance> {
+  var stops: List<Stance> = [@holding(@moves.value(0).mark)]
+  for index in 1..@moves.keys.size {
+    if @journey(index) is some(journey) and journey.from < end {
+      stops.push(@holding(@moves.value(index).mark))
+    }
+  }
+
+  stops
+}
+
 pub fn Sitter.stance(self, tick: Int) -> Stance {
   spec keys = @moves.keys
   claim result.outfit == @outfit and result.dye == @dye and 0 <= result.percent < 100

@@ -4,6 +4,7 @@ import extra/undo
 
 import ../plan/edits { Item, items_of }
 import ../plan/examples { Example }
+import ../plan/floor { Floor }
 import ../plan/plan { Plan }
 
 // A gesture saves its changes as it goes, and makes them one step for Undo when it's finished.
@@ -21,6 +22,7 @@ live settled = @draft?.before else @plan
 
 pub live plan = @saved.value
 pub live sitter_names = @plan.sitter_names()
+pub live floor = Floor(@plan)
 pub live gesture = @draft?.gesture
 pub live can_undo = @history.can_undo() or @plan != @settled
 pub live can_redo = @history.can_redo()

@@ -8,6 +8,7 @@ import ../state/playback
 import ../state/room_drag
 import ../state/studio
 import ./room_handles { RoomHandles }
+import ./room_marks { RoomMarks }
 
 pub view Room() {
   live lens = studio.plan.lens(playback.playhead)
@@ -26,6 +27,7 @@ pub view Room() {
         aria-label="The room"
         on.mount={await pictures.follow_room(element)}
       ></canvas>
+      <RoomMarks/>
       <RoomHandles/>
       if room_drag.is_sketching {
         <p class="picture-note">"Draw the lamp's path here, in one stroke."</p>
