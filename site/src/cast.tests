@@ -49,7 +49,7 @@ test "a second sitter with the same name is numbered, wherever she's named" {
   scrub_to(tab, 17.0)
   expect text_of(tab, ".faces li").contains("Awa 2, dancing")
   tab.click("Count")
-  expect text_of(tab, "tbody tr").contains("12 s Cover. Awa 2, hold. Awa, your left")
+  expect text_of(tab, "tbody tr").contains("12 s Cover. Awa 2, hold. Awa, mark B")
 }
 
 test "Awa hides the ring behind her, until it's brought in front or she leaves" {

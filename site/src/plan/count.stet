@@ -1,5 +1,6 @@
 // What's said aloud during the shoot: a call for each thing to do, and the seconds in between.
 import ../picture/stage { is_in_frame }
+import ./floor { Floor }
 import ./frame { width }
 import ./lamp { Glow }
 import ./plan { Plan }
@@ -29,10 +30,10 @@ pub fn count_for(plan: Plan) -> List<Line> {
     Line { at: -lead_in, words: "Places, please." },
     Line { at: -per_second, words: "Ready." },
   ]
-  names = plan.sitter_names()
+  (names, floor) = (plan.sitter_names(), Floor(plan))
   for at in 0..plan.shutter.to {
-    calls =
-      (camera_calls(plan, at) + stage_calls(plan, names, at)).sorted_by(call => Int(call.turn))
+    var calls = camera_calls(plan, at) + stage_calls(plan, names, floor, at)
+    calls.sort_by(call => Int(call.turn))
     if not calls.is_empty() {
       lines.push(Line { at, words: calls.map(call => call.words).join(" ") })
     }
@@ -63,10 +64,10 @@ fn camera_calls(plan: Plan, tick: Int) -> List<Call> {
   calls
 }
 
-fn stage_calls(plan: Plan, names: [Text], tick: Int) -> List<Call> {
+fn stage_calls(plan: Plan, names: [Text], floor: Floor, tick: Int) -> List<Call> {
   var calls = List<Call>()
   for row, sitter in plan.sitters {
-    if sitter_call(sitter, names[row], tick) is some(call) { calls.push(call) }
+    if sitter_call(sitter, names[row], floor, tick) is some(call) { calls.push(call) }
   }
 
   for row, lamp in plan.lamps {
@@ -80,18 +81,18 @@ fn stage_calls(plan: Plan, names: [Text], tick: Int) -> List<Call> {
 }
 
 // Someone who sets off again as they arrive isn't told to hold.
-fn sitter_call(sitter: Sitter, name: Str, tick: Int) -> Call? {
+fn sitter_call(sitter: Sitter, name: Str, floor: Floor, tick: Int) -> Call? {
   index = try sitter.moves.reached(tick)
   if sitter.journey(index + 1)?.from == tick {
     (from, to) = (sitter.moves.value(index).mark, sitter.moves.value(index + 1).mark)
-    return Call(:start, "{name}, {directions(sitter, from, to)}.")
+    return Call(:start, "{name}, {directions(sitter, floor, from, to)}.")
   }
 
   if sitter.journey(index)?.to == tick { Call(:settle, "{name}, hold.") } else { none }
 }
 
 // Left and right are the sitter's own, which are the opposite of the camera's.
-fn directions(sitter: Sitter, from: Mark, to: Mark) -> Text {
+fn directions(sitter: Sitter, floor: Floor, from: Mark, to: Mark) -> Text {
   spec showed = is_in_frame(sitter.holding(from))
   spec shows = is_in_frame(sitter.holding(to))
 
@@ -104,7 +105,14 @@ fn directions(sitter: Sitter, from: Mark, to: Mark) -> Text {
     result.contains(to.facing.call) or (showed and from.facing == to.facing)
   }
 
-  // Nobody is sent away from a mark where they're wanted in the picture.
+  // Wherever they'll show, they're told the mark first, unless they showed on it already.
+  claim if shows and not (showed and floor.mark_at(from.x) == floor.mark_at(to.x)) {
+    result == "mark {floor.letter_at(to.x)}" or result.starts_with("mark {floor.letter_at(to.x)}, ")
+  } else {
+    not result.starts_with("mark")
+  }
+
+  // Nobody is sent away from a place where they're wanted in the picture.
   claim if shows { not result.starts_with("leave") }
 
   side = if to.x > from.x { "your left" } else { "your right" }
@@ -115,7 +123,12 @@ fn directions(sitter: Sitter, from: Mark, to: Mark) -> Text {
   // Someone who's out of the picture may have left with no pose or facing to keep.
   is_entering = will_show and not is_in_frame(sitter.holding(from))
   var parts = List<Text>()
-  if to.x != from.x { parts.push(side) }
+  if is_entering or (will_show and floor.mark_at(to.x) != floor.mark_at(from.x)) {
+    parts.push("mark {floor.letter_at(to.x)}")
+  } else if to.x != from.x {
+    parts.push(side)
+  }
+
   if is_entering or to.pose != from.pose { parts.push(to.pose.call) }
   if is_entering or to.facing != from.facing { parts.push(to.facing.call) }
   words = parts.join(", ")

@@ -3,6 +3,7 @@ import unicode
 import ../picture/stage { staged }
 import ../picture/surface { Patch, white }
 import ./examples { Example }
+import ./floor { letter }
 import ./frame { pixel_count }
 import ./lamp { Gel, Lamp, Spot }
 import ./plan { Flash }
@@ -30,7 +31,7 @@ test "the first example's count" {
     "9 Gold behind.",
     "10 Gold off.",
     "11 11",
-    "12 Cover. Awa, your left, hands on hips, face your right.",
+    "12 Cover. Awa, mark B, hands on hips, face your right.",
     "15 Awa, hold.",
     "16 Uncover.",
     "17 Flash!",
@@ -71,8 +72,8 @@ test "a sitter who turns on the spot is told which way" {
 
 test "a sitter is given her pose past the edge, unless not even her hand will show" {
   (to, call) = each(
-    (Mark { x: 730, pose: :offering, facing: :left }, "Awa, your left, hand out, face your right."),
-    (Mark { x: 880, pose: :offering, facing: :left }, "Awa, your left, hand out, face your right."),
+    (Mark { x: 730, pose: :offering, facing: :left }, "Awa, mark B, hand out, face your right."),
+    (Mark { x: 880, pose: :offering, facing: :left }, "Awa, mark B, hand out, face your right."),
     (Mark { x: 880, pose: :standing }, "Awa, leave to your left."),
   )
   expect heard_by_awa(visiting([Mark { x: 360, pose: :seated }, to])) == [call, "Awa, hold."]
@@ -87,7 +88,7 @@ test "a sitter who comes back into the picture is told her pose and her facing" 
   expect heard_by_awa(visiting(marks)) == [
     "Awa, leave to your left.",
     "Awa, hold.",
-    "Awa, your right, hands on hips, face the camera.",
+    "Awa, mark B, hands on hips, face the camera.",
     "Awa, hold.",
   ]
 }
@@ -96,11 +97,34 @@ test "a sitter who comes nearer in the wings isn't told to leave across the pict
   (from, to, call) = each(
     (-200, -150, "Awa, your left."),
     (920, 850, "Awa, your right."),
-    (-200, -50, "Awa, your left, stand, face the camera."),
-    (920, 800, "Awa, your right, stand, face the camera."),
+    (-200, -50, "Awa, mark A, stand, face the camera."),
+    (920, 800, "Awa, mark A, stand, face the camera."),
   )
   marks = [from, to].map(x => Mark { x, pose: :standing })
   expect heard_by_awa(visiting(marks)) == [call, "Awa, hold."]
+}
+
+test "a sitter who stays on her mark is told the side, and is told the mark when it's another" {
+  var plan = visiting([300, 315, 316].map(x => Mark { x, pose: :standing }))
+  moves = Track(0, Move(Mark { x: 310, pose: :standing }))
+  plan.sitters.push(Sitter { name: "Madou", outfit: :suit, dye: :white, moves })
+  expect heard_by_awa(plan) == ["Awa, your left.", "Awa, hold.", "Awa, mark B.", "Awa, hold."]
+}
+
+test "a sitter who turns until her hand shows is given a mark, whose letter goes by Close" {
+  (close, calls) = each(
+    (140, "2 Awa, mark A, hand out, face your right. | 5 Awa, hold."),
+    (
+      160,
+      "2 Awa, mark B, hand out, face your right. | 5 Awa, hold. | 7 Awa, mark A, stand, face the camera.",
+    ),
+  )
+  var moves = Track(0, Move(Mark { x: 880, pose: :standing }))
+  moves.set(100, Move(Mark { x: 880, pose: :offering, facing: :left }))
+  moves.set(200, Move(Mark { x: 200, pose: :standing }))
+  awa = Sitter { name: "Awa", outfit: :boubou, dye: :white, moves }
+  plan = Plan { shutter: Span { from: 20, to: close }, sitters: [awa] }
+  expect script(plan).filter(line => line.contains("Awa")).join(" | ") == calls
 }
 
 test "a sitter is told to hold before the flash that she arrives for" {
@@ -217,6 +241,7 @@ fn sitter_with(name: Str, keys: [Key]) -> Sitter {
 
 // What a sitter makes of a call. They face the camera, so their left is toward a greater x.
 data Errand {
+  mark: Text? = none,
   heading: Int = 0,
   pose: Pose? = none,
   facing: Facing? = none,
@@ -241,7 +266,7 @@ fn understand(call: Str) -> Errand {
       "face your left" => errand.facing = :right
       "face your right" => errand.facing = :left
       "face the camera" => errand.facing = :camera
-      else => panic("a sitter can't follow “{call}”")
+      else => errand.mark = part.strip_prefix("mark ") else panic("a sitter can't follow “{call}”")
     }
   }
 
@@ -298,12 +323,19 @@ test "a sitter who follows the count has her pose and facing on every mark where
   }
 }
 
-fn expect_to_lead(call: Str, sitter: Sitter, from: Mark, to: Mark) {
+// The letter of the last mark that someone who walks from the left passes, on the way to a place.
+fn letter_for(floor: Floor, x: Int) -> Text { letter(floor.marks.count(mark => mark <= x) - 1) }
+
+fn expect_to_lead(call: Str, sitter: Sitter, floor: Floor, from: Mark, to: Mark) {
   errand = understand(call)
-  expect errand.heading == (to.x - from.x).clamp(-1, 1)
+  (showed, shows) = (is_in_frame(sitter.holding(from)), is_in_frame(sitter.holding(to)))
+  if not shows or (showed and letter_for(floor, from.x) == letter_for(floor, to.x)) {
+    expect errand.mark is none and errand.heading == (to.x - from.x).clamp(-1, 1)
+  } else {
+    expect errand.mark == letter_for(floor, to.x) and errand.heading == 0
+  }
 
   // Someone who's told to leave keeps walking until they're past the edge that's ahead of them.
-  (showed, shows) = (is_in_frame(sitter.holding(from)), is_in_frame(sitter.holding(to)))
   is_past_edge = (errand.heading == 1 and to.x > 720) or (errand.heading == -1 and to.x < 0)
   expect errand.is_leaving == (is_past_edge and not shows)
 
@@ -324,7 +356,8 @@ test "sitters who do just as they're told go where the preview has them, at the 
 ) {
   names = ["Awa", "Madou", "Fanta", "Sékou"]
   sitters = List.filled_by(4, row => sitter_with(names[row], keys[row]))
-  count = count_for(Plan { shutter: Span { from: opens, to: 14 }, sitters })
+  plan = Plan { shutter: Span { from: opens, to: 14 }, sitters }
+  (count, floor) = (count_for(plan), Floor(plan))
   for tick in 0..14 {
     for sitter in sitters {
       calls = said_to("{sitter.name}, ", heard_on_stage(count, tick))
@@ -335,7 +368,7 @@ test "sitters who do just as they're told go where the preview has them, at the 
         expect calls == ["hold"]
       } else {
         expect calls.size == 1
-        expect_to_lead(calls[0], sitter, now.from, next.to)
+        expect_to_lead(calls[0], sitter, floor, now.from, next.to)
       }
     }
   }
@@ -425,7 +458,10 @@ test "a move between any two places and poses is called so that a sitter can fol
   marks = stage_places.flat_map(x => Pose.all.map(pose => Mark { x, pose }))
   for from in marks {
     for to in marks.flat_map(mark => Facing.all.map(facing => Mark { ..mark, facing })) {
-      if to != from { expect_to_lead(directions(awa, from, to), awa, from, to) }
+      floor = Floor(visiting([from, to]))
+      if to != from {
+        expect_to_lead(directions(awa, floor, from, to), awa, floor, from, to)
+      }
     }
   }
 }

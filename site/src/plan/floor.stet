@@ -26,6 +26,10 @@ pub fn Floor.new(plan: Plan) -> Floor {
 // The position in `marks` of the one that serves a place, which may not be the nearest.
 pub fn Floor.mark_at(self, x: Int) -> Size? { @marks.find_where(mark => mark <= x < mark + reach) }
 
+pub fn Floor.letter_at(self, x: Int) -> Text {
+  letter(@mark_at(x) else panic("there's a mark wherever a sitter shows before Close"))
+}
+
 // A to Z, and then AA, AB and so on.
 pub fn letter(index: Size) -> Text {
   last = "{Char(u8(65 + index % 26))}"

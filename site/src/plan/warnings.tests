@@ -13,7 +13,7 @@ test "a lost flash says why it's lost" {
   expect warnings_for(plan) == [
     "The flash at 0 s is lost, since the shutter is closed.",
     "The flash at 12.5 s is lost, since the lens is covered.",
-    "There's no time to say “Cover. Awa, your left, hands on hips, face your right.” before 12.5 s.",
+    "There's no time to say “Cover. Awa, mark B, hands on hips, face your right.” before 12.5 s.",
   ]
 }
 
