@@ -8,6 +8,7 @@ import ./state/voice { BrowserVoice, Voice }
 import ./views/photograph { Photograph }
 import ./views/room { Room }
 import ./views/shoot { Shoot }
+import ./views/shoot_sheet { ShootSheet }
 import ./views/side_panel { SidePanel }
 import ./views/timeline { Timeline }
 import ./views/toolbar { Toolbar }
@@ -18,8 +19,10 @@ with Voice = BrowserVoice {}
 const config = site.Config { base: "./", wasm: ["site/src/picture/darkroom"] }
 
 view Page() {
+  var shows_sheet = false
+
   <div class="planner dark" data-wake-locks={shoot.wake_locks} on.keydown={keys.press(event)}>
-    <Toolbar/>
+    <Toolbar on.sheet={@shows_sheet = true}/>
     <main class="desk on-screen">
       <div class="viewers"><Room/><Photograph/></div>
       <Transport/>
@@ -27,6 +30,7 @@ view Page() {
     </main>
     <SidePanel/>
     if playback.is_shooting { <Shoot/> }
+    if @shows_sheet { <ShootSheet on.close={@shows_sheet = false}/> }
     <toasts.ToastList/>
     <tooltips.Tooltips/>
   </div>

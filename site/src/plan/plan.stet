@@ -26,6 +26,10 @@ pub data Flash { at: Tick, power: Power = 100, aim: Across = width / 2, spread: 
 
 pub type RoomLight = Int where 0 <= it <= 10
 
+pub fn room_light_text(level: RoomLight) -> Text {
+  if level == 0 { "pitch dark" } else { "{level} of 10" }
+}
+
 pub data Plan {
   title: Text = "",
   cloth: Cloth = :bogolan,

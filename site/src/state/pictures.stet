@@ -71,7 +71,7 @@ fn develop(edit darkroom: worker.Kept<Darkroom>, plan: Plan, wanted_end: End) ->
   true
 }
 
-fn put(canvas: HTMLCanvasElement, pixels: [u8]) {
+pub fn put(canvas: HTMLCanvasElement, pixels: [u8]) {
   pen = canvas.get_context("2d") else return
   pen.put_image_data(ImageData(Uint8ClampedArray(pixels), width, height), 0, 0)
 }

@@ -21,6 +21,7 @@ live is_aloud = @counts_aloud or @is_shooting
 pub live playhead: Tick = @position.clamp(0, studio.length)
 
 pub live count = count_for(studio.plan)
+pub live written_calls = @count.filter(line => line.is_call and line.at >= 0)
 pub live current_line = @count.last_where(line => line.at <= @position)
 pub live next_call = @count.first_where(line => line.is_call and line.at > @position)
 

@@ -11,7 +11,7 @@ import ./shoot { NoVoiceNote }
 data Row is fields.Fields { time: Text, words: Text, at: Int }
 
 pub view CountSheet() {
-  live calls = playback.count.filter(line => line.is_call and line.at >= 0)
+  live calls = playback.written_calls
   live rows = @calls.map(line => Row { time: time_text(line.at), words: line.words, at: line.at })
   live latest = @calls.last_where(line => line.at <= playback.position)?.at
   live columns = [

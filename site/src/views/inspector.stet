@@ -2,7 +2,7 @@
 import icons { Icon }
 
 import ../plan/edits { Grip, Item, retime, time_of }
-import ../plan/plan { Cloth }
+import ../plan/plan { Cloth, room_light_text }
 import ../plan/scale { width_text }
 import ../plan/ticks { time_text }
 import ../state/editing
@@ -75,7 +75,7 @@ view StudioSettings() {
   </Choices>
   <Slider
     label="Light in the room"
-    shown={if plan.room_light == 0 { "pitch dark" } else { "{plan.room_light} of 10" }}
+    shown={room_light_text(plan.room_light)}
     amount={plan.room_light}
     low={0}
     high={10}

@@ -7,6 +7,7 @@
 }
 
 .toolbar .row { --gap: 0.2rem; }
+.for-the-shoot { display: flex; gap: 0.4rem; }
 
 .plan-title { max-width: 20rem; overflow-wrap: anywhere; white-space: normal; }
 
@@ -24,5 +25,6 @@ h1 :global(svg) { color: var(--amber); }
 @media (max-width: 620px) {
   h1 { font-size: 1.35rem; }
   .toolbar .row { flex: 1; justify-content: space-between; }
-  .row > button:last-child { flex: 1 0 100%; }
+  .for-the-shoot { flex: 1 0 100%; }
+  .for-the-shoot > button { flex: 1; }
 }

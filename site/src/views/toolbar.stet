@@ -12,7 +12,7 @@ import ../state/playback
 import ../state/replaced
 import ../state/studio
 
-pub view Toolbar() {
+pub view Toolbar(on.sheet) {
   <header class="toolbar">
     <h1><Icon name={icons.aperture}/>"Long Exposure Portrait Planner"</h1>
     <div class="row on-screen">
@@ -44,9 +44,12 @@ pub view Toolbar() {
       </menus.Popover>
       <StartMenu/>
       <FileButtons/>
-      <button on.click={playback.start_shoot()}>
-        <Icon name={icons.megaphone}/>"Call the shoot"
-      </button>
+      <div class="for-the-shoot">
+        <button on.click={on.sheet()}><Icon name={icons.clipboard_list}/>"Shoot sheet"</button>
+        <button on.click={playback.start_shoot()}>
+          <Icon name={icons.megaphone}/>"Call the shoot"
+        </button>
+      </div>
     </div>
   </header>
 }

@@ -1,0 +1,39 @@
+.shoot-sheet { border: 0; border-radius: 0; background: white; box-shadow: none; color: #111; }
+
+@media screen {
+  .shoot-sheet {
+    width: 100vw;
+    max-width: none;
+    height: 100dvh;
+    max-height: none;
+    margin: 0;
+    padding: 0.8rem max(0.9rem, 50vw - 24rem) 3rem;
+  }
+
+  :global(:root):has(.shoot-sheet) { overflow: hidden; }
+}
+
+@media print {
+  :global(.planner):has(> .shoot-sheet) > :global(:not(dialog)) { display: none; }
+}
+
+.sheet-buttons { display: flex; justify-content: space-between; }
+article { overflow-wrap: anywhere; }
+
+.overview { display: grid; grid-template-columns: 2fr 3fr; align-items: start; gap: 1rem; }
+h2 { font-size: 1.8rem; }
+dl { display: grid; gap: 0.5rem; margin: 1rem 0 0; }
+dd { margin: 0; font-weight: 600; }
+dt, .note { color: #444; font-size: 0.9rem; }
+
+section { margin-top: 1.4rem; }
+h3 { margin-bottom: 0.4rem; border-bottom: 1.5px solid; font-size: 1.2rem; }
+h3, .note { break-after: avoid; }
+ul { margin: 0; }
+
+.sheet-table { --background: white; --row-background: white; }
+.sheet-table :global(td), .sheet-table :global(th) { height: auto; padding-block: 0.2rem; }
+
+@media screen and (max-width: 620px) {
+  .overview { grid-template-columns: 1fr; }
+}

@@ -1,0 +1,94 @@
+// All that a crew needs to set the shoot up, to print or to read on a phone.
+import fields
+import icons { Icon }
+import extra/data_table { Column }
+import widgets/dialog
+
+import ../plan/plan { room_light_text }
+import ../plan/ticks { time_text }
+import ../plan/warnings { warnings_for }
+import ../state/playback
+import ../state/studio
+import ./sheet_photograph { SheetPhotograph }
+
+pub view ShootSheet(on.close) {
+  <dialog.Dialog class="shoot-sheet light" aria-label="The shoot sheet" on.close={on.close()}>
+    <div class="sheet-buttons on-screen">
+      <button class="ghost" on.click={on.close()}>
+        <Icon name={icons.arrow_left}/>"Back to the plan"
+      </button>
+      <button class="primary" on.click={Window.print()}><Icon name={icons.printer}/>"Print"</button>
+    </div>
+    <article>
+      <Overview/>
+      <Warnings/>
+      <Calls/>
+    </article>
+  </dialog.Dialog>
+}
+
+view Overview() {
+  plan = studio.plan
+
+  <div class="overview">
+    <div>
+      <h2>{plan.label()}</h2>
+      <dl>
+        <div><dt>"Cloth"</dt><dd>{plan.cloth.label}</dd></div>
+        <div><dt>"Light in the room"</dt><dd>{room_light_text(plan.room_light)}</dd></div>
+        <div><dt>"Frame width"</dt><dd>"{plan.frame_width} cm"</dd></div>
+      </dl>
+    </div>
+    <SheetPhotograph key={plan} plan={plan}/>
+  </div>
+}
+
+view Warnings() {
+  live warnings = warnings_for(studio.plan)
+
+  if @warnings.is_empty() { return }
+  <section id="sheet-warnings">
+    <h3>"Warnings"</h3>
+    <ul>
+      for i, warning in @warnings key i { <li>{warning}</li> }
+    </ul>
+  </section>
+}
+
+data CallRow is fields.Fields { time: Text, words: Text }
+
+view Calls() {
+  live rows =
+    playback.written_calls.map(line => CallRow { time: time_text(line.at), words: line.words })
+  live table = data_table.table(
+    @rows,
+    row => row.time,
+    [column("time", "At", width: 76), column("words", "Say")],
+    is_paged: false,
+  )
+
+  <section id="sheet-calls">
+    <h3>"The count"</h3>
+    <p class="note">"In a call, left and right are the sitter's own."</p>
+    <WholeTable table={@table} label="The count" cards={false}/>
+  </section>
+}
+
+fn column(field: Str, label: Str, width: data_table.Width? = none) -> Column {
+  data_table.column(field, label, sortable: false, width: width, cell_class: "wrap")
+}
+
+// Left to itself, a table draws only the rows that are in view.
+view WholeTable<T: fields.Fields + Owned + Copy>(
+  table: data_table.table<T>,
+  label: Str,
+  cards: Bool = true,
+) {
+  <data_table.Table class="sheet-table" table={table} label={label} cards={cards}>
+    view body() {
+      for index, row in table.page key row.id {
+        <data_table.TableRow table={table} index={index} row={row}/>
+      }
+    }
+  </data_table.Table>
+}
