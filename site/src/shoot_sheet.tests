@@ -1,10 +1,14 @@
 import json
-import test_tabs { BrowserTab, becomes_true, css, open_blank_tab }
+import test_tabs { BoundingBox, BrowserTab, becomes_true, css, open_blank_tab }
 
 import ./helpers { open_planner, scrub_to, settle, text_of }
 import ./picture/darkroom { finished_photograph }
 import ./plan/examples { Example }
+import ./plan/frame { Across }
 import ./plan/plan { Plan }
+import ./plan/sitter { Mark, Move, Sitter }
+import ./plan/ticks { Span }
+import ./plan/track { Track }
 
 with test_tabs
 
@@ -87,4 +91,85 @@ test "the sheet has the warnings and every call, and is all that's printed" {
   tab.set_printing(true)
   expect text_of(tab, "h1, h2, button") == "Awa, twice over"
   expect text_of(tab, "#sheet-calls tbody tr") == calls and text_of(tab, ".count") == ""
+}
+
+fn marks_on(tab: BrowserTab) -> Text { text_of(tab, "#sheet-marks .mark") }
+
+test "the floor plan has the frame's edges, and each mark's letter and distance" {
+  tab = open_sheet(Example.twice_over.plan())
+  expect tab.texts(css("#sheet-marks li")) == [
+    "Frame's edge 135 cm left",
+    "A 62 cm left",
+    "Frame's middle",
+    "B 62 cm right",
+    "Frame's edge 135 cm right",
+  ]
+  tab.store(:local, "plan", json.encode(Plan { ..Example.twice_over.plan(), frame_width: 360 }))
+  expect marks_on(tab) == "A 83 cm left | B 83 cm right"
+  tab.store(:local, "plan", json.encode(Example.visitor.plan()))
+  expect marks_on(tab) == "A 45 cm left | B 49 cm right"
+}
+
+// Awa goes to each place in turn, and holds her hand out toward the middle.
+fn pacing(places: [Across], ticks: Int) -> Plan {
+  marks = places.map(x => Mark { x, pose: :offering, facing: if x < 360 { :right } else { :left } })
+  var moves = Track(0, Move(marks[0]))
+  for index, mark in marks { moves.set(ticks * index, Move { mark, travel: ticks }) }
+
+  // The lens is covered only to spare the test a minute's developing.
+  minute = Span { from: 0, to: 1200 }
+  awa = Sitter { name: "Awa", outfit: :boubou, dye: :white, moves }
+  Plan { shutter: minute, covers: [minute], sitters: [awa] }
+}
+
+// The places are those of the marks. Every label is whole, at its size, and clear of every other
+// label and of every line but its own.
+fn expect_readable_plan(tab: BrowserTab, places: [Across]) {
+  (sheet, band) = (tab.bounding_box(css("dialog article")), tab.bounding_box(css(".frame")))
+  lines = tab.bounding_boxes(css("#sheet-marks .mark"))
+  expect lines.size == places.size
+  for index, x in places {
+    drawn = if x <= 360 { lines[index].x } else { lines[index].x + lines[index].width }
+    expect (drawn - band.x - band.width * F64(x) / 720.0).abs() < 1.0
+  }
+
+  (labels, boxes) =
+    (tab.bounding_boxes(css("#sheet-marks span")), tab.bounding_boxes(css("#sheet-marks li")))
+  for index, label in labels {
+    expect label.height >= 12.0 and sheet.x <= label.x <= sheet.x + sheet.width - label.width
+    for other, box in boxes {
+      if other == index { continue }
+      line_x = if box.y < band.y { box.x } else { box.x + box.width - 1.0 }
+      expect not label.overlaps(labels[other])
+      expect not label.overlaps(BoundingBox { ..box, x: line_x, width: 1.0 })
+    }
+  }
+
+  expect not tab.overflows_horizontally(css("dialog, dialog .sheet-table, dialog td"))
+}
+
+// A4 is about 680 by 1010 pixels inside its margins, and the floor plan has to fit on one.
+fn expect_readable_anywhere(tab: BrowserTab, places: [Across]) {
+  tab.resize(320, 700)
+  expect_readable_plan(tab, places)
+  tab.resize(680, 1010)
+  tab.set_printing(true)
+  expect_readable_plan(tab, places)
+  expect tab.bounding_box(css("#sheet-marks")).height < 1010.0
+}
+
+test "twenty-eight marks are drawn to scale, and can be read on a phone and on paper" {
+  set_time_limit(2m)
+  places = List.filled_by(28, step => Across(100 + 20 * step))
+  tab = open_sheet(pacing(places, 40))
+  expect marks_on(tab).ends_with("Z 90 cm right | AA 98 cm right | AB 105 cm right")
+  expect_readable_anywhere(tab, places)
+}
+
+test "so can marks that are as close as they can be, from one wing to the other" {
+  set_time_limit(2m)
+  places = List.filled_by(69, step => Across(-184 + 16 * step))
+  tab = open_sheet(Plan { ..pacing(places, 17), frame_width: 600 })
+  expect marks_on(tab).starts_with("A 453 cm left") and marks_on(tab).ends_with("BQ 453 cm right")
+  expect_readable_anywhere(tab, places)
 }

@@ -27,6 +27,7 @@ dd { margin: 0; font-weight: 600; }
 dt, .note { color: #444; font-size: 0.9rem; }
 
 section { margin-top: 1.4rem; }
+#sheet-marks { break-inside: avoid; }
 h3 { margin-bottom: 0.4rem; border-bottom: 1.5px solid; font-size: 1.2rem; }
 h3, .note { break-after: avoid; }
 ul { margin: 0; }

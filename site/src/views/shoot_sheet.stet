@@ -9,6 +9,7 @@ import ../plan/ticks { time_text }
 import ../plan/warnings { warnings_for }
 import ../state/playback
 import ../state/studio
+import ./floor_plan { FloorPlan }
 import ./sheet_photograph { SheetPhotograph }
 
 pub view ShootSheet(on.close) {
@@ -22,6 +23,7 @@ pub view ShootSheet(on.close) {
     <article>
       <Overview/>
       <Warnings/>
+      <Marks/>
       <Calls/>
     </article>
   </dialog.Dialog>
@@ -52,6 +54,15 @@ view Warnings() {
     <ul>
       for i, warning in @warnings key i { <li>{warning}</li> }
     </ul>
+  </section>
+}
+
+view Marks() {
+  if studio.floor.marks.is_empty() { return }
+  <section id="sheet-marks">
+    <h3>"Marks on the floor"</h3>
+    <p class="note">"Distances go from the frame's middle, as the camera sees it."</p>
+    <FloorPlan floor={studio.floor} frame_width={studio.plan.frame_width}/>
   </section>
 }
 
