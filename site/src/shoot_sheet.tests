@@ -145,7 +145,7 @@ fn expect_readable_plan(tab: BrowserTab, places: [Across]) {
     }
   }
 
-  expect not tab.overflows_horizontally(css("dialog, dialog .sheet-table, dialog td"))
+  expect not tab.overflows_horizontally(css("dialog, dialog h2, dialog .sheet-table, dialog td"))
 }
 
 // A4 is about 680 by 1010 pixels inside its margins, and the floor plan has to fit on one.
@@ -172,4 +172,37 @@ test "so can marks that are as close as they can be, from one wing to the other"
   tab = open_sheet(Plan { ..pacing(places, 17), frame_width: 600 })
   expect marks_on(tab).starts_with("A 453 cm left") and marks_on(tab).ends_with("BQ 453 cm right")
   expect_readable_anywhere(tab, places)
+}
+
+test "the sheet says who starts where, and how, wherever the playhead is" {
+  tab = open_sheet(Example.twice_over.plan())
+  expect text_of(tab, "#sheet-sitters td")
+    == "Awa | Boubou and head wrap, hibiscus | A | chin on hand | face your left"
+  tab.store(:local, "plan", json.encode(Example.visitor.plan()))
+  expect tab.texts(css("#sheet-sitters tbody tr")) == [
+    "Madou Suit and hat, white B hand out face your right",
+    "Fanta Boubou and head wrap, emerald A sit face the camera",
+  ]
+}
+
+test "the sheet numbers the flashes, and says which is lost" {
+  tab = open_planner()
+  scrub_to(tab, 13.0)
+  tab.click("Add a flash")
+  tab.click("Shoot sheet")
+  expect tab.texts(css("#sheet-flashes tbody tr")) == [
+    "Flash 1 2 s 100% 54 cm left 240 cm wide",
+    "Flash 2, lost 13 s 100% 62 cm left 165 cm wide",
+    "Flash 3 17 s 100% 69 cm right 188 cm wide",
+  ]
+  tab.store(:local, "plan", json.encode(Plan { ..Example.twice_over.plan(), frame_width: 360 }))
+  expect text_of(tab, "#sheet-flashes tbody tr").starts_with("Flash 1 2 s 100% 73 cm left 320 cm")
+}
+
+test "the longest names and titles wrap, on a phone and on paper" {
+  set_time_limit(2m)
+  var plan = Example.twice_over.plan()
+  (plan.title, plan.sitters[0].name) = ("W".repeat(40), "W".repeat(40))
+  plan.flashes[0].at = 241
+  expect_readable_anywhere(open_sheet(plan), [195, 525])
 }

@@ -7,6 +7,8 @@ import ./floor { letter }
 import ./frame { pixel_count }
 import ./lamp { Gel, Lamp, Spot }
 import ./plan { Flash }
+import ./scale { FrameWidth }
+import ./setup { starts_for }
 import ./sitter { Facing, Move, Outfit, Pose, Stance }
 import ./ticks { Span, to_seconds }
 import ./track { Track }
@@ -369,6 +371,57 @@ test "sitters who do just as they're told go where the preview has them, at the 
       } else {
         expect calls.size == 1
         expect_to_lead(calls[0], sitter, floor, now.from, next.to)
+      }
+    }
+  }
+}
+
+// Places huddle at the middle, and where a sitter shows in some poses and not in others.
+const huddles = [-140, 340, 820]
+type Huddle = Int where 0 <= it < 3
+type Offset = Int where 0 <= it <= 40
+data Step { at: Early, huddle: Huddle, offset: Offset, pose: Pose, facing: Facing, slowness: Early }
+
+fn Step.move(self) -> Move {
+  mark = Mark { x: huddles[@huddle] + @offset, pose: @pose, facing: @facing }
+  Move { mark, travel: @slowness + 1 }
+}
+
+test "with just the sheet and the count, whoever shows is on their mark, posed and facing right" (
+  last: Early,
+  frame_width: FrameWidth,
+  cast: [(Outfit, Step, List<Step>); 3],
+) {
+  set_time_limit(2m)
+  sitters = cast.map(((outfit, first, rest)) => {
+    var moves = Track(first.at, first.move())
+    for step in rest { moves.set(step.at, step.move()) }
+    Sitter { name: "Awa", outfit, dye: :white, moves }
+  })
+
+  plan = Plan { shutter: Span { from: 0, to: last + 1 }, sitters }
+  count = count_for(plan)
+  expect count_for(Plan { ..plan, frame_width }) == count
+
+  var taped = Map<Text, Int>()
+  for index, x in Floor(plan).marks { taped[letter(index)] = x }
+  for row, start in starts_for(plan) {
+    var known = Errand { ..understand("{start.pose}, {start.facing}"), mark: start.mark }
+    for tick in 0..=last {
+      stance = sitters[row].stance(tick)
+      if not stance.is_moving() and is_in_frame(stance) {
+        x = taped.get(known.mark else "") else panic("{start.name} has no mark at {tick}")
+        expect (x - stance.to.x).abs() < 16
+        expect known.pose == stance.to.pose and known.facing == stance.to.facing
+      }
+
+      for call in said_to("{start.name}, ", heard_on_stage(count, tick)) {
+        if call == "hold" { continue }
+        errand = understand(call)
+        if errand.is_leaving { known = Errand {} }
+        if errand.mark is not none { known.mark = errand.mark }
+        if errand.pose is not none { known.pose = errand.pose }
+        if errand.facing is not none { known.facing = errand.facing }
       }
     }
   }

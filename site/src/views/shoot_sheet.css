@@ -35,6 +35,11 @@ ul { margin: 0; }
 .sheet-table { --background: white; --row-background: white; }
 .sheet-table :global(td), .sheet-table :global(th) { height: auto; padding-block: 0.2rem; }
 
+/* Columns share the paper's width, where they would otherwise run off its edge. */
+.sheet-table :global(table) { width: 100%; table-layout: fixed; }
+.sheet-table :global(td) { min-width: 0; }
+#sheet-calls :global(th:first-child) { width: 5rem; }
+
 @media screen and (max-width: 620px) {
   .overview { grid-template-columns: 1fr; }
 }

@@ -5,6 +5,7 @@ import extra/data_table { Column }
 import widgets/dialog
 
 import ../plan/plan { room_light_text }
+import ../plan/setup { flash_settings, starts_for }
 import ../plan/ticks { time_text }
 import ../plan/warnings { warnings_for }
 import ../state/playback
@@ -24,6 +25,8 @@ pub view ShootSheet(on.close) {
       <Overview/>
       <Warnings/>
       <Marks/>
+      <Sitters/>
+      <Flashes/>
       <Calls/>
     </article>
   </dialog.Dialog>
@@ -66,27 +69,59 @@ view Marks() {
   </section>
 }
 
+view Sitters() {
+  live starts = starts_for(studio.plan)
+  live columns = [
+    column("name", "Sitter"),
+    column("clothes", "Clothes"),
+    column("mark", "Starting mark"),
+    column("pose", "Pose"),
+    column("facing", "Facing"),
+  ]
+  live table = data_table.table(@starts, start => start.name, @columns, is_paged: false)
+
+  if @starts.is_empty() { return }
+  <section id="sheet-sitters">
+    <h3>"Sitters"</h3>
+    <WholeTable table={@table} label="Sitters"/>
+  </section>
+}
+
+view Flashes() {
+  live flashes = flash_settings(studio.plan)
+  live columns = [
+    column("name", "Flash"),
+    column("time", "At"),
+    column("power", "Power"),
+    column("aim", "Aim"),
+    column("width", "Width"),
+  ]
+  live table = data_table.table(@flashes, flash => flash.name, @columns, is_paged: false)
+
+  if @flashes.is_empty() { return }
+  <section id="sheet-flashes">
+    <h3>"Flashes"</h3>
+    <WholeTable table={@table} label="Flashes"/>
+  </section>
+}
+
 data CallRow is fields.Fields { time: Text, words: Text }
 
 view Calls() {
   live rows =
     playback.written_calls.map(line => CallRow { time: time_text(line.at), words: line.words })
-  live table = data_table.table(
-    @rows,
-    row => row.time,
-    [column("time", "At", width: 76), column("words", "Say")],
-    is_paged: false,
-  )
+  live columns = [column("time", "At"), column("words", "Say")]
+  live table = data_table.table(@rows, row => row.time, @columns, is_paged: false)
 
   <section id="sheet-calls">
     <h3>"The count"</h3>
-    <p class="note">"In a call, left and right are the sitter's own."</p>
+    <p class="note">"In a call or a facing, left and right are the sitter's own."</p>
     <WholeTable table={@table} label="The count" cards={false}/>
   </section>
 }
 
-fn column(field: Str, label: Str, width: data_table.Width? = none) -> Column {
-  data_table.column(field, label, sortable: false, width: width, cell_class: "wrap")
+fn column(field: Str, label: Str) -> Column {
+  data_table.column(field, label, sortable: false, cell_class: "wrap")
 }
 
 // Left to itself, a table draws only the rows that are in view.

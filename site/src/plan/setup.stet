@@ -1,0 +1,51 @@
+// What the shoot sheet tells the crew to set up.
+import fields
+
+import ../picture/stage { is_in_frame }
+import ./floor { Floor }
+import ./plan { Plan }
+import ./scale { distance_text, side_of, width_text }
+import ./sitter { Sitter }
+import ./ticks { time_text }
+
+// The pose and the facing are in the count's words.
+pub data Start { name: Text, clothes: Text, mark: Text, pose: Text, facing: Text }
+
+pub Start is fields.Fields
+
+pub fn starts_for(plan: Plan) -> List<Start> {
+  (names, floor) = (plan.sitter_names(), Floor(plan))
+  List.filled_by(names.size, row => start_of(plan.sitters[row], names[row], floor))
+}
+
+fn start_of(sitter: Sitter, name: Str, floor: Floor) -> Start {
+  first = sitter.moves.value(0).mark
+  mark: Text = if is_in_frame(sitter.holding(first)) {
+    floor.letter_at(first.x)
+  } else {
+    "out of frame, {side_of(F64(first.x))}"
+  }
+
+  clothes = "{sitter.outfit.label}, {sitter.dye.label.lower_ascii()}"
+  Start { name, clothes, mark, pose: first.pose.call, facing: first.facing.call }
+}
+
+pub data FlashSetting { name: Text, time: Text, power: Text, aim: Text, width: Text }
+
+pub FlashSetting is fields.Fields
+
+// The sort is stable, so flashes at one moment stay in the order that they were added.
+pub fn flash_settings(plan: Plan) -> List<FlashSetting> {
+  flashes = plan.flashes.sorted_by(flash => flash.at)
+  List.filled_by(flashes.size, index => {
+    flash = flashes[index]
+    fate = if plan.is_exposing(flash.at) { "" } else { ", lost" }
+    FlashSetting {
+      name: "Flash {index + 1}{fate}",
+      time: time_text(flash.at),
+      power: "{flash.power}%",
+      aim: distance_text(plan.frame_width, F64(flash.aim)),
+      width: width_text(plan.frame_width, 2 * flash.spread),
+    }
+  })
+}

@@ -1,0 +1,43 @@
+import ./examples { Example }
+import ./plan { Flash }
+import ./sitter { Mark, Move }
+import ./ticks { Span }
+import ./track { Track }
+
+test "a sitter starts on the mark that she shares, or out of the frame if none of her shows" {
+  marks = [300, 315, 316, 880, -200, -50].map(x => Mark { x, pose: :standing })
+  sitters = marks.map(mark => Sitter {
+    name: "Awa",
+    outfit: :boubou,
+    dye: :white,
+    moves: Track(30, Move(mark)),
+  })
+
+  starts = starts_for(Plan { shutter: Span { from: 0, to: 10 }, sitters })
+  expect starts.map(start => "{start.name}: {start.mark}") == [
+    "Awa: B",
+    "Awa 2: B",
+    "Awa 3: C",
+    "Awa 4: out of frame, right",
+    "Awa 5: out of frame, left",
+    "Awa 6: A",
+  ]
+}
+
+test "flashes are numbered by time and then as they were added, and lost ones are too" {
+  var plan = Example.twice_over.plan()
+  for (at, power) in [(460, 10), (40, 50), (240, 20), (40, 30), (19, 40), (320, 60)] {
+    plan.flashes.push(Flash { at, power })
+  }
+
+  expect flash_settings(plan).map(flash => "{flash.name} {flash.time} {flash.power}") == [
+    "Flash 1, lost 0.95 s 40%",
+    "Flash 2 2 s 100%",
+    "Flash 3 2 s 50%",
+    "Flash 4 2 s 30%",
+    "Flash 5, lost 12 s 20%",
+    "Flash 6 16 s 60%",
+    "Flash 7 17 s 100%",
+    "Flash 8, lost 23 s 10%",
+  ]
+}
