@@ -206,3 +206,28 @@ test "the longest names and titles wrap, on a phone and on paper" {
   plan.flashes[0].at = 241
   expect_readable_anywhere(open_sheet(plan), [195, 525])
 }
+
+test "the sheet says when and where each lamp comes on and goes off, up to Close" {
+  (close, teal) = each(
+    (460, "On at 18 s (31 cm right, 96 cm up) | Off at 21.5 s (93 cm right, 103 cm up)"),
+    (400, "On at 18 s (31 cm right, 96 cm up) | Off at 20 s (31 cm right, 68 cm up)"),
+    (360, "It isn't lit before Close."),
+  )
+  var plan = Example.twice_over.plan()
+  (plan.shutter.to, plan.lamps[1].fitting, plan.lamps[1].brightness) = (close, :bulb, 8)
+  tab = open_sheet(plan)
+  expect text_of(tab, "#sheet-lamps :is(h4, p:not(.note))")
+    == [
+      "Gold. Wand, for a ribbon. Brightness 5 of 10.",
+      "On at 3 s (121 cm left, 12 cm up) | Off at 10 s (45 cm left, 127 cm up)",
+      "Teal. Bulb, for a line. Brightness 8 of 10.",
+      teal,
+    ].join(" | ")
+}
+
+test "the sheet's parts come in order" {
+  var plan = Example.twice_over.plan()
+  plan.flashes[0].at = 0
+  expect text_of(open_sheet(plan), "dialog h3")
+    == "Warnings | Marks on the floor | Sitters | Flashes | Lamps | The count"
+}

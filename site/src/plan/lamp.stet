@@ -1,5 +1,6 @@
 // A lamp is carried along a smooth curve through its keys.
 import ./frame { Across, Down, Point }
+import ./ticks { Span, Tick }
 import ./track { Track }
 
 pub table Gel | label: Str | rgb: Int {
@@ -40,6 +41,26 @@ pub fn Lamp.glow(self, tick: Int) -> Glow {
 
   index = @path.reached(tick) else return :off
   @path.keys[index].value.glow
+}
+
+// Each unbroken time for which the lamp is lit before `end`, whether in front or behind.
+pub fn Lamp.stretches(self, end: Tick) -> List<Span> {
+  claim every tick in 0..end { (@glow(tick) != :off) == any span in result { span.has(tick) } }
+  claim every span in result { span.to <= end }
+  claim every i in 1..result.size { result[i - 1].to < result[i].from }
+
+  var stretches = List<Span>()
+  for tick in 0..end {
+    if @glow(tick) == :off { continue }
+
+    if stretches.last()?.to == tick {
+      stretches[stretches.size - 1].to = tick + 1
+    } else {
+      stretches.push(Span { from: tick, to: tick + 1 })
+    }
+  }
+
+  stretches
 }
 
 pub fn Lamp.position(self, tick: Int) -> Point {

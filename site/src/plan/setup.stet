@@ -3,8 +3,9 @@ import fields
 
 import ../picture/stage { is_in_frame }
 import ./floor { Floor }
+import ./lamp { Lamp }
 import ./plan { Plan }
-import ./scale { distance_text, side_of, width_text }
+import ./scale { FrameWidth, distance_text, height_text, side_of, width_text }
 import ./sitter { Sitter }
 import ./ticks { time_text }
 
@@ -48,4 +49,10 @@ pub fn flash_settings(plan: Plan) -> List<FlashSetting> {
       width: width_text(plan.frame_width, 2 * flash.spread),
     }
   })
+}
+
+// When and where, as in "3 s (121 cm left, 12 cm up)".
+pub fn whereabouts(lamp: Lamp, tick: Int, frame_width: FrameWidth) -> Text {
+  point = lamp.position(tick)
+  "{time_text(tick)} ({distance_text(frame_width, point.x)}, {height_text(frame_width, point.y)})"
 }

@@ -1,4 +1,5 @@
 import ./examples { Example }
+import ./lamp { Glow, Spot }
 import ./plan { Flash }
 import ./sitter { Mark, Move }
 import ./ticks { Span }
@@ -40,4 +41,20 @@ test "flashes are numbered by time and then as they were added, and lost ones ar
     "Flash 7 17 s 100%",
     "Flash 8, lost 23 s 10%",
   ]
+}
+
+test "a lamp has a stretch until it's put out, and one that's left on lasts until Close" {
+  glows: List<Glow> = [:behind, :front, :off, :off, :front, :off, :behind]
+  var path = Track(10, Spot { x: 0, y: 0 })
+  for index, glow in glows { path.set(10 + 10 * index, Spot { x: 0, y: 0, glow }) }
+  lamp = Lamp { gel: :gold, path }
+  lit = [10, 25, 70, 99].map(close => lamp.stretches(close).map(span => "{span.from}-{span.to}"))
+  expect lit.map(spans => spans.join(" ")) == ["", "10-25", "10-30 50-60", "10-30 50-60 70-99"]
+}
+
+test "a lamp that Close finds between two points is measured where it has got to" {
+  var path = Track(0, Spot { x: 160, y: 540 })
+  path.set(40, Spot { x: 560, y: 140 })
+  expect [0, 20].map(tick => whereabouts(Lamp { gel: :gold, path }, tick, 270))
+    == ["0 s (75 cm left, 0 cm up)", "1 s (middle, 68 cm up)"]
 }

@@ -5,7 +5,7 @@ import extra/data_table { Column }
 import widgets/dialog
 
 import ../plan/plan { room_light_text }
-import ../plan/setup { flash_settings, starts_for }
+import ../plan/setup { flash_settings, starts_for, whereabouts }
 import ../plan/ticks { time_text }
 import ../plan/warnings { warnings_for }
 import ../state/playback
@@ -27,6 +27,7 @@ pub view ShootSheet(on.close) {
       <Marks/>
       <Sitters/>
       <Flashes/>
+      <Lamps/>
       <Calls/>
     </article>
   </dialog.Dialog>
@@ -103,6 +104,35 @@ view Flashes() {
     <h3>"Flashes"</h3>
     <WholeTable table={@table} label="Flashes"/>
   </section>
+}
+
+view Lamps() {
+  if studio.plan.lamps.is_empty() { return }
+  <section id="sheet-lamps">
+    <h3>"Lamps"</h3>
+    for row in 0..studio.plan.lamps.size { <LampStretches row={row}/> }
+  </section>
+}
+
+view LampStretches(row: Int) {
+  plan = studio.plan
+  lamp = plan.lamps[row]
+  stretches = lamp.stretches(plan.shutter.to)
+
+  <h4>
+    <b>"{plan.lamp_name(row)}."</b>" {lamp.fitting.label}. Brightness {lamp.brightness} of 10."
+  </h4>
+  if stretches.is_empty() { <p>"It isn't lit before Close."</p> }
+  <div class="stretches">
+    for stretch in stretches key stretch.from {
+      <figure>
+        <figcaption>
+          <p>"On at {whereabouts(lamp, stretch.from, plan.frame_width)}"</p>
+          <p>"Off at {whereabouts(lamp, stretch.to, plan.frame_width)}"</p>
+        </figcaption>
+      </figure>
+    }
+  </div>
 }
 
 data CallRow is fields.Fields { time: Text, words: Text }
