@@ -5,6 +5,7 @@ import ./helpers { open_planner, scrub_to, settle, text_of }
 import ./picture/darkroom { finished_photograph }
 import ./plan/examples { Example }
 import ./plan/frame { Across }
+import ./plan/lamp { Lamp, Spot }
 import ./plan/plan { Plan }
 import ./plan/sitter { Mark, Move, Sitter }
 import ./plan/ticks { Span }
@@ -230,4 +231,47 @@ test "the sheet's parts come in order" {
   plan.flashes[0].at = 0
   expect text_of(open_sheet(plan), "dialog h3")
     == "Warnings | Marks on the floor | Sitters | Flashes | Lamps | The count"
+}
+
+// The box round one part of a lamp's drawing, in the frame's pixels.
+fn drawn(tab: BrowserTab, drawing: Str, part: Str) -> BoundingBox {
+  within = "svg[aria-label=\"{drawing}\"]"
+  (edges, box) =
+    (tab.bounding_box(css("{within} .edges")), tab.bounding_box(css("{within} {part}")))
+  scale = 720.0 / edges.width
+  BoundingBox {
+    x: (box.x - edges.x) * scale,
+    y: (box.y - edges.y) * scale,
+    width: box.width * scale,
+    height: box.height * scale,
+  }
+}
+
+fn is_round(box: BoundingBox, x: F64, y: F64) -> Bool {
+  (box.x + box.width / 2.0 - x).abs() < 10.0 and (box.y + box.height / 2.0 - y).abs() < 10.0
+}
+
+test "each stretch is drawn over the sitters as they are when it begins" {
+  tab = open_sheet(Example.twice_over.plan())
+  (gold, teal) = ("Gold's path from 3 s", "Teal's path from 18 s")
+  expect tab.count(css(".leg-behind")) == 3 + 2 and tab.count(css(".leg-front")) == 2 + 1
+  expect is_round(drawn(tab, gold, "circle"), 37.0, 489.0)
+  expect is_round(drawn(tab, gold, ".arrow"), 241.0, 183.0)
+
+  // Awa sits on the left for one, and stands on the right for the other.
+  expect is_round(drawn(tab, gold, ".outline"), 195.0, 316.0)
+  expect is_round(drawn(tab, teal, ".outline"), 525.0, 276.0)
+}
+
+test "a path in the wings is drawn whole with its arrow, and a lamp that's held still has none" {
+  var path = Track(20, Spot { x: 500, y: 0 })
+  path.set(40, Spot { x: 920, y: 0, glow: :off })
+  path.set(60, Spot { x: 100, y: 100, glow: :behind })
+  tab = open_sheet(Plan { ..Example.empty.plan(), lamps: [Lamp { gel: :rose, path }] })
+  expect tab.count(css("dialog figure")) == 2 and tab.count(css(".arrow")) == 1
+  expect tab.count(css(".start-behind")) == 1
+  corners = tab.attribute(css(".arrow"), "points") else ""
+  expect corners == "938.0,0.0 907.4,12.6 907.4,-12.6"
+  whole = tab.attribute(css("figure:first-child svg"), "viewBox")
+  expect whole == "-20 -20 960 580"
 }

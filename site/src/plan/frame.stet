@@ -27,6 +27,11 @@ pub fn Point.cross(self, other: Point) -> F64 { @x * other.y - @y * other.x }
 pub fn Point.length(self) -> F64 { @dot(self).sqrt() }
 pub fn Point.toward(self, other: Point, part: F64) -> Point { self + (other - self) * part }
 
+// As SVG writes them.
+pub fn points_text(points: [Point]) -> Text {
+  points.map(point => "{point.x.to_fixed(1)},{point.y.to_fixed(1)}").join(" ")
+}
+
 // Rises gently from 0 to 1 as `part` does, and is flat on either side.
 pub fn ease(part: F64) -> F64 {
   if part <= 0.0 { 0.0 } else if part >= 1.0 { 1.0 } else { part * part * (3.0 - 2.0 * part) }

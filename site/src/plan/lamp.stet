@@ -45,7 +45,10 @@ pub fn Lamp.glow(self, tick: Int) -> Glow {
 
 // Each unbroken time for which the lamp is lit before `end`, whether in front or behind.
 pub fn Lamp.stretches(self, end: Tick) -> List<Span> {
-  claim every tick in 0..end { (@glow(tick) != :off) == any span in result { span.has(tick) } }
+  claim every tick in 0..end {
+    (@glow(tick) != :off) == any span in result { span.has(tick) }
+  }
+
   claim every span in result { span.to <= end }
   claim every i in 1..result.size { result[i - 1].to < result[i].from }
 
@@ -82,6 +85,21 @@ pub fn Lamp.way_from(self, index: Int) -> List<Point> {
   start = @path.keys[index].at
   end = @path.keys.get(index + 1)?.at else start
   List.filled_by(end - start + 1, step => @position(start + step))
+}
+
+// A part of a stretch that's all in front or all behind, with the lamp's place at each tick.
+pub data Leg { glow: Glow, points: List<Point> }
+
+// Each leg begins where the last one ended.
+pub fn Lamp.legs(self, stretch: Span) -> List<Leg> {
+  var legs = List<Leg>()
+  for tick in stretch.from..stretch.to {
+    glow = @glow(tick)
+    if legs.last()?.glow != glow { legs.push(Leg { glow, points: [@position(tick)] }) }
+    legs[legs.size - 1].points.push(@position(tick + 1))
+  }
+
+  legs
 }
 
 // The first and last keys stand in for the neighbors that they lack.

@@ -47,3 +47,10 @@ test "a trail is the same wherever the lamp goes while it's off" (runs: [[Spot; 
     for tick in start..=start + 12 { expect lamp.position(tick) == alone.position(tick) }
   }
 }
+
+test "a stretch's legs join where the lamp goes behind or comes in front, and stop at its end" {
+  legs = sweep().legs(Span { from: 20, to: 61 })
+  expect legs.map(leg => (leg.glow, leg.points.size)) == [(:front, 21), (:behind, 21), (:front, 2)]
+  expect legs.map(leg => leg.points[0].x) == [100.0, 200.0, 300.0]
+  expect legs[0].points[20] == legs[1].points[0] and legs[2].points[1] == sweep().position(61)
+}

@@ -1,7 +1,7 @@
 // What's drawn over the room, to be dragged. The side panel does the same jobs for a keyboard.
 import ../picture/beams { pool_middle, pool_radii }
 import ../picture/skeleton { skeleton_of }
-import ../plan/frame { Point, height, width }
+import ../plan/frame { height, points_text, width }
 import ../plan/lamp { Lamp }
 import ../plan/plan { Flash }
 import ../plan/sitter { Sitter }
@@ -87,8 +87,4 @@ view FlashPool(index: Int, flash: Flash) {
     r="9"
     on.pointerdown={room_drag.press_item(event, :flash(index))}
   />
-}
-
-fn points_text(points: [Point]) -> Text {
-  points.map(point => "{point.x.to_fixed(1)},{point.y.to_fixed(1)}").join(" ")
 }

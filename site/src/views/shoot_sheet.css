@@ -29,13 +29,16 @@ dt, .note { color: #444; font-size: 0.9rem; }
 section { margin-top: 1.4rem; }
 #sheet-marks { break-inside: avoid; }
 h3 { margin-bottom: 0.4rem; border-bottom: 1.5px solid; font-size: 1.2rem; }
-h4 { margin: 0.8rem 0 0.2rem; font-size: 1rem; font-weight: 400; }
+h4 { margin: 0.8rem 0 0.2rem; font-size: inherit; font-weight: 400; }
 h3, h4, .note { break-after: avoid; }
 ul { margin: 0; }
 
-.stretches { display: grid; grid-template-columns: 1fr 1fr; gap: 0.8rem 1.2rem; }
+/* The drawings go two to a row, whether they're one lamp's or two lamps'. */
+.lamps, .stretches { display: grid; gap: 0.4rem 1.2rem; }
+.lamps, .stretches:has(figure + figure) { grid-template-columns: 1fr 1fr; }
+.lamps > :has(figure + figure) { grid-column: 1 / -1; }
 figure { margin: 0; break-inside: avoid; }
-figcaption { margin: 0; color: inherit; font-size: 1rem; }
+figcaption { margin: 0; color: inherit; font-size: inherit; }
 
 .sheet-table { --background: white; --row-background: white; }
 .sheet-table :global(td), .sheet-table :global(th) { height: auto; padding-block: 0.2rem; }
@@ -46,5 +49,5 @@ figcaption { margin: 0; color: inherit; font-size: 1rem; }
 #sheet-calls :global(th:first-child) { width: 5rem; }
 
 @media screen and (max-width: 620px) {
-  .overview, .stretches { grid-template-columns: 1fr; }
+  .overview, .lamps, .stretches:has(figure + figure) { grid-template-columns: 1fr; }
 }

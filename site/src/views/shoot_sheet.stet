@@ -11,6 +11,7 @@ import ../plan/warnings { warnings_for }
 import ../state/playback
 import ../state/studio
 import ./floor_plan { FloorPlan }
+import ./lamp_drawing { LampDrawing }
 import ./sheet_photograph { SheetPhotograph }
 
 pub view ShootSheet(on.close) {
@@ -84,6 +85,7 @@ view Sitters() {
   if @starts.is_empty() { return }
   <section id="sheet-sitters">
     <h3>"Sitters"</h3>
+    <p class="note">"In a facing, left and right are the sitter's own."</p>
     <WholeTable table={@table} label="Sitters"/>
   </section>
 }
@@ -110,7 +112,12 @@ view Lamps() {
   if studio.plan.lamps.is_empty() { return }
   <section id="sheet-lamps">
     <h3>"Lamps"</h3>
-    for row in 0..studio.plan.lamps.size { <LampStretches row={row}/> }
+    <p class="note">
+      "As the camera sees it. A path starts at the ring, and is solid in front of the sitters and dashed behind."
+    </p>
+    <div class="lamps">
+      for row in 0..studio.plan.lamps.size { <div><LampStretches row={row}/></div> }
+    </div>
   </section>
 }
 
@@ -130,6 +137,12 @@ view LampStretches(row: Int) {
           <p>"On at {whereabouts(lamp, stretch.from, plan.frame_width)}"</p>
           <p>"Off at {whereabouts(lamp, stretch.to, plan.frame_width)}"</p>
         </figcaption>
+        <LampDrawing
+          label="{plan.lamp_name(row)}'s path from {time_text(stretch.from)}"
+          lamp={lamp}
+          stretch={stretch}
+          stances={plan.stances(stretch.from)}
+        />
       </figure>
     }
   </div>
@@ -145,7 +158,7 @@ view Calls() {
 
   <section id="sheet-calls">
     <h3>"The count"</h3>
-    <p class="note">"In a call or a facing, left and right are the sitter's own."</p>
+    <p class="note">"In a call, left and right are the sitter's own."</p>
     <WholeTable table={@table} label="The count" cards={false}/>
   </section>
 }
