@@ -2,6 +2,7 @@
 import ../plan/frame { Pixel }
 import ../plan/lamp { Lamp }
 import ../plan/plan { Flash, Plan }
+import ../plan/scale { FrameWidth }
 import ../plan/ticks { Tick }
 import ./darkroom { shows }
 import ./film { End, Scene, gathered, lamp_light }
@@ -131,4 +132,15 @@ pub proof fn the_order_of_flashes_is_ignored(one: Scene, other: Scene, end: End,
   require differ_only_in_flashes(one, other), is_permutation(one.plan.flashes, other.plan.flashes)
 
   claim gathered(one, end, cell) == gathered(other, end, cell)
+}
+
+// The frame's width only turns pixels into centimeters.
+pub proof fn the_film_ignores_frame_width(
+  scene: Scene,
+  frame_width: FrameWidth,
+  end: End,
+  cell: Cell,
+) {
+  spec measured = Scene { ..scene, plan: Plan { ..scene.plan, frame_width } }
+  claim gathered(measured, end, cell) == gathered(scene, end, cell)
 }

@@ -4,6 +4,7 @@ import ./floor { Floor }
 import ./frame { width }
 import ./lamp { Glow }
 import ./plan { Plan }
+import ./scale { FrameWidth }
 import ./sitter { Mark, Sitter }
 import ./ticks { per_second }
 
@@ -48,6 +49,10 @@ pub fn count_for(plan: Plan) -> List<Line> {
   lines.sorted_by(line => line.at)
 }
 
+pub proof fn the_count_ignores_frame_width(plan: Plan, frame_width: FrameWidth) {
+  claim count_for(Plan { ..plan, frame_width }) == count_for(plan)
+}
+
 fn camera_calls(plan: Plan, tick: Int) -> List<Call> {
   var calls = List<Call>()
   if plan.is_covered(tick) != plan.is_covered(tick - 1) {
@@ -65,6 +70,9 @@ fn camera_calls(plan: Plan, tick: Int) -> List<Call> {
 }
 
 fn stage_calls(plan: Plan, names: [Text], floor: Floor, tick: Int) -> List<Call> {
+  proved require tick < plan.shutter.to
+  proved require every sitter in plan.sitters { floor.is_ready_for(sitter, plan.shutter.to) }
+
   var calls = List<Call>()
   for row, sitter in plan.sitters {
     if sitter_call(sitter, names[row], floor, tick) is some(call) { calls.push(call) }
@@ -82,6 +90,8 @@ fn stage_calls(plan: Plan, names: [Text], floor: Floor, tick: Int) -> List<Call>
 
 // Someone who sets off again as they arrive isn't told to hold.
 fn sitter_call(sitter: Sitter, name: Str, floor: Floor, tick: Int) -> Call? {
+  proved require floor.is_ready_for(sitter, tick + 1)
+
   index = try sitter.moves.reached(tick)
   if sitter.journey(index + 1)?.from == tick {
     (from, to) = (sitter.moves.value(index).mark, sitter.moves.value(index + 1).mark)
@@ -93,6 +103,8 @@ fn sitter_call(sitter: Sitter, name: Str, floor: Floor, tick: Int) -> Call? {
 
 // Left and right are the sitter's own, which are the opposite of the camera's.
 fn directions(sitter: Sitter, floor: Floor, from: Mark, to: Mark) -> Text {
+  proved require if is_in_frame(sitter.holding(to)) { floor.serves(to.x) }
+
   spec showed = is_in_frame(sitter.holding(from))
   spec shows = is_in_frame(sitter.holding(to))
 

@@ -7,7 +7,6 @@ import ./floor { letter }
 import ./frame { pixel_count }
 import ./lamp { Gel, Lamp, Spot }
 import ./plan { Flash }
-import ./scale { FrameWidth }
 import ./setup { starts_for }
 import ./sitter { Facing, Move, Outfit, Pose, Stance }
 import ./ticks { Span, to_seconds }

@@ -20,6 +20,13 @@ pub fn starts_for(plan: Plan) -> List<Start> {
 }
 
 fn start_of(sitter: Sitter, name: Str, floor: Floor) -> Start {
+  proved require floor.is_ready_for(sitter, 0)
+
+  // It's how the preview has them at the start.
+  spec stance = sitter.stance(0)
+  claim result.pose == stance.to.pose.call and result.facing == stance.to.facing.call
+  claim if is_in_frame(stance) { result.mark == floor.letter_at(stance.to.x) }
+
   first = sitter.moves.value(0).mark
   mark: Text = if is_in_frame(sitter.holding(first)) {
     floor.letter_at(first.x)

@@ -70,8 +70,23 @@ pub fn Sitter.journey(self, index: Int) -> Span? {
   Span { from: max(before.at, key.at - key.value.travel), to: key.at }
 }
 
+// Whether a key is the first, or the time to leave for it comes before `end`.
+pub spec fn Sitter.is_due(self, index: Int, end: Int) -> Bool {
+  keys = @moves.keys
+  index == 0 or max(keys[index - 1].at, keys[index].at - keys[index].value.travel) < end
+}
+
+pub spec fn Sitter.stops_at(self, stop: Stance, end: Int) -> Bool {
+  any index, key in @moves.keys { stop == @holding(key.value.mark) and @is_due(index, end) }
+}
+
 // Where the sitter starts, and everywhere that they set off for before `end`.
 pub fn Sitter.stops(self, end: Int) -> List<Stance> {
+  claim every stop in result { @stops_at(stop, end) }
+  claim every index, key in @moves.keys {
+    if @is_due(index, end) { result.has(@holding(key.value.mark)) }
+  }
+
   var stops: List<Stance> = [@holding(@moves.value(0).mark)]
   for index in 1..@moves.keys.size {
     if @journey(index) is some(journey) and journey.from < end {

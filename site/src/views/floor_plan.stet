@@ -32,7 +32,9 @@ pub view FloorPlan(floor: Floor, frame_width: FrameWidth) {
         <Label pin={pin} rows={above.size - i} reach={reach} frame_width={frame_width}/>
       }
     </ul>
-    <div class="line"><div class="frame" style.width="{100.0 * F64(middle) / F64(reach)}%"></div></div>
+    <div class="line">
+      <div class="frame" style.width="{100.0 * F64(middle) / F64(reach)}%"></div>
+    </div>
     <ul class="below">
       for i, pin in below key i {
         <Label pin={pin} rows={i + 1} reach={reach} frame_width={frame_width}/>

@@ -18,10 +18,14 @@ pub view LampDrawing(label: Str, lamp: Lamp, stretch: Span, stances: [Stance]) {
 
   // The drawing takes in the frame, and whatever is outside it.
   hips = stances.map(stance => skeleton_of(stance).hips)
-  (low, high) = bounds(way + hips.flat_map(at => [-arm_span, arm_span].map(by => at + Point(by, 0.0))))
+  (low, high) =
+    bounds(way + hips.flat_map(at => [-arm_span, arm_span].map(by => at + Point(by, 0.0))))
 
   <svg role="img" aria-label={label} viewBox="{low.x} {low.y} {high.x - low.x} {high.y - low.y}">
-    <path class="edges" d="M0 0H{width}V{height}H0ZM0 {floor_level}H{width}M{width / 2} 0V{height}"/>
+    <path
+      class="edges"
+      d="M0 0H{width}V{height}H0ZM0 {floor_level}H{width}M{width / 2} 0V{height}"
+    />
     for row, stance in stances key row { <path class="outline" d={silhouette(stance)}/> }
     for i, leg in legs key i {
       <polyline class="leg-{leg.glow.name}" points={points_text(leg.points)}/>
