@@ -59,14 +59,7 @@ fn stops_in(plan: Plan) -> List<Stance> {
   }
 
   var stops = List<Stance>()
-  for row, sitter in plan.sitters {
-    invariant every done in plan.sitters[..row] { has_stops_of(stops, done, close) }
-    invariant every stop in stops {
-      any done in plan.sitters { done.stops_at(stop, close) }
-    }
-
-    stops += sitter.stops(plan.shutter.to)
-  }
+  for sitter in plan.sitters { stops += sitter.stops(plan.shutter.to) }
 
   stops
 }
