@@ -8,7 +8,7 @@ import ./plan/frame { Across }
 import ./plan/lamp { Lamp, Spot }
 import ./plan/plan { Plan }
 import ./plan/sitter { Mark, Move, Sitter }
-import ./plan/ticks { Span }
+import ./plan/ticks { Span, Tick }
 import ./plan/track { Track }
 
 with test_tabs
@@ -184,6 +184,48 @@ test "the sheet says who starts where, and how, wherever the playhead is" {
     "Madou Suit and hat, white B hand out face your right",
     "Fanta Boubou and head wrap, emerald A sit face the camera",
   ]
+}
+
+fn cast(name: Str, keys: [(Tick, Mark)]) -> Sitter {
+  var moves = Track(0, Move(keys[0].1))
+  for (at, mark) in keys { moves.set(at, Move(mark)) }
+  Sitter { name, outfit: :boubou, dye: :white, moves }
+}
+
+fn standing(x: Across) -> Mark { Mark { x, pose: :standing } }
+
+test "two sitters who are near enough start on one mark" {
+  awa = cast("Awa", [(0, standing(300)), (100, standing(315)), (180, standing(316))])
+  tab = open_sheet(Plan {
+    ..Example.empty.plan(),
+    sitters: [awa, cast("Madou", [(0, standing(310))])],
+  })
+
+  expect marks_on(tab) == "A 23 cm left | B 17 cm left"
+  expect text_of(tab, "#sheet-sitters td:nth-child(3)") == "A | A"
+}
+
+test "a sitter who starts out of the frame has marks only where she's sent before Close" {
+  (close, marks) = each((40, ""), (140, "A 195 cm right"), (160, "A 60 cm left | B 195 cm right"))
+  reaching = Mark { x: 880, pose: :offering, facing: :left }
+  awa = cast("Awa", [(0, standing(880)), (100, reaching), (200, standing(200))])
+  tab = open_sheet(Plan { shutter: Span { from: 20, to: close }, sitters: [awa] })
+  expect marks_on(tab) == marks and tab.is_visible("Marks on the floor") == (marks != "")
+  expect text_of(tab, "#sheet-sitters td:nth-child(3)") == "out of frame, right"
+}
+
+test "keys don't edit the plan behind the sheet, and a message isn't printed on it" {
+  tab = open_planner()
+  tab.click("Start from")
+  tab.click("The visitor")
+  before = tab.stored(:local, "plan")
+  expect tab.count(css(".toast")) == 1
+  tab.click("Shoot sheet")
+  tab.click(css("dialog h2"))
+  for key in ["f", "c", "ctrl+z"] { tab.press(key) }
+  expect tab.stored(:local, "plan") == before
+  tab.set_printing(true)
+  expect text_of(tab, ".toast") == ""
 }
 
 test "the sheet numbers the flashes, and says which is lost" {
