@@ -18,6 +18,8 @@ and has only been tried in Chromium.
 - **Paint with light.** Pick a lamp, and trace a spiral, a ring or a halo, or draw a path by hand.
 - **Look for ghosts.** Under the photograph, each face says how much of its light came off the
   cloth, and *Mark ghosts* shows where. To cure the first example's, narrow its first flash.
+- **Set up.** Give the studio its *Frame width*, and print the *Shoot sheet*. It has the marks to
+  tape on the floor, and all that the crew needs to place the sitters, flashes and lamps.
 - **Shoot.** *Call the shoot* speaks the count from a nearly black screen. The Count tab prints it.
   The phone is kept awake while that screen is up, and again each time that you come back to it.
 
@@ -65,10 +67,19 @@ reaches each pose on time, and that the unmarked and the saved photograph are ma
 with the plan's own cloth. The list of sitters' names is proved to have one for each and no two
 alike, even in other capitals. That the count and the page use it is only tested.
 
-The call that sends a sitter to a mark where any of them shows is proved not to tell them to leave.
-It gives the pose and the facing, each unless they show with it on the mark that they're coming
-from. Which words mean which pose or facing, and that the count makes that call for each move, are
-only tested.
+It's proved that whenever a sitter holds a pose that shows before Close, there's a mark on their
+place or under 16 pixels to its left. No two marks are nearer than 16 pixels, and each is just where
+a sitter shows, and starts or is sent before Close. The start that's worked out for a sitter has the
+preview's first pose and facing, and that place's mark if they show there.
+
+The call that sends a sitter to a place where any of them shows is proved not to tell them to leave.
+It begins with that place's mark, unless they show on that mark already, and no other call to set off
+begins with one. It gives the pose and the facing, each unless they show with it in the place that
+they're coming from. Which letter means which mark, which words mean which pose or facing, and that
+the count makes that call for each move, are only tested. So the rule about a whole walk is too.
+
+The frame's width is proved to change neither the film's light nor the count. A lamp's stretches are
+proved to be just the times before Close when it's lit, in order, with none broken in two.
 
 A plan that's put on the list of replaced plans is proved to be at its top, and there only once. The
 list has at most five, and the four that were newest stay on it. That *Start from* and *Open* put the
@@ -86,11 +97,12 @@ old plan there, or say that the browser refused, is only tested.
   pixels on the canvas or in a PNG.
 
 **Also only tested:** the room's view; finding the faces and their ghosts, with the 8%, 5% and 15%
-below; the warnings; all of the page's controls, dragging, Undo and saving; holding a wake lock
-during the shoot; and the count. On generated plans, a crew that follows the count's words catches
+below; the warnings; the centimeters; the flashes' numbers; all that the shoot sheet shows, and its
+fit on a phone and at A4's width; all of the page's controls, dragging, Undo and saving; holding a
+wake lock during the shoot; and the count. On generated plans, a crew that follows the count's words catches
 the preview's flashes and lights its lamps, and sitters set off and hold at its moments, going the
-right way. One who starts as planned has the planned pose and facing on every mark where any of them
-is painted. Between two calls at one moment, the crew's film sees no lamp or walk that the preview's
+right way. One who knows only the sheet and the count has the right mark, pose and facing wherever
+they show. Between two calls at one moment, the crew's film sees no lamp or walk that the preview's
 doesn't. One saved plan's photograph is compared with a digest, so that it can't change unnoticed.
 
 **Checked as it runs:** a plan that's read from storage or a file has its numbers in range and its
@@ -98,7 +110,8 @@ keys in order. Painting the sitters and placing the lamps are proved never to pa
 an index or a sum may be guarded, and the rules say nothing about a call that panics.
 
 **Neither:** how the voice sounds and whether it keeps up, since the tests hear a fake one, and
-whether a real phone grants the wake lock that keeps it awake.
+whether a real phone grants the wake lock that keeps it awake. Where the sheet breaks between pages
+was only looked at, in Chromium's A4 PDFs.
 
 ## Choices that the brief left open
 
@@ -138,12 +151,18 @@ whether a real phone grants the wake lock that keeps it awake.
   Going from a place where they don't show to one where they do, they're told both pose and facing.
 - A new pose takes 3 s to reach, as the examples' do. A saved plan keeps its times, and gets a
   warning if they're too short for its calls.
+- A file whose frame width isn't in tens is refused, like one that's out of range.
+- On the floor plan, each label has a row of its own, above the line for the left half and below it
+  for the right. With 48 marks or more they're printed smaller, to stay on one page.
+- On the sheet, "out of frame, left" is the camera's left, and the calls begin at 0 s, as the Count
+  tab's do. A lamp with no stretch is still listed. A stretch includes any time for which the lamp is
+  lit before Open or under a cover, and one in which it's held still has no arrow.
 
 ## The code
 
-In site/src, `plan/` has the plan, its edits and its count, and `picture/` turns a plan into light,
-as Wasm in workers. The count asks `picture/` whether a sitter shows. Neither has vars or views.
-`state/` has the page's vars and gestures, and `views/` draws them.
+In site/src, `plan/` has the plan, its edits, its marks and its count, and `picture/` turns a plan into
+light, as Wasm in workers. The marks and the count ask `picture/` whether a sitter shows. Neither has
+vars or views. `state/` has the page's vars and gestures, and `views/` draws them.
 
 The page uses Stet's look, icons, data table, undo, dialog, menus, tabs, toasts, tooltips,
 shortcuts and uploads' file button. It leaves these parts:
