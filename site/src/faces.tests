@@ -55,5 +55,5 @@ test "marking ghosts colors the face that has one, and repeats each figure besid
   expect in_photograph(tab, 200, 220) == clear
   expect ghosted.b < 255 and in_photograph(tab, 532, 140).b == 255
   listed = faces(tab).split_text(" | ").map(line => line.cut_last(',').1?.trim() else "")
-  expect text_of(tab, "svg text") == listed.join(" | ")
+  expect text_of(tab, "#photograph ~ svg text") == listed.join(" | ")
 }
