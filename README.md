@@ -46,6 +46,21 @@ Below its examples, *Start from* lists the last five plans that it or *Open* rep
   with nothing in it is left out. All of it is of the plan as it is now, wherever the playhead is.
 - Flashes are numbered in order of time, and at one moment in the order added. A lost one keeps its
   number. A lamp's stretch ends at Close at the latest, and is left out if it begins then or later.
+- A stretch's drawing has a ring at its start and an arrow at its end. Where the path comes back to
+  its start, the arrow is kept clear of the ring.
+
+## A flash at Close
+
+- Each flash has a switch, *Fire at Close*, which is off for a new flash and in an older plan.
+- With it on, the flash is at Close on the timeline, in the count and on the sheet, whatever is done
+  to the shutter. It can't be moved in time by itself. It goes back to its own time when the switch is
+  turned off, and until then nothing is left there.
+- It catches the sitters as they are at the very end of the exposure, and its light is the last that
+  the photograph gets. No light gets past a cover, so it's lost if the lens is covered to the end.
+- The count's last call is "Flash! Close.", with one "Flash!" for each such flash. The sheet gives
+  its time as "at Close", and numbers it after the flashes before Close and ahead of the rest. Several
+  go in the order added.
+- A plan with no such flash has the photograph and the count that it always had.
 
 ## The rules
 
@@ -116,9 +131,10 @@ was only looked at, in Chromium's A4 PDFs.
 ## Choices that the brief left open
 
 - An exposure lasts up to a minute, in twentieths of a second. The shutter opens once.
-- A flash at the moment that the shutter opens or a cover comes off is caught. One at the moment
-  that it closes or a cover goes on is lost. Adding a flash or a path past the end keeps the shutter
-  open for it, up to the minute. A flash at 60 s is lost, and a path is cut short there.
+- A flash at the moment that the shutter opens or a cover comes off is caught. An ordinary one at
+  the moment that it closes or a cover goes on is lost. Adding a flash or a path past the end keeps
+  the shutter open for it, up to the minute. An ordinary flash at 60 s is lost, and a path is cut
+  short there.
 - A new path replaces what the lamp did in that time, and the lamp is off on its way there from its
   last point. Where a lamp goes while it's off doesn't bend its trail.
 - Scrubbing back shows the film as it was then. Changing the plan develops a fresh one, which is
