@@ -73,6 +73,33 @@ test "the room shows a flash that playing has skipped, but not one that it has s
   }
 }
 
+test "the room shows a flash at Close then, and not at its own time" {
+  plan = Plan { ..portrait(), flashes: [Flash { at: 15, is_at_close: true }] }
+  var darkroom = open_darkroom(plan)
+  unlit = red_at_face_height(darkroom.room(plan, 0, 0), 360)
+  for (since, tick, is_lit) in [(10, 19, false), (20, 20, true), (18, 22, true), (21, 22, false)] {
+    expect (red_at_face_height(darkroom.room(plan, since, tick), 360) > unlit) == is_lit
+  }
+}
+
+test "flashes at Close make the photograph that ordinary ones would, once everyone is still" {
+  set_time_limit(2m)
+  (example, close, at) = each(
+    (Example.twice_over, 460, 340),
+    (Example.twice_over, 220, 210),
+    (Example.saturday_night, 320, 300),
+  )
+  var ordinary = example.plan()
+  ordinary.shutter.to = close
+  var switched = copy ordinary
+  for index in 1..ordinary.flashes.size {
+    (ordinary.flashes[index].at, switched.flashes[index].is_at_close) = (at, true)
+  }
+
+  is_same = finished_photograph(switched) == finished_photograph(ordinary)
+  expect is_same
+}
+
 test "in the room too, a sitter hides a lamp that's behind" {
   var darkroom = open_darkroom(portrait())
   unlit = darkroom.room(portrait(), 0, 0)

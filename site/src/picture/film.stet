@@ -35,8 +35,9 @@ spec fn flash_light(scene: Scene, flashes: [Flash], end: Int, cell: Cell) -> Int
 }
 
 spec fn one_flash(scene: Scene, flash: Flash, end: Int, cell: Cell) -> Int {
-  if flash.at >= end or not scene.plan.is_exposing(flash.at) { return 0 }
-  sent(:flash(flash), scene.surface(flash.at), cell)
+  tick = scene.plan.flash_tick(flash)
+  if tick >= end or not scene.plan.is_exposing(tick) { return 0 }
+  sent(:flash(flash), scene.surface(tick), cell)
 }
 
 spec fn steady_light(scene: Scene, end: Int, cell: Cell) -> Int {
@@ -93,8 +94,9 @@ fn add_flashes(edit sheet: Sheet, scene: Scene, from: End, to: End, sign: Sign) 
           + sign * (flash_light(scene, done, to, cell) - flash_light(scene, done, from, cell))
     }
 
-    if from <= flash.at and scene.plan.has_caught(flash, to) {
-      sheet.add(:flash(flash), scene.surface(flash.at), sign)
+    tick = scene.plan.flash_tick(flash)
+    if from <= tick and scene.plan.has_caught(flash, to) {
+      sheet.add(:flash(flash), scene.surface(tick), sign)
     }
   }
 }

@@ -105,3 +105,26 @@ test "scrubbing to and fro ends with the same film as going straight there" {
   is_same = film.sheet == film_of(plan, 45).sheet
   expect is_same
 }
+
+const closing = Flash { at: 15, is_at_close: true }
+
+test "a flash at Close comes once, with the last of the light, however often it's passed" {
+  var film = film_of(Plan { ..dark, flashes: [closing] }, 0)
+  for end in [16, 49, 50, 51, 49, 60, 50, 3] {
+    film.seek(end)
+    expect red_at(film, 360, 230) == if end >= 50 { full_light / 2 } else { 0 }
+  }
+}
+
+test "a flash at Close is lost just when the lens is covered to the end" {
+  (close, caught) = each((11, 1), (20, 1), (21, 0), (30, 0), (31, 1), (1200, 1))
+  film = film_of(Plan { ..dark, shutter: Span { from: 10, to: close }, flashes: [closing] }, 1201)
+  expect red_at(film, 360, 230) == caught * full_light / 2
+}
+
+test "a flash at Close catches a walker where the exposure leaves her" {
+  plan = Plan { ..passing(50, 0), shutter: Span { from: 0, to: 51 }, flashes: [closing], lamps: [] }
+  pixels = film_of(plan, 51).sheet.pixels
+  is_cloth = [200, 310, 322, 378, 390].map(x => pixels[124 * width + x].cloth > 0)
+  expect is_cloth == [true, true, false, false, true]
+}

@@ -31,6 +31,14 @@ test "a face appears with the flash that shows it" {
   expect seen(two_places(), 100) == ["Awa seated", "Awa standing"]
 }
 
+test "a flash at Close shows the face that's there at the end, and none at its own time" {
+  var plan = two_places()
+  plan.flashes = [Flash { at: 10, spread: 700, is_at_close: true }]
+  expect seen(plan, 99).is_empty() and seen(plan, 100) == ["Awa seated"]
+  plan.covers.push(Span { from: 99, to: 100 })
+  expect seen(plan, 101).is_empty()
+}
+
 test "a face doesn't appear if its flash misses it, or the lens is covered" {
   var plan = two_places()
   plan.flashes[0].aim = 100

@@ -122,8 +122,9 @@ pub proof fn a_flash_counts_once(flashed: Scene, plain: Scene, index: Size, end:
   require plain.plan.flashes == flashed.plan.flashes.without(index)
 
   spec flash = flashed.plan.flashes[index]
-  spec is_caught = flash.at < end and plain.plan.is_exposing(flash.at)
-  spec extra = if is_caught { sent(:flash(flash), plain.surface(flash.at), cell) } else { 0 }
+  spec tick = if flash.is_at_close { plain.plan.shutter.to - 1 } else { flash.at }
+  spec is_caught = tick < end and plain.plan.is_exposing(tick)
+  spec extra = if is_caught { sent(:flash(flash), plain.surface(tick), cell) } else { 0 }
   claim gathered(flashed, end, cell) == gathered(plain, end, cell) + extra
 }
 

@@ -22,7 +22,14 @@ pub type Power = Int where 10 <= it <= 200
 // Half the width of a flash's pool of light, in pixels.
 pub type Spread = Int where 100 <= it <= 700
 
-pub data Flash { at: Tick, power: Power = 100, aim: Across = width / 2, spread: Spread = 220 }
+// One that's at Close keeps `at` only to go back to, so ask the plan when a flash fires.
+pub data Flash {
+  at: Tick,
+  power: Power = 100,
+  aim: Across = width / 2,
+  spread: Spread = 220,
+  is_at_close: Bool = false,
+}
 
 pub type RoomLight = Int where 0 <= it <= 10
 
@@ -79,9 +86,22 @@ pub fn Plan.exposed_ticks(self, end: Int) -> Int {
   count
 }
 
+// When a flash is seen and called.
+pub fn Plan.flash_time(self, flash: Flash) -> Tick {
+  if flash.is_at_close { @shutter.to } else { flash.at }
+}
+
+// The tick that a flash's light falls in. An ordinary flash begins its tick, and one at Close ends
+// the last for which the shutter is open.
+pub fn Plan.flash_tick(self, flash: Flash) -> Tick {
+  if flash.is_at_close { @shutter.to - 1 } else { flash.at }
+}
+
+pub fn Plan.loses(self, flash: Flash) -> Bool { not @is_exposing(@flash_tick(flash)) }
+
 // Whether a flash has reached the film before `end`.
 pub fn Plan.has_caught(self, flash: Flash, end: Int) -> Bool {
-  flash.at < end and @is_exposing(flash.at)
+  @flash_tick(flash) < end and not @loses(flash)
 }
 
 // Where the timeline ends, which leaves some room after everything that's planned.

@@ -55,6 +55,11 @@ test "a file with every part of a plan is read as it was written" {
   }
 }
 
+test "a file's flash is at Close only if it says so" {
+  text = `{"shutter":{"from":0,"to":9},"flashes":[{"at":5},{"at":7,"is_at_close":true}]}`
+  expect json.decode<Plan>(text).flashes == [Flash { at: 5 }, Flash { at: 7, is_at_close: true }]
+}
+
 test "a file's frame width is from 150 to 600 cm, in tens" {
   read = [140, 150, 275, 600, 610].filter_map(frame_width => {
     text = `{"shutter":{"from":0,"to":9},"frame_width":` + "{frame_width}}"
