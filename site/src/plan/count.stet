@@ -40,7 +40,8 @@ pub fn count_for(plan: Plan) -> List<Line> {
     }
   }
 
-  lines.push(Line { at: plan.shutter.to, words: "Close." })
+  last_flashes = "Flash! ".repeat(plan.flashes.count(flash => flash.is_at_close))
+  lines.push(Line { at: plan.shutter.to, words: "{last_flashes}Close." })
   for at in 0..plan.shutter.to by per_second {
     second = Line { at, words: "{at / per_second}", is_call: false }
     if lines.all(line => line.end() <= at or second.end() <= line.at) { lines.push(second) }
@@ -63,7 +64,7 @@ fn camera_calls(plan: Plan, tick: Int) -> List<Call> {
 
   if tick == plan.shutter.from { calls.push(Call(:expose, "Open.")) }
   for flash in plan.flashes {
-    if flash.at == tick { calls.push(Call(:flash, "Flash!")) }
+    if plan.flash_time(flash) == tick { calls.push(Call(:flash, "Flash!")) }
   }
 
   calls

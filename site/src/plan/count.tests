@@ -140,6 +140,15 @@ test "a lamp that goes off as the cover comes off is put out first" {
   expect script(plan).has("10 Gold off. Uncover.")
 }
 
+test "a flash at Close is called with it, and not at its own time" {
+  var plan = Example.twice_over.plan()
+  plan.flashes[1].is_at_close = true
+  expect script(plan).filter(line => line.contains("Flash")) == ["2 Flash!", "23 Flash! Close."]
+  expect script(plan).has("17 17")
+  plan.flashes += [Flash { at: 460 }, Flash { at: 900, is_at_close: true }]
+  expect script(plan).last() == "23 Flash! Flash! Close."
+}
+
 type Early = Int where 0 <= it <= 12
 
 fn span(from: Early, extra: Early) -> Span { Span { from, to: from + extra + 1 } }
@@ -147,12 +156,12 @@ fn span(from: Early, extra: Early) -> Span { Span { from, to: from + extra + 1 }
 test "a crew that does just as it's told catches the flashes that the preview does" (
   shutter: (Early, Early),
   covers: List<(Early, Early)>,
-  flashes: List<Early>,
+  flashes: List<(Early, Bool)>,
 ) {
   plan = Plan {
     shutter: span(shutter.0, shutter.1),
     covers: covers.map(((from, extra)) => span(from, extra / 4)),
-    flashes: flashes.map(at => Flash { at }),
+    flashes: flashes.map(((at, is_at_close)) => Flash { at, is_at_close }),
   }
 
   var is_open = false, is_covered = false, caught = List<Int>()
@@ -168,7 +177,11 @@ test "a crew that does just as it's told catches the flashes that the preview do
   }
 
   expect not is_open
-  expect caught == flashes.filter(at => plan.is_exposing(at)).map(at => Int(at)).sorted()
+  on_film = plan.flashes.filter(flash => plan.has_caught(flash, plan.shutter.to))
+  expect caught
+    == on_film
+      .map(flash => Int(if flash.is_at_close { plan.shutter.to } else { flash.at }))
+      .sorted()
 }
 
 // The calls to sitters and lamps at one moment, without their full stops.

@@ -42,15 +42,16 @@ pub data FlashSetting { name: Text, time: Text, power: Text, aim: Text, width: T
 
 pub FlashSetting is fields.Fields
 
-// The sort is stable, so flashes at one moment stay in the order that they were added.
+// A flash at Close is ahead of an ordinary one at that moment, which comes too late. Otherwise the
+// sort is stable, so flashes at one moment stay in the order that they were added.
 pub fn flash_settings(plan: Plan) -> List<FlashSetting> {
-  flashes = plan.flashes.sorted_by(flash => flash.at)
+  flashes = plan.flashes.sorted_by(flash => (plan.flash_time(flash), not flash.is_at_close))
   List.filled_by(flashes.size, index => {
     flash = flashes[index]
-    fate = if plan.is_exposing(flash.at) { "" } else { ", lost" }
+    fate = if plan.loses(flash) { ", lost" } else { "" }
     FlashSetting {
       name: "Flash {index + 1}{fate}",
-      time: time_text(flash.at),
+      time: if flash.is_at_close { "at Close" } else { time_text(flash.at) },
       power: "{flash.power}%",
       aim: distance_text(plan.frame_width, F64(flash.aim)),
       width: width_text(plan.frame_width, 2 * flash.spread),

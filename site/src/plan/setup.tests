@@ -43,6 +43,23 @@ test "flashes are numbered by time and then as they were added, and lost ones ar
   ]
 }
 
+test "flashes at Close come after those before it and ahead of the rest, as they were added" {
+  var plan = Plan { shutter: Span { from: 20, to: 100 } }
+  for (at, is_at_close) in [(100, false), (500, true), (120, false), (0, true), (99, false)] {
+    plan.flashes.push(Flash { at, is_at_close, power: 10 * (plan.flashes.size + 1) })
+  }
+
+  expect flash_settings(plan).map(flash => "{flash.name} {flash.time} {flash.power}") == [
+    "Flash 1 4.95 s 50%",
+    "Flash 2 at Close 20%",
+    "Flash 3 at Close 40%",
+    "Flash 4, lost 5 s 10%",
+    "Flash 5, lost 6 s 30%",
+  ]
+  plan.covers.push(Span { from: 90, to: 100 })
+  expect flash_settings(plan)[1].name == "Flash 2, lost"
+}
+
 test "a lamp has a stretch until it's put out, and one that's left on lasts until Close" {
   glows: List<Glow> = [:behind, :front, :off, :off, :front, :off, :behind]
   var path = Track(10, Spot { x: 0, y: 0 })

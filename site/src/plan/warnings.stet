@@ -9,13 +9,14 @@ pub fn warnings_for(plan: Plan) -> List<Text> {
 
 fn lost_flashes(plan: Plan) -> List<Text> {
   plan.flashes.filter_map(flash => {
-    reason = match plan.lens(flash.at) {
+    reason = match plan.lens(plan.flash_tick(flash)) {
       :open => return none
       :closed => "the shutter is closed"
       :covered => "the lens is covered"
     }
 
-    "The flash at {time_text(flash.at)} is lost, since {reason}."
+    moment: Text = if flash.is_at_close { "Close" } else { time_text(flash.at) }
+    "The flash at {moment} is lost, since {reason}."
   })
 }
 

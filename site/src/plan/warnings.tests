@@ -17,6 +17,14 @@ test "a lost flash says why it's lost" {
   ]
 }
 
+test "a flash at Close needs no warning, unless the lens is covered to the end" {
+  lost = "The flash at Close is lost, since the lens is covered."
+  (close, is_lost) = each((220, false), (240, false), (300, true), (320, true), (460, false))
+  var plan = Plan { ..Example.twice_over.plan(), lamps: [] }
+  (plan.shutter.to, plan.flashes[1].at, plan.flashes[1].is_at_close) = (close, 250, true)
+  expect warnings_for(plan) == if is_lost { [lost] } else { List<Text>() }
+}
+
 test "a ribbon that runs into a cover, and a lamp that's left on" {
   var plan = Example.twice_over.plan()
   plan.covers[0].from = 170
