@@ -38,7 +38,7 @@ pub fn time_of(plan: Plan, item: Item, grip: Grip = :whole) -> Tick {
   match item {
     :shutter => if grip == :end { plan.shutter.to } else { plan.shutter.from }
     :cover(index) => if grip == :end { plan.covers[index].to } else { plan.covers[index].from }
-    :flash(index) => plan.flashes[index].at
+    :flash(index) => plan.flash_time(plan.flashes[index])
     :pose(sitter, index) => plan.sitters[sitter].moves.keys[index].at
     :spot(lamp, index) => plan.lamps[lamp].path.keys[index].at
   }
@@ -50,6 +50,7 @@ pub fn retime(edit plan: Plan, item: Item, grip: Grip, wanted: Int) {
   match item {
     :shutter => plan.shutter = moved(plan.shutter, grip, tick)
     :cover(index) => plan.covers[index] = moved(plan.covers[index], grip, tick)
+    :flash(index) if plan.flashes[index].is_at_close => {}
     :flash(index) => plan.flashes[index].at = tick
     :pose(sitter, index) => plan.sitters[sitter].moves.retime(index, tick)
     :spot(lamp, index) => plan.lamps[lamp].path.retime(index, tick)
@@ -107,7 +108,8 @@ pub fn add_cover(edit plan: Plan, at: Tick) -> Item {
 
 // A new flash is aimed at the first sitter.
 pub fn add_flash(edit plan: Plan, at: Tick) -> Item {
-  if plan.flashes.find_where(flash => flash.at == at) is some(index) { return :flash(index) }
+  existing = plan.flashes.find_where(flash => flash.at == at and not flash.is_at_close)
+  if existing is some(index) { return :flash(index) }
 
   aim = if plan.sitters.is_empty() {
     width / 2

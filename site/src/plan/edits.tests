@@ -1,4 +1,6 @@
+import ./count { count_for }
 import ./examples { Example }
+import ./setup { flash_settings }
 
 const bare = Plan { shutter: Span { from: 20, to: 100 } }
 
@@ -23,6 +25,12 @@ test "adding something twice at one moment adds it once" {
   }
 
   expect items_of(plan).size == before + 4
+}
+
+test "a new flash is its own, at the time that one at Close left or at Close itself" {
+  var plan = Plan { ..bare, flashes: [Flash { at: 50, is_at_close: true }] }
+  expect add_flash(edit plan, 50) == :flash(1) and add_flash(edit plan, 100) == :flash(2)
+  expect plan.flashes.map(flash => flash.is_at_close) == [true, false, false]
 }
 
 test "a new flash is aimed at where the sitter is then" {
@@ -76,4 +84,26 @@ test "after any edits, everything is on the timeline" (steps: List<Step>) {
 
     expect items_of(plan).all(item => time_of(plan, item, grip: :end) <= plan.length())
   }
+}
+
+test "whatever is moved or added, a flash at Close stays there and keeps its own time" (
+  own_time: Tick,
+  moves: List<(u8, Grip, Tick)>,
+  added: List<Tick>,
+) {
+  closing = Flash { at: own_time, power: 35, is_at_close: true }
+  var plan = Plan { ..bare, flashes: [closing] }
+  for (pick, grip, tick) in moves {
+    retime(edit plan, if pick % 3 == 0 { :flash(0) } else { :shutter }, grip, tick)
+  }
+
+  for at in added { _ = add_flash(edit plan, at) }
+
+  close = plan.shutter.to
+  expect plan.flashes[0] == closing and time_of(plan, :flash(0)) == close
+  last = count_for(plan).last() else panic("a count ends with Close")
+  expect last.at == close and last.words == "Flash! Close."
+  earlier = Set.of(added).count(at => at < close)
+  row = flash_settings(plan)[earlier]
+  expect (row.name, row.time, row.power) == ("Flash {earlier + 1}", "at Close", "35%")
 }

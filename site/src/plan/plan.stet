@@ -108,7 +108,7 @@ pub fn Plan.has_caught(self, flash: Flash, end: Int) -> Bool {
 pub fn Plan.length(self) -> Tick {
   ends = [@shutter.to]
     + @covers.map(cover => cover.to)
-    + @flashes.map(flash => flash.at)
+    + @flashes.map(flash => @flash_time(flash))
     + @sitters.map(sitter => sitter.moves.end())
     + @lamps.map(lamp => lamp.path.end())
   block = 5 * per_second

@@ -30,6 +30,7 @@ test "the timeline reaches past the last thing on it, up to a minute" {
   expect overlapping.length() == 200
   expect Plan { ..overlapping, flashes: [Flash { at: 290 }] }.length() == 400
   expect Plan { ..overlapping, flashes: [Flash { at: 1200 }] }.length() == 1200
+  expect Plan { ..overlapping, flashes: [Flash { at: 1200, is_at_close: true }] }.length() == 200
 }
 
 test "a file with every part of a plan is read as it was written" {

@@ -55,6 +55,12 @@ pub fn add_flash() {
   })
 }
 
+// The playhead follows the flash, as it does when the flash is dragged.
+pub fn fire_at_close(index: Int, is_wanted: Bool) {
+  studio.change(it => it.flashes[index].is_at_close = is_wanted)
+  playback.seek(edits.time_of(studio.plan, :flash(index)))
+}
+
 // These two select the key that's in force at the playhead.
 pub fn select_sitter(row: Int) {
   studio.select(:pose(row, studio.plan.sitters[row].moves.reached(playback.playhead) else 0))

@@ -47,6 +47,18 @@ pub view AcrossSlider(label: Str, x: Int, step: Int = 1, on.slide: Int) {
   />
 }
 
+// Stands in for a slider whose amount is set by something else.
+pub view Reading(label: Str, shown: Str) {
+  <p class="fixed"><span>{label}</span>" "<span class="reading">{shown}</span></p>
+}
+
+pub view Switch(label: Str, is_on: Bool, on.flip: Bool) {
+  <label>
+    <input type="checkbox" role="switch" checked={is_on} on.change={on.flip(checked)}/>
+    {label}
+  </label>
+}
+
 pub view TextField(label: Str, text: Str, on.write: Text) {
   <label>
     {label}

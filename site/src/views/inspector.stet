@@ -9,7 +9,7 @@ import ../state/editing
 import ../state/playback
 import ../state/studio
 import ../state/timeline_drag { snap }
-import ./fields { AcrossSlider, Choices, Slider, TextField }
+import ./fields { AcrossSlider, Choices, Reading, Slider, Switch, TextField }
 import ./lamp_settings { LampSettings }
 import ./sitter_settings { SitterSettings }
 
@@ -119,7 +119,16 @@ view FlashSettings(index: Int) {
   flash = studio.plan.flashes[index]
 
   <Heading title="Flash"/>
-  <TimeSlider label="Fires at" item={:flash(index)}/>
+  <Switch
+    label="Fire at Close"
+    is_on={flash.is_at_close}
+    on.flip={editing.fire_at_close(index, value)}
+  />
+  if flash.is_at_close {
+    <Reading label="Fires" shown="at Close"/>
+  } else {
+    <TimeSlider label="Fires at" item={:flash(index)}/>
+  }
   <Slider
     label="Power"
     shown="{flash.power}%"

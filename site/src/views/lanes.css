@@ -38,6 +38,7 @@
 .edge { width: 9px; height: 1.5rem; border-radius: 3px; cursor: ew-resize; }
 .bolt { width: 1.6rem; height: 1.6rem; border-radius: 50%; background: #fff3d6; color: #3a2a0c; }
 .bolt.lost { background: #5a2019; color: #ffb3a6; }
+.bolt.at-close { cursor: pointer; }
 .diamond { width: 13px; height: 13px; border-radius: 2px; rotate: 45deg; }
 .dot { width: 11px; height: 11px; border: 2px solid; border-radius: 50%; }
 .dot-behind { background: var(--panel); }

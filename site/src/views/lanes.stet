@@ -35,12 +35,13 @@ pub view CoverLane() {
 pub view FlashLane() {
   <div class="lane flash">
     for index, flash in studio.plan.flashes key index {
-      is_lost = not studio.plan.is_exposing(flash.at)
+      is_lost = studio.plan.loses(flash)
       <Handle
         class="bolt"
         class.lost={is_lost}
+        class.at-close={flash.is_at_close}
         item={:flash(index)}
-        at={flash.at}
+        at={studio.plan.flash_time(flash)}
         name={if is_lost { "Lost flash" } else { "Flash" }}
       >
         <Icon name={if is_lost { icons.zap_off } else { icons.zap }}/>
