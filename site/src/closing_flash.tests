@@ -173,3 +173,28 @@ test "at the end of the minute, a flash at Close is caught and an ordinary one i
   tab.click("Finished")
   expect text_of(tab, "#tally") == "On the film: 59.00 s of light, 1 of 2 flashes"
 }
+
+test "flashes that share Close can each be picked, and the lanes stay beside their names" {
+  set_time_limit(2m)
+  tab = open_planner()
+  lane_height = tab.bounding_box(css(".lane.cover")).height
+  flip(tab, "Flash at 17 s")
+  expect tab.bounding_box(css(".lane.flash")).height == lane_height
+  flip(tab, "Flash at 2 s")
+  scrub_to(tab, 22.0)
+  tab.click("Add a flash")
+  tab.type("Fires at", "460")
+
+  close = tab.bounding_box("Shutter closes at 23 s")
+  for index, width in ["240 cm wide", "188 cm wide", "165 cm wide"] {
+    bolt = css(".bolt:nth-child({index + 1})")
+    box = tab.bounding_box(bolt)
+    expect (box.x + box.width / 2.0).is_near(close.x + close.width / 2.0, 1.0)
+    tab.click(bolt)
+    expect text_of(tab, ".reading").ends_with(width)
+  }
+
+  (names, lanes) = (tab.bounding_boxes(css(".name")), tab.bounding_boxes(css(".lane")))
+  expect names.size == 6
+  for index, name in names { expect name.y.is_near(lanes[index].y, 1.0) }
+}

@@ -3,7 +3,8 @@
 .lane > * { position: absolute; top: 50%; translate: 0 -50%; }
 .shutter { color: var(--amber); }
 .cover { color: var(--cover); }
-.flash { color: #fff3d6; }
+.flash { height: calc(var(--rows) * var(--lane-height)); color: #fff3d6; }
+.flash > * { top: calc((var(--row) + 0.5) * var(--lane-height)); }
 
 .handle {
   display: grid;

@@ -3,6 +3,7 @@ import icons { Icon }
 
 import ../plan/edits { Grip, Item }
 import ../plan/lamp { Lamp }
+import ../plan/plan { Plan }
 import ../plan/sitter { Sitter }
 import ../plan/ticks { Span, time_text }
 import ../state/studio
@@ -32,14 +33,31 @@ pub view CoverLane() {
   </div>
 }
 
+// Flashes at Close can't be dragged apart, so they go one below another in the lane. They begin on
+// its second row if an ordinary flash is at that moment too.
+fn rows_for(plan: Plan) -> List<Int> {
+  is_taken = plan.flashes.any(flash => not flash.is_at_close and flash.at == plan.shutter.to)
+  var rows = List<Int>(), next = if is_taken { 1 } else { 0 }
+  for flash in plan.flashes {
+    rows.push(if flash.is_at_close { next } else { 0 })
+    if flash.is_at_close { next += 1 }
+  }
+
+  rows
+}
+
+live flash_rows = rows_for(studio.plan)
+pub live flash_row_count = (@flash_rows.max() else 0) + 1
+
 pub view FlashLane() {
-  <div class="lane flash">
+  <div class="lane flash" style.--rows={@flash_row_count}>
     for index, flash in studio.plan.flashes key index {
       is_lost = studio.plan.loses(flash)
       <Handle
         class="bolt"
         class.lost={is_lost}
         class.at-close={flash.is_at_close}
+        style.--row={@flash_rows[index]}
         item={:flash(index)}
         at={studio.plan.flash_time(flash)}
         name={if is_lost { "Lost flash" } else { "Flash" }}

@@ -18,6 +18,8 @@
   height: var(--lane-height);
 }
 
+.rows { height: calc(var(--rows) * var(--lane-height)); }
+
 .name .plain {
   display: block;
   min-width: 0;

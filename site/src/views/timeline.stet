@@ -14,7 +14,9 @@ pub view Timeline() {
     <div class="names">
       <div class="name">"Shutter"</div>
       <LaneName adds="Add a cover" on.add={editing.add_cover()}>"Cover"</LaneName>
-      <LaneName adds="Add a flash" on.add={editing.add_flash()}>"Flash"</LaneName>
+      <div class="rows" style.--rows={lanes.flash_row_count}>
+        <LaneName adds="Add a flash" on.add={editing.add_flash()}>"Flash"</LaneName>
+      </div>
       for row, name in studio.sitter_names key row {
         <LaneName adds="Add a pose for {name}" on.add={editing.add_pose(row)}>
           <button class="plain" on.click={editing.select_sitter(row)}>{name}</button>
