@@ -317,3 +317,27 @@ test "a path in the wings is drawn whole with its arrow, and a lamp that's held 
   whole = tab.attribute(css("figure:first-child svg"), "viewBox")
   expect whole == "-20 -20 960 580"
 }
+
+test "a halo's arrow is clear of its ring, and points the way that it comes in" {
+  tab = open_sheet(Example.saturday_night.plan())
+  for screen_width in [1280, 320] {
+    tab.resize(screen_width, 700)
+    (ring, arrow) = (tab.bounding_box(css("figure circle")), tab.bounding_box(css(".arrow")))
+
+    // Rose sets off to the right from under Madou's chin, so she comes back from the left.
+    expect 2.0 < ring.x - (arrow.x + arrow.width) < ring.width
+  }
+
+  corners = (tab.attribute(css(".arrow"), "points") else "").words().list()
+  xs = corners.map(corner => corner.cut(',').0.to_float() else panic("a corner has an x"))
+  expect xs[0] > xs[1] and xs[0] > xs[2]
+}
+
+test "a tiny loop in the frame's corner has its whole arrow in the drawing" {
+  var path = Track(20, Spot { x: 0, y: 0 })
+  path.set(30, Spot { x: 20, y: 0 })
+  path.set(40, Spot { x: 0, y: 0, glow: :off })
+  tab = open_sheet(Plan { ..Example.empty.plan(), lamps: [Lamp { gel: :rose, path }] })
+  expect tab.attribute(css(".arrow"), "points") == "-62.0,0.0 -31.4,-12.6 -31.4,12.6"
+  expect tab.attribute(css("figure svg"), "viewBox") == "-64 -20 804 580"
+}

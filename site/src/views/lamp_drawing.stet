@@ -9,17 +9,24 @@ import ../plan/ticks { Span }
 // Leaves room for the arrow, wherever the path ends.
 const margin = 20.0
 
+const ring_radius = 12.0
+const arrow_radius = 18.0
+
+// From the ring's middle to the arrow's. The ring's line takes more of the gap in a small drawing.
+const clearance = ring_radius + arrow_radius + 14.0
+
 // No part of a sitter is farther than this from their hips.
 const arm_span = 200.0
 
 pub view LampDrawing(label: Str, lamp: Lamp, stretch: Span, stances: [Stance]) {
   legs = lamp.legs(stretch)
   way = legs.flat_map(leg => leg.points)
+  arrow = arrow_for(way)
 
   // The drawing takes in the frame, and whatever is outside it.
   hips = stances.map(stance => skeleton_of(stance).hips)
-  (low, high) =
-    bounds(way + hips.flat_map(at => [-arm_span, arm_span].map(by => at + Point(by, 0.0))))
+  hands = hips.flat_map(at => [-arm_span, arm_span].map(by => at + Point(by, 0.0)))
+  (low, high) = bounds(way + hands + [arrow?.middle else way[0]])
 
   <svg role="img" aria-label={label} viewBox="{low.x} {low.y} {high.x - low.x} {high.y - low.y}">
     <path
@@ -30,8 +37,10 @@ pub view LampDrawing(label: Str, lamp: Lamp, stretch: Span, stances: [Stance]) {
     for i, leg in legs key i {
       <polyline class="leg-{leg.glow.name}" points={points_text(leg.points)}/>
     }
-    <circle class="start-{legs[0].glow.name}" cx={way[0].x} cy={way[0].y} r="12"/>
-    if arrowhead(way) is some(corners) { <polygon class="arrow" points={points_text(corners)}/> }
+    <circle class="start-{legs[0].glow.name}" cx={way[0].x} cy={way[0].y} r={ring_radius}/>
+    if arrow is some(head) {
+      <polygon class="arrow" points={points_text(head.corners())}/>
+    }
   </svg>
 }
 
@@ -45,11 +54,34 @@ fn bounds(points: [Point]) -> (Point, Point) {
   (low - Point(margin, margin), high + Point(margin, margin))
 }
 
-// It's on the end of the way. A lamp that's held still has none.
-fn arrowhead(way: [Point]) -> List<Point>? {
-  end = try way.last()
-  step = end - try way.last_where(point => (end - point).length() > 0.5)
-  ahead = step * (18.0 / step.length())
+// `heading` is one pixel long.
+data Arrow { middle: Point, heading: Point }
+
+// It's on the end of the way, or if that's by the ring, where the way comes in to it. A lamp that's
+// held still has none.
+fn arrow_for(way: [Point]) -> Arrow? {
+  (start, end) = (try way.first(), try way.last())
+  last_step = end - try way.last_where(point => (end - point).length() > 0.5)
+  on_end = Arrow { middle: end, heading: last_step / last_step.length() }
+
+  // A way that never gets clear of the ring has its arrow just beyond.
+  clear = way.find_last_where(point => (point - start).length() >= clearance)
+    else return on_end.slid_clear(start, 1.0)
+  if clear == way.size - 1 { return on_end }
+
+  step = way[clear + 1] - way[clear]
+  Arrow { middle: way[clear + 1], heading: step / step.length() }.slid_clear(start, -1.0)
+}
+
+// Slides an arrow that's too near the ring along its own line, ahead for 1 and back for -1.
+fn Arrow.slid_clear(self, ring: Point, sign: F64) -> Arrow {
+  (along, aside) = ((ring - @middle).dot(@heading), (ring - @middle).cross(@heading))
+  half_chord = (clearance * clearance - aside * aside).sqrt()
+  Arrow { ..self, middle: @middle + @heading * (along + sign * half_chord) }
+}
+
+fn Arrow.corners(self) -> List<Point> {
+  ahead = @heading * arrow_radius
   aside = Point(-ahead.y, ahead.x) * 0.7
-  [end + ahead, end - ahead * 0.7 + aside, end - ahead * 0.7 - aside]
+  [@middle + ahead, @middle - ahead * 0.7 + aside, @middle - ahead * 0.7 - aside]
 }
