@@ -128,6 +128,29 @@ pub proof fn a_flash_counts_once(flashed: Scene, plain: Scene, index: Size, end:
   claim gathered(flashed, end, cell) == gathered(plain, end, cell) + extra
 }
 
+// Nothing comes after a flash at Close, and nothing is left at its own time. It's missing from the
+// finished photograph only if a cover is on as the shutter closes.
+pub proof fn a_flash_at_close_comes_last(
+  flashed: Scene,
+  plain: Scene,
+  index: Size,
+  end: End,
+  cell: Cell,
+) {
+  require differ_only_in_flashes(flashed, plain), index < flashed.plan.flashes.size
+  require plain.plan.flashes == flashed.plan.flashes.without(index)
+  require flashed.plan.flashes[index].is_at_close
+
+  spec close = plain.plan.shutter.to
+  spec is_covered = any cover in plain.plan.covers { cover.from < close <= cover.to }
+  spec light = sent(:flash(flashed.plan.flashes[index]), plain.surface(close - 1), cell)
+  claim gathered(flashed, end, cell)
+    == gathered(plain, end, cell) + if end < close or is_covered { 0 } else { light }
+  claim if end >= close {
+    gathered(flashed, end, cell) == gathered(flashed, close, cell)
+  }
+}
+
 // Flashes are listed as they were added, which needn't be the order in which they fire.
 pub proof fn the_order_of_flashes_is_ignored(one: Scene, other: Scene, end: End, cell: Cell) {
   require differ_only_in_flashes(one, other), is_permutation(one.plan.flashes, other.plan.flashes)

@@ -27,12 +27,19 @@ data Call { turn: Turn, words: Text }
 fn Call.new(turn: Turn, take words: Text) -> Call { Call { turn, words } }
 
 pub fn count_for(plan: Plan) -> List<Line> {
+  // The last thing that's said is Close, with a "Flash!" for each flash that's at Close.
+  spec flashes = "Flash! ".repeat(plan.flashes.count(flash => flash.is_at_close))
+  spec closing = Line { at: plan.shutter.to, words: "{flashes}Close." }
+  claim result.last() == closing
+
   var lines: List<Line> = [
     Line { at: -lead_in, words: "Places, please." },
     Line { at: -per_second, words: "Ready." },
   ]
   (names, floor) = (plan.sitter_names(), Floor(plan))
   for at in 0..plan.shutter.to {
+    invariant every line in lines { line.at < plan.shutter.to }
+
     var calls = camera_calls(plan, at) + stage_calls(plan, names, floor, at)
     calls.sort_by(call => Int(call.turn))
     if not calls.is_empty() {
@@ -43,6 +50,8 @@ pub fn count_for(plan: Plan) -> List<Line> {
   last_flashes = "Flash! ".repeat(plan.flashes.count(flash => flash.is_at_close))
   lines.push(Line { at: plan.shutter.to, words: "{last_flashes}Close." })
   for at in 0..plan.shutter.to by per_second {
+    invariant lines.has(closing) and every line in lines { line.at < closing.at or line == closing }
+
     second = Line { at, words: "{at / per_second}", is_call: false }
     if lines.all(line => line.end() <= at or second.end() <= line.at) { lines.push(second) }
   }
@@ -55,6 +64,12 @@ pub proof fn the_count_ignores_frame_width(plan: Plan, frame_width: FrameWidth) 
 }
 
 fn camera_calls(plan: Plan, tick: Int) -> List<Call> {
+  // Before Close, only the ordinary flashes are called.
+  claim if tick < plan.shutter.to {
+    result.count(call => call.words == "Flash!")
+      == plan.flashes.count(flash => flash.at == tick and not flash.is_at_close)
+  }
+
   var calls = List<Call>()
   if plan.is_covered(tick) != plan.is_covered(tick - 1) {
     calls.push(

@@ -35,6 +35,10 @@ pub fn items_of(plan: Plan) -> List<Item> {
 }
 
 pub fn time_of(plan: Plan, item: Item, grip: Grip = :whole) -> Tick {
+  claim if item is :flash(index) {
+    result == if plan.flashes[index].is_at_close { plan.shutter.to } else { plan.flashes[index].at }
+  }
+
   match item {
     :shutter => if grip == :end { plan.shutter.to } else { plan.shutter.from }
     :cover(index) => if grip == :end { plan.covers[index].to } else { plan.covers[index].from }
@@ -46,6 +50,13 @@ pub fn time_of(plan: Plan, item: Item, grip: Grip = :whole) -> Tick {
 
 // Moves an item as near to a moment as it can go.
 pub fn retime(edit plan: Plan, item: Item, grip: Grip, wanted: Int) {
+  // A flash at Close keeps its switch and its own time, and pulling on it moves nothing at all.
+  claim every index, flash in old plan.flashes {
+    if flash.is_at_close {
+      plan.flashes[index] == flash and (item != :flash(index) or identical(plan, old plan))
+    }
+  }
+
   tick = wanted.clamp(0, last_tick)
   match item {
     :shutter => plan.shutter = moved(plan.shutter, grip, tick)

@@ -4,7 +4,7 @@ import fields
 import ../picture/stage { is_in_frame }
 import ./floor { Floor }
 import ./lamp { Lamp }
-import ./plan { Plan }
+import ./plan { Flash, Plan }
 import ./scale { FrameWidth, distance_text, height_text, side_of, width_text }
 import ./sitter { Sitter }
 import ./ticks { time_text }
@@ -42,10 +42,29 @@ pub data FlashSetting { name: Text, time: Text, power: Text, aim: Text, width: T
 
 pub FlashSetting is fields.Fields
 
-// A flash at Close is ahead of an ordinary one at that moment, which comes too late. Otherwise the
-// sort is stable, so flashes at one moment stay in the order that they were added.
+// The sort is stable, so flashes that tie stay in the order that they were added.
+fn in_firing_order(plan: Plan) -> List<Flash> {
+  claim is_permutation(result, plan.flashes)
+
+  // A flash at Close comes after the ordinary ones that are before Close, and ahead of the rest.
+  claim every place, closing in result {
+    every other, flash in result {
+      if closing.is_at_close and not flash.is_at_close {
+        (other < place) == (flash.at < plan.shutter.to)
+      }
+    }
+  }
+
+  plan.flashes.sorted_by(flash => (plan.flash_time(flash), not flash.is_at_close))
+}
+
 pub fn flash_settings(plan: Plan) -> List<FlashSetting> {
-  flashes = plan.flashes.sorted_by(flash => (plan.flash_time(flash), not flash.is_at_close))
+  claim result.size == plan.flashes.size
+  claim every index, flash in in_firing_order(plan) {
+    if flash.is_at_close { result[index].time == "at Close" }
+  }
+
+  flashes = in_firing_order(plan)
   List.filled_by(flashes.size, index => {
     flash = flashes[index]
     fate = if plan.loses(flash) { ", lost" } else { "" }
