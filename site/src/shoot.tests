@@ -38,6 +38,17 @@ test "the shoot is called on time, and each line is said once" with Voice = Fake
   expect text_of(tab, "#tally") == "On the film: 2.50 s of light, 1 of 1 flash"
 }
 
+test "a flash at Close is spoken with it, and not before" with Voice = FakeVoice {} {
+  tab = open_short_plan()
+  tab.click("Flash at 1.5 s")
+  tab.click("Fire at Close")
+  tab.click("Call the shoot")
+  wait(5980ms)
+  expect heard() == "Places, please. Ready. 0 Open. 1 2"
+  wait(30ms)
+  expect heard().ends_with("2 Flash! Close.") and text_of(tab, "#call") == "Flash! Close."
+}
+
 test "a voice that's behind drops numbers and no calls, even in a hidden tab"
     with Voice = FakeVoice { is_busy: true } {
   tab = open_short_plan()
