@@ -15,6 +15,7 @@ and has only been tried in Chromium.
 - **Watch.** Press Play, or drag along the ruler. *Finished* shows the whole exposure while you edit.
 - **Plan.** Drag anything on the timeline, or pick it to see its settings. Each **+** adds a cover,
   a flash, a pose or a lamp's point at the playhead. Sitters and points can be dragged in the room.
+- **End on a flash.** For a sharp figure with her blur behind her, turn on a flash's *Fire at Close*.
 - **Paint with light.** Pick a lamp, and trace a spiral, a ring or a halo, or draw a path by hand.
 - **Look for ghosts.** Under the photograph, each face says how much of its light came off the
   cloth, and *Mark ghosts* shows where. To cure the first example's, narrow its first flash.
@@ -96,6 +97,15 @@ the count makes that call for each move, are only tested. So the rule about a wh
 The frame's width is proved to change neither the film's light nor the count. A lamp's stretches are
 proved to be just the times before Close when it's lit, in order, with none broken in two.
 
+A flash at Close is proved to add its light in the exposure's last twentieth of a second, with the
+sitters as they are then, unless a cover is on. It adds none earlier, and the film gains nothing
+later. The count's last line is proved to be at Close, with one "Flash!" for each such flash. The
+sheet's list has each flash once, and gives these as "at Close", after the ordinary ones before Close
+and ahead of the rest. The time that dragging and the keys go by is Close, trying to move one changes
+nothing, and moving anything else in time keeps its switch and its own time. That the timeline draws
+it there, that several go in the order added, and that it's called nowhere else in the whole count,
+are only tested. So is that a plan with no such flash is as it was.
+
 A plan that's put on the list of replaced plans is proved to be at its top, and there only once. The
 list has at most five, and the four that were newest stay on it. That *Start from* and *Open* put the
 old plan there, or say that the browser refused, is only tested.
@@ -135,6 +145,12 @@ was only looked at, in Chromium's A4 PDFs.
   the moment that it closes or a cover goes on is lost. Adding a flash or a path past the end keeps
   the shutter open for it, up to the minute. An ordinary flash at 60 s is lost, and a path is cut
   short there.
+- A flash at Close shares the exposure's last twentieth of a second, so rule 1 needs no exception. The
+  photograph has it once it has all its other light, which is with the playhead 0.05 s before Close.
+  The room shows it at Close. A cover that goes on at Close doesn't lose it, and one that comes off
+  at Close does, since neither is called. A lost one is still called, numbered and warned of.
+- Flashes that share Close with such a flash go one below another on the timeline, so that each can
+  be picked. The playhead follows a flash when its switch is turned.
 - A new path replaces what the lamp did in that time, and the lamp is off on its way there from its
   last point. Where a lamp goes while it's off doesn't bend its trail.
 - Scrubbing back shows the film as it was then. Changing the plan develops a fresh one, which is
@@ -173,6 +189,8 @@ was only looked at, in Chromium's A4 PDFs.
 - On the sheet, "out of frame, left" is the camera's left, and the calls begin at 0 s, as the Count
   tab's do. A lamp with no stretch is still listed. A stretch includes any time for which the lamp is
   lit before Open or under a cover, and one in which it's held still has no arrow.
+- If a path ends within 44 pixels of its start, its arrow is where it last came that near. If it never
+  goes that far, the arrow is just outside the ring, pointing the way that the lamp last went.
 
 ## The code
 
