@@ -65,70 +65,75 @@ Below its examples, *Start from* lists the last five plans that it or *Open* rep
 
 ## The rules
 
-These are proved for every plan and every pixel of the film. They're stated in
+These are proved of the film, for every plan and every pixel. They're stated in
 [promises.stet](site/src/picture/promises.stet), and the last in [film.stet](site/src/picture/film.stet).
 
 1. The film starts black, and no light is added while the shutter is closed or the lens is covered.
 2. Light is never taken away: a later moment has at least as much as an earlier one, and with
    *Mark ghosts* off, no pixel of its photograph is darker.
-3. For as long as a lamp is off, or is behind while a sitter fills a pixel, the film there gains just
-   what it would without that lamp. That goes for every sitter, still or on the move.
+3. A lamp adds nothing while it's off. While it's behind, it adds nothing to a pixel that a sitter
+   fills, whether they're still or on the move.
 4. While a sitter fills a pixel, none of the light that it gains counts as the cloth's.
 5. Each flash adds its light exactly once if it has fired with the lens open, and otherwise not at
    all, wherever it comes in the plan's list.
 6. The film at a moment is the same, however the playhead got there.
 
-It's also proved that a lamp is off, behind or in front as its keys say, that a sitter leaves and
-reaches each pose on time, and that the unmarked and the saved photograph are made from that film,
-with the plan's own cloth. The list of sitters' names is proved to have one for each and no two
-alike, even in other capitals. That the count and the page use it is only tested.
+**Also proved:**
 
-It's proved that whenever a sitter holds a pose that shows before Close, there's a mark on their
-place or under 16 pixels to its left. No two marks are nearer than 16 pixels, and each is just where
-a sitter shows, and starts or is sent before Close. The start that's worked out for a sitter has the
-preview's first pose and facing, and that place's mark if they show there.
+- **The photograph.** The saved one, and the preview with *Mark ghosts* off, are made from that film,
+  with the plan's own cloth.
+- **Sitters.** A sitter leaves for each pose on time, and reaches it on time. Each sitter has a name,
+  and no two are alike, even in other capitals.
+- **Lamps.** A lamp is off, behind or in front as its points say. Its stretches are just the times
+  before Close when it's lit, in order, with none broken in two.
+- **Marks.** Whenever a sitter holds a pose that shows before Close, there's a mark on their place or
+  under 16 pixels to its left. Marks are at least 16 pixels apart. Each is at a place where a sitter
+  shows, and either starts or is sent before Close.
+- **Starts.** A sitter's start has the preview's first pose and facing, and that place's mark if they
+  show there.
+- **Calls.** A call to a place where the sitter will show never tells them to leave. It gives the mark
+  first, unless they're showing on that mark already, and it gives the pose and the facing, each unless
+  they're showing with it already. No other call to set off begins with a mark.
+- **Frame width.** It changes neither the film's light nor the count.
+- **A flash at Close.** It adds its light in the exposure's last twentieth of a second, with the
+  sitters as they are then, unless a cover is on. It adds none earlier, and the film gains nothing
+  later. Trying to move it changes nothing, and when anything else is moved in time, it keeps its
+  switch and the time that it would go back to.
+- **Its call and its row.** The count's last line is at Close, with one "Flash!" for each such flash.
+  The sheet's list has as many rows as there are flashes. Such a flash's row says "at Close", and
+  comes after the ordinary flashes before Close and ahead of the rest.
+- **Replaced plans.** A plan that's put on the list is at its top, and there only once. The list has
+  at most five, and the four that were newest stay on it. The oldest may go, even if it's the one that
+  you chose.
 
-The call that sends a sitter to a place where any of them shows is proved not to tell them to leave.
-It begins with that place's mark, unless they show on that mark already, and no other call to set off
-begins with one. It gives the pose and the facing, each unless they show with it in the place that
-they're coming from. Which letter means which mark, which words mean which pose or facing, and that
-the count makes that call for each move, are only tested. So the rule about a whole walk is too.
+**Where the proofs stop.** They're about what the page works out. That it draws, speaks, prints and
+saves those answers is only tested.
 
-The frame's width is proved to change neither the film's light nor the count. A lamp's stretches are
-proved to be just the times before Close when it's lit, in order, with none broken in two.
-
-A flash at Close is proved to add its light in the exposure's last twentieth of a second, with the
-sitters as they are then, unless a cover is on. It adds none earlier, and the film gains nothing
-later. The count's last line is proved to be at Close, with one "Flash!" for each such flash. The
-sheet's list has each flash once, and gives these as "at Close", after the ordinary ones before Close
-and ahead of the rest. The time that dragging and the keys go by is Close, trying to move one changes
-nothing, and moving anything else in time keeps its switch and its own time. That the timeline draws
-it there, that several go in the order added, and that it's called nowhere else in the whole count,
-are only tested. So is that a plan with no such flash is as it was.
-
-A plan that's put on the list of replaced plans is proved to be at its top, and there only once. The
-list has at most five, and the four that were newest stay on it. That *Start from* and *Open* put the
-old plan there, or say that the browser refused, is only tested.
-
-**Where the proofs stop.** What's left over in each of these is only tested.
-
-- A sitter *fills* a pixel that's at least half a pixel inside one of their shapes. Every such pixel
-  is proved to be painted solid. Working out a shape's inside and its bounds isn't proved, nor that
-  the shapes make a whole body, which the tests try in each outfit and pose and in generated moves.
-  At a sitter's very edge, part of a lamp shows through.
-- They say when light is added, and not how much. The brightness and color of flashes, lamps, the
-  room and the screen are left over, as is where a lamp's trail falls, or that it leaves one at all.
-- They end at the photograph's pixels. That leaves asking for the playhead's moment, and putting the
-  pixels on the canvas or in a PNG.
+- The screen can be behind the film. While a film develops, the page goes on showing its last
+  photograph, which may be of another moment or another plan. See [REVIEWS.md](REVIEWS.md).
+- The rules say when light is added, and not how much. It's only tested that a flash, a lamp or the
+  room gives any light at all, how bright and what color it is, and where it falls.
+- A sitter *fills* a pixel that's at least half a pixel inside one of the shapes that they're drawn
+  with. It's only tested which pixels those are, and that they make a whole body in the right place
+  and pose. At a sitter's very edge, part of a lamp shows through.
+- A sitter's call is proved one call at a time. It's only tested which letter means which mark, which
+  words mean which pose or facing, and that the count makes the call for each move, by the right name.
+  So it's tested, and not proved, that a sitter who follows the sheet and the count has the right mark,
+  pose and facing whenever they hold a pose that shows.
+- In the sheet's list of flashes, each row's number, power, aim and width are only tested, as are an
+  ordinary flash's time and whether a flash is marked as lost.
+- For flashes at Close, it's only tested that several go in the order added, that they're called
+  nowhere else, and that a plan with none has the photograph and the count that it always had.
+- It's only tested that *Start from* and *Open* put the old plan on the list, or say that the browser
+  refused.
 
 **Also only tested:** the room's view; finding the faces and their ghosts, with the 8%, 5% and 15%
-below; the warnings; the centimeters; the flashes' numbers; all that the shoot sheet shows, and its
-fit on a phone and at A4's width; all of the page's controls, dragging, Undo and saving; holding a
-wake lock during the shoot; and the count. On generated plans, a crew that follows the count's words catches
-the preview's flashes and lights its lamps, and sitters set off and hold at its moments, going the
-right way. One who knows only the sheet and the count has the right mark, pose and facing wherever
-they show. Between two calls at one moment, the crew's film sees no lamp or walk that the preview's
-doesn't. One saved plan's photograph is compared with a digest, so that it can't change unnoticed.
+below; the warnings; the centimeters; tracing a lamp's path; the sheet's fit on a phone and at A4's
+width; all of the page's controls, dragging and Undo; holding a wake lock during the shoot; and the
+rest of the count. On generated plans, a crew that follows the count's words catches the preview's
+flashes and lights its lamps, and sitters set off and hold at its moments, going the right way.
+Between two calls at one moment, the crew's film sees no lamp or walk that the preview's doesn't. One
+saved plan's photograph is compared with a digest, so that it can't change unnoticed.
 
 **Checked as it runs:** a plan that's read from storage or a file has its numbers in range and its
 keys in order. Painting the sitters and placing the lamps are proved never to panic, but elsewhere
