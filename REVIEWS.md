@@ -57,3 +57,53 @@ the frame's left edge. Apart from what's listed below, these came out right:
    move of 3 s, 3 after 1 s, and 37 (14 cm) after 0.25 s. She isn't told to hold, either.
 5. **Should half a face be listed?** Flash Awa at -5, move her to 500, and fire a wide flash. The cloth
    shows through the half face at the frame's edge, but the list has only the other face, as "clear".
+
+## 2027-01-08, of c878b88
+
+I drove the released site in Chromium with mouse, key and touch events, and looked where the review
+above didn't. Its two bugs are still open, since no code has changed. There was no real voice, phone or
+printer. Apart from what's listed below, these came out right:
+
+- About 1,900 random presses, drags and keys, at a desk's size and a phone's, with keys and a second
+  tab's edits in the middle of drags. Nothing panicked, and at each check the timeline, the photograph
+  and the faces matched a fresh tab's.
+- Two fingers at once, a drag let go outside the timeline, and an item undone under a finger.
+- Ghosts on all five cloths, under six flashes each. Every ghost was marked, and no clear face was.
+  A saved PNG had just the finished photograph's pixels.
+- Full storage, a stored plan that can't be read, and the sheet with the server gone.
+- A minute with 59 flashes and six lamps of 240 points each. It developed in 9 s, its sheet made an
+  A4 PDF of 11 pages, and its count printed whole after being scrolled.
+
+### Bugs
+
+**1. A new path erases the trail that leads up to it, if it begins on a lit point.** Bug 2 above is
+about a trail after the path. This one is before it.
+
+- *Input.* In an empty studio, add a lamp at 1 s, and set it to *In front* at 50. Add a point at 5 s,
+  and move it to 650. That leaves the playhead at 5 s, and a line across the photograph. Press *Halo*,
+  to go on from there.
+- *Right answer.* The line from 1 s to 5 s stays. README.md says that a new path "replaces what the
+  lamp did in that time", and that the lamp is off "on its way there from its last point". Its last
+  point is the one at 5 s, and the line comes before that.
+- *What it did.* The point at 1 s was turned off, with no message. The photograph at 4.95 s is black,
+  and the sheet has only the halo, from 5 s to 9 s. *Ring*, *Spiral* and *By hand* turn it off too. With
+  the playhead at 5.25 s, or the point at 5 s set to *Off*, the line stays. Undo brings it back.
+
+### For the owner to decide
+
+1. **Should the shoot say when it hasn't kept time?** With the window minimized, the first example's
+   calls came up to 0.9 s late, and unevenly: "Gold in front." at 5.37 s for 4.5 s, and then "Gold
+   behind." at 6.37 s for 6 s. With the page frozen for 17 s, as a phone may do for an incoming call,
+   11 stale calls were queued at once, with both flashes among them. Each shoot ended with "That's the
+   photograph." I timed when calls were handed to the voice, and a real one may keep a page awake.
+2. **Should a new flash be aimed at a sitter who has left?** Start from The visitor, and add a flash
+   where the playhead is. It's aimed at Madou, 210 cm right and out of the frame, though Fanta is still
+   sitting in it. The photograph hardly changes (a mean level of 75 to 76), the film has "3 of 3
+   flashes", and there's no warning. A new halo does pass over a sitter who's out of the frame.
+3. **Should + change the plan before the new key has been touched?** In the first example, add a pose
+   for Awa at 13.75 s. She's now called at 10.75 s and not at 12 s, so she walks for 1.25 s before the
+   cover goes on, with no warning. Likewise, on a straight trail from 200 at 2 s to 600 at 6 s, a point
+   added at 2.25 s makes the lamp back up to 182 first.
+4. **Should the worst ghost be in sight?** The list under the photograph shows three faces, from the
+   left, and the rest have to be scrolled to. With Awa in four places, it showed faint ghosts of 5%,
+   5% and 6%, and hid a strong one of 31%.
