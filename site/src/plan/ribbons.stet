@@ -48,10 +48,22 @@ fn coil(bottom: Point, top: Point, first_radius: F64, last_radius: F64, steps: S
   })
 }
 
+// How a lamp is lit, leaving out any time for which it's merely left on after its last point.
+spec fn trail_glow(lamp: Lamp, tick: Int) -> Glow {
+  if tick < lamp.path.end() { lamp.glow(tick) } else { :off }
+}
+
 // Sends a lamp through some spots, `pace` ticks apart, in place of what it did in that time. It's
 // dark on its way to the first and after the last. Returns the tick at which it goes off.
 pub fn follow(edit lamp: Lamp, spots: [Spot], from: Tick, pace: u8) -> Tick {
   require spots.size > 0, pace > 0
+
+  // A path takes no more than its own time and a second, and no trail outside that time changes.
+  claim from <= result <= from + per_second + (spots.size - 1) * pace
+  claim every tick in 0..from { lamp.glow(tick) == trail_glow(old lamp, tick) }
+  claim every tick in result + 1..=last_tick {
+    trail_glow(lamp, tick) == trail_glow(old lamp, tick)
+  }
 
   // If a path has only just ended, the lamp needs a moment to get to the new one.
   has_just_ended = lamp.glow(from - 1) != :off and lamp.glow(from) == :off

@@ -42,3 +42,67 @@ test "a path is cut short at the end of the minute" {
   _ = follow(edit lamp, three_spots, 1185, 10)
   expect keys_of(lamp) == "0 9 off, 1185 1 front, 1195 2 off"
 }
+
+// Everything is on a coarse grid, so that points often fall on the playhead or the path's end.
+type Slot = Int where 0 <= it <= 16
+type Nudge = Int where -1 <= it <= 1
+type Moment = (Slot, Nudge)
+
+fn tick_of(moment: Moment, is_late: Bool) -> Tick {
+  first = if is_late { last_tick - 80 } else { 0 }
+  (first + 5 * moment.0 + moment.1).clamp(0, last_tick)
+}
+
+fn trail_at(lamp: Lamp, tick: Int) -> Glow {
+  if lamp.path.keys.any(key => key.at > tick) { lamp.glow(tick) } else { :off }
+}
+
+fn expect_only_its_own_time(before: Lamp, spots: [Spot], from: Tick, pace: u8) {
+  var lamp = copy before
+  goes_off = follow(edit lamp, spots, from, pace)
+
+  is_cut = trail_at(before, from - 1) != :off
+  start = if is_cut { min(from + 20, last_tick) } else { from }
+  var end = start + (spots.size - 1) * pace
+  while end > last_tick { end -= pace }
+  goes_on = trail_at(before, end) != :off
+  expect goes_off == if goes_on and end > start { end - 1 } else { end }
+
+  for tick in max(from - 100, 0)..=min(from + 100, last_tick) {
+    if tick < from {
+      expect lamp.glow(tick) == trail_at(before, tick)
+    } else if tick >= end {
+      expect trail_at(lamp, tick) == trail_at(before, tick)
+    } else if start <= tick < goes_off {
+      spot = spots[(tick - start) / pace]
+      expect lamp.glow(tick) == spot.glow
+      if (tick - start) % pace == 0 { expect lamp.position(tick) == spot.point() }
+    } else {
+      expect lamp.glow(tick) == :off
+    }
+  }
+
+  for key in before.path.keys {
+    if key.at < from or key.at > end { expect lamp.position(key.at) == key.value.point() }
+  }
+
+  for (is_kept, tick) in [(is_cut, from), (goes_on, end)] {
+    if is_kept {
+      expect lamp.position(tick) == spot_at(before.position(tick), :off).point()
+    }
+  }
+}
+
+test "a path takes its own time, and leaves each trail outside it" (
+  points: [(Moment, Spot); 4],
+  spots: [Spot; 4],
+  is_late: Bool,
+  is_quick: Bool,
+) {
+  var path = Track(tick_of(points[0].0, is_late), points[0].1)
+  for (moment, spot) in points { path.set(tick_of(moment, is_late), spot) }
+  for slot in 0..=16 {
+    from = tick_of((slot, 0), is_late)
+    expect_only_its_own_time(Lamp { gel: :gold, path }, spots, from, if is_quick { 5 } else { 10 })
+  }
+}
