@@ -50,6 +50,17 @@ Below its examples, *Start from* lists the last five plans that it or *Open* rep
 - A stretch's drawing has a ring at its start and an arrow at its end. Where the path comes back to
   its start, the arrow is kept clear of the ring.
 
+## A new path
+
+- A spiral, a ring, a halo or a path by hand replaces only the time from the playhead to its own end.
+- If a trail runs up to the playhead or across it, the lamp goes off there, and the path begins a
+  second later.
+- If the lamp was on a trail at the path's end, the trail goes on from that moment. The path ends
+  0.05 s early, so that the lamp gets back in the dark.
+- A cut trail gets a point where the lamp was then. Its other points stay, though the curve beside a
+  cut may shift.
+- A lamp that's merely left on after its last point isn't on a trail, and goes off at that point.
+
 ## A flash at Close
 
 - Each flash has a switch, *Fire at Close*, which is off for a new flash and in an older plan.
@@ -86,6 +97,9 @@ These are proved of the film, for every plan and every pixel. They're stated in
   and no two are alike, even in other capitals.
 - **Lamps.** A lamp is off, behind or in front as its points say. Its stretches are just the times
   before Close when it's lit, in order, with none broken in two.
+- **A new path.** Before the playhead and after the path's end, a lamp's trails are lit at the same
+  times and in the same way as before. The path ends no later than its own length and a second after
+  the playhead.
 - **Marks.** Whenever a sitter holds a pose that shows before Close, there's a mark on their place or
   under 16 pixels to its left. Marks are at least 16 pixels apart. Each is at a place where a sitter
   shows, and either starts or is sent before Close.
@@ -116,6 +130,8 @@ saves those answers is only tested.
 - A sitter *fills* a pixel that's at least half a pixel inside one of the shapes that they're drawn
   with. It's only tested which pixels those are, and that they make a whole body in the right place
   and pose. At a sitter's very edge, part of a lamp shows through.
+- It's only tested that a new path is traced at all, just when it begins and ends, that the lamp is
+  dark on its way there and back, and where the points of the trails round it are.
 - A sitter's call is proved one call at a time. It's only tested which letter means which mark, which
   words mean which pose or facing, and that the count makes the call for each move, by the right name.
   So it's tested, and not proved, that a sitter who follows the sheet and the count has the right mark,
@@ -128,7 +144,7 @@ saves those answers is only tested.
   refused.
 
 **Also only tested:** the room's view; finding the faces and their ghosts, with the 8%, 5% and 15%
-below; the warnings; the centimeters; tracing a lamp's path; the sheet's fit on a phone and at A4's
+below; the warnings; the centimeters; the shapes of the paths; the sheet's fit on a phone and at A4's
 width; all of the page's controls, dragging and Undo; holding a wake lock during the shoot; and the
 rest of the count. On generated plans, a crew that follows the count's words catches the preview's
 flashes and lights its lamps, and sitters set off and hold at its moments, going the right way.
@@ -156,8 +172,8 @@ was only looked at, in Chromium's A4 PDFs.
   at Close does, since neither is called. A lost one is still called, numbered and warned of.
 - Flashes that share Close with such a flash go one below another on the timeline, so that each can
   be picked. The playhead follows a flash when its switch is turned.
-- A new path replaces what the lamp did in that time, and the lamp is off on its way there from its
-  last point. Where a lamp goes while it's off doesn't bend its trail.
+- A lamp that's lit and held still between two points is on a trail. Where a lamp goes while it's off
+  doesn't bend its trail.
 - Scrubbing back shows the film as it was then. Changing the plan develops a fresh one, which is
   slowest when sitters move with the lens open, and can then take many seconds.
 - The room is flat. A lamp is in front of all the sitters or behind them all, a later sitter stands

@@ -81,7 +81,7 @@ test "a line that a halo runs into goes on from where the lamp was" {
 test "a path in the middle of a line leaves both its ends, and one Undo takes it back" {
   (ribbon, rest) = each(
     ("Halo", "On at 4 s (middle) Off at 7.95 s (middle) On at 8 s (90 cm right)"),
-    ("Ring", "On at 4 s (31 cm left) Off at 7.45 s (31 cm right) On at 7.5 s (75 cm right)"),
+    ("Ring", "On at 4 s (31 cm left) Off at 7.45 s (31 cm right) On at 7.5 s (77 cm right)"),
   )
   tab = open_line(20, 180)
   before = tab.stored(:local, "plan")

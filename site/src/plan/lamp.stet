@@ -1,6 +1,6 @@
 // A lamp is carried along a smooth curve through its keys.
 import ./frame { Across, Down, Point }
-import ./ticks { Span, Tick }
+import ./ticks { Span, Tick, last_tick }
 import ./track { Track }
 
 pub table Gel | label: Str | rgb: Int {
@@ -41,6 +41,23 @@ pub fn Lamp.glow(self, tick: Int) -> Glow {
 
   index = @path.reached(tick) else return :off
   @path.keys[index].value.glow
+}
+
+// Whether the lamp is lit and on its way to a point, and not merely left on after its last.
+pub fn Lamp.is_on_trail(self, tick: Int) -> Bool { @glow(tick) != :off and tick < @path.end() }
+
+// Puts a piece of path in place of all the keys that are in its time.
+pub fn Lamp.splice(edit self, piece: Track<Spot>) {
+  claim @path.end() == max(old @path.end(), piece.end())
+  claim every tick in 0..piece.keys[0].at { @glow(tick) == (old self).glow(tick) }
+  claim if piece.last().glow == (old self).glow(piece.end()) {
+    every tick in piece.end()..=last_tick { @glow(tick) == (old self).glow(tick) }
+  }
+
+  keys = copy @path.keys
+  first = keys.find_where(key => key.at >= piece.keys[0].at) else keys.size
+  rest = keys.find_where(key => key.at > piece.end()) else keys.size
+  @path = Track { keys: keys[..first] + piece.keys + keys[rest..] }
 }
 
 // Each unbroken time for which the lamp is lit before `end`, whether in front or behind.

@@ -53,8 +53,8 @@ spec fn trail_glow(lamp: Lamp, tick: Int) -> Glow {
   if tick < lamp.path.end() { lamp.glow(tick) } else { :off }
 }
 
-// Sends a lamp through some spots, `pace` ticks apart, in place of what it did in that time. It's
-// dark on its way to the first and after the last. Returns the tick at which it goes off.
+// Sends a lamp through some spots, `pace` ticks apart, in place of what it did between `from` and
+// the path's end. It's dark on its way there and back. Returns the tick at which it goes off.
 pub fn follow(edit lamp: Lamp, spots: [Spot], from: Tick, pace: u8) -> Tick {
   require spots.size > 0, pace > 0
 
@@ -65,20 +65,33 @@ pub fn follow(edit lamp: Lamp, spots: [Spot], from: Tick, pace: u8) -> Tick {
     trail_glow(lamp, tick) == trail_glow(old lamp, tick)
   }
 
-  // If a path has only just ended, the lamp needs a moment to get to the new one.
-  has_just_ended = lamp.glow(from - 1) != :off and lamp.glow(from) == :off
-  start = if has_just_ended { min(from + per_second, last_tick) } else { from }
+  // A lamp that has just been on a trail needs a moment to get to the new path.
+  is_cut = lamp.is_on_trail(from - 1)
+  start = if is_cut { min(from + per_second, last_tick) } else { from }
   steps = min(spots.size - 1, (last_tick - start) / pace)
   end = start + steps * pace
 
-  var path = Track(end, Spot { ..spots[steps], glow: :off })
-  for step in 0..steps { path.set(start + step * pace, spots[step]) }
-  for index, key in lamp.path.keys {
-    if start <= key.at <= end { continue }
-    is_approach = lamp.path.reached(start - 1) == index
-    path.set(key.at, if is_approach { Spot { ..key.value, glow: :off } } else { key.value })
+  // It needs a tick to get back to a trail that goes on.
+  goes_on = lamp.is_on_trail(end)
+  goes_off = if goes_on { max(end - 1, start) } else { end }
+
+  var piece = Track(start, spots[0])
+  for step in 1..steps {
+    invariant piece.keys[0].at == start and piece.end() <= goes_off
+
+    piece.set(start + step * pace, spots[step])
   }
 
-  lamp.path = path
-  end
+  piece.set(goes_off, Spot { ..spots[steps], glow: :off })
+  if is_cut { piece.set(from, spot_at(lamp.position(from), :off)) }
+  if goes_on { piece.set(end, spot_at(lamp.position(end), lamp.glow(end))) }
+  prove piece.keys[0].at == from and piece.end() == end
+  prove if end < lamp.path.end() { piece.last().glow == lamp.glow(end) }
+
+  // One that was left on would draw a streak on its way to the path.
+  if lamp.path.end() < from { lamp.path.value(lamp.path.keys.size - 1).glow = :off }
+  prove lamp.path.end() == old lamp.path.end()
+  prove every tick in 0..from { lamp.glow(tick) == trail_glow(old lamp, tick) }
+  lamp.splice(piece)
+  goes_off
 }

@@ -14,12 +14,13 @@ test "a ring goes behind on its far side, and comes back in front" {
   expect ring[1].y < 300 and ring[4].y > 300
 }
 
-test "a path replaces the keys in its time, and the lamp is dark on either side of it" {
+test "a path replaces the keys in its time, and a trail that it cuts gets a key at each cut" {
   var lamp = lit_lamp()
   lamp.path.set(25, Spot { x: 8, y: 0 })
   lamp.path.set(90, Spot { x: 7, y: 0 })
-  expect follow(edit lamp, three_spots, 20, 10) == 40
-  expect keys_of(lamp) == "0 9 off, 20 1 front, 30 2 front, 40 3 off, 90 7 front"
+  expect follow(edit lamp, three_spots, 20, 10) == 59
+  expect keys_of(lamp)
+    == "0 9 front, 20 8 off, 40 1 front, 50 2 front, 59 3 off, 60 7 front, 90 7 front"
 }
 
 test "a second path leaves the whole of the first" {
@@ -41,6 +42,13 @@ test "a path is cut short at the end of the minute" {
   var lamp = lit_lamp()
   _ = follow(edit lamp, three_spots, 1185, 10)
   expect keys_of(lamp) == "0 9 off, 1185 1 front, 1195 2 off"
+}
+
+test "a path that there's no time for leaves the end of a trail where it was" {
+  var lamp = lit_lamp()
+  lamp.path.set(last_tick, Spot { x: 7, y: 0 })
+  expect follow(edit lamp, three_spots, last_tick, 10) == last_tick
+  expect keys_of(lamp) == "0 9 front, 1200 7 off"
 }
 
 // Everything is on a coarse grid, so that points often fall on the playhead or the path's end.

@@ -29,6 +29,8 @@ pub fn Track.reached(self, tick: Int) -> Size? {
 // Adds a key, or replaces the one at that moment, and returns its position.
 pub fn Track.set(edit self, at: Tick, take value: T) -> ignorable Int {
   claim 0 <= result < @keys.size and @keys[result].at == at
+  claim @keys[0].at == min(old @keys[0].at, at) and @end() == max(old @end(), at)
+  claim identical(@last(), if at >= old @end() { value } else { old @last() })
 
   index = @keys.find_where(key => key.at >= at) else @keys.size
   if index < @keys.size and @keys[index].at == at {
@@ -57,5 +59,7 @@ pub fn Track.remove(edit self, index: Int) {
 }
 
 pub fn Track.end(self) -> Tick { @keys[@keys.size - 1].at }
+
+pub spec fn Track.last<T>(self) -> T { @keys[@keys.size - 1].value }
 
 pub fn Track.value(self, index: Int) -> edit T { @keys[index].value }
