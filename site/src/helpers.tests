@@ -31,6 +31,11 @@ pub fn in_room(tab: BrowserTab, x: Int, y: Int) -> TestColor { color_in(tab, "#r
 
 fn color_in(tab: BrowserTab, canvas: Str, x: Int, y: Int) -> TestColor {
   settle()
+  color_now(tab, canvas, x, y)
+}
+
+// This doesn't wait for the picture to be finished.
+pub fn color_now(tab: BrowserTab, canvas: Str, x: Int, y: Int) -> TestColor {
   scale = tab.bounding_box(css(canvas)).width / F64(width)
   tab.color_at(css(canvas), (F64(x) + 0.5) * scale, (F64(y) + 0.5) * scale)
 }
