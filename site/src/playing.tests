@@ -1,12 +1,12 @@
 // Tests of what the photograph shows while it's being developed. In a test, a worker takes 10 ms to
 // develop each 6 s of a plan, and 10 ms more to print it.
 import json
-import test_tabs { BrowserTab, becomes_true, css, wait }
+import test_tabs { BrowserTab, becomes_true, css, open_blank_tab, wait }
 
-import ./helpers { color_now, in_photograph, open_planner, scrub_to, text_of }
+import ./helpers { color_now, in_photograph, open_planner, scrub_to, settle, text_of }
 import ./plan/plan { Flash, Plan }
 import ./plan/sitter { Dye, Mark, Move, Sitter }
-import ./plan/ticks { Span }
+import ./plan/ticks { Span, Tick }
 import ./plan/track { Track }
 
 with test_tabs
@@ -96,4 +96,85 @@ test "a change during play gives black, which is developing if that's over a sec
   wait(210ms)
   expect (red_now(tab, 195, 360) > 150) == is_behind and not is_developing(tab)
   expect text_of(tab, "#clock") == "{(seconds + 0.2).to_fixed(2)} s"
+}
+
+// Each of three flashes catches the sitter in a new place, and prints the cloth in her other faces.
+// Nothing else gives any light, so the photograph only changes at 2 s, 12 s and 22 s.
+fn flashed_thrice(name: Str, dye: Dye) -> Plan {
+  Plan {
+    cloth: :checks,
+    shutter: Span { from: 20, to: 600 },
+    flashes: [40, 240, 440].map(at => Flash { at, power: 30, spread: 700 }),
+    sitters: [visiting(name, dye, [120, 360, 600], 1)],
+  }
+}
+
+// The colors of her first place's face and dress, and the names of the faces.
+data Sight { levels: List<Int>, names: List<Text> }
+
+fn look(tab: BrowserTab) -> Sight {
+  colors = [124, 300].map(y => color_now(tab, "#photograph", 120, y))
+  faces = tab.texts(css(".faces li")).filter(line => line != no_face)
+  Sight {
+    levels: colors.flat_map(color => [color.r, color.g, color.b]),
+    names: faces.map(line => Text(line.cut(',').0)),
+  }
+}
+
+// Whether all that one sight has is still there in the other.
+fn leads_to(earlier: Sight, later: Sight) -> Bool {
+  for index, level in earlier.levels {
+    if level > later.levels[index] { return false }
+  }
+
+  earlier.names.size <= later.names.size and earlier.names == later.names[..earlier.names.size]
+}
+
+type Step = other_plan | scrub_back | scrub_on | finished | mark_ghosts | play | catch_up
+
+test "whatever came just before, playing on only ever adds to this plan's photograph so far" {
+  set_time_limit(5m)
+  first = each(Step.all)
+  plans = [flashed_thrice("Awa", :hibiscus), flashed_thrice("Fanta", :emerald)]
+  tab = open_blank_tab()
+  tab.store(:local, "plan", json.encode(plans[0]))
+  tab.visit("/")
+  var changes = 0
+  for second in Step.all {
+    scrub_to(tab, 15.0)
+    for step in [first, second] {
+      match step {
+        :other_plan => {
+          changes += 1
+          tab.store(:local, "plan", json.encode(plans[changes % 2]))
+        }
+        :scrub_back => tab.type("Playhead", "100")
+        :scrub_on => tab.type("Playhead", "500")
+        :finished => tab.click("Finished")
+        :mark_ghosts => tab.click("Mark ghosts")
+        :play => tab.press("k")
+        :catch_up => settle()
+      }
+
+      wait(5ms)
+    }
+
+    tab.click("So far")
+    if tab.is_checked("Mark ghosts") { tab.click("Mark ghosts") }
+    if tab.is_visible("Play") { tab.click("Play") }
+    var sights = List<Sight>()
+    for _ in 0..12 {
+      sights.push(look(tab))
+
+      // It's seconds since the first flash, so black is well behind.
+      if sights[sights.size - 1].names.is_empty() { expect is_developing(tab) }
+      wait(10ms)
+    }
+
+    expect not is_developing(tab)
+    tab.click("Pause")
+    settle()
+    expect sights.last() == look(tab)
+    for index in 1..sights.size { expect leads_to(sights[index - 1], sights[index]) }
+  }
 }
