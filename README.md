@@ -61,6 +61,14 @@ Below its examples, *Start from* lists the last five plans that it or *Open* rep
   cut may shift.
 - A lamp that's merely left on after its last point isn't on a trail, and goes off at that point.
 
+## The photograph during play
+
+- While you play with *So far*, the photograph and its faces are of this plan, and of no later moment
+  than the playhead's. It's black until one is ready. With *Mark ghosts* off and nothing changed, it
+  never gets darker.
+- Whenever the photograph is another plan's, or over a second behind, the page says "Developing…"
+  after half a second, playing or not. The playhead and the count keep time.
+
 ## A flash at Close
 
 - Each flash has a switch, *Fire at Close*, which is off for a new flash and in an older plan.
@@ -123,8 +131,10 @@ These are proved of the film, for every plan and every pixel. They're stated in
 **Where the proofs stop.** They're about what the page works out. That it draws, speaks, prints and
 saves those answers is only tested.
 
-- The screen can be behind the film. While a film develops, the page goes on showing its last
-  photograph, which may be of another moment or another plan. See [REVIEWS.md](REVIEWS.md).
+- The screen can be behind the film. When paused or on *Finished*, the page goes on showing its last
+  photograph while a film develops, and that may be of another moment or another plan. It's only
+  tested that play with *So far* shows no such photograph and never darkens, and when the page says
+  "Developing…".
 - The rules say when light is added, and not how much. It's only tested that a flash, a lamp or the
   room gives any light at all, how bright and what color it is, and where it falls.
 - A sitter *fills* a pixel that's at least half a pixel inside one of the shapes that they're drawn
@@ -175,7 +185,8 @@ was only looked at, in Chromium's A4 PDFs.
 - A lamp that's lit and held still between two points is on a trail. Where a lamp goes while it's off
   doesn't bend its trail.
 - Scrubbing back shows the film as it was then. Changing the plan develops a fresh one, which is
-  slowest when sitters move with the lens open, and can then take many seconds.
+  slowest when sitters move with the lens open, and can then take many seconds. During play with
+  *So far*, any change to the plan gives a moment of black, as does turning *Mark ghosts* off.
 - The room is flat. A lamp is in front of all the sitters or behind them all, a later sitter stands
   in front of an earlier one, nothing casts a shadow, and whoever carries a lamp isn't seen.
 - A hidden lamp still glows round a sitter's edge, as a real one does, for up to 56 pixels. Only the

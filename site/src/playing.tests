@@ -3,7 +3,7 @@
 import json
 import test_tabs { BrowserTab, becomes_true, css, open_blank_tab, wait }
 
-import ./helpers { color_now, in_photograph, open_planner, scrub_to, settle, text_of }
+import ./helpers { color_now, open_planner, scrub_to, settle, text_of }
 import ./plan/plan { Flash, Plan }
 import ./plan/sitter { Dye, Mark, Move, Sitter }
 import ./plan/ticks { Span, Tick }
@@ -44,6 +44,9 @@ fn is_developing(tab: BrowserTab) -> Bool { text_of(tab, ".developing") == "Deve
 
 fn red_now(tab: BrowserTab, x: Int, y: Int) -> Int { color_now(tab, "#photograph", x, y).r }
 
+// The cloth in the middle of the frame, some of which is nearly black.
+fn cloth_level(tab: BrowserTab) -> Int { [200, 215, 230, 245, 260].sum(y => red_now(tab, 360, y)) }
+
 test "a plan that's played as soon as it's opened starts black, and builds up to its flash" {
   set_time_limit(3m)
   tab = open_planner()
@@ -58,17 +61,18 @@ test "a plan that's played as soon as it's opened starts black, and builds up to
   var level = 0
   for _ in 0..10 {
     wait(100ms)
-    expect red_now(tab, 360, 230) >= level and not is_developing(tab)
-    level = red_now(tab, 360, 230)
+    expect cloth_level(tab) >= level and not is_developing(tab)
+    level = cloth_level(tab)
   }
 
   expect level > 0 and text_of(tab, "#clock") == "1.95 s"
   scrub_to(tab, 30.5)
-  unflashed = in_photograph(tab, 360, 230).r
+  unflashed = cloth_level(tab)
   tab.click("Play")
   wait(400ms)
-  expect unflashed <= red_now(tab, 360, 230) <= unflashed + 2
-  expect in_photograph(tab, 360, 230).r > unflashed + 20
+  expect unflashed <= cloth_level(tab) <= unflashed + 5
+  settle()
+  expect cloth_level(tab) > unflashed + 50
 }
 
 test "with Finished, it says that it's developing until it has this plan's photograph" {
@@ -109,11 +113,11 @@ fn flashed_thrice(name: Str, dye: Dye) -> Plan {
   }
 }
 
-// The colors of her first place's face and dress, and the names of the faces.
+// The colors of her cheeks and dress in her first place, and the names of the faces.
 data Sight { levels: List<Int>, names: List<Text> }
 
 fn look(tab: BrowserTab) -> Sight {
-  colors = [124, 300].map(y => color_now(tab, "#photograph", 120, y))
+  colors = [(105, 130), (135, 130), (120, 300)].map(((x, y)) => color_now(tab, "#photograph", x, y))
   faces = tab.texts(css(".faces li")).filter(line => line != no_face)
   Sight {
     levels: colors.flat_map(color => [color.r, color.g, color.b]),
@@ -161,7 +165,7 @@ test "whatever came just before, playing on only ever adds to this plan's photog
 
     tab.click("So far")
     if tab.is_checked("Mark ghosts") { tab.click("Mark ghosts") }
-    if tab.is_visible("Play") { tab.click("Play") }
+    if text_of(tab, ".play") == "Play" { tab.click("Play") }
     var sights = List<Sight>()
     for _ in 0..12 {
       sights.push(look(tab))

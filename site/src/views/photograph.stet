@@ -4,7 +4,6 @@ import browser
 import ../plan/frame { height, width }
 import ../plan/ticks { to_seconds }
 import ../state/pictures
-import ../state/playback
 import ../state/studio
 import ./faces { FaceList, FaceRings }
 
@@ -41,7 +40,7 @@ pub view Photograph() {
       if pictures.marks_ghosts { <FaceRings/> }
       if pictures.has_failed {
         <p class="picture-note" role="alert">"Part of the page didn't load. Please reload it."</p>
-      } else if pictures.is_developing and not playback.is_playing {
+      } else if pictures.is_developing {
         <p class="picture-note developing">"Developing…"</p>
       }
     </div>
