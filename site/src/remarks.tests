@@ -81,3 +81,84 @@ test "on a phone, five warnings are counted, and don't move the timeline" {
   expect tab.count(css(".caution")) == 5 and tab.is_visible("5 warnings")
   expect tab.bounding_box(css("#lanes")).y == top
 }
+
+// A row of sitters who come in after a flash on the left, so that their ghosts fade to the right.
+// Each brings a lost flash, and so a warning.
+fn crowd(size: Size) -> Plan {
+  sitters = List.filled_by(size, index => {
+    var moves = Track(0, Move(Mark { x: 920, pose: :proud }))
+    moves.set(160, Move { mark: Mark { x: 60 + 120 * index, pose: :proud }, travel: 1 })
+    Sitter { name: "Oumou Sangaré", outfit: :suit, dye: :white, moves }
+  })
+
+  Plan {
+    cloth: :checks,
+    shutter: Span { from: 20, to: 300 },
+    flashes: [Flash { at: 40, power: 20, aim: 0, spread: 400 }, Flash { at: 280, spread: 700 }]
+      + List.filled_by(size, index => Flash { at: 300 + index }),
+    sitters,
+  }
+}
+
+// The number that a summary gives for something, which it leaves out if there's none.
+fn number_of(summary: Str, thing: Str) -> Int? {
+  part = summary.split(',').list().first_where(part => part.contains(thing)) else return 0
+  part.trim().cut(' ').0.to_int()
+}
+
+// Each line has to be wholly in sight at some point, on the way down by the keys.
+fn expect_all_reached(tab: BrowserTab, list: Str) {
+  var unseen = Set.of(List.filled_by(tab.count(css("{list} li")), index => index))
+  tab.press_in(css(list), "home")
+  for _ in 0..20 {
+    settle()
+    for index, line in tab.bounding_boxes(css("{list} li")) {
+      if holds(tab.bounding_box(css(list)), line) { _ = unseen.swap_remove(index) }
+    }
+
+    if unseen.size == 0 { return }
+    tab.press("down")
+  }
+
+  expect unseen.size == 0
+}
+
+test "at any width, both lists are counted in sight, can be read through, and move nothing" {
+  set_time_limit(3m)
+  width = each(320, 390, 700, 1100, 1440)
+  tab = open_finished(crowd(0), width, 900)
+  gap = tab.bounding_box(css("#lanes")).y - tab.bounding_box(css("#room")).y
+  for size in [1, 3, 6] {
+    tab.store(:local, "plan", json.encode(crowd(size)))
+    settle()
+    expect tab.bounding_box(css("#lanes")).y - tab.bounding_box(css("#room")).y == gap
+    summaries = text_of(tab, ".summary").replace(" |", ",")
+    expect number_of(summaries, "face") == size
+    expect number_of(summaries, "warning") == tab.count(css(".caution"))
+    for ghost in ["strong ghost", "faint ghost"] {
+      expect number_of(summaries, ghost) == tab.count(css(".faces li"), showing: ghost)
+    }
+
+    boxes = tab.bounding_boxes(css(".remarks"))
+    for index, summary in tab.bounding_boxes(css(".summary")) {
+      expect holds(boxes[index], summary)
+    }
+
+    expect not tab.overflows_horizontally(css("html, .remarks"))
+    for list in ["[aria-label=Warnings]", ".faces ul"] { expect_all_reached(tab, list) }
+  }
+
+  expect tab.has_text(css(".faces ul"), "strong ghost") and tab.has_text(css(".faces ul"), "faint")
+}
+
+test "a finger scrolls a list, under a summary that stays" {
+  list = each("[aria-label=Warnings]", ".faces ul")
+  tab = open_finished(crowd(6), 390, 900)
+  summaries = tab.bounding_boxes(css(".summary"))
+  tab.finger_down(css(list), 50.0, 40.0)
+  tab.finger_move(css(list), 50.0, -300.0)
+  tab.finger_up()
+  settle()
+  expect holds(tab.bounding_box(css(list)), tab.bounding_box(css("{list} li:last-child")))
+  expect tab.bounding_boxes(css(".summary")) == summaries
+}
