@@ -19,6 +19,8 @@ and has only been tried in Chromium.
 - **Paint with light.** Pick a lamp, and trace a spiral, a ring or a halo, or draw a path by hand.
 - **Look for ghosts.** Under the photograph, each face says how much of its light came off the
   cloth, and *Mark ghosts* shows where. To cure the first example's, narrow its first flash.
+  The faces and the warnings each have a line above them that counts them, as in "4 faces, 2 strong
+  ghosts". What doesn't fit scrolls, by mouse, finger or keys.
 - **Set up.** Give the studio its *Frame width*, and print the *Shoot sheet*. It has the marks to
   tape on the floor, and all that the crew needs to place the sitters, flashes and lamps.
 - **Shoot.** *Call the shoot* speaks the count from a nearly black screen. The Count tab prints it.
@@ -154,7 +156,7 @@ saves those answers is only tested.
   refused.
 
 **Also only tested:** the room's view; finding the faces and their ghosts, with the 8%, 5% and 15%
-below; the warnings; the centimeters; the shapes of the paths; the sheet's fit on a phone and at A4's
+below; the warnings; the counts above those two lists; the centimeters; the shapes of the paths; the sheet's fit on a phone and at A4's
 width; all of the page's controls, dragging and Undo; holding a wake lock during the shoot; and the
 rest of the count. On generated plans, a crew that follows the count's words catches the preview's
 flashes and lights its lamps, and sitters set off and hold at its moments, going the right way.
@@ -199,6 +201,8 @@ was only looked at, in Chromium's A4 PDFs.
 - One sitter's places that are under 16 pixels apart are listed as one face, at the brightest.
 - A face's figure is the share of each pixel's light that came off the cloth, averaged over the face,
   to the nearest percent. It has a faint ghost from 5%, and a strong one from 15%.
+- The faces and the warnings are counted even when they all fit. Each list has room for three lines, or
+  two if its count wraps, so the timeline stays put.
 - The list of replaced plans has the newest first, by title or as "Untitled". It outlasts a reload, and
   all tabs share it. An untouched example isn't kept, nor is a plan that its exact copy replaces. A
   plan that's already listed, alike in every setting, moves to the top, and choosing one doesn't take

@@ -20,7 +20,7 @@ h2 { font-family: var(--font-heading); }
   grid-template-columns: minmax(0, 1fr) 21rem;
   gap: 0.6rem 1.1rem;
   /* The pictures grow only as far as leaves room for the timeline under them. */
-  max-width: max(80rem, (100dvh - 29.5rem) * 8 / 3 + 25.5rem);
+  max-width: max(80rem, (100dvh - 30.9rem) * 8 / 3 + 25.5rem);
   margin: auto;
   padding: 0.6rem 1.1rem 1.5rem;
 }
@@ -60,19 +60,6 @@ h2 { font-family: var(--font-heading); }
   background: #000c;
   pointer-events: none;
 }
-
-/* The lines under a picture. Their height is fixed, so the timeline doesn't jump as they change. */
-.remarks {
-  height: 3.6rem;
-  margin: 0;
-  padding: 0;
-  overflow-y: auto;
-  font-size: 0.85rem;
-  line-height: 1.2rem;
-  list-style: none;
-}
-
-.remarks li { margin: 0; }
 
 /* The side panel. */
 .panel {

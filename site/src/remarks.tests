@@ -106,14 +106,24 @@ fn number_of(summary: Str, thing: Str) -> Int? {
   part.trim().cut(' ').0.to_int()
 }
 
-// Each line has to be wholly in sight at some point, on the way down by the keys.
+// Each row of text in a list, since one long warning can be taller than the list itself.
+fn rows_of(tab: BrowserTab, list: Str) -> List<BoundingBox> {
+  height = 20.0
+  tab.bounding_boxes(css("{list} li")).flat_map(item => {
+    count = (item.height / height).round().to_int() else panic("a height is finite")
+    List.filled_by(count, row => BoundingBox { ..item, y: item.y + F64(row) * height, height })
+  })
+}
+
+// Each row has to be wholly in sight at some point, on the way down by the keys.
 fn expect_all_reached(tab: BrowserTab, list: Str) {
-  var unseen = Set.of(List.filled_by(tab.count(css("{list} li")), index => index))
+  var unseen = Set.of(List.filled_by(rows_of(tab, list).size, index => index))
   tab.press_in(css(list), "home")
-  for _ in 0..20 {
+  for _ in 0..30 {
     settle()
-    for index, line in tab.bounding_boxes(css("{list} li")) {
-      if holds(tab.bounding_box(css(list)), line) { _ = unseen.swap_remove(index) }
+    box = tab.bounding_box(css(list))
+    for index, row in rows_of(tab, list) {
+      if holds(box, row) { _ = unseen.swap_remove(index) }
     }
 
     if unseen.size == 0 { return }
@@ -153,12 +163,13 @@ test "at any width, both lists are counted in sight, can be read through, and mo
 
 test "a finger scrolls a list, under a summary that stays" {
   list = each("[aria-label=Warnings]", ".faces ul")
-  tab = open_finished(crowd(6), 390, 900)
+  tab = open_finished(crowd(6), 390, 1000)
   summaries = tab.bounding_boxes(css(".summary"))
-  tab.finger_down(css(list), 50.0, 40.0)
+  tab.finger_down(css(list), 50.0, 30.0)
   tab.finger_move(css(list), 50.0, -300.0)
   tab.finger_up()
   settle()
-  expect holds(tab.bounding_box(css(list)), tab.bounding_box(css("{list} li:last-child")))
+  rows = rows_of(tab, list)
+  expect rows.size > 3 and holds(tab.bounding_box(css(list)), rows[rows.size - 1])
   expect tab.bounding_boxes(css(".summary")) == summaries
 }

@@ -1,12 +1,4 @@
-.faces {
-  display: flex;
-  align-items: start;
-  justify-content: space-between;
-  gap: 0.6rem;
-  padding-top: 0.45rem;
-}
-
-.faces label { flex: none; }
+label { grid-area: 1 / 2; height: 1.25rem; margin-left: 0.6rem; line-height: 1.25rem; }
 
 .verdict-faint, .verdict-strong { color: var(--ghost); }
 .verdict-strong { font-weight: 700; }

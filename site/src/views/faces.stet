@@ -1,30 +1,44 @@
 // Says where the cloth ghosts through a face.
-import ../picture/ghosts { verdict }
+import ../picture/ghosts { Face, Verdict, verdict }
 import ../plan/frame { height, width }
 import ../state/pictures
+import ./remarks { Remarks }
 
 pub view FaceList() {
-  <div class="faces">
-    <ul class="remarks" aria-label="Faces on the film">
-      for i, face in pictures.faces key i {
-        found = verdict(face.cloth_percent)
-        <li>
-          <span class="muted">"{face.name}, {face.pose.label.lower_ascii()}: "</span>
-          <span class="verdict-{found.name}">"{found.label}, {face.cloth_percent}% cloth"</span>
-        </li>
-      }
-      if pictures.faces.is_empty() { <li class="muted">"No face is on the film yet."</li> }
-    </ul>
-    <label data-tip="Color the parts of a face that the cloth shows through">
-      <input
-        type="checkbox"
-        role="switch"
-        checked={pictures.marks_ghosts}
-        on.change={pictures.mark_ghosts(checked)}
-      />
-      "Mark ghosts"
-    </label>
-  </div>
+  <Remarks class="faces" label="Faces on the film" counts={counts_of(pictures.faces)}>
+    for i, face in pictures.faces key i {
+      found = verdict(face.cloth_percent)
+      <li>
+        <span class="muted">"{face.name}, {face.pose.label.lower_ascii()}: "</span>
+        <span class="verdict-{found.name}">"{found.label}, {face.cloth_percent}% cloth"</span>
+      </li>
+    }
+    if pictures.faces.is_empty() { <li class="muted">"No face is on the film yet."</li> }
+    view control() {
+      <label data-tip="Color the parts of a face that the cloth shows through">
+        <input
+          type="checkbox"
+          role="switch"
+          checked={pictures.marks_ghosts}
+          on.change={pictures.mark_ghosts(checked)}
+        />
+        "Mark ghosts"
+      </label>
+    }
+  </Remarks>
+}
+
+// As in "4 faces", "2 strong ghosts" and "1 faint ghost".
+fn counts_of(faces: [Face]) -> List<Text> {
+  if faces.is_empty() { return [] }
+
+  var counts: List<Text> = [faces.size.with_noun("face", "faces")]
+  for ghost in [Verdict.strong, Verdict.faint] {
+    count = faces.count(face => verdict(face.cloth_percent) == ghost)
+    if count > 0 { counts.push(count.with_noun(ghost.label, "{ghost.label}s")) }
+  }
+
+  counts
 }
 
 pub view FaceRings() {

@@ -17,5 +17,4 @@
 .lens-open { color: var(--amber); }
 .lens-open::before { background: currentColor; box-shadow: 0 0 10px currentColor; }
 
-.remarks { margin-top: 0.45rem; }
 .caution { color: #ff9c8a; }

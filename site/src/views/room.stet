@@ -7,6 +7,7 @@ import ../state/pictures
 import ../state/playback
 import ../state/room_drag
 import ../state/studio
+import ./remarks { Remarks }
 import ./room_handles { RoomHandles }
 import ./room_marks { RoomMarks }
 
@@ -39,8 +40,12 @@ pub view Room() {
 
 view Warnings() {
   live warnings = warnings_for(studio.plan)
+  live counts: List<Text> = match @warnings.size {
+    0 => []
+    else => [@warnings.size.with_noun("warning", "warnings")]
+  }
 
-  <ul class="remarks" aria-label="Warnings">
+  <Remarks label="Warnings" counts={@counts}>
     for i, warning in @warnings key i { <li class="caution">{warning}</li> }
     if studio.plan.sitters.is_empty() {
       <li class="muted">"Nobody is here yet. Add a sitter, and then a flash to catch them."</li>
@@ -49,5 +54,5 @@ view Warnings() {
         "Drag a sitter or a lamp's points. A dashed path goes behind the sitters."
       </li>
     }
-  </ul>
+  </Remarks>
 }
