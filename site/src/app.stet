@@ -4,6 +4,7 @@ import widgets/tooltips
 
 import ./state/keys
 import ./state/playback
+import ./state/stopwatch { BrowserStopwatch, Stopwatch }
 import ./state/voice { BrowserVoice, Voice }
 import ./views/photograph { Photograph }
 import ./views/room { Room }
@@ -14,6 +15,7 @@ import ./views/timeline { Timeline }
 import ./views/toolbar { Toolbar }
 import ./views/transport { Transport }
 
+with Stopwatch = BrowserStopwatch {}
 with Voice = BrowserVoice {}
 
 const config = site.Config { base: "./", wasm: ["site/src/picture/darkroom"] }

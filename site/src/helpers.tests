@@ -5,6 +5,7 @@
 import test_tabs { BrowserTab, TestColor, css, open_tab, wait }
 
 import ./plan/frame { width }
+import ./state/voice { Voice }
 
 // Lets both workers finish their pictures.
 pub fn settle() { wait(300ms) }
@@ -52,3 +53,14 @@ pub fn drag_by(tab: BrowserTab, handle: Str, seconds: F64) {
   pull(tab, handle, seconds)
   tab.pointer_up()
 }
+
+pub data FakeVoice { is_there: Bool = true, is_busy: Bool = false }
+
+pub FakeVoice is Voice {
+  fn is_available(self) -> Bool { @is_there }
+  fn is_speaking(self) -> Bool { @is_busy }
+  fn say(self, _words: Str) {}
+  fn hush(self) {}
+}
+
+pub fn heard() -> Text { Voice.say.calls.map(call => call.args.words).join(" ") }

@@ -1,18 +1,9 @@
 import test_tabs { BrowserTab, css, open_blank_tab, wait }
 
-import ./helpers { drag_by, open_planner, text_of }
+import ./helpers { FakeVoice, drag_by, heard, open_planner, text_of }
 import ./state/voice { Voice }
 
 with test_tabs
-
-data FakeVoice { is_there: Bool = true, is_busy: Bool = false }
-
-FakeVoice is Voice {
-  fn is_available(self) -> Bool { @is_there }
-  fn is_speaking(self) -> Bool { @is_busy }
-  fn say(self, _words: Str) {}
-  fn hush(self) {}
-}
 
 // The shutter is open from 0.5 s to 3 s, with a flash at 1.5 s.
 fn open_short_plan() -> BrowserTab {
@@ -21,8 +12,6 @@ fn open_short_plan() -> BrowserTab {
   tab.visit("/")
   tab
 }
-
-fn heard() -> Text { Voice.say.calls.map(call => call.args.words).join(" ") }
 
 test "the shoot is called on time, and each line is said once" with Voice = FakeVoice {} {
   tab = open_short_plan()

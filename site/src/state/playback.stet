@@ -1,6 +1,7 @@
 // Where the playhead is, whether it's moving, and the count that's spoken as it goes.
 import ../plan/count { count_for, lead_in }
 import ../plan/ticks { Tick, per_second }
+import ./stopwatch { Stopwatch }
 import ./studio
 import ./voice { Voice }
 
@@ -68,12 +69,12 @@ action play() {
 
   @is_playing = true
   speak()
-  (first, began) = (@position, Clock.monotonic())
+  (first, began) = (@position, Stopwatch.read())
   while @position < studio.plan.shutter.to {
     await sleep(tick_time / 2)
     if not @is_playing { return }
 
-    passed = (Clock.monotonic() - began).ms() / tick_time.ms()
+    passed = (Stopwatch.read() - began).ms() / tick_time.ms()
     @position = min(first + passed, studio.plan.shutter.to)
     speak()
   }

@@ -1,0 +1,79 @@
+// Tests of the count when the page has been held up. To the page, that's a jump in its clock.
+import test_tabs { BrowserTab, css, open_tab, wait }
+
+import ./helpers { FakeVoice, heard, text_of }
+import ./state/stopwatch { Stopwatch }
+import ./state/voice { Voice }
+
+with test_tabs
+with Voice = FakeVoice {}
+with Stopwatch = HandStopwatch {}
+
+shared type HandStopwatch { time: Duration = 0s }
+
+HandStopwatch is Stopwatch {
+  fn read(self) -> Duration { @time }
+}
+
+const stop = "Stop. The count lost time. Close the shutter."
+const opening = "Places, please. Ready. 0 Open."
+
+// The page next looks at the time once this much has gone by.
+fn freeze(time: Duration) {
+  Stopwatch.time += time
+  wait(25ms)
+}
+
+// The page looks at the time at least four times a second.
+fn run(time: Duration) {
+  for _ in 0..time / 250ms { freeze(250ms) }
+  freeze(time - time.round_down(250ms))
+}
+
+// Calls the first example's shoot, and lets it run from its lead-in until this time.
+fn shoot_until(time: Duration) -> BrowserTab {
+  tab = open_tab("/")
+  tab.click("Call the shoot")
+  run(3s + time)
+  tab
+}
+
+test "a shoot that's frozen for 17 s stops, and can be started again" {
+  set_time_limit(3m)
+  tab = shoot_until(1.5s)
+  freeze(17s)
+  expect heard() == "{opening} {stop}"
+  run(6s)
+  expect heard() == "{opening} {stop}" and text_of(tab, "#call") == stop
+  expect not tab.has_text(css("dialog"), "That's the photograph.")
+
+  tab.click("Start again")
+  expect text_of(tab, "#call") == "Places, please."
+  run(26s)
+  expect heard()
+    == "{opening} {stop} {opening} Flash! Gold on, behind. 4 Gold in front. Gold behind. 7 "
+      + "Gold in front. Gold behind. Gold off. 11 Cover. Awa, mark B, hands on hips, face your right. "
+      + "Awa, hold. Uncover. Flash! Teal on, behind. Teal in front. 20 Teal behind. Teal off. Close."
+  expect text_of(tab, "#next-call") == "That's the photograph."
+}
+
+test "a shoot that's frozen for 2 s gives the calls that it owes, and goes on" {
+  set_time_limit(3m)
+  tab = shoot_until(1.5s)
+  freeze(2s)
+  expect heard() == "{opening} Flash! Gold on, behind."
+  run(19450ms)
+  expect heard().ends_with("Teal off.")
+  run(50ms)
+  expect heard().ends_with("Teal off. Close.") and text_of(tab, "#call") == "Close."
+}
+
+test "a longer freeze between two calls leaves them both on time" {
+  set_time_limit(3m)
+  _ = shoot_until(12.1s)
+  freeze(2.8s)
+  run(50ms)
+  expect heard().ends_with("11 Cover. Awa, mark B, hands on hips, face your right.")
+  run(50ms)
+  expect heard().ends_with("face your right. Awa, hold.")
+}
