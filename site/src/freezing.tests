@@ -1,5 +1,5 @@
 // Tests of the count when the page has been held up. To the page, that's a jump in its clock.
-import test_tabs { BrowserTab, css, open_tab, wait }
+import test_tabs { BrowserTab, css, open_blank_tab, open_tab, wait }
 
 import ./helpers { FakeVoice, heard, text_of }
 import ./state/stopwatch { Stopwatch }
@@ -76,4 +76,54 @@ test "a longer freeze between two calls leaves them both on time" {
   expect heard().ends_with("11 Cover. Awa, mark B, hands on hips, face your right.")
   run(50ms)
   expect heard().ends_with("face your right. Awa, hold.")
+}
+
+// The count of a plan that's open from 0.5 s to 5 s with a flash at 1.5 s, in milliseconds.
+const script: List<(Int, Text)> = [
+  (-3000, "Places, please."),
+  (-1000, "Ready."),
+  (0, "0"),
+  (500, "Open."),
+  (1000, "1"),
+  (1500, "Flash!"),
+  (2000, "2"),
+  (3000, "3"),
+  (4000, "4"),
+  (5000, "Close."),
+]
+
+// The page wakes on a half second or just after it, to be on either side of the limit.
+test "wherever a freeze falls, nothing is said over 2 s late, and only a missed call stops a shoot" {
+  set_time_limit(3m)
+  (is_shoot, frozen_at) =
+    each((true, -3000), (true, -1000), (true, 1500), (true, 4500), (false, 0), (false, 1500))
+  tab = open_blank_tab()
+  tab.store(:local, "plan", `{"shutter":{"from":10,"to":100},"flashes":[{"at":30}]}`)
+  tab.visit("/")
+  tab.click("Count")
+  tab.click("Speak while playing")
+  for length in [500, 2500, 2501, 3500, 3501, 4000, 4001, 5500, 5501, 60_000] {
+    tab.click("Back to the start")
+    tab.click(if is_shoot { "Call the shoot" } else { "Play" })
+    run(Duration.from_ms(frozen_at + if is_shoot { 3000 } else { 0 }))
+    (said, hushes) = (Voice.say.calls.size, Voice.hush.calls.size)
+    freeze(Duration.from_ms(length))
+
+    woken_at = frozen_at + length
+    owed = script.filter(((at, _)) => frozen_at < at <= woken_at)
+    stops = is_shoot and owed.any(((at, words)) => words.to_int() is none and woken_at - at > 2000)
+    fresh = owed.filter(((at, _)) => woken_at - at <= 2000).map(((_, words)) => words)
+    expected: List<Text> = if stops { [stop] } else { fresh }
+    expect Voice.say.calls[said..].map(call => call.args.words) == expected
+
+    // A voice that's behind mustn't keep the crew waiting to hear that they should stop.
+    expect (Voice.hush.calls.size > hushes) == stops
+    expect (text_of(tab, ".play") == "Play") == (stops or woken_at >= 5000)
+    if is_shoot {
+      expect (text_of(tab, "#call") == stop) == stops
+      expect (text_of(tab, "#next-call") == "That's the photograph.")
+        == (woken_at >= 5000 and not stops)
+      tab.press("escape")
+    }
+  }
 }
