@@ -71,6 +71,14 @@ Below its examples, *Start from* lists the last five plans that it or *Open* rep
 - Whenever the photograph is another plan's, or over a second behind, the page says "Developing…"
   after half a second, playing or not. The playhead and the count keep time.
 
+## When the count loses time
+
+- If the page is held up, and finds a call more than 2 s overdue, the shoot gives none of the overdue
+  ones. It stops, and says and shows "Stop. The count lost time. Close the shutter." *Start again*
+  then gives a whole shoot. A delay of 2 s or less, or a slow voice, doesn't stop it.
+- Ordinary play with the count aloud skips the calls that are more than 2 s overdue, and gives the rest.
+  A second's number that's so late is never said, and never stops a shoot.
+
 ## A flash at Close
 
 - Each flash has a switch, *Fire at Close*, which is off for a new flash and in an older plan.
@@ -157,8 +165,8 @@ saves those answers is only tested.
 
 **Also only tested:** the room's view; finding the faces and their ghosts, with the 8%, 5% and 15%
 below; the warnings; the counts above those two lists; the centimeters; the shapes of the paths; the sheet's fit on a phone and at A4's
-width; all of the page's controls, dragging and Undo; holding a wake lock during the shoot; and the
-rest of the count. On generated plans, a crew that follows the count's words catches the preview's
+width; all of the page's controls, dragging and Undo; holding a wake lock during the shoot; stopping
+it when it loses time; and the rest of the count. On generated plans, a crew that follows the count's words catches the preview's
 flashes and lights its lamps, and sitters set off and hold at its moments, going the right way.
 Between two calls at one moment, the crew's film sees no lamp or walk that the preview's doesn't. One
 saved plan's photograph is compared with a digest, so that it can't change unnoticed.
@@ -168,8 +176,9 @@ keys in order. Painting the sitters and placing the lamps are proved never to pa
 an index or a sum may be guarded, and the rules say nothing about a call that panics.
 
 **Neither:** how the voice sounds and whether it keeps up, since the tests hear a fake one, and
-whether a real phone grants the wake lock that keeps it awake. Where the sheet breaks between pages
-was only looked at, in Chromium's A4 PDFs.
+whether a real phone grants the wake lock that keeps it awake. A device that goes right to sleep may
+stop the page's clock too, and the shoot then can't tell that it lost time. Where the sheet breaks
+between pages was only looked at, in Chromium's A4 PDFs.
 
 ## Choices that the brief left open
 
@@ -208,7 +217,7 @@ was only looked at, in Chromium's A4 PDFs.
   plan that's already listed, alike in every setting, moves to the top, and choosing one doesn't take
   it off. If the browser won't keep a plan, the page says so until that's dismissed, and Undo has it.
 - An example that was saved when its moves took 2 s counts as a plan of your own, and is kept.
-- The count is in English. If the voice falls behind, it drops numbers and never a call. Calls at one
+- The count is in English. If the voice is slow, it drops numbers and never a call. Calls at one
   moment go in this order: covering, holding or changing a lit lamp, uncovering and opening, flashes,
   and then setting off or lighting a lamp.
 - A sitter is called by name, and a second Awa is "Awa 2". A call to set off gives the mark or the

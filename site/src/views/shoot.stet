@@ -33,14 +33,22 @@ task stay_awake {
 
 pub view Shoot() {
   <dialog.AlertDialog class="shoot" aria-label="The shoot" on.close={playback.end_shoot()}>
-    <p id="call" class="call" aria-live="assertive">{playback.current_line?.words else ""}</p>
-    <p id="next-call" class="next">
-      if playback.next_call is some(next) {
-        "In {(next.at - playback.position).ceil_div(per_second)} s: {next.words}"
+    <p id="call" class="call" aria-live="assertive">
+      if playback.has_lost_time {
+        {playback.lost_time_call}
       } else {
-        "That's the photograph."
+        {playback.current_line?.words else ""}
       }
     </p>
+    if not playback.has_lost_time {
+      <p id="next-call" class="next">
+        if playback.next_call is some(next) {
+          "In {(next.at - playback.position).ceil_div(per_second)} s: {next.words}"
+        } else {
+          "That's the photograph."
+        }
+      </p>
+    }
     <div class="row">
       <button on.click={playback.end_shoot()}>
         if playback.is_playing { "Stop" } else { "Back to the plan" }
