@@ -215,17 +215,21 @@ between pages was only looked at, in Chromium's A4 PDFs.
 - The list of replaced plans has the newest first, by title or as "Untitled". It outlasts a reload, and
   all tabs share it. An untouched example isn't kept, nor is a plan that its exact copy replaces. A
   plan that's already listed, alike in every setting, moves to the top, and choosing one doesn't take
-  it off. If the browser won't keep a plan, the page says so until that's dismissed, and Undo has it.
+  it off, though the oldest can drop off even when it's the one chosen. If the browser won't keep a
+  plan, the page says so until that's dismissed, and Undo has it.
 - An example that was saved when its moves took 2 s counts as a plan of your own, and is kept.
 - The count is in English. If the voice is slow, it drops numbers and never a call. Calls at one
   moment go in this order: covering, holding or changing a lit lamp, uncovering and opening, flashes,
-  and then setting off or lighting a lamp.
+  and then setting off or lighting a lamp. A flash that comes late in a long call gets no warning.
 - A sitter is called by name, and a second Awa is "Awa 2". A call to set off gives the mark or the
   side, the pose and the facing, in that order, each only if it changes. In a call, left and right are
   the sitter's own, so facing Left is "face your right".
 - A sitter *shows* in a place if any pixel of them is in the frame, even behind someone else or with
   the lens covered. They're told just to leave if they're heading out and won't show in the new place.
-  Going from a place where they don't show to one where they do, they're told both pose and facing.
+  They aren't told their pose then, even if a flash catches them on the way. Going from a place where
+  they don't show to one where they do, they're told both pose and facing.
+- A new flash is aimed at the first sitter, wherever she is, even out of the frame.
+- A new pose or lamp's point can change the move or the curve that it interrupts.
 - A new pose takes 3 s to reach, as the examples' do. A saved plan keeps its times, and gets a
   warning if they're too short for its calls.
 - A file whose frame width isn't in tens is refused, like one that's out of range.
