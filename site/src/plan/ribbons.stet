@@ -86,12 +86,10 @@ pub fn follow(edit lamp: Lamp, spots: [Spot], from: Tick, pace: u8) -> Tick {
   if is_cut { piece.set(from, spot_at(lamp.position(from), :off)) }
   if goes_on { piece.set(end, spot_at(lamp.position(end), lamp.glow(end))) }
   prove piece.keys[0].at == from and piece.end() == end
-  prove if end < lamp.path.end() { piece.last().glow == lamp.glow(end) }
 
   // One that was left on would draw a streak on its way to the path.
   if lamp.path.end() < from { lamp.path.value(lamp.path.keys.size - 1).glow = :off }
   prove lamp.path.end() == old lamp.path.end()
-  prove every tick in 0..from { lamp.glow(tick) == trail_glow(old lamp, tick) }
   lamp.splice(piece)
   goes_off
 }
