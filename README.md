@@ -164,12 +164,13 @@ saves those answers is only tested.
   refused.
 
 **Also only tested:** the room's view; finding the faces and their ghosts, with the 8%, 5% and 15%
-below; the warnings; the counts above those two lists; the centimeters; the shapes of the paths; the sheet's fit on a phone and at A4's
-width; all of the page's controls, dragging and Undo; holding a wake lock during the shoot; stopping
-it when it loses time; and the rest of the count. On generated plans, a crew that follows the count's words catches the preview's
-flashes and lights its lamps, and sitters set off and hold at its moments, going the right way.
-Between two calls at one moment, the crew's film sees no lamp or walk that the preview's doesn't. One
-saved plan's photograph is compared with a digest, so that it can't change unnoticed.
+below; the warnings; the counts above those two lists; the centimeters; the shapes of the paths; the
+sheet's fit on a phone and at A4's width; all of the page's controls, dragging and Undo; holding a
+wake lock during the shoot; stopping it when it loses time; and the rest of the count. On generated
+plans, a crew that follows the count's words catches the preview's flashes and lights its lamps, and
+sitters set off and hold at its moments, going the right way. Between two calls at one moment, the
+crew's film sees no lamp or walk that the preview's doesn't. One saved plan's photograph is compared
+with a digest, so that it can't change unnoticed.
 
 **Checked as it runs:** a plan that's read from storage or a file has its numbers in range and its
 keys in order. Painting the sitters and placing the lamps are proved never to panic, but elsewhere
