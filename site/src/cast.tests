@@ -1,5 +1,5 @@
 // Tests of editing sitters and lamps.
-import test_tabs
+import test_tabs { css }
 
 import ./helpers { in_photograph, in_room, open_planner, scrub_to, text_of }
 
@@ -77,4 +77,50 @@ test "a new lamp traces a halo round the sitter, and the shutter waits for it" {
   expect in_photograph(tab, 617, 115).r > 230
   tab.click("Remove lamp")
   expect in_photograph(tab, 617, 115).r <= before.r + 1
+}
+
+test "a halo passes over a sitter who has left, and circles the next" {
+  tab = open_planner()
+  tab.click("Start from")
+  tab.click("The visitor")
+  scrub_to(tab, 12.0)
+  tab.click("Add a lamp")
+  tab.click("Halo")
+  expect tab.is_visible("Shutter closes at 17 s")
+  tab.click("Shoot sheet")
+  expect text_of(tab, "#sheet-lamps :is(h4, figcaption p)").ends_with(
+    "Gold. Wand, for a ribbon. Brightness 5 of 10. | "
+      + "On at 12 s (45 cm left, 92 cm up) | Off at 16 s (45 cm left, 92 cm up)"
+  )
+}
+
+test "a pose that's added over halfway through a move brings that move and its call forward" {
+  tab = open_planner()
+  scrub_to(tab, 13.75)
+  tab.click("Add a pose for Awa")
+  call = "Awa, mark B, hands on hips, face your right."
+  expect text_of(tab, ".caution") == "There's no time to say “{call}” before 12 s."
+  tab.click("Count")
+  expect text_of(tab, "tbody tr")
+    .contains("| 10.75 s {call} | 12 s Cover. | 13.75 s Awa, hold. | 16 s Uncover. |")
+}
+
+test "a seventh sitter or lamp is numbered, and Delete takes a lamp's only point but no shutter" {
+  set_time_limit(2m)
+  tab = open_planner()
+  tab.click("Start from")
+  tab.click("An empty studio")
+  for _ in 0..7 { tab.click("Add a sitter") }
+  for _ in 0..7 { tab.click("Add a lamp") }
+  lanes = "Shutter | Cover | Flash | Awa | Madou | Fanta | Sékou | Oumou | Bakary | Awa 2 | "
+    + "Gold lamp | Rose lamp | Teal lamp | Violet lamp | Green lamp | White lamp"
+  expect text_of(tab, ".name") == "{lanes} | Gold 2 lamp"
+  tab.press("delete")
+  expect text_of(tab, ".name") == lanes
+
+  before = tab.stored(:local, "plan")
+  tab.click(css(".shutter .bar"))
+  expect text_of(tab, ".inspector h2") == "Shutter"
+  tab.press("delete")
+  expect tab.stored(:local, "plan") == before
 }

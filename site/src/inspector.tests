@@ -48,6 +48,18 @@ test "the shutter waits for a flash that's added as it closes" {
   expect text_of(tab, "#tally") == "On the film: 18.05 s of light, 3 of 3 flashes"
 }
 
+test "a new flash is aimed at the first sitter, though he has left and another hasn't" {
+  tab = open_planner()
+  tab.click("Start from")
+  tab.click("The visitor")
+  scrub_to(tab, 14.0)
+  tab.click("Add a flash")
+  expect tab.is_visible("Shutter closes at 15 s")
+  tab.click("Shoot sheet")
+  expect text_of(tab, "#sheet-flashes tbody tr:last-child td")
+    == "Flash 3 | 14 s | 100% | 210 cm right | 165 cm wide"
+}
+
 test "a new sitter and a new lamp each get a lane" {
   tab = open_planner()
   tab.click("Add a sitter")

@@ -49,6 +49,14 @@ test "the last five plans are listed, and one that's replaced again moves to the
   expect listed(tab) == ["D", "G", "F", "E", "C"]
 }
 
+test "the oldest plan opens when it's chosen, and drops off the list" {
+  tab = open_planner()
+  for title in ["A", "B", "C", "D", "E", "F", "G"] { open_file(tab, title) }
+  expect listed(tab) == ["F", "E", "D", "C", "B"]
+  start_from(tab, "B")
+  expect tab.value("Title") == "B" and listed(tab) == ["G", "F", "E", "D", "C"]
+}
+
 test "a plan that's replaced by its exact copy isn't listed" {
   tab = open_planner()
   for _ in 0..2 { open_file(tab, "Wedding") }

@@ -1,6 +1,6 @@
 import test_tabs { BrowserTab, becomes_true, css, open_blank_tab, wait }
 
-import ./helpers { drag_by, open_planner, pull, settle }
+import ./helpers { drag_by, open_planner, pull, settle, text_of }
 
 with test_tabs
 
@@ -174,6 +174,20 @@ test "each photograph that's asked for is saved, of the plan as it was then" {
   tab.type("Title", "Unsaved")
   wait(5s)
   expect tab.downloads().map(file => file.name) == ["First.png", "Second.png", "Third.png"]
+}
+
+test "a title of spaces is saved as Long exposure, and its sheet is Untitled" {
+  tab = open_planner()
+  tab.type("Title", "   ")
+  for choice in ["The plan, to open later", "The finished photograph"] {
+    tab.click("Save")
+    tab.click(choice)
+  }
+
+  expect becomes_true(5s, () => tab.downloads().size == 2)
+  expect tab.downloads().map(file => file.name) == ["Long exposure.json", "Long exposure.png"]
+  tab.click("Shoot sheet")
+  expect text_of(tab, "dialog h2") == "Untitled"
 }
 
 test "the plan can still be changed when the browser's storage is full" {

@@ -3,6 +3,7 @@ import test_tabs { BoundingBox, BrowserTab, becomes_true, css, open_blank_tab }
 
 import ./helpers { open_planner, scrub_to, settle, text_of }
 import ./picture/darkroom { finished_photograph }
+import ./picture/silhouette { silhouette }
 import ./plan/examples { Example }
 import ./plan/frame { Across }
 import ./plan/lamp { Lamp, Spot }
@@ -303,6 +304,21 @@ test "each stretch is drawn over the sitters as they are when it begins" {
   // Awa sits on the left for one, and stands on the right for the other.
   expect is_round(drawn(tab, gold, ".outline"), 195.0, 316.0)
   expect is_round(drawn(tab, teal, ".outline"), 525.0, 276.0)
+}
+
+test "a sitter who sets off during a stretch is drawn where he was when it began" {
+  tab = open_planner()
+  tab.click("Start from")
+  tab.click("Saturday night")
+  tab.click("Madou's pose at 14 s")
+  tab.type("Is there by", "220")
+  tab.click("Shoot sheet")
+  expect text_of(tab, "#sheet-calls tbody tr").contains(
+    "7 s Rose on, behind. | 8 s Madou, mark C, dance, face your right. | 11 s Madou, hold. Rose off."
+  )
+  madou = Example.saturday_night.plan().sitters[0]
+  arms_raised = silhouette(madou.holding(Mark { x: 360, pose: :rejoicing }))
+  expect tab.attribute(css("svg[aria-label=\"Rose's path from 7 s\"] .outline"), "d") == arms_raised
 }
 
 test "a path in the wings is drawn whole with its arrow, and a lamp that's held still has none" {
