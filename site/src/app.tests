@@ -24,7 +24,7 @@ test "a flash lights the room for a moment, and stays on the film once" {
   expect text_of(tab, "#tally") == "On the film: 1.05 s of light, 1 of 2 flashes"
 }
 
-test "while the lens is covered, Awa crosses the room and leaves no mark" {
+test "while the lens is covered, Awa crosses the room and leaves no blur" {
   tab = open_planner()
   scrub_to(tab, 11.95)
   expect tab.is_visible("Gathering light")

@@ -5,7 +5,7 @@ import test_tabs { BrowserTab, becomes_true, css, open_blank_tab, wait }
 
 import ./helpers { color_now, open_planner, scrub_to, settle, text_of }
 import ./plan/plan { Flash, Plan }
-import ./plan/sitter { Dye, Mark, Move, Sitter }
+import ./plan/sitter { Dye, Move, Placement, Sitter }
 import ./plan/ticks { Span, Tick }
 import ./plan/track { Track }
 
@@ -15,9 +15,12 @@ const no_face = "No face is on the film yet."
 
 // She stands in each place in turn, every 10 s.
 fn visiting(name: Str, dye: Dye, places: [Int], travel: Int) -> Sitter {
-  var moves = Track(0, Move(Mark { x: places[0], pose: :standing }))
+  var moves = Track(0, Move(Placement { x: places[0], pose: :standing }))
   for index in 1..places.size {
-    moves.set(20 + 200 * index, Move { mark: Mark { x: places[index], pose: :standing }, travel })
+    moves.set(20 + 200 * index, Move {
+      placement: Placement { x: places[index], pose: :standing },
+      travel,
+    })
   }
 
   Sitter { name, outfit: :boubou, dye, moves }

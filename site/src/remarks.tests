@@ -5,7 +5,7 @@ import test_tabs { BoundingBox, BrowserTab, css, open_blank_tab }
 import ./helpers { settle, text_of }
 import ./plan/examples { Example }
 import ./plan/plan { Flash, Plan }
-import ./plan/sitter { Mark, Move, Outfit, Sitter }
+import ./plan/sitter { Move, Outfit, Placement, Sitter }
 import ./plan/ticks { Span }
 import ./plan/track { Track }
 
@@ -24,7 +24,7 @@ fn holds(outer: BoundingBox, inner: BoundingBox) -> Bool {
   outer.y - 1.0 <= inner.y and inner.y + inner.height <= outer.y + outer.height + 1.0
 }
 
-fn moving(name: Str, outfit: Outfit, first: Mark, second: Mark) -> Sitter {
+fn moving(name: Str, outfit: Outfit, first: Placement, second: Placement) -> Sitter {
   var moves = Track(0, Move(first))
   moves.set(160, Move(second))
   Sitter { name, outfit, dye: :white, moves }
@@ -36,15 +36,25 @@ fn four_faces() -> Plan {
     shutter: Span { from: 20, to: 300 },
     flashes: [Flash { at: 40, aim: 300, spread: 400 }, Flash { at: 200, aim: 560, spread: 220 }],
     sitters: [
-      moving("Awa", :boubou, Mark { x: 100, pose: :seated }, Mark { x: 620, pose: :proud }),
-      moving("Madou", :suit, Mark { x: 280, pose: :standing }, Mark { x: 440, pose: :standing }),
+      moving(
+        "Awa",
+        :boubou,
+        Placement { x: 100, pose: :seated },
+        Placement { x: 620, pose: :proud },
+      ),
+      moving(
+        "Madou",
+        :suit,
+        Placement { x: 280, pose: :standing },
+        Placement { x: 440, pose: :standing },
+      ),
     ],
   }
 }
 
 // Awa alone, with flashes that all come after Close.
 fn with_warnings(count: Size) -> Plan {
-  awa = Mark { x: 360, pose: :standing }
+  awa = Placement { x: 360, pose: :standing }
   Plan {
     shutter: Span { from: 20, to: 40 },
     flashes: List.filled_by(count, index => Flash { at: 60 + 20 * index }),
@@ -86,8 +96,8 @@ test "on a phone, five warnings are counted, and don't move the timeline" {
 // Each brings a lost flash, and so a warning.
 fn crowd(size: Size) -> Plan {
   sitters = List.filled_by(size, index => {
-    var moves = Track(0, Move(Mark { x: 920, pose: :proud }))
-    moves.set(160, Move { mark: Mark { x: 60 + 120 * index, pose: :proud }, travel: 1 })
+    var moves = Track(0, Move(Placement { x: 920, pose: :proud }))
+    moves.set(160, Move { placement: Placement { x: 60 + 120 * index, pose: :proud }, travel: 1 })
     Sitter { name: "Oumou Sangaré", outfit: :suit, dye: :white, moves }
   })
 

@@ -148,7 +148,7 @@ test "a file with no frame width opens at 270 cm, and one with 100 is refused" {
   expect becomes_true(1s, () => tab.value("Frame width") == "270")
 }
 
-test "the photograph that's saved doesn't depend on the playhead or the marks" {
+test "the photograph that's saved doesn't depend on the playhead or on Mark ghosts" {
   tab = open_planner()
   for saved in 1..=2 {
     tab.click("Save")

@@ -8,7 +8,7 @@ import ./plan/examples { Example }
 import ./plan/frame { Across }
 import ./plan/lamp { Lamp, Spot }
 import ./plan/plan { Plan }
-import ./plan/sitter { Mark, Move, Sitter }
+import ./plan/sitter { Move, Placement, Sitter }
 import ./plan/ticks { Span, Tick }
 import ./plan/track { Track }
 
@@ -114,9 +114,10 @@ test "the floor plan has the frame's edges, and each mark's letter and distance"
 
 // Awa goes to each place in turn, and holds her hand out toward the middle.
 fn pacing(places: [Across], ticks: Int) -> Plan {
-  marks = places.map(x => Mark { x, pose: :offering, facing: if x < 360 { :right } else { :left } })
-  var moves = Track(0, Move(marks[0]))
-  for index, mark in marks { moves.set(ticks * index, Move { mark, travel: ticks }) }
+  placements =
+    places.map(x => Placement { x, pose: :offering, facing: if x < 360 { :right } else { :left } })
+  var moves = Track(0, Move(placements[0]))
+  for index, placement in placements { moves.set(ticks * index, Move { placement, travel: ticks }) }
 
   // The lens is covered only to spare the test a minute's developing.
   minute = Span { from: 0, to: 1200 }
@@ -187,13 +188,13 @@ test "the sheet says who starts where, and how, wherever the playhead is" {
   ]
 }
 
-fn cast(name: Str, keys: [(Tick, Mark)]) -> Sitter {
+fn cast(name: Str, keys: [(Tick, Placement)]) -> Sitter {
   var moves = Track(0, Move(keys[0].1))
-  for (at, mark) in keys { moves.set(at, Move(mark)) }
+  for (at, placement) in keys { moves.set(at, Move(placement)) }
   Sitter { name, outfit: :boubou, dye: :white, moves }
 }
 
-fn standing(x: Across) -> Mark { Mark { x, pose: :standing } }
+fn standing(x: Across) -> Placement { Placement { x, pose: :standing } }
 
 test "two sitters who are near enough start on one mark" {
   awa = cast("Awa", [(0, standing(300)), (100, standing(315)), (180, standing(316))])
@@ -208,7 +209,7 @@ test "two sitters who are near enough start on one mark" {
 
 test "a sitter who starts out of the frame has marks only where she's sent before Close" {
   (close, marks) = each((40, ""), (140, "A 195 cm right"), (160, "A 60 cm left | B 195 cm right"))
-  reaching = Mark { x: 880, pose: :offering, facing: :left }
+  reaching = Placement { x: 880, pose: :offering, facing: :left }
   awa = cast("Awa", [(0, standing(880)), (100, reaching), (200, standing(200))])
   tab = open_sheet(Plan { shutter: Span { from: 20, to: close }, sitters: [awa] })
   expect marks_on(tab) == marks and tab.is_visible("Marks on the floor") == (marks != "")
@@ -317,7 +318,7 @@ test "a sitter who sets off during a stretch is drawn where he was when it began
     "7 s Rose on, behind. | 8 s Madou, mark C, dance, face your right. | 11 s Madou, hold. Rose off."
   )
   madou = Example.saturday_night.plan().sitters[0]
-  arms_raised = silhouette(madou.holding(Mark { x: 360, pose: :rejoicing }))
+  arms_raised = silhouette(madou.holding(Placement { x: 360, pose: :rejoicing }))
   expect tab.attribute(css("svg[aria-label=\"Rose's path from 7 s\"] .outline"), "d") == arms_raised
 }
 

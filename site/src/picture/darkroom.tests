@@ -6,7 +6,7 @@ import ../plan/examples { Example }
 import ../plan/frame { width }
 import ../plan/lamp { Glow, Lamp, Spot }
 import ../plan/plan { Cloth, Flash }
-import ../plan/sitter { Mark, Move, Sitter }
+import ../plan/sitter { Move, Placement, Sitter }
 import ../plan/ticks { Span }
 import ../plan/track { Track }
 
@@ -43,7 +43,7 @@ test "a darkroom that has had other plans and moments makes the same print as a 
 
 // Madou stands with the middle of his face at (360, 124).
 fn portrait() -> Plan {
-  moves = Track(0, Move { mark: Mark { x: 360, pose: :standing } })
+  moves = Track(0, Move { placement: Placement { x: 360, pose: :standing } })
   Plan {
     shutter: Span { from: 10, to: 20 },
     flashes: [Flash { at: 15 }],

@@ -1,6 +1,6 @@
 import ../plan/frame { pixel_count, width }
 import ../plan/lamp { Glow, Spot }
-import ../plan/sitter { Mark, Move, Sitter }
+import ../plan/sitter { Move, Placement, Sitter }
 import ../plan/ticks { Span }
 import ../plan/track { Track }
 import ./light { Light, full_light }
@@ -20,8 +20,8 @@ fn red_at(film: Film, x: Int, y: Int) -> Int { film.sheet.pixels[y * width + x].
 
 // She is at 200 until tick 30, and at 500 from tick 34.
 fn walker() -> Sitter {
-  var moves = Track(0, Move { mark: Mark { x: 200, pose: :standing } })
-  moves.set(34, Move { mark: Mark { x: 500, pose: :standing }, travel: 4 })
+  var moves = Track(0, Move { placement: Placement { x: 200, pose: :standing } })
+  moves.set(34, Move { placement: Placement { x: 500, pose: :standing }, travel: 4 })
   Sitter { name: "Awa", outfit: :boubou, dye: :white, moves }
 }
 
@@ -71,8 +71,8 @@ test "a lamp behind is hidden where the sitter is then, and not where she goes l
 // She walks from 200 to 500 in the first hundred ticks. The shutter is open for just one tick,
 // when a flash fires and a lamp is held behind her way.
 fn passing(tick: Int, lamp_x: Int) -> Plan {
-  var moves = Track(0, Move { mark: Mark { x: 200, pose: :standing } })
-  moves.set(100, Move { mark: Mark { x: 500, pose: :standing }, travel: 100 })
+  var moves = Track(0, Move { placement: Placement { x: 200, pose: :standing } })
+  moves.set(100, Move { placement: Placement { x: 500, pose: :standing }, travel: 100 })
   Plan {
     shutter: Span { from: tick, to: tick + 1 },
     flashes: [Flash { at: tick }],

@@ -12,8 +12,8 @@ import ./sheet { Sheet }
 import ./skeleton { skeleton_of }
 import ./surface { Area, Patch, white }
 
-// A face needs this percentage of a full exposure, in one place or near one mark, to be made out.
-// The three colors are taken together.
+// A face needs this percentage of a full exposure, in one place or near where it is in one pose, to
+// be made out. The three colors are taken together.
 const least_percent = 8
 const least_exposure = 3 * white * (full_exposure * least_percent / 100)
 
@@ -22,7 +22,7 @@ const least_gap = face_radii.x / 2.0
 
 // A pixel is marked if the cloth gave it this percentage of its light.
 const marked_percent = 20
-const mark_color: [u8; 3] = [111, 243, 255]
+const ghost_color: [u8; 3] = [111, 243, 255]
 
 // `cloth_percent` is how much of a pixel's light came off the cloth, averaged over the face.
 pub data Face { name: Text, pose: Pose, middle: Point, cloth_percent: Int }
@@ -62,7 +62,7 @@ fn glimpses_of(plan: Plan, row: Int, end: Int) -> List<Glimpse> {
     if not plan.is_exposing(tick) { continue }
 
     stances = plan.stances(tick)
-    (head, pose) = (skeleton_of(stances[row]).head, stances[row].nearest_mark().pose)
+    (head, pose) = (skeleton_of(stances[row]).head, stances[row].nearest_placement().pose)
     (x, y) = pixel_at(head)
     if not 0 <= x <= width or stances[row + 1..].any(nearer => hides(nearer, head)) { continue }
     glimpses.push(Glimpse { head, pose, light: light_on(plan, tick, x, y) })
@@ -93,10 +93,11 @@ fn sightings(glimpses: [Glimpse]) -> List<Sighting> {
 fn made_out(sitter: Sitter, glimpses: [Glimpse]) -> List<Sighting> {
   var shown = sightings(glimpses).filter(sighting => sighting.exposure >= least_exposure)
 
-  // Light adds up from place to place only near a mark, or a slow walk would be a row of faces.
+  // Light adds up from place to place only near a planned pose, or a slow walk would be a row of
+  // faces.
   for key in sitter.moves.keys {
-    on_mark = skeleton_of(sitter.holding(key.value.mark)).head
-    near = glimpses.filter(glimpse => is_one_face(glimpse.head, on_mark))
+    posed_head = skeleton_of(sitter.holding(key.value.placement)).head
+    near = glimpses.filter(glimpse => is_one_face(glimpse.head, posed_head))
     if near.sum(glimpse => glimpse.light) < least_exposure { continue }
     shown.push(sightings(near).max_by(sighting => sighting.exposure) else panic("some light fell"))
   }
@@ -167,6 +168,6 @@ pub fn mark_ghosts(edit screen: [u8], sheet: Sheet, faces: [Face]) {
   for pixel in ghosted.flat_map(face => face_pixels(face.middle)) {
     light = sheet.pixels[pixel]
     if 100 * light.cloth <= marked_percent * light.total() { continue }
-    for channel, level in mark_color { screen[4 * pixel + channel] = level }
+    for channel, level in ghost_color { screen[4 * pixel + channel] = level }
   }
 }

@@ -2,7 +2,7 @@ import ../plan/examples { Example }
 import ../plan/frame { pixel_count }
 import ../plan/lamp { Brightness, Gel, Glow, Lamp, Spot }
 import ../plan/plan { Flash, RoomLight }
-import ../plan/sitter { Mark, Move, Sitter, Travel }
+import ../plan/sitter { Move, Placement, Sitter, Travel }
 import ../plan/ticks { Span }
 import ../plan/track { Track }
 import ./cloth { backdrop }
@@ -12,8 +12,8 @@ import ./surface { Patch, Surface, solid, white }
 
 // Awa stands on the right for a flash at 10, and sits on the left for one at 90.
 fn two_places() -> Plan {
-  var moves = Track(0, Move { mark: Mark { x: 550, pose: :standing } })
-  moves.set(80, Move { mark: Mark { x: 150, pose: :seated } })
+  var moves = Track(0, Move { placement: Placement { x: 550, pose: :standing } })
+  moves.set(80, Move { placement: Placement { x: 150, pose: :seated } })
   Plan {
     shutter: Span { from: 0, to: 100 },
     flashes: [Flash { at: 10, aim: 550 }, Flash { at: 90, aim: 150 }],
@@ -54,7 +54,7 @@ test "the room's light shows a face that holds still, and not one that's passing
 
 test "a face that's behind another sitter doesn't appear" {
   var plan = two_places()
-  moves = Track(0, Move { mark: Mark { x: 150, pose: :standing } })
+  moves = Track(0, Move { placement: Placement { x: 150, pose: :standing } })
   plan.sitters.push(Sitter { name: "Madou", outfit: :suit, dye: :sky, moves })
   expect seen(plan, 100) == ["Madou standing", "Awa standing"]
 }
@@ -68,8 +68,8 @@ test "any later sitter can hide a face, and no earlier one can" {
 
 test "a face that stays in one place goes by its pose at the brightest moment" {
   var plan = Plan { ..standing_at(360), room_light: 1, flashes: [Flash { at: 50 }] }
-  plan.sitters[0].moves.set(50, Move { mark: Mark { x: 360, pose: :proud } })
-  plan.sitters[0].moves.set(90, Move { mark: Mark { x: 360, pose: :rejoicing } })
+  plan.sitters[0].moves.set(50, Move { placement: Placement { x: 360, pose: :proud } })
+  plan.sitters[0].moves.set(90, Move { placement: Placement { x: 360, pose: :rejoicing } })
   expect seen(plan, 100) == ["Awa proud"]
 }
 
@@ -151,7 +151,7 @@ test "a lamp that passes under a ghosted face's chin doesn't make the face clear
 
 // Awa stands still in the dark, with the middle of her face at 124 down.
 fn standing_at(x: Int) -> Plan {
-  moves = Track(0, Move { mark: Mark { x, pose: :standing } })
+  moves = Track(0, Move { placement: Placement { x, pose: :standing } })
   sitter = Sitter { name: "Awa", outfit: :boubou, dye: :white, moves }
   Plan { shutter: Span { from: 0, to: 1200 }, sitters: [sitter] }
 }
@@ -185,7 +185,11 @@ test "light that falls on a face in two places doesn't add up" {
 // She takes so many ticks to edge sideways in a bright room.
 fn drifting(by: Int, travel: Travel) -> Plan {
   var plan = Plan { ..standing_at(360), room_light: 10 }
-  plan.sitters[0].moves.set(220, Move { mark: Mark { x: 360 + by, pose: :standing }, travel })
+  plan.sitters[0].moves.set(220, Move {
+    placement: Placement { x: 360 + by, pose: :standing },
+    travel,
+  })
+
   plan
 }
 
@@ -200,16 +204,20 @@ test "a face is placed where it's held, and not where it first came into that pi
 // She's on her way for all of the 10 s that the shutter is open, with no light but the room's.
 fn crossing(from: Int, to: Int, room_light: RoomLight) -> Plan {
   var plan = Plan { ..standing_at(from), shutter: Span { from: 20, to: 220 }, room_light }
-  plan.sitters[0].moves.set(220, Move { mark: Mark { x: to, pose: :standing }, travel: 200 })
+  plan.sitters[0].moves.set(220, Move {
+    placement: Placement { x: to, pose: :standing },
+    travel: 200,
+  })
+
   plan
 }
 
-test "the light on a face that drifts near its marks adds up" {
+test "the light on a face that drifts near its placements adds up" {
   expect seen(crossing(350, 365, 4), 220) == ["Awa standing"]
   expect seen(crossing(350, 365, 2), 220) == []
 }
 
-test "a slow walk lists a face at each of its marks, and no row of them between" {
+test "a slow walk lists a face at each of its placements, and no row of them between" {
   places = faces_on(Sheet(), crossing(200, 520, 10), 220).map(face => face.middle.x)
   expect places.size == 2 and places[0] < 216.0 and places[1] > 504.0
   expect seen(crossing(200, 520, 4), 220) == []
@@ -226,7 +234,7 @@ test "no face is listed on top of itself, and none that was held is left out" (
   for held in [360, 360 + by] { expect places.any(x => (x - F64(held)).abs() < 16.0) }
 }
 
-test "two marks share their light if they're under 16 pixels apart" {
+test "two placements share their light if they're under 16 pixels apart" {
   // Each flash gives the face 5%.
   (by, faces) = each((-16, 0), (-15, 1), (15, 1), (16, 0))
   flashes = [10, 230].map(at => Flash { at, power: 200, aim: -200 })
@@ -236,7 +244,7 @@ test "two marks share their light if they're under 16 pixels apart" {
 fn is_near(a: Point, b: Point) -> Bool { (a - b).length() < 16.0 }
 fn pixel_of(point: Point) -> Point { Point(point.x.floor(), point.y.floor()) }
 
-test "light doesn't add up near a mark while the face is hidden, or near someone else's mark" {
+test "light doesn't add up near a placement while the face is hidden, or near someone else's" {
   var hidden = crossing(350, 365, 4), passing = crossing(200, 520, 10)
   hidden.sitters.push(Sitter { ..standing_at(358).sitters[0], name: "Madou" })
   expect seen(hidden, 220) == ["Madou standing"]
@@ -252,14 +260,14 @@ fn wandering(start: Int, legs: [Leg], room_light: RoomLight) -> Plan {
   var plan = Plan { ..standing_at(start), room_light }
   edit moves = plan.sitters[0].moves
   for leg in legs {
-    mark = Mark { x: start + leg.by, pose: leg.pose }
-    moves.set(moves.end() + leg.travel + leg.rest / 4, Move { mark, travel: leg.travel })
+    placement = Placement { x: start + leg.by, pose: leg.pose }
+    moves.set(moves.end() + leg.travel + leg.rest / 4, Move { placement, travel: leg.travel })
   }
 
   plan
 }
 
-test "a face is listed for each mark that has had 8% near it, and elsewhere only for 8% in a pixel" (
+test "a face is listed for each placement with 8% near it, and elsewhere only for 8% in a pixel" (
   is_at_edge: Bool,
   legs: [Leg; 3],
   room_light: RoomLight,
@@ -267,17 +275,17 @@ test "a face is listed for each mark that has had 8% near it, and elsewhere only
   plan = wandering(if is_at_edge { 715 } else { 360 }, legs, room_light)
   (awa, end) = (plan.sitters[0], plan.sitters[0].moves.end())
   heads = List.filled_by(end, tick => skeleton_of(awa.stance(tick)).head).filter(at => at.x < 721.0)
-  marks = awa.moves.keys.map(key => skeleton_of(awa.stance(key.at)).head)
+  placements = awa.moves.keys.map(key => skeleton_of(awa.stance(key.at)).head)
 
   // At each tick, the room gives a face this many parts in 65,536.
   parts = 6 * room_light * room_light
-  lit = marks.filter(mark => {
-    100 * parts * heads.count(head => is_near(head, mark)) >= 8 * 65_536
+  lit = placements.filter(placement => {
+    100 * parts * heads.count(head => is_near(head, placement)) >= 8 * 65_536
   })
 
   pixels = heads.map(pixel_of)
   held = pixels.filter(pixel => 100 * parts * pixels.count(other => other == pixel) >= 8 * 65_536)
-  near = lit.map(mark => heads.filter(head => is_near(head, mark)).map(pixel_of))
+  near = lit.map(placement => heads.filter(head => is_near(head, placement)).map(pixel_of))
   faces = faces_on(Sheet(), plan, end).map(face => face.middle)
   for face in faces {
     expect held.has(face) or near.any(places => places.has(face))

@@ -65,7 +65,7 @@ test "a lamp's light has its gel's color, and is in proportion to its brightness
   expect is_in_ratio(brighter.total(), light.total(), 1.6)
 }
 
-test "a wand leaves a wider mark than a bulb" {
+test "a wand leaves a wider trail than a bulb" {
   (fitting, is_bright) = each((Fitting.bulb, false), (Fitting.wand, true))
   source = source_of(Lamp { ..resting(), fitting })
   for (x, y) in [(95, 111), (105, 89)] {

@@ -1,6 +1,6 @@
 // Where a sitter's joints are in each pose, and on the way between two.
 import ../plan/frame { Point, ease, floor_level }
-import ../plan/sitter { Mark, Pose, Stance }
+import ../plan/sitter { Placement, Pose, Stance }
 
 // An arm's elbow and hand, or a leg's knee and foot.
 pub data Limb { joint: Point, end: Point }
@@ -111,9 +111,9 @@ fn Skeleton.with_sides_swapped(self) -> Skeleton {
   }
 }
 
-fn on_mark(mark: Mark) -> Skeleton {
-  pose = skeleton_for(mark.pose)
-  (sided, turn, mirror) = match mark.facing {
+fn skeleton_in(placement: Placement) -> Skeleton {
+  pose = skeleton_for(placement.pose)
+  (sided, turn, mirror) = match placement.facing {
     :left => (pose.with_sides_swapped(), -1.0, -1.0)
     :camera => (pose, 0.0, 1.0)
     :right => (pose, 1.0, 1.0)
@@ -122,12 +122,12 @@ fn on_mark(mark: Mark) -> Skeleton {
   sided.combine(
     sided,
     turn,
-    (joint, _) => Point(F64(mark.x) + mirror * joint.x, floor_level + joint.y),
+    (joint, _) => Point(F64(placement.x) + mirror * joint.x, floor_level + joint.y),
   )
 }
 
 pub fn skeleton_of(stance: Stance) -> Skeleton {
-  (from, to) = (on_mark(stance.from), on_mark(stance.to))
+  (from, to) = (skeleton_in(stance.from), skeleton_in(stance.to))
   part = ease(F64(stance.percent) / 100.0)
   from.combine(to, from.turn + (to.turn - from.turn) * part, (a, b) => a.toward(b, part))
 }
@@ -146,14 +146,14 @@ pub fn Skeleton.leg(self, side: F64) -> Limb {
 pub fn Skeleton.shoulder(self, side: F64) -> Point { @neck + Point(side * 41.0, 20.0) }
 pub fn Skeleton.is_sitting(self) -> Bool { @hips.y > floor_level + sitting.hips.y - 4.0 }
 
-test "facing left mirrors a pose about its mark" {
-  mark = Mark { x: 300, pose: :offering, facing: :right }
-  expect on_mark(mark).right_arm.end == Point(464.0, 252.0)
-  expect on_mark(Mark { ..mark, facing: :left }).left_arm.end == Point(136.0, 252.0)
+test "facing left mirrors a pose about its place" {
+  placement = Placement { x: 300, pose: :offering, facing: :right }
+  expect skeleton_in(placement).right_arm.end == Point(464.0, 252.0)
+  expect skeleton_in(Placement { ..placement, facing: :left }).left_arm.end == Point(136.0, 252.0)
 }
 
 test "halfway through a move, the head is halfway there" {
-  (from, to) = (Mark { x: 100, pose: :seated }, Mark { x: 300, pose: :standing })
+  (from, to) = (Placement { x: 100, pose: :seated }, Placement { x: 300, pose: :standing })
   stance = Stance { outfit: :suit, dye: :sky, from, to, percent: 50 }
   expect skeleton_of(stance).head == Point(200.0, 159.0)
 }

@@ -1,6 +1,6 @@
 // The proofs say that a sitter's shapes are solid. These check that the shapes make a whole sitter.
 import ../plan/frame { Point, width, wings }
-import ../plan/sitter { Facing, Mark, Outfit, Pose }
+import ../plan/sitter { Facing, Outfit, Placement, Pose }
 import ./skeleton { Skeleton, sides, skeleton_of }
 import ./surface { Patch }
 
@@ -10,8 +10,8 @@ fn on_stage(stances: [Stance], cloth: Patch = blue_cloth) -> Surface {
   staged(List.filled(pixel_count, cloth), stances)
 }
 
-fn holding(outfit: Outfit, mark: Mark) -> Stance {
-  Stance { outfit, dye: :white, from: mark, to: mark, percent: 0 }
+fn holding(outfit: Outfit, placement: Placement) -> Stance {
+  Stance { outfit, dye: :white, from: placement, to: placement, percent: 0 }
 }
 
 fn patch_at(surface: Surface, point: Point) -> Patch {
@@ -71,7 +71,7 @@ fn is_solid(surface: Surface, bone: Bone) -> Bool {
 test "a sitter is solid from head to foot, in each outfit and pose, facing each way" {
   (outfit, pose) = (Outfit.all[each(0..Outfit.all.size)], Pose.all[each(0..Pose.all.size)])
   for facing in Facing.all {
-    expect leaks(holding(outfit, Mark { x: 360, pose, facing })) == []
+    expect leaks(holding(outfit, Placement { x: 360, pose, facing })) == []
   }
 }
 
@@ -81,20 +81,20 @@ type Percent = Int where 0 <= it < 100
 
 test "a sitter is solid at any point of any move" (
   outfit: Outfit,
-  marks: [(WellInside, Pose, Facing); 2],
+  placements: [(WellInside, Pose, Facing); 2],
   percent: Percent,
 ) {
-  ends = marks.map(((x, pose, facing)) => Mark { x, pose, facing })
+  ends = placements.map(((x, pose, facing)) => Placement { x, pose, facing })
   expect leaks(Stance { outfit, dye: :sky, from: ends[0], to: ends[1], percent }) == []
 }
 
 test "a sitter at the frame's edge is cut off there, and one in the wings isn't seen" {
   (edge, beyond, facing) = each((0, -wings, Facing.right), (width - 1, width + wings, Facing.left))
-  surface = on_stage([holding(:boubou, Mark { x: edge, pose: :standing })])
+  surface = on_stage([holding(:boubou, Placement { x: edge, pose: :standing })])
   expect surface[300 * width + edge].sitter == solid
   expect surface[300 * width + width - 1 - edge] == blue_cloth
 
-  waiting = Outfit.all.flat_map(outfit => Pose.all.map(pose => holding(outfit, Mark {
+  waiting = Outfit.all.flat_map(outfit => Pose.all.map(pose => holding(outfit, Placement {
     x: beyond,
     pose,
     facing,
@@ -108,7 +108,7 @@ test "a sitter is in the frame up to the very place where the last of them is pa
   (outfit, pose) = (Outfit.all[each(0..Outfit.all.size)], Pose.all[each(0..Pose.all.size)])
   for facing in Facing.all {
     for (edge, step) in [(0, -1), (width, 1)] {
-      outward = List.filled_by(wings + 1, past => holding(outfit, Mark {
+      outward = List.filled_by(wings + 1, past => holding(outfit, Placement {
         x: edge + step * past,
         pose,
         facing,
@@ -122,15 +122,15 @@ test "a sitter is in the frame up to the very place where the last of them is pa
 }
 
 test "the cloth shows under an arm and between the legs, unless a stool is there" {
-  proud = on_stage([holding(:suit, Mark { x: 360, pose: :proud })])
+  proud = on_stage([holding(:suit, Placement { x: 360, pose: :proud })])
   expect patch_at(proud, Point(425.0, 255.0)) == blue_cloth
   expect patch_at(proud, Point(360.0, 415.0)) == blue_cloth
-  seated = on_stage([holding(:suit, Mark { x: 360, pose: :seated })])
+  seated = on_stage([holding(:suit, Placement { x: 360, pose: :seated })])
   expect patch_at(seated, Point(360.0, 415.0)).sitter == solid
 }
 
 test "none of the cloth's color is left where a sitter is solid" {
-  stance = holding(each(Outfit.boubou, Outfit.suit), Mark { x: 360, pose: :dancing })
+  stance = holding(each(Outfit.boubou, Outfit.suit), Placement { x: 360, pose: :dancing })
   (on_blue, on_red) = (on_stage([stance]), on_stage([stance], cloth: Patch { red: 4000 }))
   for pixel, patch in on_blue {
     if patch.sitter == solid { expect patch == on_red[pixel] }
@@ -138,8 +138,8 @@ test "none of the cloth's color is left where a sitter is solid" {
 }
 
 test "a later sitter stands in front of an earlier one" {
-  awa = holding(:boubou, Mark { x: 340, pose: :standing })
-  madou = Stance { ..holding(:suit, Mark { x: 380, pose: :standing }), dye: :emerald }
+  awa = holding(:boubou, Placement { x: 340, pose: :standing })
+  madou = Stance { ..holding(:suit, Placement { x: 380, pose: :standing }), dye: :emerald }
   chest = Point(360.0, 280.0)
   seen = [on_stage([awa]), on_stage([madou]), on_stage([madou, awa]), on_stage([awa, madou])].map(
     surface => patch_at(surface, chest)

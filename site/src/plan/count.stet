@@ -5,7 +5,7 @@ import ./frame { width }
 import ./lamp { Glow }
 import ./plan { Plan }
 import ./scale { FrameWidth }
-import ./sitter { Mark, Sitter }
+import ./sitter { Placement, Sitter }
 import ./ticks { per_second }
 
 // The count begins this many ticks before the timeline does.
@@ -110,7 +110,7 @@ fn sitter_call(sitter: Sitter, name: Str, floor: Floor, tick: Int) -> Call? {
 
   index = try sitter.moves.reached(tick)
   if sitter.journey(index + 1)?.from == tick {
-    (from, to) = (sitter.moves.value(index).mark, sitter.moves.value(index + 1).mark)
+    (from, to) = (sitter.moves.value(index).placement, sitter.moves.value(index + 1).placement)
     return Call(:start, "{name}, {directions(sitter, floor, from, to)}.")
   }
 
@@ -118,7 +118,7 @@ fn sitter_call(sitter: Sitter, name: Str, floor: Floor, tick: Int) -> Call? {
 }
 
 // Left and right are the sitter's own, which are the opposite of the camera's.
-fn directions(sitter: Sitter, floor: Floor, from: Mark, to: Mark) -> Text {
+fn directions(sitter: Sitter, floor: Floor, from: Placement, to: Placement) -> Text {
   proved require if is_in_frame(sitter.holding(to)) { floor.serves(to.x) }
 
   spec showed = is_in_frame(sitter.holding(from))

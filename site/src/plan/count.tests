@@ -49,10 +49,10 @@ test "a sitter who goes out of the frame is told to leave" {
   expect script(Example.visitor.plan()).has("8 Cover. Madou, leave to your left.")
 }
 
-// Awa takes 3 s to get to each mark, and the shutter closes once she's on the last.
-fn visiting(marks: [Mark], outfit: Outfit = :boubou) -> Plan {
-  var moves = Track(0, Move { mark: marks[0] })
-  for index, mark in marks { moves.set(80 * index, Move { mark, travel: 60 }) }
+// Awa takes 3 s to get to each placement, and the shutter closes once she has the last.
+fn visiting(placements: [Placement], outfit: Outfit = :boubou) -> Plan {
+  var moves = Track(0, Move { placement: placements[0] })
+  for index, placement in placements { moves.set(80 * index, Move { placement, travel: 60 }) }
   sitter = Sitter { name: "Awa", outfit, dye: :white, moves }
   Plan { shutter: Span { from: 0, to: moves.end() + 1 }, sitters: [sitter] }
 }
@@ -67,26 +67,32 @@ test "a sitter who turns on the spot is told which way" {
     (Facing.camera, Facing.right, "Awa, face your left."),
     (Facing.left, Facing.camera, "Awa, face the camera."),
   )
-  marks = [from, to].map(facing => Mark { x: 360, pose: :standing, facing })
-  expect heard_by_awa(visiting(marks)) == [call, "Awa, hold."]
+  placements = [from, to].map(facing => Placement { x: 360, pose: :standing, facing })
+  expect heard_by_awa(visiting(placements)) == [call, "Awa, hold."]
 }
 
 test "a sitter is given her pose past the edge, unless not even her hand will show" {
   (to, call) = each(
-    (Mark { x: 730, pose: :offering, facing: :left }, "Awa, mark B, hand out, face your right."),
-    (Mark { x: 880, pose: :offering, facing: :left }, "Awa, mark B, hand out, face your right."),
-    (Mark { x: 880, pose: :standing }, "Awa, leave to your left."),
+    (
+      Placement { x: 730, pose: :offering, facing: :left },
+      "Awa, mark B, hand out, face your right.",
+    ),
+    (
+      Placement { x: 880, pose: :offering, facing: :left },
+      "Awa, mark B, hand out, face your right.",
+    ),
+    (Placement { x: 880, pose: :standing }, "Awa, leave to your left."),
   )
-  expect heard_by_awa(visiting([Mark { x: 360, pose: :seated }, to])) == [call, "Awa, hold."]
+  expect heard_by_awa(visiting([Placement { x: 360, pose: :seated }, to])) == [call, "Awa, hold."]
 }
 
 test "a sitter who comes back into the picture is told her pose and her facing" {
-  marks = [
-    Mark { x: 240, pose: :seated },
-    Mark { x: 920, pose: :proud },
-    Mark { x: 500, pose: :proud },
+  placements = [
+    Placement { x: 240, pose: :seated },
+    Placement { x: 920, pose: :proud },
+    Placement { x: 500, pose: :proud },
   ]
-  expect heard_by_awa(visiting(marks)) == [
+  expect heard_by_awa(visiting(placements)) == [
     "Awa, leave to your left.",
     "Awa, hold.",
     "Awa, mark B, hands on hips, face the camera.",
@@ -101,13 +107,13 @@ test "a sitter who comes nearer in the wings isn't told to leave across the pict
     (-200, -50, "Awa, mark A, stand, face the camera."),
     (920, 800, "Awa, mark A, stand, face the camera."),
   )
-  marks = [from, to].map(x => Mark { x, pose: :standing })
-  expect heard_by_awa(visiting(marks)) == [call, "Awa, hold."]
+  placements = [from, to].map(x => Placement { x, pose: :standing })
+  expect heard_by_awa(visiting(placements)) == [call, "Awa, hold."]
 }
 
 test "a sitter who stays on her mark is told the side, and is told the mark when it's another" {
-  var plan = visiting([300, 315, 316].map(x => Mark { x, pose: :standing }))
-  moves = Track(0, Move(Mark { x: 310, pose: :standing }))
+  var plan = visiting([300, 315, 316].map(x => Placement { x, pose: :standing }))
+  moves = Track(0, Move(Placement { x: 310, pose: :standing }))
   plan.sitters.push(Sitter { name: "Madou", outfit: :suit, dye: :white, moves })
   expect heard_by_awa(plan) == ["Awa, your left.", "Awa, hold.", "Awa, mark B.", "Awa, hold."]
 }
@@ -120,9 +126,9 @@ test "a sitter who turns until her hand shows is given a mark, whose letter goes
       "2 Awa, mark B, hand out, face your right. | 5 Awa, hold. | 7 Awa, mark A, stand, face the camera.",
     ),
   )
-  var moves = Track(0, Move(Mark { x: 880, pose: :standing }))
-  moves.set(100, Move(Mark { x: 880, pose: :offering, facing: :left }))
-  moves.set(200, Move(Mark { x: 200, pose: :standing }))
+  var moves = Track(0, Move(Placement { x: 880, pose: :standing }))
+  moves.set(100, Move(Placement { x: 880, pose: :offering, facing: :left }))
+  moves.set(200, Move(Placement { x: 200, pose: :standing }))
   awa = Sitter { name: "Awa", outfit: :boubou, dye: :white, moves }
   plan = Plan { shutter: Span { from: 20, to: close }, sitters: [awa] }
   expect script(plan).filter(line => line.contains("Awa")).join(" | ") == calls
@@ -244,10 +250,10 @@ type Place = Int where 0 <= it < 8
 data Key { at: Early, place: Place, pose: Pose, facing: Facing, slowness: Early }
 
 fn sitter_with(name: Str, keys: [Key]) -> Sitter {
-  var moves = Track(6, Move { mark: Mark { x: 300, pose: :standing } })
+  var moves = Track(6, Move { placement: Placement { x: 300, pose: :standing } })
   for key in keys {
-    mark = Mark { x: stage_places[key.place], pose: key.pose, facing: key.facing }
-    moves.set(key.at, Move { mark, travel: key.slowness + 1 })
+    placement = Placement { x: stage_places[key.place], pose: key.pose, facing: key.facing }
+    moves.set(key.at, Move { placement, travel: key.slowness + 1 })
   }
 
   Sitter { name, outfit: :boubou, dye: :white, moves }
@@ -288,9 +294,9 @@ fn understand(call: Str) -> Errand {
 }
 
 // This paints her as the photograph does, and looks for any pixel that isn't cloth.
-fn is_painted(outfit: Outfit, mark: Mark) -> Bool {
+fn is_painted(outfit: Outfit, placement: Placement) -> Bool {
   cloth = Patch { blue: white }
-  stance = Stance { outfit, dye: :hibiscus, from: mark, to: mark, percent: 0 }
+  stance = Stance { outfit, dye: :hibiscus, from: placement, to: placement, percent: 0 }
   staged(List.filled(pixel_count, cloth), [stance]).any(patch => patch != cloth)
 }
 
@@ -299,29 +305,29 @@ type Depth = Int where 0 <= it <= 20
 data Stop { region: Region, depth: Depth, pose: Pose, facing: Facing }
 type Stops = List<Stop> where it.size <= 6
 
-fn Stop.mark(self) -> Mark {
+fn Stop.placement(self) -> Placement {
   x = match @region {
     :left_wing => -10 * @depth
     :middle => 360
     :right_wing => 720 + 10 * @depth
   }
 
-  Mark { x, pose: @pose, facing: @facing }
+  Placement { x, pose: @pose, facing: @facing }
 }
 
-test "a sitter who follows the count has her pose and facing on every mark where she shows" (
+test "a sitter who follows the count has her pose and facing wherever she shows" (
   outfit: Outfit,
   first: Stop,
   rest: Stops,
 ) {
   set_time_limit(2m)
-  marks = [first.mark()] + rest.map(stop => stop.mark())
-  count = count_for(visiting(marks, outfit: outfit))
+  placements = [first.placement()] + rest.map(stop => stop.placement())
+  count = count_for(visiting(placements, outfit: outfit))
 
   // She knows only how she began, and what she has heard since.
   var pose: Pose? = first.pose, facing: Facing? = first.facing
-  for index, mark in marks {
-    is_seen = is_painted(outfit, mark)
+  for index, placement in placements {
+    is_seen = is_painted(outfit, placement)
     for call in said_to("Awa, ", heard_on_stage(count, 80 * index - 60)) {
       errand = understand(call)
       if errand.is_leaving {
@@ -333,14 +339,14 @@ test "a sitter who follows the count has her pose and facing on every mark where
       if errand.facing is not none { facing = errand.facing }
     }
 
-    if is_seen { expect pose == mark.pose and facing == mark.facing }
+    if is_seen { expect pose == placement.pose and facing == placement.facing }
   }
 }
 
 // The letter of the last mark that someone who walks from the left passes, on the way to a place.
 fn letter_for(floor: Floor, x: Int) -> Text { letter(floor.marks.count(mark => mark <= x) - 1) }
 
-fn expect_to_lead(call: Str, sitter: Sitter, floor: Floor, from: Mark, to: Mark) {
+fn expect_to_lead(call: Str, sitter: Sitter, floor: Floor, from: Placement, to: Placement) {
   errand = understand(call)
   (showed, shows) = (is_in_frame(sitter.holding(from)), is_in_frame(sitter.holding(to)))
   if not shows or (showed and letter_for(floor, from.x) == letter_for(floor, to.x)) {
@@ -395,8 +401,8 @@ type Offset = Int where 0 <= it <= 40
 data Step { at: Early, huddle: Huddle, offset: Offset, pose: Pose, facing: Facing, slowness: Early }
 
 fn Step.move(self) -> Move {
-  mark = Mark { x: huddles[@huddle] + @offset, pose: @pose, facing: @facing }
-  Move { mark, travel: @slowness + 1 }
+  placement = Placement { x: huddles[@huddle] + @offset, pose: @pose, facing: @facing }
+  Move { placement, travel: @slowness + 1 }
 }
 
 test "with just the sheet and the count, whoever shows is on their mark, posed and facing right" (
@@ -520,9 +526,12 @@ test "between two calls of one line, the film sees nothing that the preview does
 test "a move between any two places and poses is called so that a sitter can follow it" {
   set_time_limit(2m)
   awa = sitter_with("Awa", [])
-  marks = stage_places.flat_map(x => Pose.all.map(pose => Mark { x, pose }))
-  for from in marks {
-    for to in marks.flat_map(mark => Facing.all.map(facing => Mark { ..mark, facing })) {
+  placements = stage_places.flat_map(x => Pose.all.map(pose => Placement { x, pose }))
+  for from in placements {
+    for to in placements.flat_map(placement => Facing.all.map(facing => Placement {
+      ..placement,
+      facing,
+    })) {
       floor = Floor(visiting([from, to]))
       if to != from {
         expect_to_lead(directions(awa, floor, from, to), awa, floor, from, to)

@@ -3,7 +3,7 @@ import ./frame { Point, height, nearest_across, width }
 import ./lamp { Gel, Lamp, Spot }
 import ./plan { Flash, Plan }
 import ./ribbons { spot_at }
-import ./sitter { Dye, Mark, Move, Outfit, Sitter }
+import ./sitter { Dye, Move, Outfit, Placement, Sitter }
 import ./ticks { Span, Tick, last_tick, per_second }
 import ./track { Track }
 
@@ -86,7 +86,7 @@ pub fn shift(edit plan: Plan, item: Item, by: Point) {
     :flash(index) => plan.flashes[index].aim = nearest_across(F64(plan.flashes[index].aim) + by.x)
     :pose(sitter, index) => {
       edit move = plan.sitters[sitter].moves.value(index)
-      move.mark.x = nearest_across(F64(move.mark.x) + by.x)
+      move.placement.x = nearest_across(F64(move.placement.x) + by.x)
     }
     :spot(lamp, index) => {
       edit spot = plan.lamps[lamp].path.value(index)
@@ -125,7 +125,7 @@ pub fn add_flash(edit plan: Plan, at: Tick) -> Item {
   aim = if plan.sitters.is_empty() {
     width / 2
   } else {
-    plan.sitters[0].stance(at).nearest_mark().x
+    plan.sitters[0].stance(at).nearest_placement().x
   }
 
   plan.flashes.push(Flash { at, aim })
@@ -136,8 +136,8 @@ pub fn add_pose(edit plan: Plan, row: Int, at: Tick) -> Item {
   edit sitter = plan.sitters[row]
   if sitter.moves.keys.find_where(key => key.at == at) is some(index) { return :pose(row, index) }
 
-  mark = sitter.stance(at).nearest_mark()
-  :pose(row, sitter.moves.set(at, Move(mark)))
+  placement = sitter.stance(at).nearest_placement()
+  :pose(row, sitter.moves.set(at, Move(placement)))
 }
 
 pub fn add_spot(edit plan: Plan, row: Int, at: Tick) -> Item {
@@ -149,12 +149,12 @@ pub fn add_spot(edit plan: Plan, row: Int, at: Tick) -> Item {
 pub fn add_sitter(edit plan: Plan) -> Item {
   count = plan.sitters.size
   turn = names.find_where(name => plan.sitters.all(sitter => sitter.name != name)) else 0
-  mark = Mark { x: [360, 590, 130][count % 3], pose: :standing }
+  placement = Placement { x: [360, 590, 130][count % 3], pose: :standing }
   plan.sitters.push(Sitter {
     name: names[turn],
     outfit: Outfit.all[turn % Outfit.all.size],
     dye: Dye.all[turn % Dye.all.size],
-    moves: Track(0, Move(mark)),
+    moves: Track(0, Move(placement)),
   })
 
   :pose(count, 0)

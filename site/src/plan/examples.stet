@@ -3,7 +3,7 @@ import ./frame { Point }
 import ./lamp { Fitting, Gel, Lamp }
 import ./plan { Flash, Plan }
 import ./ribbons { Ribbon, follow, ribbon_pace }
-import ./sitter { Mark, Move, Sitter }
+import ./sitter { Move, Placement, Sitter }
 import ./ticks { Span, Tick }
 import ./track { Track }
 
@@ -26,8 +26,8 @@ pub fn Example.plan(self) -> Plan {
 }
 
 fn twice_over() -> Plan {
-  var moves = Track(0, Move(Mark { x: 195, pose: :thinking, facing: :right }))
-  moves.set(300, Move(Mark { x: 525, pose: :proud, facing: :left }))
+  var moves = Track(0, Move(Placement { x: 195, pose: :thinking, facing: :right }))
+  moves.set(300, Move(Placement { x: 525, pose: :proud, facing: :left }))
   Plan {
     cloth: :indigo,
     room_light: 1,
@@ -43,9 +43,9 @@ fn twice_over() -> Plan {
 }
 
 fn saturday_night() -> Plan {
-  var moves = Track(0, Move(Mark { x: 150, pose: :dancing, facing: :right }))
-  moves.set(100, Move(Mark { x: 360, pose: :rejoicing }))
-  moves.set(280, Move(Mark { x: 570, pose: :dancing, facing: :left }))
+  var moves = Track(0, Move(Placement { x: 150, pose: :dancing, facing: :right }))
+  moves.set(100, Move(Placement { x: 360, pose: :rejoicing }))
+  moves.set(280, Move(Placement { x: 570, pose: :dancing, facing: :left }))
   Plan {
     cloth: :black,
     room_light: 3,
@@ -62,9 +62,9 @@ fn saturday_night() -> Plan {
 
 // Madou is there for only one of the two flashes, so the cloth shows through him.
 fn visitor() -> Plan {
-  staying = Track(0, Move(Mark { x: 240, pose: :seated }))
-  var leaving = Track(0, Move(Mark { x: 490, pose: :offering, facing: :left }))
-  leaving.set(220, Move(Mark { x: 920, pose: :standing, facing: :right }))
+  staying = Track(0, Move(Placement { x: 240, pose: :seated }))
+  var leaving = Track(0, Move(Placement { x: 490, pose: :offering, facing: :left }))
+  leaving.set(220, Move(Placement { x: 920, pose: :standing, facing: :right }))
   Plan {
     cloth: :bogolan,
     shutter: Span { from: 20, to: 280 },

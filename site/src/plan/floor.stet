@@ -20,12 +20,13 @@ pub spec fn Floor.serves(self, x: Int) -> Bool {
 // Every place where the sitter shows, and starts or is sent before `end`, has a mark.
 pub spec fn Floor.is_ready_for(self, sitter: Sitter, end: Int) -> Bool {
   every index, key in sitter.moves.keys {
-    if needs_mark(sitter, index, end) { @serves(key.value.mark.x) }
+    if needs_mark(sitter, index, end) { @serves(key.value.placement.x) }
   }
 }
 
 spec fn needs_mark(sitter: Sitter, index: Int, end: Int) -> Bool {
-  sitter.is_due(index, end) and is_in_frame(sitter.holding(sitter.moves.keys[index].value.mark))
+  sitter.is_due(index, end)
+    and is_in_frame(sitter.holding(sitter.moves.keys[index].value.placement))
 }
 
 pub fn Floor.new(plan: Plan) -> Floor {
@@ -35,7 +36,7 @@ pub fn Floor.new(plan: Plan) -> Floor {
   claim every mark in result.marks {
     any sitter in plan.sitters {
       any index, key in sitter.moves.keys {
-        needs_mark(sitter, index, plan.shutter.to) and key.value.mark.x == mark
+        needs_mark(sitter, index, plan.shutter.to) and key.value.placement.x == mark
       }
     }
   }
@@ -66,7 +67,7 @@ fn stops_in(plan: Plan) -> List<Stance> {
 
 spec fn has_stops_of(stops: [Stance], sitter: Sitter, end: Int) -> Bool {
   every index, key in sitter.moves.keys {
-    if sitter.is_due(index, end) { stops.has(sitter.holding(key.value.mark)) }
+    if sitter.is_due(index, end) { stops.has(sitter.holding(key.value.placement)) }
   }
 }
 

@@ -1,16 +1,16 @@
 import ./examples { Example }
-import ./sitter { Facing, Mark, Move, Outfit, Pose, Sitter }
+import ./sitter { Facing, Move, Outfit, Placement, Pose, Sitter }
 import ./ticks { Span, Tick }
 import ./track { Track }
 
 // She takes 3 s to get to each place, and is there by 5 s, 10 s and so on.
-fn sitter_at(marks: [Mark]) -> Sitter {
-  var moves = Track(0, Move(marks[0]))
-  for index, mark in marks { moves.set(100 * index, Move(mark)) }
+fn sitter_at(placements: [Placement]) -> Sitter {
+  var moves = Track(0, Move(placements[0]))
+  for index, placement in placements { moves.set(100 * index, Move(placement)) }
   Sitter { name: "Awa", outfit: :boubou, dye: :white, moves }
 }
 
-fn standing(x: Across) -> Mark { Mark { x, pose: :standing } }
+fn standing(x: Across) -> Placement { Placement { x, pose: :standing } }
 
 fn floor_of(sitters: List<Sitter>, close: Tick = 1200) -> Floor {
   Floor(Plan { shutter: Span { from: 0, to: close }, sitters })
@@ -28,7 +28,7 @@ test "a place shares the latest mark if it's under 16 pixels from it, though the
 }
 
 test "a place is marked if only her hand shows there, and if she sets off before Close" {
-  reaching = Mark { x: 880, pose: :offering, facing: :left }
+  reaching = Placement { x: 880, pose: :offering, facing: :left }
   awa = sitter_at([standing(880), reaching, standing(200)])
   expect floor_of([awa], close: 40).marks == []
   expect floor_of([awa], close: 41).marks == [880]
@@ -54,7 +54,7 @@ fn Key.move(self) -> Move {
     :right_wing => 810 + @offset
   }
 
-  Move { mark: Mark { x, pose: @pose, facing: @facing }, travel: @slowness + 1 }
+  Move { placement: Placement { x, pose: @pose, facing: @facing }, travel: @slowness + 1 }
 }
 
 test "the marks are those of someone who watches each tick, and then walks across the floor" (

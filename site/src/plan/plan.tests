@@ -1,7 +1,7 @@
 import json
 
 import ./lamp { Gel, Spot }
-import ./sitter { Mark, Move }
+import ./sitter { Move, Placement }
 import ./track { Track }
 import ./warnings { warnings_for }
 
@@ -41,7 +41,7 @@ test "a file with every part of a plan is read as it was written" {
     + `{"at":0,"value":{"mark":{"x":200,"pose":"proud","facing":"left"},"travel":15}}]}}],`
     + `"lamps":[{"gel":"rose","fitting":"bulb","brightness":7,"path":{"keys":[`
     + `{"at":60,"value":{"x":10,"y":30,"glow":"behind"}}]}}]}`
-  move = Move { mark: Mark { x: 200, pose: :proud, facing: :left }, travel: 15 }
+  move = Move { placement: Placement { x: 200, pose: :proud, facing: :left }, travel: 15 }
   path = Track(60, Spot { x: 10, y: 30, glow: :behind })
   expect json.try_decode<Plan>(text) == Plan {
     title: "Sékou",

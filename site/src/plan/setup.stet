@@ -27,7 +27,7 @@ fn start_of(sitter: Sitter, name: Str, floor: Floor) -> Start {
   claim result.pose == stance.to.pose.call and result.facing == stance.to.facing.call
   claim if is_in_frame(stance) { result.mark == floor.letter_at(stance.to.x) }
 
-  first = sitter.moves.value(0).mark
+  first = sitter.moves.value(0).placement
   mark: Text = if is_in_frame(sitter.holding(first)) {
     floor.letter_at(first.x)
   } else {

@@ -1,17 +1,17 @@
 import ./examples { Example }
 import ./lamp { Glow, Spot }
 import ./plan { Flash }
-import ./sitter { Mark, Move }
+import ./sitter { Move, Placement }
 import ./ticks { Span }
 import ./track { Track }
 
 test "a sitter starts on the mark that she shares, or out of the frame if none of her shows" {
-  marks = [300, 315, 316, 880, -200, -50].map(x => Mark { x, pose: :standing })
-  sitters = marks.map(mark => Sitter {
+  placements = [300, 315, 316, 880, -200, -50].map(x => Placement { x, pose: :standing })
+  sitters = placements.map(placement => Sitter {
     name: "Awa",
     outfit: :boubou,
     dye: :white,
-    moves: Track(30, Move(mark)),
+    moves: Track(30, Move(placement)),
   })
 
   starts = starts_for(Plan { shutter: Span { from: 0, to: 10 }, sitters })

@@ -1,4 +1,6 @@
 // A sitter holds each pose until it's time to move to the next.
+import json { Json }
+
 import ./frame { Across }
 import ./ticks { Span, Tick, per_second }
 import ./track { Track }
@@ -33,40 +35,45 @@ pub table Dye | label: Str | rgb: Int {
   sky         | "Sky"      | 0x58a6dc
 }
 
-// Where a sitter is, and how.
-pub data Mark { x: Across, pose: Pose, facing: Facing = :camera }
+// Where a sitter is, and how. Several placements can share one mark on the floor.
+pub data Placement { x: Across, pose: Pose, facing: Facing = :camera }
 
 pub type Travel = Int where 1 <= it <= 10 * per_second
 
-// A mark, and how many ticks it takes to get there. The default is for a saved plan that doesn't
-// say, so changing it would change that plan's photograph.
-pub data Move { mark: Mark, travel: Travel = 2 * per_second }
+// A placement, and how many ticks it takes to get there. The default is for a saved plan that
+// doesn't say, so changing it would change that plan's photograph.
+pub data Move { placement: Placement, travel: Travel = 2 * per_second }
+
+// Saved plans have always used this key.
+pub Move is Json { placement as "mark" }
 
 // A new move leaves time to say where to go, in what pose and facing which way.
-pub fn Move.new(mark: Mark) -> Move { Move { mark, travel: 3 * per_second } }
+pub fn Move.new(placement: Placement) -> Move { Move { placement, travel: 3 * per_second } }
 
 pub data Sitter { name: Text, outfit: Outfit, dye: Dye, moves: Track<Move> }
 
-// A sitter at one moment, `percent` of the way between two marks.
-pub data Stance { outfit: Outfit, dye: Dye, from: Mark, to: Mark, percent: Int }
+// A sitter at one moment, `percent` of the way between two placements.
+pub data Stance { outfit: Outfit, dye: Dye, from: Placement, to: Placement, percent: Int }
 
 pub fn Stance.is_moving(self) -> Bool { @from != @to }
 
-pub spec fn Stance.holds(self, mark: Mark) -> Bool { @from == mark and @to == mark }
+pub spec fn Stance.holds(self, placement: Placement) -> Bool {
+  @from == placement and @to == placement
+}
 
-pub fn Stance.nearest_mark(self) -> Mark {
+pub fn Stance.nearest_placement(self) -> Placement {
   if @percent < 50 { @from } else { @to }
 }
 
-pub fn Sitter.holding(self, mark: Mark) -> Stance {
-  Stance { outfit: @outfit, dye: @dye, from: mark, to: mark, percent: 0 }
+pub fn Sitter.holding(self, placement: Placement) -> Stance {
+  Stance { outfit: @outfit, dye: @dye, from: placement, to: placement, percent: 0 }
 }
 
 // When the sitter is on the way to a key, or none if they're there already.
 pub fn Sitter.journey(self, index: Int) -> Span? {
   before = try @moves.keys.get(index - 1)
   key = try @moves.keys.get(index)
-  if before.value.mark == key.value.mark { return none }
+  if before.value.placement == key.value.placement { return none }
   Span { from: max(before.at, key.at - key.value.travel), to: key.at }
 }
 
@@ -77,20 +84,22 @@ pub spec fn Sitter.is_due(self, index: Int, end: Int) -> Bool {
 }
 
 pub spec fn Sitter.stops_at(self, stop: Stance, end: Int) -> Bool {
-  any index, key in @moves.keys { stop == @holding(key.value.mark) and @is_due(index, end) }
+  any index, key in @moves.keys {
+    stop == @holding(key.value.placement) and @is_due(index, end)
+  }
 }
 
 // Where the sitter starts, and everywhere that they set off for before `end`.
 pub fn Sitter.stops(self, end: Int) -> List<Stance> {
   claim every stop in result { @stops_at(stop, end) }
   claim every index, key in @moves.keys {
-    if @is_due(index, end) { result.has(@holding(key.value.mark)) }
+    if @is_due(index, end) { result.has(@holding(key.value.placement)) }
   }
 
-  var stops: List<Stance> = [@holding(@moves.value(0).mark)]
+  var stops: List<Stance> = [@holding(@moves.value(0).placement)]
   for index in 1..@moves.keys.size {
     if @journey(index) is some(journey) and journey.from < end {
-      stops.push(@holding(@moves.value(index).mark))
+      stops.push(@holding(@moves.value(index).placement))
     }
   }
 
@@ -101,28 +110,28 @@ pub fn Sitter.stance(self, tick: Int) -> Stance {
   spec keys = @moves.keys
   claim result.outfit == @outfit and result.dye == @dye and 0 <= result.percent < 100
 
-  // A sitter is on the first mark from the start, and stays on the last.
-  claim if tick <= keys[0].at { result.holds(keys[0].value.mark) }
-  claim if tick >= @moves.end() { result.holds(keys[keys.size - 1].value.mark) }
+  // A sitter has the first placement from the start, and keeps the last.
+  claim if tick <= keys[0].at { result.holds(keys[0].value.placement) }
+  claim if tick >= @moves.end() { result.holds(keys[keys.size - 1].value.placement) }
 
-  // In between, they wait on a mark until it's time to leave, and reach the next at its moment.
+  // In between, they hold each one until it's time to leave, and reach the next at its moment.
   claim every i in 1..keys.size {
     (last, next) = (keys[i - 1], keys[i])
     leaves = max(last.at, next.at - next.value.travel)
     if last.at <= tick <= leaves {
-      result.holds(last.value.mark)
+      result.holds(last.value.placement)
     } else if leaves < tick < next.at {
-      (result.from, result.to) == (last.value.mark, next.value.mark)
+      (result.from, result.to) == (last.value.placement, next.value.placement)
         and (result.from == result.to
           or result.percent == 100 * (tick - leaves) / (next.at - leaves))
     }
   }
 
   index = @moves.reached(tick) else 0
-  still = @holding(@moves.keys[index].value.mark)
+  still = @holding(@moves.keys[index].value.placement)
   journey = @journey(index + 1) else return still
   if tick <= journey.from { return still }
 
   percent = 100 * (tick - journey.from) / journey.length()
-  Stance { ..still, to: @moves.keys[index + 1].value.mark, percent }
+  Stance { ..still, to: @moves.keys[index + 1].value.placement, percent }
 }

@@ -1,9 +1,9 @@
-const seated = Mark { x: 200, pose: :seated }
-const standing = Mark { x: 500, pose: :standing }
+const seated = Placement { x: 200, pose: :seated }
+const standing = Placement { x: 500, pose: :standing }
 
-fn moving_to(mark: Mark, at: Tick) -> Sitter {
-  var moves = Track(20, Move { mark: seated })
-  moves.set(at, Move { mark, travel: 40 })
+fn moving_to(placement: Placement, at: Tick) -> Sitter {
+  var moves = Track(20, Move { placement: seated })
+  moves.set(at, Move { placement, travel: 40 })
   Sitter { name: "Awa", outfit: :boubou, dye: :saffron, moves }
 }
 
@@ -18,6 +18,6 @@ test "a journey doesn't begin before the last one has ended" {
   expect moving_to(standing, 30).journey(1) == Span { from: 20, to: 30 }
 }
 
-test "two keys with the same mark need no journey" {
+test "two keys with the same placement need no journey" {
   expect moving_to(seated, 200).journey(1) is none
 }

@@ -30,7 +30,7 @@ pub action open_plan(file: File) {
   }
 }
 
-// This is the whole exposure without any marks, whatever the page is showing.
+// This is the whole exposure with no ghosts marked, whatever the page is showing.
 pub action save_photograph(plan: Plan) {
   queue if running
 

@@ -71,7 +71,7 @@ pub view FlashLane() {
 pub view SitterLane(row: Int, sitter: Sitter, name: Str) {
   <Tinted class="lane" rgb={sitter.dye.rgb}>
     for index, key in sitter.moves.keys key index {
-      pose = key.value.mark.pose.label
+      pose = key.value.placement.pose.label
       held_until =
         sitter.journey(index + 1)?.from else sitter.moves.keys.get(index + 1)?.at else studio.length
       if sitter.journey(index) is some(journey) {

@@ -45,29 +45,29 @@ pub view SitterSettings(row: Int, index: Int) {
 
 view PoseFields(row: Int, index: Int) {
   move = studio.plan.sitters[row].moves.value(index)
-  mark = move.mark
+  placement = move.placement
 
   <Choices
     label="Pose"
     options={Pose.all}
-    chosen={mark.pose}
-    on.choose={studio.change(it => it.sitters[row].moves.value(index).mark.pose = value)}
+    chosen={placement.pose}
+    on.choose={studio.change(it => it.sitters[row].moves.value(index).placement.pose = value)}
   >
     view option(pose) { {pose.label} }
   </Choices>
   <Choices
     label="Facing"
     options={Facing.all}
-    chosen={mark.facing}
-    on.choose={studio.change(it => it.sitters[row].moves.value(index).mark.facing = value)}
+    chosen={placement.facing}
+    on.choose={studio.change(it => it.sitters[row].moves.value(index).placement.facing = value)}
   >
     view option(facing) { {facing.label} }
   </Choices>
   <AcrossSlider
     label="Place"
-    x={mark.x}
+    x={placement.x}
     step={5}
-    on.slide={studio.preview(it => it.sitters[row].moves.value(index).mark.x = value)}
+    on.slide={studio.preview(it => it.sitters[row].moves.value(index).placement.x = value)}
   />
 
   // A sitter is in their first pose from the start.
