@@ -7,8 +7,8 @@ import ./cloth { backdrop }
 import ./film { End, Film, Scene, gathered }
 import ./ghosts { Face, faces_on, mark_ghosts }
 import ./light { full_exposure }
-import ./sheet { Cell, Sheet }
 import ./tone { screen_pixels, shade_for }
+import ./totals { Cell, Totals }
 
 // The real room is nearly dark. It's shown under a light that never reaches the film.
 const working_light = u16(full_exposure / 7)
@@ -69,9 +69,9 @@ pub data Print { pixels: List<u8>, faces: List<Face> }
 export fn Darkroom.print(self, marks_ghosts: Bool) -> Print {
   claim marks_ghosts or shows(result.pixels, @film.scene, @film.end)
 
-  faces = faces_on(@film.sheet, @film.scene.plan, @film.end)
-  var pixels = screen_pixels(@film.sheet)
-  if marks_ghosts { mark_ghosts(edit pixels, @film.sheet, faces) }
+  faces = faces_on(@film.totals, @film.scene.plan, @film.end)
+  var pixels = screen_pixels(@film.totals)
+  if marks_ghosts { mark_ghosts(edit pixels, @film.totals, faces) }
   Print { pixels, faces }
 }
 
@@ -80,7 +80,7 @@ export fn finished_photograph(plan: Plan) -> List<u8> {
 
   var darkroom = open_darkroom(plan)
   darkroom.film.seek(plan.shutter.to)
-  screen_pixels(darkroom.film.sheet)
+  screen_pixels(darkroom.film.totals)
 }
 
 // The room as someone standing by the camera sees it, whatever the shutter is doing. It has
@@ -88,15 +88,15 @@ export fn finished_photograph(plan: Plan) -> List<u8> {
 export fn Darkroom.room(edit self, plan: Plan, since: Int, tick: Tick) -> List<u8> {
   @load(plan)
   surface = @film.scene.surface(tick)
-  var sheet = Sheet()
-  sheet.add(:room(working_light), surface, 1)
+  var totals = Totals()
+  totals.add(:room(working_light), surface, 1)
   for flash in plan.flashes {
-    if since <= plan.flash_time(flash) <= tick { sheet.add(:flash(flash), surface, 1) }
+    if since <= plan.flash_time(flash) <= tick { totals.add(:flash(flash), surface, 1) }
   }
 
   for lamp in plan.lamps {
-    if stroke_of(lamp, tick) is some(stroke) { sheet.add(:lamp(stroke), surface, lamp_dazzle) }
+    if stroke_of(lamp, tick) is some(stroke) { totals.add(:lamp(stroke), surface, lamp_dazzle) }
   }
 
-  screen_pixels(sheet)
+  screen_pixels(totals)
 }

@@ -6,9 +6,9 @@ import ../plan/plan { Flash, Plan, RoomLight }
 import ../plan/ticks { last_tick }
 import ./beams { stroke_of }
 import ./light { Source }
-import ./sheet { Cell, Sheet, sent }
 import ./stage { staged }
 import ./surface { Surface }
+import ./totals { Cell, Totals, sent }
 
 // The first tick that hasn't happened yet.
 pub type End = Int where 0 <= it <= last_tick + 1
@@ -57,10 +57,10 @@ pub spec fn lamp_light(lamp: Lamp, tick: Int, surface: Surface, cell: Cell) -> I
   sent(:lamp(stroke), surface, cell)
 }
 
-pub type Film { pub readonly scene: Scene, pub readonly end: End, pub readonly sheet: Sheet }
-  claim every cell: Cell { @sheet.at(cell) == gathered(@scene, @end, cell) }
+pub type Film { pub readonly scene: Scene, pub readonly end: End, pub readonly totals: Totals }
+  claim every cell: Cell { @totals.at(cell) == gathered(@scene, @end, cell) }
 
-pub fn Film.new(take scene: Scene) -> Film { Film { scene, end: 0, sheet: Sheet() } }
+pub fn Film.new(take scene: Scene) -> Film { Film { scene, end: 0, totals: Totals() } }
 
 // Shows the film as it is at another moment. Going back undoes the very sums that going forward
 // made, which is much quicker than starting again.
@@ -68,20 +68,20 @@ pub fn Film.seek(edit self, end: End) {
   claim @end == end and identical(@scene, old @scene)
 
   (from, to, sign) = if end >= @end { (@end, end, 1) } else { (end, @end, -1) }
-  add_flashes(edit @sheet, @scene, from, to, sign)
-  add_steady_light(edit @sheet, @scene, from, to, sign)
+  add_flashes(edit @totals, @scene, from, to, sign)
+  add_steady_light(edit @totals, @scene, from, to, sign)
   @end = end
 }
 
 // It's 1 for going forward, and -1 for going back.
 type Sign = Int where it == 1 or it == -1
 
-fn add_flashes(edit sheet: Sheet, scene: Scene, from: End, to: End, sign: Sign) {
+fn add_flashes(edit totals: Totals, scene: Scene, from: End, to: End, sign: Sign) {
   spec all = scene.plan.flashes
   require from <= to
   claim every cell: Cell {
-    sheet.at(cell)
-      == (old sheet).at(cell)
+    totals.at(cell)
+      == (old totals).at(cell)
         + sign * (flash_light(scene, all, to, cell) - flash_light(scene, all, from, cell))
   }
 
@@ -89,31 +89,31 @@ fn add_flashes(edit sheet: Sheet, scene: Scene, from: End, to: End, sign: Sign) 
     spec done = scene.plan.flashes[..index]
 
     invariant every cell: Cell {
-      sheet.at(cell)
-        == (old sheet).at(cell)
+      totals.at(cell)
+        == (old totals).at(cell)
           + sign * (flash_light(scene, done, to, cell) - flash_light(scene, done, from, cell))
     }
 
     tick = scene.plan.flash_tick(flash)
     if from <= tick and scene.plan.has_caught(flash, to) {
-      sheet.add(:flash(flash), scene.surface(tick), sign)
+      totals.add(:flash(flash), scene.surface(tick), sign)
     }
   }
 }
 
 // Painting the sitters is slow, so each stretch in which they hold still is painted just once.
-fn add_steady_light(edit sheet: Sheet, scene: Scene, from: End, to: End, sign: Sign) {
+fn add_steady_light(edit totals: Totals, scene: Scene, from: End, to: End, sign: Sign) {
   require from <= to
   claim every cell: Cell {
-    sheet.at(cell)
-      == (old sheet).at(cell)
+    totals.at(cell)
+      == (old totals).at(cell)
         + sign * (steady_light(scene, to, cell) - steady_light(scene, from, cell))
   }
 
   var tick = from
   while tick < to {
     if scene.plan.is_exposing(tick) {
-      tick = add_still_stretch(edit sheet, scene, tick, to, sign)
+      tick = add_still_stretch(edit totals, scene, tick, to, sign)
     } else {
       tick += 1
     }
@@ -121,12 +121,12 @@ fn add_steady_light(edit sheet: Sheet, scene: Scene, from: End, to: End, sign: S
 }
 
 // Goes on until someone moves, the lens is covered or `limit` is reached, and returns that tick.
-fn add_still_stretch(edit sheet: Sheet, scene: Scene, from: End, limit: End, sign: Sign) -> End {
+fn add_still_stretch(edit totals: Totals, scene: Scene, from: End, limit: End, sign: Sign) -> End {
   require from < limit, scene.plan.is_exposing(from)
   claim from < result <= limit
   claim every cell: Cell {
-    sheet.at(cell)
-      == (old sheet).at(cell)
+    totals.at(cell)
+      == (old totals).at(cell)
         + sign * (steady_light(scene, result, cell) - steady_light(scene, from, cell))
   }
 
@@ -134,29 +134,29 @@ fn add_still_stretch(edit sheet: Sheet, scene: Scene, from: End, limit: End, sig
   surface = scene.surface(from)
   var tick = from
   while tick < limit and plan.is_exposing(tick) and plan.stances(tick) == plan.stances(from) {
-    // The sheet is up to date but for the room's light, which is added in one go at the end.
+    // The totals are up to date but for the room's light, which is added in one go at the end.
     invariant from <= tick <= limit
     invariant every cell: Cell {
-      sheet.at(cell) + sign * (tick - from) * sent(room_source(plan.room_light), surface, cell)
-        == (old sheet).at(cell)
+      totals.at(cell) + sign * (tick - from) * sent(room_source(plan.room_light), surface, cell)
+        == (old totals).at(cell)
           + sign * (steady_light(scene, tick, cell) - steady_light(scene, from, cell))
     }
 
-    add_lamps(edit sheet, plan.lamps, tick, surface, sign)
+    add_lamps(edit totals, plan.lamps, tick, surface, sign)
     tick += 1
   }
 
-  sheet.add(room_source(plan.room_light), surface, sign * (tick - from))
+  totals.add(room_source(plan.room_light), surface, sign * (tick - from))
   tick
 }
 
-fn add_lamps(edit sheet: Sheet, lamps: [Lamp], tick: Int, surface: Surface, sign: Sign) {
+fn add_lamps(edit totals: Totals, lamps: [Lamp], tick: Int, surface: Surface, sign: Sign) {
   claim every cell: Cell {
-    sheet.at(cell)
-      == (old sheet).at(cell) + sign * lamps.sum(lamp => lamp_light(lamp, tick, surface, cell))
+    totals.at(cell)
+      == (old totals).at(cell) + sign * lamps.sum(lamp => lamp_light(lamp, tick, surface, cell))
   }
 
   for lamp in lamps {
-    if stroke_of(lamp, tick) is some(stroke) { sheet.add(:lamp(stroke), surface, sign) }
+    if stroke_of(lamp, tick) is some(stroke) { totals.add(:lamp(stroke), surface, sign) }
   }
 }

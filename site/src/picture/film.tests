@@ -16,7 +16,7 @@ fn film_of(plan: Plan, end: End) -> Film {
   film
 }
 
-fn red_at(film: Film, x: Int, y: Int) -> Int { film.sheet.pixels[y * width + x].red }
+fn red_at(film: Film, x: Int, y: Int) -> Int { film.totals.pixels[y * width + x].red }
 
 // She is at 200 until tick 30, and at 500 from tick 34.
 fn walker() -> Sitter {
@@ -62,7 +62,7 @@ test "the room's light builds up for each tick that's exposed" {
 
 test "a lamp behind is hidden where the sitter is then, and not where she goes later" {
   film = film_of(Plan { ..dark, sitters: [walker()], lamps: [crossing(:behind)] }, 60)
-  expect film.sheet.pixels[300 * width + 200] == Light {}
+  expect film.totals.pixels[300 * width + 200] == Light {}
   expect red_at(film, 500, 300) > 0
   in_front = film_of(Plan { ..dark, sitters: [walker()], lamps: [crossing(:front)] }, 60)
   expect red_at(in_front, 200, 300) > 0
@@ -84,7 +84,7 @@ fn passing(tick: Int, lamp_x: Int) -> Plan {
 test "a sitter on the move hides the cloth and a lamp, from her first step to her last" {
   (tick, x) = each((1, 200), (25, 247), (50, 350), (81, 472), (99, 500), (100, 500))
   plan = passing(tick, x)
-  (lit, unlit) = (film_of(plan, 200).sheet, film_of(Plan { ..plan, lamps: [] }, 200).sheet)
+  (lit, unlit) = (film_of(plan, 200).totals, film_of(Plan { ..plan, lamps: [] }, 200).totals)
   nose = 124 * width + x
   for face in [nose - 28, nose, nose + 28] {
     expect lit.pixels[face] == unlit.pixels[face]
@@ -102,7 +102,7 @@ test "scrubbing to and fro ends with the same film as going straight there" {
   plan = Plan { ..lit, sitters: [walker()], lamps: [crossing(:behind)] }
   var film = film_of(plan, 60)
   for end in [13, 33, 12, 31, 45] { film.seek(end) }
-  is_same = film.sheet == film_of(plan, 45).sheet
+  is_same = film.totals == film_of(plan, 45).totals
   expect is_same
 }
 
@@ -124,7 +124,7 @@ test "a flash at Close is lost just when the lens is covered to the end" {
 
 test "a flash at Close catches a walker where the exposure leaves her" {
   plan = Plan { ..passing(50, 0), shutter: Span { from: 0, to: 51 }, flashes: [closing], lamps: [] }
-  pixels = film_of(plan, 51).sheet.pixels
+  pixels = film_of(plan, 51).totals.pixels
   is_cloth = [200, 310, 322, 378, 390].map(x => pixels[124 * width + x].cloth > 0)
   expect is_cloth == [true, true, false, false, true]
 }

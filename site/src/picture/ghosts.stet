@@ -8,9 +8,9 @@ import ./body { shapes_of }
 import ./film { room_source }
 import ./head { face_radii }
 import ./light { Light, Source, full_exposure }
-import ./sheet { Sheet }
 import ./skeleton { skeleton_of }
 import ./surface { Area, Patch, white }
+import ./totals { Totals }
 
 // A face needs this percentage of a full exposure, in one place or near where it is in one pose, to
 // be made out. The three colors are taken together.
@@ -40,12 +40,12 @@ pub table verdict(cloth_percent: Int) -> Verdict {
 }
 
 // The faces that have reached the film before `end`, from left to right.
-pub fn faces_on(sheet: Sheet, plan: Plan, end: Int) -> List<Face> {
+pub fn faces_on(totals: Totals, plan: Plan, end: Int) -> List<Face> {
   var faces = List<Face>()
   for row, name in plan.sitter_names() {
     for sighting in made_out(plan.sitters[row], glimpses_of(plan, row, end)) {
       middle = sighting.middle
-      cloth_percent = cloth_share(sheet, middle)
+      cloth_percent = cloth_share(totals, middle)
       faces.push(Face { name, pose: sighting.pose, middle, cloth_percent })
     }
   }
@@ -151,9 +151,9 @@ fn face_pixels(middle: Point) -> List<Int> {
 }
 
 // Each pixel counts alike, since a lamp's trail across a few has more light than all the rest.
-fn cloth_share(sheet: Sheet, middle: Point) -> Int {
+fn cloth_share(totals: Totals, middle: Point) -> Int {
   pixels = face_pixels(middle)
-  parts = pixels.sum(pixel => ten_thousandths_of_cloth(sheet.pixels[pixel]))
+  parts = pixels.sum(pixel => ten_thousandths_of_cloth(totals.pixels[pixel]))
   (parts + 50 * pixels.size) / (100 * pixels.size)
 }
 
@@ -162,11 +162,11 @@ fn ten_thousandths_of_cloth(light: Light) -> Int {
 }
 
 // Colors the parts of each ghosted face that the cloth shows through, in a screen's pixels.
-pub fn mark_ghosts(edit screen: [u8], sheet: Sheet, faces: [Face]) {
+pub fn mark_ghosts(edit screen: [u8], totals: Totals, faces: [Face]) {
   // Even in a clear face, the cloth can outweigh the black of the eyes.
   ghosted = faces.filter(face => verdict(face.cloth_percent) != :clear)
   for pixel in ghosted.flat_map(face => face_pixels(face.middle)) {
-    light = sheet.pixels[pixel]
+    light = totals.pixels[pixel]
     if 100 * light.cloth <= marked_percent * light.total() { continue }
     for channel, level in ghost_color { screen[4 * pixel + channel] = level }
   }

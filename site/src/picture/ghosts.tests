@@ -22,7 +22,7 @@ fn two_places() -> Plan {
 }
 
 fn seen(plan: Plan, end: Int) -> List<Text> {
-  faces_on(Sheet(), plan, end).map(face => "{face.name} {face.pose.name}")
+  faces_on(Totals(), plan, end).map(face => "{face.name} {face.pose.name}")
 }
 
 test "a face appears with the flash that shows it" {
@@ -74,13 +74,13 @@ test "a face that stays in one place goes by its pose at the brightest moment" {
 }
 
 // Each pixel has had a thousand parts of light, so many of which came off the cloth.
-fn ghosted(cloth_parts: fn(Int, Int) -> u16) -> Sheet {
+fn ghosted(cloth_parts: fn(Int, Int) -> u16) -> Totals {
   cloth: Surface =
     List.filled_by(pixel_count, pixel => Patch { blue: cloth_parts(pixel % width, pixel / width) })
-  var sheet = Sheet()
-  sheet.add(:room(1), cloth, 1)
-  sheet.add(:room(1), cloth.map(patch => Patch { red: 1000 - patch.blue, sitter: solid }), 1)
-  sheet
+  var totals = Totals()
+  totals.add(:room(1), cloth, 1)
+  totals.add(:room(1), cloth.map(patch => Patch { red: 1000 - patch.blue, sitter: solid }), 1)
+  totals
 }
 
 test "a face's share of cloth is taken over all of it, to the nearest percent" {
@@ -99,9 +99,9 @@ test "however bright one part of a face is, the rest of it keeps its share of th
   last: FaceRow,
   glare: u16,
 ) {
-  var sheet = ghosted((_, _) => u16(cloth_parts))
+  var totals = ghosted((_, _) => u16(cloth_parts))
   is_glaring = List.filled_by(pixel_count, pixel => first <= pixel / width <= last)
-  sheet.add(
+  totals.add(
     :room(glare),
     is_glaring.map(is_in => Patch { red: if is_in { white } else { 0 }, sitter: solid }),
     1,
@@ -111,15 +111,15 @@ test "however bright one part of a face is, the rest of it keeps its share of th
   face = face_pixels(middle)
   rest = F64(face.count(pixel => not is_glaring[pixel])) / F64(face.size)
   percent = F64(cloth_parts) / 10.0
-  expect rest * percent - 0.5 <= F64(cloth_share(sheet, middle)) <= percent + 0.5
+  expect rest * percent - 0.5 <= F64(cloth_share(totals, middle)) <= percent + 0.5
 }
 
 test "a pixel is marked if over a fifth of it is cloth, unless its face is clear" {
-  sheet = ghosted((x, _) => if x < 100 { 200 } else { 201 })
+  totals = ghosted((x, _) => if x < 100 { 200 } else { 201 })
   for (cloth_percent, is_marked) in [(4, false), (5, true)] {
     var screen = List.filled(4 * pixel_count, u8(0))
     face = Face { name: "", pose: :seated, middle: Point(100.0, 100.0), cloth_percent }
-    mark_ghosts(edit screen, sheet, [face])
+    mark_ghosts(edit screen, totals, [face])
     expect [99, 100].map(x => screen[4 * (100 * width + x)] > 0) == [false, is_marked]
   }
 }
@@ -127,15 +127,15 @@ test "a pixel is marked if over a fifth of it is cloth, unless its face is clear
 test "one part of cloth to three of sitter is a quarter, and is marked inside the face alone" {
   cloth: Surface = List.filled(pixel_count, Patch { blue: 1000 })
   sitter: Surface = List.filled(pixel_count, Patch { red: 1000, sitter: solid })
-  var sheet = Sheet()
-  sheet.add(:room(300), sitter, 1)
+  var totals = Totals()
+  totals.add(:room(300), sitter, 1)
   middle = Point(100.0, 100.0)
-  expect cloth_share(sheet, middle) == 0
-  sheet.add(:room(100), cloth, 1)
-  expect cloth_share(sheet, middle) == 25
+  expect cloth_share(totals, middle) == 0
+  totals.add(:room(100), cloth, 1)
+  expect cloth_share(totals, middle) == 25
 
   var screen = List.filled(4 * pixel_count, u8(0))
-  mark_ghosts(edit screen, sheet, [Face { name: "", pose: :seated, middle, cloth_percent: 25 }])
+  mark_ghosts(edit screen, totals, [Face { name: "", pose: :seated, middle, cloth_percent: 25 }])
   expect screen[4 * (100 * width + 125)] == 111 and screen[4 * (100 * width + 135)] == 0
 }
 
@@ -145,7 +145,7 @@ test "a lamp that passes under a ghosted face's chin doesn't make the face clear
   plan = Plan { ..Example.visitor.plan(), lamps: [Lamp { gel: :gold, path }] }
   var film = Film(Scene { plan, backdrop: backdrop(plan.cloth) })
   film.seek(plan.shutter.to)
-  verdicts = faces_on(film.sheet, plan, film.end).map(face => verdict(face.cloth_percent))
+  verdicts = faces_on(film.totals, plan, film.end).map(face => verdict(face.cloth_percent))
   expect verdicts == [:clear, :strong]
 }
 
@@ -198,7 +198,7 @@ test "a face that drifts by a few pixels is listed once" {
 }
 
 test "a face is placed where it's held, and not where it first came into that pixel" {
-  expect faces_on(Sheet(), drifting(-16, 7), 240).map(face => face.middle.x) == [344.0, 360.0]
+  expect faces_on(Totals(), drifting(-16, 7), 240).map(face => face.middle.x) == [344.0, 360.0]
 }
 
 // She's on her way for all of the 10 s that the shutter is open, with no light but the room's.
@@ -218,7 +218,7 @@ test "the light on a face that drifts near its placements adds up" {
 }
 
 test "a slow walk lists a face at each of its placements, and no row of them between" {
-  places = faces_on(Sheet(), crossing(200, 520, 10), 220).map(face => face.middle.x)
+  places = faces_on(Totals(), crossing(200, 520, 10), 220).map(face => face.middle.x)
   expect places.size == 2 and places[0] < 216.0 and places[1] > 504.0
   expect seen(crossing(200, 520, 4), 220) == []
 }
@@ -229,7 +229,7 @@ test "no face is listed on top of itself, and none that was held is left out" (
   by: Step,
   travel: Travel,
 ) {
-  places = faces_on(Sheet(), drifting(by, travel), 240).map(face => face.middle.x)
+  places = faces_on(Totals(), drifting(by, travel), 240).map(face => face.middle.x)
   for index in 1..places.size { expect places[index] - places[index - 1] >= 16.0 }
   for held in [360, 360 + by] { expect places.any(x => (x - F64(held)).abs() < 16.0) }
 }
@@ -286,7 +286,7 @@ test "a face is listed for each placement with 8% near it, and elsewhere only fo
   pixels = heads.map(pixel_of)
   held = pixels.filter(pixel => 100 * parts * pixels.count(other => other == pixel) >= 8 * 65_536)
   near = lit.map(placement => heads.filter(head => is_near(head, placement)).map(pixel_of))
-  faces = faces_on(Sheet(), plan, end).map(face => face.middle)
+  faces = faces_on(Totals(), plan, end).map(face => face.middle)
   for face in faces {
     expect held.has(face) or near.any(places => places.has(face))
     expect faces.count(other => is_near(other, face)) == 1
@@ -313,7 +313,7 @@ test "a lamp lists a face just when a white card in its place would have had 8% 
   listed = wait_for_face(plan)
   for end in [listed - 1, listed] {
     film.seek(end)
-    reflected = film.sheet.pixels[124 * width + 360].cloth
+    reflected = film.totals.pixels[124 * width + 360].cloth
     expect (100 * reflected >= 8 * 3 * full_light) == (end == listed)
   }
 }

@@ -7,10 +7,10 @@ import ../plan/ticks { Tick }
 import ./darkroom { shows }
 import ./film { End, Scene, gathered, lamp_light }
 import ./light { Channel, Source }
-import ./sheet { Cell, sent }
 import ./stage { fills }
 import ./surface { Surface, solid }
 import ./tone { more_light_is_never_darker, shade_for }
+import ./totals { Cell, sent }
 
 part proofs/promises
 

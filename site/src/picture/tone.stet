@@ -1,7 +1,7 @@
 // Turns light into a screen's pixels, as film does, with highlights that level off gently.
 import ../plan/frame { Pixel, pixel_count }
 import ./light { Light, full_light }
-import ./sheet { Sheet }
+import ./totals { Totals }
 
 const steps_per_exposure = 16384
 const step_count = 4 * steps_per_exposure
@@ -33,12 +33,12 @@ pub spec fn is_shown(screen: [u8], pixel: Pixel, light: Light) -> Bool {
 }
 
 // Four bytes for each pixel, which are red, green, blue and opacity.
-pub fn screen_pixels(sheet: Sheet) -> List<u8> {
+pub fn screen_pixels(totals: Totals) -> List<u8> {
   claim result.size == 4 * pixel_count
-  claim every pixel: Pixel { is_shown(result, pixel, sheet.pixels[pixel]) }
+  claim every pixel: Pixel { is_shown(result, pixel, totals.pixels[pixel]) }
 
   var bytes = List.filled(4 * pixel_count, u8(255))
-  for pixel, light in sheet.pixels {
+  for pixel, light in totals.pixels {
     bytes[4 * pixel] = shade(light.red)
     bytes[4 * pixel + 1] = shade(light.green)
     bytes[4 * pixel + 2] = shade(light.blue)

@@ -2,7 +2,7 @@
 import widgets/tabs
 
 import ../state/studio
-import ./count_sheet { CountSheet }
+import ./count_tab { CountTab }
 import ./inspector { Inspector }
 
 table Side | label: Str {
@@ -39,7 +39,7 @@ pub view SidePanel() {
     <tabs.Panel id="side">
       match @side {
         :settings => <Inspector/>
-        :count => <CountSheet/>
+        :count => <CountTab/>
       }
     </tabs.Panel>
   </aside>

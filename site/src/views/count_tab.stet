@@ -10,7 +10,7 @@ import ./shoot { NoVoiceNote }
 
 data Row is fields.Fields { time: Text, words: Text, at: Int }
 
-pub view CountSheet() {
+pub view CountTab() {
   live calls = playback.written_calls
   live rows = @calls.map(line => Row { time: time_text(line.at), words: line.words, at: line.at })
   live latest = @calls.last_where(line => line.at <= playback.position)?.at

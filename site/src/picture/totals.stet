@@ -3,13 +3,13 @@ import ../plan/frame { Pixel, pixel_count, width }
 import ./light { Channel, Light, Source }
 import ./surface { Surface }
 
-// One of the numbers on a sheet.
+// One of the numbers in a pixel's total.
 pub data Cell { pixel: Pixel, channel: Channel }
 
-pub type Sheet { pub readonly pixels: List<Light> }
+pub type Totals { pub readonly pixels: List<Light> }
   claim @pixels.size == pixel_count
 
-pub spec fn Sheet.at(self, cell: Cell) -> Int { @pixels[cell.pixel].get(cell.channel) }
+pub spec fn Totals.at(self, cell: Cell) -> Int { @pixels[cell.pixel].get(cell.channel) }
 
 // What a source sends to one cell.
 pub spec fn sent(source: Source, surface: Surface, cell: Cell) -> Int {
@@ -23,14 +23,14 @@ pub spec fn sent(source: Source, surface: Surface, cell: Cell) -> Int {
   source.shine(patch, x, y).get(cell.channel)
 }
 
-pub fn Sheet.new() -> Sheet {
+pub fn Totals.new() -> Totals {
   claim every cell: Cell { result.at(cell) == 0 }
 
-  Sheet { pixels: List.filled(pixel_count, Light {}) }
+  Totals { pixels: List.filled(pixel_count, Light {}) }
 }
 
 // Adds what a source sends off a surface, so many times over.
-pub fn Sheet.add(edit self, source: Source, surface: Surface, times: Int) {
+pub fn Totals.add(edit self, source: Source, surface: Surface, times: Int) {
   claim every cell: Cell {
     @at(cell) == (old self).at(cell) + times * sent(source, surface, cell)
   }
