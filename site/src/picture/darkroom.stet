@@ -91,7 +91,7 @@ export fn Darkroom.room(edit self, plan: Plan, since: Int, tick: Tick) -> List<u
   var totals = Totals()
   totals.add(:room(working_light), surface, 1)
   for flash in plan.flashes {
-    if since <= plan.flash_time(flash) <= tick { totals.add(:flash(flash), surface, 1) }
+    if since <= plan.flash_call_tick(flash) <= tick { totals.add(:flash(flash), surface, 1) }
   }
 
   for lamp in plan.lamps {

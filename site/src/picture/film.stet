@@ -35,7 +35,7 @@ spec fn flash_light(scene: Scene, flashes: [Flash], end: Int, cell: Cell) -> Int
 }
 
 spec fn one_flash(scene: Scene, flash: Flash, end: Int, cell: Cell) -> Int {
-  tick = scene.plan.flash_tick(flash)
+  tick = scene.plan.flash_light_tick(flash)
   if tick >= end or not scene.plan.is_exposing(tick) { return 0 }
   sent(:flash(flash), scene.surface(tick), cell)
 }
@@ -94,7 +94,7 @@ fn add_flashes(edit totals: Totals, scene: Scene, from: End, to: End, sign: Sign
           + sign * (flash_light(scene, done, to, cell) - flash_light(scene, done, from, cell))
     }
 
-    tick = scene.plan.flash_tick(flash)
+    tick = scene.plan.flash_light_tick(flash)
     if from <= tick and scene.plan.has_caught(flash, to) {
       totals.add(:flash(flash), scene.surface(tick), sign)
     }

@@ -118,7 +118,7 @@ fn hides(stance: Stance, point: Point) -> Bool { shapes_of(stance).any(shape => 
 fn light_on(plan: Plan, tick: Tick, x: Int, y: Int) -> Int {
   var light = metered(room_source(plan.room_light), x, y)
   for flash in plan.flashes {
-    if plan.flash_tick(flash) == tick { light += metered(:flash(flash), x, y) }
+    if plan.flash_light_tick(flash) == tick { light += metered(:flash(flash), x, y) }
   }
 
   for lamp in plan.lamps {

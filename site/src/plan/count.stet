@@ -79,7 +79,7 @@ fn camera_calls(plan: Plan, tick: Int) -> List<Call> {
 
   if tick == plan.shutter.from { calls.push(Call(:expose, "Open.")) }
   for flash in plan.flashes {
-    if plan.flash_time(flash) == tick { calls.push(Call(:flash, "Flash!")) }
+    if plan.flash_call_tick(flash) == tick { calls.push(Call(:flash, "Flash!")) }
   }
 
   calls

@@ -42,7 +42,7 @@ pub fn time_of(plan: Plan, item: Item, grip: Grip = :whole) -> Tick {
   match item {
     :shutter => if grip == :end { plan.shutter.to } else { plan.shutter.from }
     :cover(index) => if grip == :end { plan.covers[index].to } else { plan.covers[index].from }
-    :flash(index) => plan.flash_time(plan.flashes[index])
+    :flash(index) => plan.flash_call_tick(plan.flashes[index])
     :pose(sitter, index) => plan.sitters[sitter].moves.keys[index].at
     :spot(lamp, index) => plan.lamps[lamp].path.keys[index].at
   }

@@ -86,29 +86,29 @@ pub fn Plan.exposed_ticks(self, end: Int) -> Int {
   count
 }
 
-// When a flash is seen and called.
-pub fn Plan.flash_time(self, flash: Flash) -> Tick {
+// When a flash is called, and where the timeline and the room show it.
+pub fn Plan.flash_call_tick(self, flash: Flash) -> Tick {
   if flash.is_at_close { @shutter.to } else { flash.at }
 }
 
 // The tick that a flash's light falls in. An ordinary flash begins its tick, and one at Close ends
 // the last for which the shutter is open.
-pub fn Plan.flash_tick(self, flash: Flash) -> Tick {
+pub fn Plan.flash_light_tick(self, flash: Flash) -> Tick {
   if flash.is_at_close { @shutter.to - 1 } else { flash.at }
 }
 
-pub fn Plan.loses(self, flash: Flash) -> Bool { not @is_exposing(@flash_tick(flash)) }
+pub fn Plan.loses(self, flash: Flash) -> Bool { not @is_exposing(@flash_light_tick(flash)) }
 
 // Whether a flash has reached the film before `end`.
 pub fn Plan.has_caught(self, flash: Flash, end: Int) -> Bool {
-  @flash_tick(flash) < end and not @loses(flash)
+  @flash_light_tick(flash) < end and not @loses(flash)
 }
 
 // Where the timeline ends, which leaves some room after everything that's planned.
 pub fn Plan.length(self) -> Tick {
   ends = [@shutter.to]
     + @covers.map(cover => cover.to)
-    + @flashes.map(flash => @flash_time(flash))
+    + @flashes.map(flash => @flash_call_tick(flash))
     + @sitters.map(sitter => sitter.moves.end())
     + @lamps.map(lamp => lamp.path.end())
   block = 5 * per_second

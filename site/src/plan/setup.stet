@@ -55,7 +55,7 @@ fn in_firing_order(plan: Plan) -> List<Flash> {
     }
   }
 
-  plan.flashes.sorted_by(flash => (plan.flash_time(flash), not flash.is_at_close))
+  plan.flashes.sorted_by(flash => (plan.flash_call_tick(flash), not flash.is_at_close))
 }
 
 pub fn flash_settings(plan: Plan) -> List<FlashSetting> {

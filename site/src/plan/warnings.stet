@@ -9,7 +9,7 @@ pub fn warnings_for(plan: Plan) -> List<Text> {
 
 fn lost_flashes(plan: Plan) -> List<Text> {
   plan.flashes.filter_map(flash => {
-    reason = match plan.lens(plan.flash_tick(flash)) {
+    reason = match plan.lens(plan.flash_light_tick(flash)) {
       :open => return none
       :closed => "the shutter is closed"
       :covered => "the lens is covered"

@@ -59,7 +59,7 @@ pub view FlashLane() {
         class.at-close={flash.is_at_close}
         style.--row={@flash_rows[index]}
         item={:flash(index)}
-        at={studio.plan.flash_time(flash)}
+        at={studio.plan.flash_call_tick(flash)}
         name={if is_lost { "Lost flash" } else { "Flash" }}
       >
         <Icon name={if is_lost { icons.zap_off } else { icons.zap }}/>
