@@ -1,7 +1,7 @@
 // Tests of editing sitters and lamps.
 import test_tabs { css }
 
-import ./helpers { in_photograph, in_room, open_planner, scrub_to, text_of }
+import ./helpers { in_photograph, in_room, open_planner, scrub_to, start_from, text_of }
 
 with test_tabs
 
@@ -81,8 +81,7 @@ test "a new lamp traces a halo round the sitter, and the shutter waits for it" {
 
 test "a halo passes over a sitter who has left, and circles the next" {
   tab = open_planner()
-  tab.click("Start from")
-  tab.click("The visitor")
+  start_from(tab, "The visitor")
   scrub_to(tab, 12.0)
   tab.click("Add a lamp")
   tab.click("Halo")
@@ -108,8 +107,7 @@ test "a pose that's added over halfway through a move brings that move and its c
 test "a seventh sitter or lamp is numbered, and Delete takes a lamp's only point but no shutter" {
   set_time_limit(2m)
   tab = open_planner()
-  tab.click("Start from")
-  tab.click("An empty studio")
+  start_from(tab, "An empty studio")
   for _ in 0..7 { tab.click("Add a sitter") }
   for _ in 0..7 { tab.click("Add a lamp") }
   lanes = "Shutter | Cover | Flash | Awa | Madou | Fanta | Sékou | Oumou | Bakary | Awa 2 | "

@@ -1,6 +1,6 @@
 import test_tabs { BrowserTab, becomes_true, css }
 
-import ./helpers { drag_by, in_photograph, open_planner, scrub_to, text_of }
+import ./helpers { drag_by, in_photograph, open_file, open_planner, scrub_to, start_from, text_of }
 
 with test_tabs
 
@@ -14,11 +14,6 @@ fn open_switched() -> BrowserTab {
   tab = open_planner()
   flip(tab, "Flash at 17 s")
   tab
-}
-
-fn start_from(tab: BrowserTab, example: Str) {
-  tab.click("Start from")
-  tab.click(example)
 }
 
 fn close_at(tab: BrowserTab, seconds: Int) {
@@ -127,15 +122,13 @@ test "a file keeps each flash's switch, and an older one has them all off" {
   tab.click("The plan, to open later")
   file = tab.downloads()[0]
   start_from(tab, "The visitor")
-  tab.add_file(file.name, "application/json", file.body)
-  tab.type("Open", file.name)
+  open_file(tab, file.body)
   expect becomes_true(1s, () => tab.is_visible("Flash at 23 s"))
   expect is_switched(tab, "Flash at 23 s") and not is_switched(tab, "Flash at 2 s")
 
   older = `{"shutter":{"from":20,"to":200},"flashes":[`
     + `{"at":60,"power":100,"aim":215,"spread":320},{"at":200,"power":100,"aim":545,"spread":250}]}`
-  tab.add_file("older.json", "application/json", older.bytes)
-  tab.type("Open", "older.json")
+  open_file(tab, older)
   expect becomes_true(1s, () => tab.is_visible("Flash at 3 s"))
   expect not is_switched(tab, "Flash at 3 s") and not is_switched(tab, "Lost flash at 10 s")
 }

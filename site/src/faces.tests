@@ -1,6 +1,6 @@
-import test_tabs { BrowserTab, open_blank_tab }
+import test_tabs { BrowserTab }
 
-import ./helpers { in_photograph, open_planner, scrub_to, settle, text_of }
+import ./helpers { in_photograph, open_planner, open_with_text, scrub_to, settle, text_of }
 
 with test_tabs
 
@@ -18,16 +18,12 @@ test "faces are listed as they reach the film" {
 }
 
 test "a face that drifts in dim light is listed, with its share of cloth" {
-  tab = open_blank_tab()
-  tab.store(
-    :local,
-    "plan",
+  tab = open_with_text(
     `{"room_light":4,"shutter":{"from":20,"to":220},`
       + `"sitters":[{"name":"Awa","outfit":"boubou","dye":"saffron","moves":{"keys":[`
       + `{"at":0,"value":{"mark":{"x":350,"pose":"standing"}}},`
-      + `{"at":220,"value":{"mark":{"x":365,"pose":"standing"},"travel":200}}]}}]}`,
+      + `{"at":220,"value":{"mark":{"x":365,"pose":"standing"},"travel":200}}]}}]}`
   )
-  tab.visit("/")
   expect faces(tab) == "Awa, standing: clear, 4% cloth"
 }
 

@@ -1,7 +1,9 @@
 // Tests of the count when the page has been held up. To the page, that's a jump in its clock.
-import test_tabs { BrowserTab, css, open_blank_tab, open_tab, wait }
+import test_tabs { BrowserTab, css, wait }
 
-import ./helpers { FakeVoice, heard, text_of }
+import ./helpers { FakeVoice, heard, open_planner, open_with, text_of }
+import ./plan/plan { Flash, Plan }
+import ./plan/ticks { Span }
 import ./state/stopwatch { Stopwatch }
 import ./state/voice { Voice }
 
@@ -32,7 +34,7 @@ fn run(time: Duration) {
 
 // Calls the first example's shoot, and lets it run from its lead-in until this time.
 fn shoot_until(time: Duration) -> BrowserTab {
-  tab = open_tab("/")
+  tab = open_planner()
   tab.click("Call the shoot")
   run(3s + time)
   tab
@@ -97,9 +99,7 @@ test "wherever a freeze falls, nothing is said over 2 s late, and only a missed 
   set_time_limit(3m)
   (is_shoot, frozen_at) =
     each((true, -3000), (true, -1000), (true, 1500), (true, 4500), (false, 0), (false, 1500))
-  tab = open_blank_tab()
-  tab.store(:local, "plan", `{"shutter":{"from":10,"to":100},"flashes":[{"at":30}]}`)
-  tab.visit("/")
+  tab = open_with(Plan { shutter: Span { from: 10, to: 100 }, flashes: [Flash { at: 30 }] })
   tab.click("Count")
   tab.click("Speak while playing")
   for length in [500, 2500, 2501, 3500, 3501, 4000, 4001, 5500, 5501, 60_000] {

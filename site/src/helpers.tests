@@ -1,19 +1,51 @@
-// What the page tests share. They start from the first example, whose times are:
+// What the page tests share. Most of them start from the first example, whose times are:
 //
 //     1 s open, 2 s flash, 3 to 10 s gold, 12 s cover, 12 to 15 s Awa moves, 16 s uncover,
 //     17 s flash, 18 to 21.5 s teal, 23 s close
-import test_tabs { BrowserTab, TestColor, css, open_tab, wait }
+import json
+import test_tabs { BrowserTab, TestColor, css, open_blank_tab, open_tab, role, wait }
 
 import ./plan/frame { width }
+import ./plan/plan { Plan }
 import ./state/voice { Voice }
 
 // Lets both workers finish their pictures.
 pub fn settle() { wait(300ms) }
 
+// Opens the page for the first time, so that it has the first example.
 pub fn open_planner() -> BrowserTab {
   tab = open_tab("/")
   settle()
   tab
+}
+
+// Opens the page in a browser that has kept this plan.
+pub fn open_with(plan: Plan, window: (Int, Int)? = none) -> BrowserTab {
+  open_with_text(json.encode(plan), window: window)
+}
+
+// This is for a plan that today's page wouldn't write, such as an older or a damaged one.
+pub fn open_with_text(kept: Str, window: (Int, Int)? = none) -> BrowserTab {
+  tab = open_blank_tab()
+  if window is some((across, down)) { tab.resize(across, down) }
+  tab.store(:local, "plan", kept)
+  tab.visit("/")
+  settle()
+  tab
+}
+
+// The page hears this as another tab's change.
+pub fn store_plan(tab: BrowserTab, plan: Plan) { tab.store(:local, "plan", json.encode(plan)) }
+
+// Gives the Open button a file. The page takes a moment to read it.
+pub fn open_file(tab: BrowserTab, contents: [u8]) {
+  tab.add_file("plan.json", "application/json", contents)
+  tab.type("Open", "plan.json")
+}
+
+pub fn start_from(tab: BrowserTab, label: Str) {
+  tab.click("Start from")
+  tab.click(role(:menuitem, label))
 }
 
 pub fn scrub_to(tab: BrowserTab, seconds: F64) {

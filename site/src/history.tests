@@ -1,7 +1,7 @@
 // Tests of Undo, the examples and the keyboard.
 import test_tabs { css, wait }
 
-import ./helpers { open_planner, pull, scrub_to, settle, text_of }
+import ./helpers { open_planner, pull, scrub_to, settle, start_from, text_of }
 
 with test_tabs
 
@@ -39,8 +39,7 @@ test "undoing a new lamp lets go of it" {
 test "an example replaces the plan, until that's undone" {
   tab = open_planner()
   tab.click("Teal lamp at 19 s")
-  tab.click("Start from")
-  tab.click("An empty studio")
+  start_from(tab, "An empty studio")
   settle()
   expect text_of(tab, "#tally") == "On the film: 9.00 s of light, 0 of 0 flashes"
   expect tab.is_visible("No face is on the film yet.")

@@ -1,5 +1,5 @@
 import test_tabs
-import ./helpers { in_photograph, open_planner, scrub_to, text_of }
+import ./helpers { in_photograph, open_planner, scrub_to, start_from, text_of }
 
 with test_tabs
 
@@ -50,8 +50,7 @@ test "the shutter waits for a flash that's added as it closes" {
 
 test "a new flash is aimed at the first sitter, though he has left and another hasn't" {
   tab = open_planner()
-  tab.click("Start from")
-  tab.click("The visitor")
+  start_from(tab, "The visitor")
   scrub_to(tab, 14.0)
   tab.click("Add a flash")
   expect tab.is_visible("Shutter closes at 15 s")

@@ -1,8 +1,7 @@
 // Tests of what a new path does to the trails that a lamp already has.
-import json
-import test_tabs { BrowserTab, css, open_blank_tab }
+import test_tabs { BrowserTab, css }
 
-import ./helpers { in_photograph, scrub_to, text_of }
+import ./helpers { in_photograph, open_with, scrub_to, text_of }
 import ./plan/examples { Example }
 import ./plan/lamp { Glow, Lamp, Spot }
 import ./plan/plan { Plan }
@@ -15,10 +14,7 @@ with test_tabs
 fn open_line(from: Tick, to: Tick, last: Glow = :off) -> BrowserTab {
   var path = Track(from, Spot { x: 50, y: 90 })
   path.set(to, Spot { x: 650, y: 90, glow: last })
-  plan = Plan { ..Example.empty.plan(), lamps: [Lamp { gel: :gold, path }] }
-  tab = open_blank_tab()
-  tab.store(:local, "plan", json.encode(plan))
-  tab.visit("/")
+  tab = open_with(Plan { ..Example.empty.plan(), lamps: [Lamp { gel: :gold, path }] })
   tab.click("Gold lamp")
   tab
 }

@@ -1,9 +1,11 @@
 // Tests of what the photograph shows while it's being developed. In a test, a worker takes 10 ms to
 // develop each 6 s of a plan, and 10 ms more to print it.
 import json
-import test_tabs { BrowserTab, becomes_true, css, open_blank_tab, wait }
+import test_tabs { BrowserTab, becomes_true, css, wait }
 
-import ./helpers { color_now, open_planner, scrub_to, settle, text_of }
+import ./helpers {
+  color_now, open_file, open_planner, open_with, scrub_to, settle, store_plan, text_of,
+}
 import ./plan/plan { Flash, Plan }
 import ./plan/sitter { Dye, Move, Placement, Sitter }
 import ./plan/ticks { Span, Tick }
@@ -38,8 +40,7 @@ fn open_swapping_sitters(tab: BrowserTab) {
     ],
   }
 
-  tab.add_file("plan.json", "application/json", json.encode(plan).bytes)
-  tab.type("Open", "plan.json")
+  open_file(tab, json.encode(plan))
   expect becomes_true(1s, () => tab.value("Title") == "Swapping")
 }
 
@@ -143,9 +144,7 @@ test "whatever came just before, playing on only ever adds to this plan's photog
   set_time_limit(5m)
   first = each(Step.all)
   plans = [flashed_thrice("Awa", :hibiscus), flashed_thrice("Fanta", :emerald)]
-  tab = open_blank_tab()
-  tab.store(:local, "plan", json.encode(plans[0]))
-  tab.visit("/")
+  tab = open_with(plans[0])
   var changes = 0
   for second in Step.all {
     scrub_to(tab, 15.0)
@@ -153,7 +152,7 @@ test "whatever came just before, playing on only ever adds to this plan's photog
       match step {
         :other_plan => {
           changes += 1
-          tab.store(:local, "plan", json.encode(plans[changes % 2]))
+          store_plan(tab, plans[changes % 2])
         }
         :scrub_back => tab.type("Playhead", "100")
         :scrub_on => tab.type("Playhead", "500")

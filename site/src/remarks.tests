@@ -1,8 +1,7 @@
 // Tests of the two lists under the pictures, when they have more than there's room for.
-import json
-import test_tabs { BoundingBox, BrowserTab, css, open_blank_tab }
+import test_tabs { BoundingBox, BrowserTab, css }
 
-import ./helpers { settle, text_of }
+import ./helpers { open_with, settle, store_plan, text_of }
 import ./plan/examples { Example }
 import ./plan/plan { Flash, Plan }
 import ./plan/sitter { Move, Outfit, Placement, Sitter }
@@ -10,15 +9,6 @@ import ./plan/ticks { Span }
 import ./plan/track { Track }
 
 with test_tabs
-
-fn open_finished(plan: Plan, width: Int, height: Int) -> BrowserTab {
-  tab = open_blank_tab()
-  tab.resize(width, height)
-  tab.store(:local, "plan", json.encode(plan))
-  tab.visit("/")
-  settle()
-  tab
-}
 
 fn holds(outer: BoundingBox, inner: BoundingBox) -> Bool {
   outer.y - 1.0 <= inner.y and inner.y + inner.height <= outer.y + outer.height + 1.0
@@ -63,7 +53,7 @@ fn with_warnings(count: Size) -> Plan {
 }
 
 test "four faces and their ghosts are counted in plain sight, and the fourth can be reached" {
-  tab = open_finished(four_faces(), 1440, 900)
+  tab = open_with(four_faces(), window: (1440, 900))
   expect tab.is_visible("4 faces, 2 strong ghosts")
   window = BoundingBox { x: 0.0, y: 0.0, width: 1440.0, height: 900.0 }
   expect holds(window, tab.bounding_box(css(".faces .summary")))
@@ -77,7 +67,7 @@ test "four faces and their ghosts are counted in plain sight, and the fourth can
 test "on a phone, Saturday night's third face and its ghost are counted" {
   var plan = Example.saturday_night.plan()
   for index in 1..3 { plan.flashes[index].is_at_close = true }
-  tab = open_finished(plan, 390, 800)
+  tab = open_with(plan, window: (390, 800))
   tab.click("Finished")
   settle()
   expect tab.count(css(".faces li")) == 3
@@ -85,9 +75,9 @@ test "on a phone, Saturday night's third face and its ghost are counted" {
 }
 
 test "on a phone, five warnings are counted, and don't move the timeline" {
-  tab = open_finished(with_warnings(0), 390, 800)
+  tab = open_with(with_warnings(0), window: (390, 800))
   top = tab.bounding_box(css("#lanes")).y
-  tab.store(:local, "plan", json.encode(with_warnings(5)))
+  store_plan(tab, with_warnings(5))
   expect tab.count(css(".caution")) == 5 and tab.is_visible("5 warnings")
   expect tab.bounding_box(css("#lanes")).y == top
 }
@@ -146,10 +136,10 @@ fn expect_all_reached(tab: BrowserTab, list: Str) {
 test "at any width, both lists are counted in sight, can be read through, and move nothing" {
   set_time_limit(3m)
   width = each(320, 390, 700, 1100, 1440)
-  tab = open_finished(crowd(0), width, 900)
+  tab = open_with(crowd(0), window: (width, 900))
   gap = tab.bounding_box(css("#lanes")).y - tab.bounding_box(css("#room")).y
   for size in [1, 3, 6] {
-    tab.store(:local, "plan", json.encode(crowd(size)))
+    store_plan(tab, crowd(size))
     settle()
     expect tab.bounding_box(css("#lanes")).y - tab.bounding_box(css("#room")).y == gap
     summaries = text_of(tab, ".summary").replace(" |", ",")
@@ -173,7 +163,7 @@ test "at any width, both lists are counted in sight, can be read through, and mo
 
 test "a finger scrolls a list, under a summary that stays" {
   list = each("[aria-label=Warnings]", ".faces ul")
-  tab = open_finished(crowd(6), 390, 1000)
+  tab = open_with(crowd(6), window: (390, 1000))
   summaries = tab.bounding_boxes(css(".summary"))
   tab.finger_down(css(list), 50.0, 30.0)
   tab.finger_move(css(list), 50.0, -300.0)

@@ -1,20 +1,13 @@
 // Tests of what becomes of a plan that Start from or Open replaces.
 import test_tabs { BrowserTab, becomes_true, css, role, wait }
 
-import ./helpers { drag_by, open_planner }
+import ./helpers { drag_by, open_file, open_planner, start_from }
 
 with test_tabs
 
-fn start_from(tab: BrowserTab, label: Str) {
-  tab.click("Start from")
-  tab.click(role(:menuitem, label))
-}
-
 // Opens a file that holds a bare plan with this title.
-fn open_file(tab: BrowserTab, title: Str) {
-  text = `{"shutter":{"from":0,"to":9},"title":"` + title + `"}`
-  tab.add_file("plan.json", "application/json", text.bytes)
-  tab.type("Open", "plan.json")
+fn open_titled(tab: BrowserTab, title: Str) {
+  open_file(tab, `{"shutter":{"from":0,"to":9},"title":"` + title + `"}`)
   expect becomes_true(1s, () => tab.value("Title") == title)
 }
 
@@ -42,7 +35,7 @@ test "a plan outlasts a look at two examples and a reload, with every setting" {
 
 test "the last five plans are listed, and one that's replaced again moves to the top" {
   tab = open_planner()
-  for title in ["A", "B", "C", "D", "E", "F", "G"] { open_file(tab, title) }
+  for title in ["A", "B", "C", "D", "E", "F", "G"] { open_titled(tab, title) }
   expect listed(tab) == ["F", "E", "D", "C", "B"]
   start_from(tab, "D")
   start_from(tab, "The visitor")
@@ -51,7 +44,7 @@ test "the last five plans are listed, and one that's replaced again moves to the
 
 test "the oldest plan opens when it's chosen, and drops off the list" {
   tab = open_planner()
-  for title in ["A", "B", "C", "D", "E", "F", "G"] { open_file(tab, title) }
+  for title in ["A", "B", "C", "D", "E", "F", "G"] { open_titled(tab, title) }
   expect listed(tab) == ["F", "E", "D", "C", "B"]
   start_from(tab, "B")
   expect tab.value("Title") == "B" and listed(tab) == ["G", "F", "E", "D", "C"]
@@ -59,7 +52,7 @@ test "the oldest plan opens when it's chosen, and drops off the list" {
 
 test "a plan that's replaced by its exact copy isn't listed" {
   tab = open_planner()
-  for _ in 0..2 { open_file(tab, "Wedding") }
+  for _ in 0..2 { open_titled(tab, "Wedding") }
   wait(1s)
   expect listed(tab) == []
 }
@@ -79,7 +72,7 @@ type Way = example | file | listed_plan
 fn replace_by(tab: BrowserTab, way: Way) {
   match way {
     :example => start_from(tab, "An empty studio")
-    :file => open_file(tab, "From a file")
+    :file => open_titled(tab, "From a file")
     :listed_plan => start_from(tab, "Earlier")
   }
 }
@@ -87,7 +80,7 @@ fn replace_by(tab: BrowserTab, way: Way) {
 // The plan that's open is the first example again, and "Earlier" has been replaced.
 fn open_with_a_past() -> BrowserTab {
   tab = open_planner()
-  open_file(tab, "Earlier")
+  open_titled(tab, "Earlier")
   start_from(tab, "Awa, twice over")
   tab
 }

@@ -1,6 +1,10 @@
-import test_tabs { BrowserTab, becomes_true, css, open_blank_tab, wait }
+import test_tabs { BrowserTab, becomes_true, css, wait }
 
-import ./helpers { drag_by, open_planner, pull, settle, text_of }
+import ./helpers {
+  drag_by, open_file, open_planner, open_with_text, pull, settle, store_plan, text_of,
+}
+import ./plan/plan { Plan }
+import ./plan/ticks { Span }
 
 with test_tabs
 
@@ -98,16 +102,14 @@ test "a slider leaves the field before it as it was typed, and is a step of its 
 }
 
 test "a saved plan that can't be read gives way to the first example" {
-  tab = open_blank_tab()
-  tab.store(:local, "plan", `{"shutter":{"from":50,"to":10}}`)
-  tab.visit("/")
+  tab = open_with_text(`{"shutter":{"from":50,"to":10}}`)
   expect tab.value("Title") == "Awa, twice over"
 }
 
 test "if another tab removes what's selected, this one lets go and forgets its history" {
   tab = open_planner()
   drag_by(tab, "Flash at 17 s", 1.0)
-  tab.store(:local, "plan", `{"shutter":{"from":10,"to":50}}`)
+  store_plan(tab, Plan { shutter: Span { from: 10, to: 50 } })
   settle()
   expect tab.count(css(".bolt")) == 0 and tab.is_visible("The studio") and tab.is_disabled("Undo")
 }
@@ -119,16 +121,13 @@ test "a plan that's saved as a file can be opened again" {
   file = tab.downloads()[0]
   expect file.name == "Awa, twice over.json"
   drag_by(tab, "Flash at 2 s", 1.0)
-  tab.add_file(file.name, "application/json", file.body)
-  tab.type("Open", file.name)
+  open_file(tab, file.body)
   expect becomes_true(1s, () => tab.is_visible("Flash at 2 s"))
 }
 
 test "a file whose lamp has no path is refused" {
   tab = open_planner()
-  damaged = `{"shutter":{"from":0,"to":9},"lamps":[{"gel":"gold","path":{"keys":[]}}]}`
-  tab.add_file("damaged.json", "application/json", damaged.bytes)
-  tab.type("Open", "damaged.json")
+  open_file(tab, `{"shutter":{"from":0,"to":9},"lamps":[{"gel":"gold","path":{"keys":[]}}]}`)
   refusal = "That file isn't a plan from this page, so nothing was changed."
   expect becomes_true(1s, () => tab.is_visible(refusal))
   expect tab.is_disabled("Undo")
@@ -137,14 +136,11 @@ test "a file whose lamp has no path is refused" {
 test "a file with no frame width opens at 270 cm, and one with 100 is refused" {
   tab = open_planner()
   tab.type("Frame width", "360")
-  narrow = `{"frame_width":100,"shutter":{"from":0,"to":9}}`
-  tab.add_file("narrow.json", "application/json", narrow.bytes)
-  tab.type("Open", "narrow.json")
+  open_file(tab, `{"frame_width":100,"shutter":{"from":0,"to":9}}`)
   refusal = "That file isn't a plan from this page, so nothing was changed."
   expect becomes_true(1s, () => tab.is_visible(refusal))
   expect tab.value("Frame width") == "360"
-  tab.add_file("older.json", "application/json", `{"shutter":{"from":0,"to":9}}`.bytes)
-  tab.type("Open", "older.json")
+  open_file(tab, `{"shutter":{"from":0,"to":9}}`)
   expect becomes_true(1s, () => tab.value("Frame width") == "270")
 }
 

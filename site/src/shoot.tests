@@ -1,20 +1,17 @@
-import test_tabs { BrowserTab, css, open_blank_tab, wait }
+import test_tabs { BrowserTab, css, wait }
 
-import ./helpers { FakeVoice, drag_by, heard, open_planner, text_of }
+import ./helpers { FakeVoice, drag_by, heard, open_planner, open_with, text_of }
+import ./plan/plan { Flash, Plan }
+import ./plan/ticks { Span }
 import ./state/voice { Voice }
 
 with test_tabs
 
 // The shutter is open from 0.5 s to 3 s, with a flash at 1.5 s.
-fn open_short_plan() -> BrowserTab {
-  tab = open_blank_tab()
-  tab.store(:local, "plan", `{"shutter":{"from":10,"to":60},"flashes":[{"at":30}]}`)
-  tab.visit("/")
-  tab
-}
+const short_plan = Plan { shutter: Span { from: 10, to: 60 }, flashes: [Flash { at: 30 }] }
 
 test "the shoot is called on time, and each line is said once" with Voice = FakeVoice {} {
-  tab = open_short_plan()
+  tab = open_with(short_plan)
   tab.click("Call the shoot")
   expect text_of(tab, "#next-call") == "In 2 s: Ready."
   wait(4480ms)
@@ -28,7 +25,7 @@ test "the shoot is called on time, and each line is said once" with Voice = Fake
 }
 
 test "a flash at Close is spoken with it, and not before" with Voice = FakeVoice {} {
-  tab = open_short_plan()
+  tab = open_with(short_plan)
   tab.click("Flash at 1.5 s")
   tab.click("Fire at Close")
   tab.click("Call the shoot")
@@ -40,7 +37,7 @@ test "a flash at Close is spoken with it, and not before" with Voice = FakeVoice
 
 test "a voice that's behind drops numbers and no calls, even in a hidden tab"
     with Voice = FakeVoice { is_busy: true } {
-  tab = open_short_plan()
+  tab = open_with(short_plan)
   tab.click("Call the shoot")
   tab.hide()
   wait(7s)
@@ -48,7 +45,7 @@ test "a voice that's behind drops numbers and no calls, even in a hidden tab"
 }
 
 test "a shoot can be started again, and stopping it stops the voice" with Voice = FakeVoice {} {
-  tab = open_short_plan()
+  tab = open_with(short_plan)
   tab.click("Call the shoot")
   wait(1500ms)
   tab.click("Start again")
@@ -61,7 +58,7 @@ test "a shoot can be started again, and stopping it stops the voice" with Voice 
 
 test "a voice that's still behind when the count ends is stopped before it starts again"
     with Voice = FakeVoice { is_busy: true } {
-  tab = open_short_plan()
+  tab = open_with(short_plan)
   tab.click("Call the shoot")
   wait(7s)
   hushes = Voice.hush.calls.size
@@ -80,9 +77,7 @@ test "every way of leaving a count stops the voice, whether or not its clock has
     ("Play", "Call the shoot", "Call the shoot"),
   )
   (time, button) = each((60ms, during), (4s, after))
-  tab = open_blank_tab()
-  tab.store(:local, "plan", `{"shutter":{"from":0,"to":4}}`)
-  tab.visit("/")
+  tab = open_with(Plan { shutter: Span { from: 0, to: 4 } })
   if start == "Play" {
     tab.click("Count")
     tab.click("Speak while playing")
@@ -96,14 +91,14 @@ test "every way of leaving a count stops the voice, whether or not its clock has
 }
 
 test "a browser with no voice says so" with Voice = FakeVoice { is_there: false } {
-  tab = open_short_plan()
+  tab = open_with(short_plan)
   tab.click("Call the shoot")
   wait(2s)
   expect tab.is_visible("This browser has no voice, so someone will have to read the count out.")
 }
 
 test "the browser's own voice can be started and stopped" {
-  tab = open_short_plan()
+  tab = open_with(short_plan)
   tab.click("Call the shoot")
   wait(3100ms)
   expect text_of(tab, "#call") == "0"
@@ -117,7 +112,7 @@ fn wake_locks(tab: BrowserTab) -> Text? {
 }
 
 test "the screen is kept awake until the shoot's screen is left" with Voice = FakeVoice {} {
-  tab = open_short_plan()
+  tab = open_with(short_plan)
   expect wake_locks(tab) == "0"
   tab.click("Call the shoot")
   expect wake_locks(tab) == "1"
@@ -129,7 +124,7 @@ test "the screen is kept awake until the shoot's screen is left" with Voice = Fa
 
 test "the screen is kept awake again once the page has been hidden, but not after Stop"
     with Voice = FakeVoice {} {
-  tab = open_short_plan()
+  tab = open_with(short_plan)
   tab.click("Call the shoot")
   tab.hide()
   tab.show()
@@ -150,7 +145,7 @@ test "whatever happens, the screen is kept awake just while the shoot's screen i
   first = each(Happening.call, Happening.stop)
   happenings =
     Happening.all.flat_map(second => Happening.all.flat_map(third => [first, second, third]))
-  tab = open_short_plan()
+  tab = open_with(short_plan)
   var is_shooting = false
   for happening in happenings {
     match happening {
@@ -183,7 +178,7 @@ test "whatever happens, the screen is kept awake just while the shoot's screen i
 }
 
 test "playing is silent unless it's asked to speak" with Voice = FakeVoice {} {
-  tab = open_short_plan()
+  tab = open_with(short_plan)
   tab.click("Play")
   wait(1200ms)
   tab.click("Count")
@@ -193,7 +188,7 @@ test "playing is silent unless it's asked to speak" with Voice = FakeVoice {} {
 }
 
 test "pausing on a flash doesn't call it twice" with Voice = FakeVoice {} {
-  tab = open_short_plan()
+  tab = open_with(short_plan)
   tab.click("Count")
   tab.click("Speak while playing")
   tab.type("Playhead", "20")

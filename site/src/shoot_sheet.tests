@@ -1,7 +1,8 @@
-import json
-import test_tabs { BoundingBox, BrowserTab, becomes_true, css, open_blank_tab }
+import test_tabs { BoundingBox, BrowserTab, becomes_true, css }
 
-import ./helpers { open_planner, scrub_to, settle, text_of }
+import ./helpers {
+  color_now, open_planner, open_with, scrub_to, settle, start_from, store_plan, text_of,
+}
 import ./picture/darkroom { finished_photograph }
 import ./picture/silhouette { silhouette }
 import ./plan/examples { Example }
@@ -15,9 +16,7 @@ import ./plan/track { Track }
 with test_tabs
 
 fn open_sheet(plan: Plan) -> BrowserTab {
-  tab = open_blank_tab()
-  tab.store(:local, "plan", json.encode(plan))
-  tab.visit("/")
+  tab = open_with(plan)
   tab.click("Shoot sheet")
   tab
 }
@@ -28,10 +27,9 @@ fn is_developed(tab: BrowserTab) -> Bool { tab.count(css("#sheet-photograph")) =
 fn expect_photograph(tab: BrowserTab, plan: Plan) {
   expect becomes_true(5s, () => is_developed(tab))
   saved = finished_photograph(plan)
-  scale = tab.bounding_box(css("#sheet-photograph")).width / 720.0
   faces = List.filled_by(8, step => (497 + 8 * step, 124)) + [(212, 204)]
   for (x, y) in faces + [(360, 75), (200, 420), (195, 522), (525, 522)] {
-    shown = tab.color_at(css("#sheet-photograph"), (F64(x) + 0.5) * scale, (F64(y) + 0.5) * scale)
+    shown = color_now(tab, "#sheet-photograph", x, y)
     at = 4 * (720 * y + x)
     expect [shown.r, shown.g, shown.b] == [0, 1, 2].map(channel => Int(saved[at + channel]))
   }
@@ -69,7 +67,7 @@ test "the sheet follows a plan that another tab changes, and drops the old photo
   tab = open_sheet(Example.visitor.plan())
   expect becomes_true(5s, () => is_developed(tab))
   changed = Plan { ..Example.twice_over.plan(), title: " ", frame_width: 360 }
-  tab.store(:local, "plan", json.encode(changed))
+  store_plan(tab, changed)
   expect text_of(tab, "dialog h2, dialog dd") == "Untitled | Indigo rings | 1 of 10 | 360 cm"
   expect not is_developed(tab)
 
@@ -106,9 +104,9 @@ test "the floor plan has the frame's edges, and each mark's letter and distance"
     "B 62 cm right",
     "Frame's edge 135 cm right",
   ]
-  tab.store(:local, "plan", json.encode(Plan { ..Example.twice_over.plan(), frame_width: 360 }))
+  store_plan(tab, Plan { ..Example.twice_over.plan(), frame_width: 360 })
   expect marks_on(tab) == "A 83 cm left | B 83 cm right"
-  tab.store(:local, "plan", json.encode(Example.visitor.plan()))
+  store_plan(tab, Example.visitor.plan())
   expect marks_on(tab) == "A 45 cm left | B 49 cm right"
 }
 
@@ -181,7 +179,7 @@ test "the sheet says who starts where, and how, wherever the playhead is" {
   tab = open_sheet(Example.twice_over.plan())
   expect text_of(tab, "#sheet-sitters td")
     == "Awa | Boubou and head wrap, hibiscus | A | chin on hand | face your left"
-  tab.store(:local, "plan", json.encode(Example.visitor.plan()))
+  store_plan(tab, Example.visitor.plan())
   expect tab.texts(css("#sheet-sitters tbody tr")) == [
     "Madou Suit and hat, white B hand out face your right",
     "Fanta Boubou and head wrap, emerald A sit face the camera",
@@ -218,8 +216,7 @@ test "a sitter who starts out of the frame has marks only where she's sent befor
 
 test "keys don't edit the plan behind the sheet, and a message isn't printed on it" {
   tab = open_planner()
-  tab.click("Start from")
-  tab.click("The visitor")
+  start_from(tab, "The visitor")
   before = tab.stored(:local, "plan")
   expect tab.count(css(".toast")) == 1
   tab.click("Shoot sheet")
@@ -240,7 +237,7 @@ test "the sheet numbers the flashes, and says which is lost" {
     "Flash 2, lost 13 s 100% 62 cm left 165 cm wide",
     "Flash 3 17 s 100% 69 cm right 188 cm wide",
   ]
-  tab.store(:local, "plan", json.encode(Plan { ..Example.twice_over.plan(), frame_width: 360 }))
+  store_plan(tab, Plan { ..Example.twice_over.plan(), frame_width: 360 })
   expect text_of(tab, "#sheet-flashes tbody tr").starts_with("Flash 1 2 s 100% 73 cm left 320 cm")
 }
 
@@ -309,8 +306,7 @@ test "each stretch is drawn over the sitters as they are when it begins" {
 
 test "a sitter who sets off during a stretch is drawn where he was when it began" {
   tab = open_planner()
-  tab.click("Start from")
-  tab.click("Saturday night")
+  start_from(tab, "Saturday night")
   tab.click("Madou's pose at 14 s")
   tab.type("Is there by", "220")
   tab.click("Shoot sheet")
