@@ -6,26 +6,20 @@ import test_tabs { BrowserTab, becomes_true, css, wait }
 import ./helpers {
   color_now, open_file, open_planner, open_with, scrub_to, settle, store_plan, text_of,
 }
+import ./plan/builders { sitter_with, standing }
 import ./plan/plan { Flash, Plan }
-import ./plan/sitter { Dye, Move, Placement, Sitter }
+import ./plan/sitter { Dye, Placement }
 import ./plan/ticks { Span, Tick }
-import ./plan/track { Track }
 
 with test_tabs
 
 const no_face = "No face is on the film yet."
 
-// She stands in each place in turn, every 10 s.
-fn visiting(name: Str, dye: Dye, places: [Int], travel: Int) -> Sitter {
-  var moves = Track(0, Move(Placement { x: places[0], pose: :standing }))
-  for index in 1..places.size {
-    moves.set(20 + 200 * index, Move {
-      placement: Placement { x: places[index], pose: :standing },
-      travel,
-    })
-  }
-
-  Sitter { name, outfit: :boubou, dye, moves }
+// A standing sitter's keys, for each place in turn. She gets to the second at 11 s, and to another
+// every 10 s.
+fn rounds(places: [Int]) -> List<(Tick, Placement)> {
+  ticks: List<Tick> = [0, 220, 420, 620]
+  List.filled_by(places.size, index => (ticks[index], standing(places[index])))
 }
 
 fn open_swapping_sitters(tab: BrowserTab) {
@@ -35,8 +29,8 @@ fn open_swapping_sitters(tab: BrowserTab) {
     shutter: Span { from: 20, to: 620 },
     flashes: [Flash { at: 40, is_at_close: true }],
     sitters: [
-      visiting("Fanta", :emerald, [150, 570, 150, 570], 200),
-      visiting("Oumou", :sky, [570, 150, 570, 150], 200),
+      sitter_with(rounds([150, 570, 150, 570]), travel: 200, name: "Fanta", dye: :emerald),
+      sitter_with(rounds([570, 150, 570, 150]), travel: 200, name: "Oumou", dye: :sky),
     ],
   }
 
@@ -113,7 +107,7 @@ fn flashed_thrice(name: Str, dye: Dye) -> Plan {
     cloth: :checks,
     shutter: Span { from: 20, to: 600 },
     flashes: [40, 240, 440].map(at => Flash { at, power: 30, spread: 700 }),
-    sitters: [visiting(name, dye, [120, 360, 600], 1)],
+    sitters: [sitter_with(rounds([120, 360, 600]), travel: 1, name: name, dye: dye)],
   }
 }
 

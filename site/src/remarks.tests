@@ -2,11 +2,11 @@
 import test_tabs { BoundingBox, BrowserTab, css }
 
 import ./helpers { open_with, settle, store_plan, text_of }
+import ./plan/builders { sitter_with, spaced, standing }
 import ./plan/examples { Example }
 import ./plan/plan { Flash, Plan }
-import ./plan/sitter { Move, Outfit, Placement, Sitter }
+import ./plan/sitter { Placement }
 import ./plan/ticks { Span }
-import ./plan/track { Track }
 
 with test_tabs
 
@@ -14,41 +14,25 @@ fn holds(outer: BoundingBox, inner: BoundingBox) -> Bool {
   outer.y - 1.0 <= inner.y and inner.y + inner.height <= outer.y + outer.height + 1.0
 }
 
-fn moving(name: Str, outfit: Outfit, first: Placement, second: Placement) -> Sitter {
-  var moves = Track(0, Move(first))
-  moves.set(160, Move(second))
-  Sitter { name, outfit, dye: :white, moves }
-}
-
 fn four_faces() -> Plan {
+  (seated, proud) = (Placement { x: 100, pose: :seated }, Placement { x: 620, pose: :proud })
   Plan {
     cloth: :checks,
     shutter: Span { from: 20, to: 300 },
     flashes: [Flash { at: 40, aim: 300, spread: 400 }, Flash { at: 200, aim: 560, spread: 220 }],
     sitters: [
-      moving(
-        "Awa",
-        :boubou,
-        Placement { x: 100, pose: :seated },
-        Placement { x: 620, pose: :proud },
-      ),
-      moving(
-        "Madou",
-        :suit,
-        Placement { x: 280, pose: :standing },
-        Placement { x: 440, pose: :standing },
-      ),
+      sitter_with([(0, seated), (160, proud)]),
+      sitter_with([(0, standing(280)), (160, standing(440))], name: "Madou", outfit: :suit),
     ],
   }
 }
 
 // Awa alone, with flashes that all come after Close.
 fn with_warnings(count: Size) -> Plan {
-  awa = Placement { x: 360, pose: :standing }
   Plan {
     shutter: Span { from: 20, to: 40 },
     flashes: List.filled_by(count, index => Flash { at: 60 + 20 * index }),
-    sitters: [moving("Awa", :boubou, awa, awa)],
+    sitters: [sitter_with([(0, standing(360)), (160, standing(360))])],
   }
 }
 
@@ -86,9 +70,8 @@ test "on a phone, five warnings are counted, and don't move the timeline" {
 // Each brings a lost flash, and so a warning.
 fn crowd(size: Size) -> Plan {
   sitters = List.filled_by(size, index => {
-    var moves = Track(0, Move(Placement { x: 920, pose: :proud }))
-    moves.set(160, Move { placement: Placement { x: 60 + 120 * index, pose: :proud }, travel: 1 })
-    Sitter { name: "Oumou Sangaré", outfit: :suit, dye: :white, moves }
+    placements = [920, 60 + 120 * index].map(x => Placement { x, pose: :proud })
+    sitter_with(spaced(placements, 160), travel: 1, name: "Oumou Sangaré", outfit: :suit)
   })
 
   Plan {

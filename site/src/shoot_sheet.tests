@@ -5,12 +5,13 @@ import ./helpers {
 }
 import ./picture/darkroom { finished_photograph }
 import ./picture/silhouette { silhouette }
+import ./plan/builders { sitter_with, spaced, standing }
 import ./plan/examples { Example }
 import ./plan/frame { Across }
 import ./plan/lamp { Lamp, Spot }
 import ./plan/plan { Plan }
-import ./plan/sitter { Move, Placement, Sitter }
-import ./plan/ticks { Span, Tick }
+import ./plan/sitter { Placement }
+import ./plan/ticks { Span }
 import ./plan/track { Track }
 
 with test_tabs
@@ -111,15 +112,13 @@ test "the floor plan has the frame's edges, and each mark's letter and distance"
 }
 
 // Awa goes to each place in turn, and holds her hand out toward the middle.
-fn pacing(places: [Across], ticks: Int) -> Plan {
+fn with_marks_at(places: [Across], ticks: Int) -> Plan {
   placements =
     places.map(x => Placement { x, pose: :offering, facing: if x < 360 { :right } else { :left } })
-  var moves = Track(0, Move(placements[0]))
-  for index, placement in placements { moves.set(ticks * index, Move { placement, travel: ticks }) }
+  awa = sitter_with(spaced(placements, ticks), travel: ticks)
 
   // The lens is covered only to spare the test a minute's developing.
   minute = Span { from: 0, to: 1200 }
-  awa = Sitter { name: "Awa", outfit: :boubou, dye: :white, moves }
   Plan { shutter: minute, covers: [minute], sitters: [awa] }
 }
 
@@ -162,7 +161,7 @@ fn expect_readable_anywhere(tab: BrowserTab, places: [Across]) {
 test "twenty-eight marks are drawn to scale, and can be read on a phone and on paper" {
   set_time_limit(2m)
   places = List.filled_by(28, step => Across(100 + 20 * step))
-  tab = open_sheet(pacing(places, 40))
+  tab = open_sheet(with_marks_at(places, 40))
   expect marks_on(tab).ends_with("Z 90 cm right | AA 98 cm right | AB 105 cm right")
   expect_readable_anywhere(tab, places)
 }
@@ -170,7 +169,7 @@ test "twenty-eight marks are drawn to scale, and can be read on a phone and on p
 test "so can marks that are as close as they can be, from one wing to the other" {
   set_time_limit(2m)
   places = List.filled_by(69, step => Across(-184 + 16 * step))
-  tab = open_sheet(Plan { ..pacing(places, 17), frame_width: 600 })
+  tab = open_sheet(Plan { ..with_marks_at(places, 17), frame_width: 600 })
   expect marks_on(tab).starts_with("A 453 cm left") and marks_on(tab).ends_with("BQ 453 cm right")
   expect_readable_anywhere(tab, places)
 }
@@ -186,21 +185,10 @@ test "the sheet says who starts where, and how, wherever the playhead is" {
   ]
 }
 
-fn cast(name: Str, keys: [(Tick, Placement)]) -> Sitter {
-  var moves = Track(0, Move(keys[0].1))
-  for (at, placement) in keys { moves.set(at, Move(placement)) }
-  Sitter { name, outfit: :boubou, dye: :white, moves }
-}
-
-fn standing(x: Across) -> Placement { Placement { x, pose: :standing } }
-
 test "two sitters who are near enough start on one mark" {
-  awa = cast("Awa", [(0, standing(300)), (100, standing(315)), (180, standing(316))])
-  tab = open_sheet(Plan {
-    ..Example.empty.plan(),
-    sitters: [awa, cast("Madou", [(0, standing(310))])],
-  })
-
+  awa = sitter_with([(0, standing(300)), (100, standing(315)), (180, standing(316))])
+  madou = sitter_with([(0, standing(310))], name: "Madou")
+  tab = open_sheet(Plan { ..Example.empty.plan(), sitters: [awa, madou] })
   expect marks_on(tab) == "A 23 cm left | B 17 cm left"
   expect text_of(tab, "#sheet-sitters td:nth-child(3)") == "A | A"
 }
@@ -208,7 +196,7 @@ test "two sitters who are near enough start on one mark" {
 test "a sitter who starts out of the frame has marks only where she's sent before Close" {
   (close, marks) = each((40, ""), (140, "A 195 cm right"), (160, "A 60 cm left | B 195 cm right"))
   reaching = Placement { x: 880, pose: :offering, facing: :left }
-  awa = cast("Awa", [(0, standing(880)), (100, reaching), (200, standing(200))])
+  awa = sitter_with([(0, standing(880)), (100, reaching), (200, standing(200))])
   tab = open_sheet(Plan { shutter: Span { from: 20, to: close }, sitters: [awa] })
   expect marks_on(tab) == marks and tab.is_visible("Marks on the floor") == (marks != "")
   expect text_of(tab, "#sheet-sitters td:nth-child(3)") == "out of frame, right"

@@ -2,11 +2,11 @@ import codec
 import json
 import sha256
 
+import ../plan/builders { sitter_with, standing }
 import ../plan/examples { Example }
 import ../plan/frame { width }
 import ../plan/lamp { Glow, Lamp, Spot }
 import ../plan/plan { Cloth, Flash }
-import ../plan/sitter { Move, Placement, Sitter }
 import ../plan/ticks { Span }
 import ../plan/track { Track }
 
@@ -43,11 +43,10 @@ test "a darkroom that has had other plans and moments makes the same print as a 
 
 // Madou stands with the middle of his face at (360, 124).
 fn portrait() -> Plan {
-  moves = Track(0, Move { placement: Placement { x: 360, pose: :standing } })
   Plan {
     shutter: Span { from: 10, to: 20 },
     flashes: [Flash { at: 15 }],
-    sitters: [Sitter { name: "Madou", outfit: :suit, dye: :white, moves }],
+    sitters: [sitter_with([(0, standing(360))], name: "Madou", outfit: :suit)],
   }
 }
 

@@ -1,6 +1,7 @@
+import ../plan/builders { sitter_with, standing }
 import ../plan/frame { pixel_count, width }
 import ../plan/lamp { Glow, Spot }
-import ../plan/sitter { Move, Placement, Sitter }
+import ../plan/sitter { Sitter }
 import ../plan/ticks { Span }
 import ../plan/track { Track }
 import ./light { Light, full_light }
@@ -20,9 +21,7 @@ fn red_at(film: Film, x: Int, y: Int) -> Int { film.totals.pixels[y * width + x]
 
 // She is at 200 until tick 30, and at 500 from tick 34.
 fn walker() -> Sitter {
-  var moves = Track(0, Move { placement: Placement { x: 200, pose: :standing } })
-  moves.set(34, Move { placement: Placement { x: 500, pose: :standing }, travel: 4 })
-  Sitter { name: "Awa", outfit: :boubou, dye: :white, moves }
+  sitter_with([(0, standing(200)), (34, standing(500))], travel: 4)
 }
 
 // It crosses the whole frame between ticks 10 and 20.
@@ -71,12 +70,10 @@ test "a lamp behind is hidden where the sitter is then, and not where she goes l
 // She walks from 200 to 500 in the first hundred ticks. The shutter is open for just one tick,
 // when a flash fires and a lamp is held behind her way.
 fn passing(tick: Int, lamp_x: Int) -> Plan {
-  var moves = Track(0, Move { placement: Placement { x: 200, pose: :standing } })
-  moves.set(100, Move { placement: Placement { x: 500, pose: :standing }, travel: 100 })
   Plan {
     shutter: Span { from: tick, to: tick + 1 },
     flashes: [Flash { at: tick }],
-    sitters: [Sitter { ..walker(), moves }],
+    sitters: [sitter_with([(0, standing(200)), (100, standing(500))], travel: 100)],
     lamps: [Lamp { gel: :gold, path: Track(0, Spot { x: lamp_x, y: 124, glow: :behind }) }],
   }
 }

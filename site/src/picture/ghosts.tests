@@ -1,3 +1,4 @@
+import ../plan/builders { sitter_with, standing }
 import ../plan/examples { Example }
 import ../plan/frame { pixel_count }
 import ../plan/lamp { Brightness, Gel, Glow, Lamp, Spot }
@@ -12,12 +13,11 @@ import ./surface { Patch, Surface, solid, white }
 
 // Awa stands on the right for a flash at 10, and sits on the left for one at 90.
 fn two_places() -> Plan {
-  var moves = Track(0, Move { placement: Placement { x: 550, pose: :standing } })
-  moves.set(80, Move { placement: Placement { x: 150, pose: :seated } })
+  keys: List<(Tick, Placement)> = [(0, standing(550)), (80, Placement { x: 150, pose: :seated })]
   Plan {
     shutter: Span { from: 0, to: 100 },
     flashes: [Flash { at: 10, aim: 550 }, Flash { at: 90, aim: 150 }],
-    sitters: [Sitter { name: "Awa", outfit: :boubou, dye: :white, moves }],
+    sitters: [sitter_with(keys, travel: 40)],
   }
 }
 
@@ -54,8 +54,7 @@ test "the room's light shows a face that holds still, and not one that's passing
 
 test "a face that's behind another sitter doesn't appear" {
   var plan = two_places()
-  moves = Track(0, Move { placement: Placement { x: 150, pose: :standing } })
-  plan.sitters.push(Sitter { name: "Madou", outfit: :suit, dye: :sky, moves })
+  plan.sitters.push(sitter_with([(0, standing(150))], name: "Madou", outfit: :suit, dye: :sky))
   expect seen(plan, 100) == ["Madou standing", "Awa standing"]
 }
 
@@ -151,9 +150,7 @@ test "a lamp that passes under a ghosted face's chin doesn't make the face clear
 
 // Awa stands still in the dark, with the middle of her face at 124 down.
 fn standing_at(x: Int) -> Plan {
-  moves = Track(0, Move { placement: Placement { x, pose: :standing } })
-  sitter = Sitter { name: "Awa", outfit: :boubou, dye: :white, moves }
-  Plan { shutter: Span { from: 0, to: 1200 }, sitters: [sitter] }
+  Plan { shutter: Span { from: 0, to: 1200 }, sitters: [sitter_with([(0, standing(x))])] }
 }
 
 // How many ticks go by before a face is listed.
@@ -185,10 +182,7 @@ test "light that falls on a face in two places doesn't add up" {
 // She takes so many ticks to edge sideways in a bright room.
 fn drifting(by: Int, travel: Travel) -> Plan {
   var plan = Plan { ..standing_at(360), room_light: 10 }
-  plan.sitters[0].moves.set(220, Move {
-    placement: Placement { x: 360 + by, pose: :standing },
-    travel,
-  })
+  plan.sitters[0].moves.set(220, Move { placement: standing(360 + by), travel })
 
   plan
 }
@@ -204,10 +198,7 @@ test "a face is placed where it's held, and not where it first came into that pi
 // She's on her way for all of the 10 s that the shutter is open, with no light but the room's.
 fn crossing(from: Int, to: Int, room_light: RoomLight) -> Plan {
   var plan = Plan { ..standing_at(from), shutter: Span { from: 20, to: 220 }, room_light }
-  plan.sitters[0].moves.set(220, Move {
-    placement: Placement { x: to, pose: :standing },
-    travel: 200,
-  })
+  plan.sitters[0].moves.set(220, Move { placement: standing(to), travel: 200 })
 
   plan
 }
@@ -246,11 +237,11 @@ fn pixel_of(point: Point) -> Point { Point(point.x.floor(), point.y.floor()) }
 
 test "light doesn't add up near a placement while the face is hidden, or near someone else's" {
   var hidden = crossing(350, 365, 4), passing = crossing(200, 520, 10)
-  hidden.sitters.push(Sitter { ..standing_at(358).sitters[0], name: "Madou" })
+  hidden.sitters.push(sitter_with([(0, standing(358))], name: "Madou"))
   expect seen(hidden, 220) == ["Madou standing"]
 
   // Madou stands behind her path, just past where she has got going.
-  passing.sitters.insert(0, Sitter { ..standing_at(260).sitters[0], name: "Madou" })
+  passing.sitters.insert(0, sitter_with([(0, standing(260))], name: "Madou"))
   expect seen(passing, 220).count(face => face == "Awa standing") == 2
 }
 

@@ -2,6 +2,7 @@ import unicode
 
 import ../picture/stage { staged }
 import ../picture/surface { Patch, white }
+import ./builders { Early, Huddler, sitter_with, spaced, standing }
 import ./examples { Example }
 import ./floor { letter }
 import ./frame { pixel_count }
@@ -50,11 +51,9 @@ test "a sitter who goes out of the frame is told to leave" {
 }
 
 // Awa takes 3 s to get to each placement, and the shutter closes once she has the last.
-fn visiting(placements: [Placement], outfit: Outfit = :boubou) -> Plan {
-  var moves = Track(0, Move { placement: placements[0] })
-  for index, placement in placements { moves.set(80 * index, Move { placement, travel: 60 }) }
-  sitter = Sitter { name: "Awa", outfit, dye: :white, moves }
-  Plan { shutter: Span { from: 0, to: moves.end() + 1 }, sitters: [sitter] }
+fn touring(placements: [Placement], outfit: Outfit = :boubou) -> Plan {
+  awa = sitter_with(spaced(placements, 80), outfit: outfit)
+  Plan { shutter: Span { from: 0, to: awa.moves.end() + 1 }, sitters: [awa] }
 }
 
 fn heard_by_awa(plan: Plan) -> List<Text> {
@@ -68,7 +67,7 @@ test "a sitter who turns on the spot is told which way" {
     (Facing.left, Facing.camera, "Awa, face the camera."),
   )
   placements = [from, to].map(facing => Placement { x: 360, pose: :standing, facing })
-  expect heard_by_awa(visiting(placements)) == [call, "Awa, hold."]
+  expect heard_by_awa(touring(placements)) == [call, "Awa, hold."]
 }
 
 test "a sitter is given her pose past the edge, unless not even her hand will show" {
@@ -83,7 +82,7 @@ test "a sitter is given her pose past the edge, unless not even her hand will sh
     ),
     (Placement { x: 880, pose: :standing }, "Awa, leave to your left."),
   )
-  expect heard_by_awa(visiting([Placement { x: 360, pose: :seated }, to])) == [call, "Awa, hold."]
+  expect heard_by_awa(touring([Placement { x: 360, pose: :seated }, to])) == [call, "Awa, hold."]
 }
 
 test "a sitter who comes back into the picture is told her pose and her facing" {
@@ -92,7 +91,7 @@ test "a sitter who comes back into the picture is told her pose and her facing" 
     Placement { x: 920, pose: :proud },
     Placement { x: 500, pose: :proud },
   ]
-  expect heard_by_awa(visiting(placements)) == [
+  expect heard_by_awa(touring(placements)) == [
     "Awa, leave to your left.",
     "Awa, hold.",
     "Awa, mark B, hands on hips, face the camera.",
@@ -107,14 +106,13 @@ test "a sitter who comes nearer in the wings isn't told to leave across the pict
     (-200, -50, "Awa, mark A, stand, face the camera."),
     (920, 800, "Awa, mark A, stand, face the camera."),
   )
-  placements = [from, to].map(x => Placement { x, pose: :standing })
-  expect heard_by_awa(visiting(placements)) == [call, "Awa, hold."]
+  placements = [from, to].map(standing)
+  expect heard_by_awa(touring(placements)) == [call, "Awa, hold."]
 }
 
 test "a sitter who stays on her mark is told the side, and is told the mark when it's another" {
-  var plan = visiting([300, 315, 316].map(x => Placement { x, pose: :standing }))
-  moves = Track(0, Move(Placement { x: 310, pose: :standing }))
-  plan.sitters.push(Sitter { name: "Madou", outfit: :suit, dye: :white, moves })
+  var plan = touring([300, 315, 316].map(standing))
+  plan.sitters.push(sitter_with([(0, standing(310))], name: "Madou", outfit: :suit))
   expect heard_by_awa(plan) == ["Awa, your left.", "Awa, hold.", "Awa, mark B.", "Awa, hold."]
 }
 
@@ -126,10 +124,8 @@ test "a sitter who turns until her hand shows is given a mark, whose letter goes
       "2 Awa, mark B, hand out, face your right. | 5 Awa, hold. | 7 Awa, mark A, stand, face the camera.",
     ),
   )
-  var moves = Track(0, Move(Placement { x: 880, pose: :standing }))
-  moves.set(100, Move(Placement { x: 880, pose: :offering, facing: :left }))
-  moves.set(200, Move(Placement { x: 200, pose: :standing }))
-  awa = Sitter { name: "Awa", outfit: :boubou, dye: :white, moves }
+  reaching = Placement { x: 880, pose: :offering, facing: :left }
+  awa = sitter_with([(0, standing(880)), (100, reaching), (200, standing(200))])
   plan = Plan { shutter: Span { from: 20, to: close }, sitters: [awa] }
   expect script(plan).filter(line => line.contains("Awa")).join(" | ") == calls
 }
@@ -154,8 +150,6 @@ test "a flash at Close is called with it, and not at its own time" {
   plan.flashes += [Flash { at: 460 }, Flash { at: 900, is_at_close: true }]
   expect script(plan).last() == "23 Flash! Flash! Close."
 }
-
-type Early = Int where 0 <= it <= 12
 
 fn span(from: Early, extra: Early) -> Span { Span { from, to: from + extra + 1 } }
 
@@ -249,14 +243,14 @@ const stage_places = [-200, -50, 0, 300, 305, 720, 800, 920]
 type Place = Int where 0 <= it < 8
 data Key { at: Early, place: Place, pose: Pose, facing: Facing, slowness: Early }
 
-fn sitter_with(name: Str, keys: [Key]) -> Sitter {
-  var moves = Track(6, Move { placement: Placement { x: 300, pose: :standing } })
+fn roaming(name: Str, keys: [Key]) -> Sitter {
+  var sitter = sitter_with([(6, standing(300))], name: name)
   for key in keys {
     placement = Placement { x: stage_places[key.place], pose: key.pose, facing: key.facing }
-    moves.set(key.at, Move { placement, travel: key.slowness + 1 })
+    sitter.moves.set(key.at, Move { placement, travel: key.slowness + 1 })
   }
 
-  Sitter { name, outfit: :boubou, dye: :white, moves }
+  sitter
 }
 
 // What a sitter makes of a call. They face the camera, so their left is toward a greater x.
@@ -322,7 +316,7 @@ test "a sitter who follows the count has her pose and facing wherever she shows"
 ) {
   set_time_limit(2m)
   placements = [first.placement()] + rest.map(stop => stop.placement())
-  count = count_for(visiting(placements, outfit: outfit))
+  count = count_for(touring(placements, outfit: outfit))
 
   // She knows only how she began, and what she has heard since.
   var pose: Pose? = first.pose, facing: Facing? = first.facing
@@ -375,7 +369,7 @@ test "sitters who do just as they're told go where the preview has them, at the 
   keys: [List<Key>; 4],
 ) {
   names = ["Awa", "Madou", "Fanta", "Sékou"]
-  sitters = List.filled_by(4, row => sitter_with(names[row], keys[row]))
+  sitters = List.filled_by(4, row => roaming(names[row], keys[row]))
   plan = Plan { shutter: Span { from: opens, to: 14 }, sitters }
   (count, floor) = (count_for(plan), Floor(plan))
   for tick in 0..14 {
@@ -394,29 +388,13 @@ test "sitters who do just as they're told go where the preview has them, at the 
   }
 }
 
-// Places huddle at the middle, and where a sitter shows in some poses and not in others.
-const huddles = [-140, 340, 820]
-type Huddle = Int where 0 <= it < 3
-type Offset = Int where 0 <= it <= 40
-data Step { at: Early, huddle: Huddle, offset: Offset, pose: Pose, facing: Facing, slowness: Early }
-
-fn Step.move(self) -> Move {
-  placement = Placement { x: huddles[@huddle] + @offset, pose: @pose, facing: @facing }
-  Move { placement, travel: @slowness + 1 }
-}
-
 test "with just the sheet and the count, whoever shows is on their mark, posed and facing right" (
   last: Early,
   frame_width: FrameWidth,
-  cast: [(Outfit, Step, List<Step>); 3],
+  cast: [Huddler; 3],
 ) {
   set_time_limit(2m)
-  sitters = cast.map(((outfit, first, rest)) => {
-    var moves = Track(first.at, first.move())
-    for step in rest { moves.set(step.at, step.move()) }
-    Sitter { name: "Awa", outfit, dye: :white, moves }
-  })
-
+  sitters = cast.map(huddler => huddler.sitter())
   plan = Plan { shutter: Span { from: 0, to: last + 1 }, sitters }
   count = count_for(plan)
   expect count_for(Plan { ..plan, frame_width }) == count
@@ -465,7 +443,7 @@ test "whatever the sitters are named, each is called by a name that no other is"
   picks: List<AlikeName>,
 ) {
   turns = [Key { at: 12, place: 3, pose: :proud, facing: :camera, slowness: 0 }]
-  sitters = picks.map(pick => sitter_with(alike_names[pick], turns))
+  sitters = picks.map(pick => roaming(alike_names[pick], turns))
   calls = heard_on_stage(count_for(Plan { shutter: Span { from: 0, to: 14 }, sitters }), 12)
   heard = calls.map(call => unicode.name_key(call.cut(',').0))
   expect Set.of(heard).size == sitters.size and not heard.has("")
@@ -489,7 +467,7 @@ test "between two calls of one line, the film sees nothing that the preview does
   path: List<(Early, Glow)>,
   keys: List<Key>,
 ) {
-  (lamp, sitter) = (lamp_with(:gold, path), sitter_with("Awa", keys))
+  (lamp, sitter) = (lamp_with(:gold, path), roaming("Awa", keys))
   plan = Plan {
     shutter: Span { from: opens, to: 14 },
     covers: covers.map(((from, extra)) => span(from, extra / 4)),
@@ -525,14 +503,14 @@ test "between two calls of one line, the film sees nothing that the preview does
 
 test "a move between any two places and poses is called so that a sitter can follow it" {
   set_time_limit(2m)
-  awa = sitter_with("Awa", [])
+  awa = roaming("Awa", [])
   placements = stage_places.flat_map(x => Pose.all.map(pose => Placement { x, pose }))
   for from in placements {
     for to in placements.flat_map(placement => Facing.all.map(facing => Placement {
       ..placement,
       facing,
     })) {
-      floor = Floor(visiting([from, to]))
+      floor = Floor(touring([from, to]))
       if to != from {
         expect_to_lead(directions(awa, floor, from, to), awa, floor, from, to)
       }

@@ -1,19 +1,12 @@
+import ./builders { sitter_with, standing }
 import ./examples { Example }
 import ./lamp { Glow, Spot }
 import ./plan { Flash }
-import ./sitter { Move, Placement }
 import ./ticks { Span }
 import ./track { Track }
 
 test "a sitter starts on the mark that she shares, or out of the frame if none of her shows" {
-  placements = [300, 315, 316, 880, -200, -50].map(x => Placement { x, pose: :standing })
-  sitters = placements.map(placement => Sitter {
-    name: "Awa",
-    outfit: :boubou,
-    dye: :white,
-    moves: Track(30, Move(placement)),
-  })
-
+  sitters = [300, 315, 316, 880, -200, -50].map(x => sitter_with([(30, standing(x))]))
   starts = starts_for(Plan { shutter: Span { from: 0, to: 10 }, sitters })
   expect starts.map(start => "{start.name}: {start.mark}") == [
     "Awa: B",
