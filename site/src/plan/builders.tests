@@ -1,7 +1,8 @@
 // How the tests build a sitter, from poses that are written out or from generated ones.
 import ./frame { Across }
+import ./plan { Plan }
 import ./sitter { Dye, Facing, Move, Outfit, Placement, Pose, Sitter, Travel }
-import ./ticks { Tick }
+import ./ticks { Span, Tick }
 import ./track { Track }
 
 pub fn standing(x: Across) -> Placement { Placement { x, pose: :standing } }
@@ -22,6 +23,12 @@ pub fn sitter_with(
 // Keys that begin at 0, and are so many ticks apart.
 pub fn spaced(placements: [Placement], ticks: Int) -> List<(Tick, Placement)> {
   List.filled_by(placements.size, index => (Tick(ticks * index), placements[index]))
+}
+
+// Awa takes 3 s to get to each placement, and the shutter closes once she has the last.
+pub fn touring(placements: [Placement], outfit: Outfit = :boubou) -> Plan {
+  awa = sitter_with(spaced(placements, 80), outfit: outfit)
+  Plan { shutter: Span { from: 0, to: awa.moves.end() + 1 }, sitters: [awa] }
 }
 
 // Generated times are close together, so that things often happen at one moment.
@@ -57,5 +64,21 @@ pub fn Huddler.sitter(self) -> Sitter {
   first = @first.move()
   var sitter = sitter_with([(@first.at, first.placement)], travel: first.travel, outfit: @outfit)
   for key in @rest { sitter.moves.set(key.at, key.move()) }
+  sitter
+}
+
+// These go from one wing to the other, with both edges and two places that share a mark.
+pub const stage_places = [-200, -50, 0, 300, 305, 720, 800, 920]
+pub type Place = Int where 0 <= it < 8
+pub data RoamingKey { at: Early, place: Place, pose: Pose, facing: Facing, slowness: Early }
+
+// A sitter who goes farther afield than a huddler does.
+pub fn roaming(name: Str, keys: [RoamingKey]) -> Sitter {
+  var sitter = sitter_with([(6, standing(300))], name: name)
+  for key in keys {
+    placement = Placement { x: stage_places[key.place], pose: key.pose, facing: key.facing }
+    sitter.moves.set(key.at, Move { placement, travel: key.slowness + 1 })
+  }
+
   sitter
 }
