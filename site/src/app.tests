@@ -1,3 +1,4 @@
+// Tests of watching the first example in both pictures, and of the page as a whole.
 import test_tabs { css, wait }
 
 import ./helpers { in_photograph, in_room, open_planner, scrub_to, text_of }

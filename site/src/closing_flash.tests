@@ -1,3 +1,4 @@
+// Tests of a flash that fires at Close, on the timeline, in the count and on the sheet.
 import test_tabs { BrowserTab, becomes_true, css }
 
 import ./helpers { drag_by, in_photograph, open_file, open_planner, scrub_to, start_from, text_of }

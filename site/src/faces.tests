@@ -1,3 +1,4 @@
+// Tests of the faces that are listed under the photograph, and of Mark ghosts.
 import test_tabs { BrowserTab }
 
 import ./helpers { in_photograph, open_planner, open_with_text, scrub_to, settle, text_of }

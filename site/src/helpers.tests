@@ -34,6 +34,12 @@ pub fn open_with_text(kept: Str, window: (Int, Int)? = none) -> BrowserTab {
   tab
 }
 
+pub fn open_sheet(plan: Plan) -> BrowserTab {
+  tab = open_with(plan)
+  tab.click("Shoot sheet")
+  tab
+}
+
 // The page hears this as another tab's change.
 pub fn store_plan(tab: BrowserTab, plan: Plan) { tab.store(:local, "plan", json.encode(plan)) }
 

@@ -1,3 +1,4 @@
+// Tests of the settings of the studio, a flash and a cover.
 import test_tabs
 import ./helpers { in_photograph, open_planner, scrub_to, start_from, text_of }
 

@@ -1,3 +1,4 @@
+// Tests of the room's view, and of dragging and drawing in it.
 import test_tabs { BrowserTab, css }
 
 import ./helpers { in_photograph, in_room, open_planner, scrub_to, text_of }

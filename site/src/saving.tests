@@ -1,3 +1,4 @@
+// Tests of keeping the plan in the browser, and of saving and opening files.
 import test_tabs { BrowserTab, becomes_true, css, wait }
 
 import ./helpers {

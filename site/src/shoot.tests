@@ -1,3 +1,4 @@
+// Tests of the shoot, its wake lock, and the count as it's spoken or written.
 import test_tabs { BrowserTab, css, wait }
 
 import ./helpers { FakeVoice, drag_by, heard, open_planner, open_with, text_of }

@@ -1,3 +1,4 @@
+// Tests of what the timeline shows, and of dragging and nudging on it.
 import test_tabs { BrowserTab, css }
 
 import ./helpers { drag_by, in_photograph, open_planner, text_of }
