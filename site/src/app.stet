@@ -3,12 +3,12 @@ import widgets/toasts
 import widgets/tooltips
 
 import ./state/keys
-import ./state/playback
+import ./state/shoot
 import ./state/stopwatch { BrowserStopwatch, Stopwatch }
 import ./state/voice { BrowserVoice, Voice }
 import ./views/photograph { Photograph }
 import ./views/room { Room }
-import ./views/shoot { Shoot }
+import ./views/shoot_screen { ShootScreen }
 import ./views/shoot_sheet { ShootSheet }
 import ./views/side_panel { SidePanel }
 import ./views/timeline { Timeline }
@@ -31,7 +31,7 @@ view Page() {
       <Timeline/>
     </main>
     <SidePanel/>
-    if playback.is_shooting { <Shoot/> }
+    if shoot.is_on { <ShootScreen/> }
     if @shows_sheet { <ShootSheet on.close={@shows_sheet = false}/> }
     <toasts.ToastList/>
     <tooltips.Tooltips/>

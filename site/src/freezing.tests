@@ -1,7 +1,7 @@
 // Tests of the count when the page has been held up. To the page, that's a jump in its clock.
 import test_tabs { BrowserTab, css, wait }
 
-import ./helpers { FakeVoice, heard, open_planner, open_with, text_of }
+import ./helpers { FakeVoice, heard, open_planner, open_with, store_plan, text_of }
 import ./plan/plan { Flash, Plan }
 import ./plan/ticks { Span }
 import ./state/stopwatch { Stopwatch }
@@ -78,6 +78,18 @@ test "a longer freeze between two calls leaves them both on time" {
   expect heard().ends_with("11 Cover. Awa, mark B, hands on hips, face your right.")
   run(50ms)
   expect heard().ends_with("face your right. Awa, hold.")
+}
+
+test "play that woke long after Close goes on from there, once Close has been put later" {
+  tab = open_with(Plan { shutter: Span { from: 0, to: 20 } })
+  tab.click("Count")
+  tab.click("Speak while playing")
+  tab.click("Play")
+  freeze(10s)
+  store_plan(tab, Plan { shutter: Span { from: 0, to: 60 }, flashes: [Flash { at: 30 }] })
+  tab.click("Play")
+  run(2s)
+  expect heard() == "Open. Flash! 2 Close."
 }
 
 // The count of a plan that's open from 0.5 s to 5 s with a flash at 1.5 s, in milliseconds.

@@ -57,6 +57,19 @@ test "a shoot can be started again, and stopping it stops the voice" with Voice 
   expect text_of(tab, "#clock") == "0.00 s"
 }
 
+test "play that's under way gives way to the shoot, and a shoot that's left to play"
+    with Voice = FakeVoice {} {
+  tab = open_with(short_plan)
+  tab.click("Play")
+  wait(1010ms)
+  tab.click("Call the shoot")
+  wait(3610ms)
+  tab.click("Stop")
+  tab.click("Play")
+  wait(1010ms)
+  expect heard() == "Places, please. Ready. 0 Open." and text_of(tab, "#clock") == "1.60 s"
+}
+
 test "a voice that's still behind when the count ends is stopped before it starts again"
     with Voice = FakeVoice { is_busy: true } {
   tab = open_with(short_plan)

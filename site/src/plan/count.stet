@@ -6,7 +6,7 @@ import ./lamp { Glow }
 import ./plan { Plan }
 import ./scale { FrameWidth }
 import ./sitter { Placement, Sitter }
-import ./ticks { per_second }
+import ./ticks { per_second, to_duration }
 
 // The count begins this many ticks before the timeline does.
 pub const lead_in = 3 * per_second
@@ -15,6 +15,8 @@ const ticks_per_word = 6
 
 // A line is a call, or else only the number of a second.
 pub data Line { at: Int, words: Text, is_call: Bool = true }
+
+pub fn Line.time(self) -> Duration { to_duration(@at) }
 
 // About when a voice will have finished saying it.
 pub fn Line.end(self) -> Int { @at + ticks_per_word * @words.words().list().size }

@@ -1,6 +1,7 @@
 // Time is counted in whole ticks, so that no moment is ever half inside the exposure.
 
 pub const per_second = 20
+pub const tick_time = 1s / per_second
 pub const last_tick = 60 * per_second
 
 pub type Tick = Int where 0 <= it <= last_tick
@@ -17,6 +18,8 @@ pub fn nearest_tick(seconds: F64) -> Tick {
 }
 
 pub fn to_seconds(ticks: Int) -> F64 { F64(ticks) / F64(per_second) }
+
+pub fn to_duration(ticks: Int) -> Duration { tick_time * ticks }
 
 // Writes a time as "3 s" or "3.25 s".
 pub fn time_text(ticks: Int) -> Text { "{to_seconds(ticks)} s" }

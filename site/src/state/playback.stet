@@ -1,48 +1,32 @@
-// Where the playhead is, whether it's moving, and the count that's spoken as it goes.
-import ../plan/count { Line, count_for, lead_in }
-import ../plan/ticks { Tick, per_second }
+// Where the playhead is, and whether it's moving.
+import ../plan/ticks { Tick, tick_time, to_duration }
+import ./counting
 import ./stopwatch { Stopwatch }
 import ./studio
-import ./voice { Voice }
 
-const tick_time = 1s / per_second
-
-// A line that's later than this is never said.
-const most_overdue = 2s
-pub const lost_time_call = "Stop. The count lost time. Close the shutter."
-
-// It's negative during a shoot's lead-in.
-pub var position: Int = studio.plan.shutter.to
-
-// The count has been spoken up to this tick.
-var spoken = @position
-
+// The time on the timeline. It's negative during a shoot's lead-in.
+pub var now = to_duration(studio.plan.shutter.to)
 pub var is_playing = false
-pub var counts_aloud = false
-pub var is_shooting = false
-pub var has_lost_time = false
-live is_aloud = @counts_aloud or @is_shooting
 
 // The timeline may have shrunk since the playhead was put there.
-pub live playhead: Tick = @position.clamp(0, studio.length)
+pub live playhead: Tick = (@now / tick_time).clamp(0, studio.length)
 
-pub live count = count_for(studio.plan)
-pub live written_calls = @count.filter(line => line.is_call and line.at >= 0)
-pub live current_line = @count.last_where(line => line.at <= @position)
-pub live next_call = @count.first_where(line => line.is_call and line.at > @position)
+live close = to_duration(studio.plan.shutter.to)
 
-// A voice that's behind may still be speaking after the playhead has stopped.
 pub fn pause() {
-  if @is_aloud { Voice.hush() }
+  play.stop()
+  counting.hush()
   @is_playing = false
 }
 
-pub fn seek(tick: Int) {
-  pause()
-  jump(tick.clamp(0, studio.length))
-}
+pub fn seek(tick: Int) { jump(tick.clamp(0, studio.length)) }
 
-fn jump(tick: Int) { (@position, @spoken) = (tick, tick - 1) }
+// This can go off the timeline, as a shoot's lead-in does.
+pub fn jump(tick: Int) {
+  pause()
+  @now = to_duration(tick)
+  counting.take_up_at(@now)
+}
 
 // Once the shutter has closed there's nothing more to see, so playing starts again from the top.
 pub fn play_or_pause() {
@@ -51,65 +35,31 @@ pub fn play_or_pause() {
   play()
 }
 
-pub fn count_aloud(is_wanted: Bool) {
-  @counts_aloud = is_wanted
-  if not is_wanted { Voice.hush() }
-}
-
-pub fn start_shoot() {
-  pause()
-  (@is_shooting, @has_lost_time) = (true, false)
-  jump(-lead_in)
-  play()
-}
-
-pub fn end_shoot() {
-  seek(@playhead)
-  @is_shooting = false
-}
-
-// This goes by the clock, so a slow device skips pictures and keeps time.
 action play() {
   restart if running
 
-  @is_playing = true
-  speak(tick_time * @position)
-  (first, began) = (@position, Stopwatch.read())
-  while @position < studio.plan.shutter.to {
+  _ = await run_to_close(time => {
+    counting.go_on_to(time, is_aloud: counting.is_aloud)
+    true
+  })
+}
+
+// Moves the playhead on by the clock, so a slow device skips pictures and keeps time. Before each
+// step, `keeps_up` is given the clock's time, which may be past Close, and returns whether to go
+// on. Returns false if the playhead was stopped short of Close.
+pub fn run_to_close(keeps_up: fn(Duration) -> Bool) -> Bool {
+  first = @now.round_down(tick_time)
+  @is_playing = keeps_up(first)
+  began = Stopwatch.read()
+  while @now < @close {
     await sleep(tick_time / 2)
-    if not @is_playing { return }
+    time = first + (Stopwatch.read() - began)
+    @is_playing = @is_playing and keeps_up(time)
+    if not @is_playing { return false }
 
-    passed = Stopwatch.read() - began
-    now = tick_time * first + passed
-    if @is_shooting and has_missed_call(now) { return abandon_shoot() }
-
-    @position = min(first + passed / tick_time, studio.plan.shutter.to)
-    speak(now)
+    @now = min(time, @close)
   }
 
   @is_playing = false
-}
-
-// `now` is the time on the timeline, which runs on past Close though the playhead doesn't.
-fn is_stale(line: Line, now: Duration) -> Bool { now - tick_time * line.at > most_overdue }
-
-fn has_missed_call(now: Duration) -> Bool {
-  @count.any(line => line.is_call and line.at > @spoken and is_stale(line, now))
-}
-
-fn abandon_shoot() {
-  pause()
-  @has_lost_time = true
-  Voice.say(lost_time_call)
-}
-
-// Says the lines that have come due. If the voice is busy, a call waits its turn, since it mustn't
-// be lost, but a number is dropped.
-fn speak(now: Duration) {
-  since = replace(edit @spoken, @position)
-  if not @is_aloud { return }
-  for line in @count {
-    is_due = since < line.at <= @position and not is_stale(line, now)
-    if is_due and (line.is_call or not Voice.is_speaking()) { Voice.say(line.words) }
-  }
+  true
 }

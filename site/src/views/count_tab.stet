@@ -4,16 +4,17 @@ import icons { Icon }
 import extra/data_table
 
 import ../plan/ticks { time_text }
+import ../state/counting
 import ../state/playback
 import ../state/studio
-import ./shoot { NoVoiceNote }
+import ./shoot_screen { NoVoiceNote }
 
 data Row is fields.Fields { time: Text, words: Text, at: Int }
 
 pub view CountTab() {
-  live calls = playback.written_calls
+  live calls = counting.written_calls
   live rows = @calls.map(line => Row { time: time_text(line.at), words: line.words, at: line.at })
-  live latest = @calls.last_where(line => line.at <= playback.position)?.at
+  live latest = @calls.last_where(line => line.time() <= playback.now)?.at
   live columns = [
     data_table.column("time", "At", sortable: false, width: 72),
     data_table.column("words", "Say", sortable: false),
@@ -27,14 +28,14 @@ pub view CountTab() {
         <input
           type="checkbox"
           role="switch"
-          checked={playback.counts_aloud}
-          on.change={playback.count_aloud(checked)}
+          checked={counting.is_aloud}
+          on.change={counting.set_aloud(checked)}
         />
         "Speak while playing"
       </label>
       <button class="small" on.click={Window.print()}><Icon name={icons.printer}/>"Print"</button>
     </header>
-    if playback.counts_aloud { <NoVoiceNote/> }
+    if counting.is_aloud { <NoVoiceNote/> }
     <data_table.Table class="count" table={@table} label="The count" cards={false}>
       view cell(row, field) {
         <span class.now={row.at == @latest}>{@table.cell_text(row, field)}</span>

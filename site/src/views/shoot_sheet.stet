@@ -8,7 +8,7 @@ import ../plan/plan { room_light_text }
 import ../plan/setup { flash_settings, starts_for, whereabouts }
 import ../plan/ticks { time_text }
 import ../plan/warnings { warnings_for }
-import ../state/playback
+import ../state/counting
 import ../state/studio
 import ./floor_plan { FloorPlan }
 import ./lamp_drawing { LampDrawing }
@@ -152,7 +152,7 @@ data CallRow is fields.Fields { time: Text, words: Text }
 
 view Calls() {
   live rows =
-    playback.written_calls.map(line => CallRow { time: time_text(line.at), words: line.words })
+    counting.written_calls.map(line => CallRow { time: time_text(line.at), words: line.words })
   live columns = [column("time", "At"), column("words", "Say")]
   live table = data_table.table(@rows, row => row.time, @columns, is_paged: false)
 

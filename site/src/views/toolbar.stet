@@ -8,8 +8,8 @@ import ../plan/examples { Example }
 import ../state/editing
 import ../state/files
 import ../state/keys
-import ../state/playback
 import ../state/replaced
+import ../state/shoot
 import ../state/studio
 
 pub view Toolbar(on.sheet) {
@@ -46,7 +46,7 @@ pub view Toolbar(on.sheet) {
       <FileButtons/>
       <div class="for-the-shoot">
         <button on.click={on.sheet()}><Icon name={icons.clipboard_list}/>"Shoot sheet"</button>
-        <button on.click={playback.start_shoot()}>
+        <button on.click={shoot.start()}>
           <Icon name={icons.megaphone}/>"Call the shoot"
         </button>
       </div>
