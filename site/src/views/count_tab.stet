@@ -7,7 +7,7 @@ import ../plan/ticks { time_text }
 import ../state/counting
 import ../state/playback
 import ../state/studio
-import ./shoot_screen { NoVoiceNote }
+import ./no_voice_note { NoVoiceNote }
 
 data Row is fields.Fields { time: Text, words: Text, at: Int }
 

@@ -1,7 +1,20 @@
 // The controls that the side panel is made of.
+import icons { Icon }
+
+import ../plan/edits { Grip, Item, retime, time_of }
 import ../plan/frame { width, wings }
 import ../plan/scale { distance_text }
+import ../plan/ticks { time_text }
+import ../state/playback
 import ../state/studio
+import ../state/timeline_drag { snap }
+
+pub view Heading(title: Str) {
+  <header>
+    <h2>{title}</h2>
+    <button class="small ghost" on.click={studio.select(none)}>"Done"</button>
+  </header>
+}
 
 // The plan follows the slider as it moves, and the whole slide is one step for Undo.
 pub view Slider(
@@ -44,6 +57,25 @@ pub view AcrossSlider(label: Str, x: Int, step: Int = 1, on.slide: Int) {
     high={width + wings}
     step={step}
     on.slide={on.slide(value)}
+  />
+}
+
+pub view TimeSlider(label: Str, item: Item, grip: Grip = :whole) {
+  live tick = time_of(studio.plan, item, grip: grip)
+
+  fn slide(wanted: Int) {
+    studio.preview(it => retime(edit it, item, grip, wanted))
+    playback.seek(@tick)
+  }
+
+  <Slider
+    label={label}
+    shown={time_text(@tick)}
+    amount={@tick}
+    low={0}
+    high={studio.length}
+    step={snap}
+    on.slide={slide(value)}
   />
 }
 
@@ -97,4 +129,8 @@ pub view ButtonRow(label: Str, children: view()) {
     <p class="legend" aria-hidden="true">{label}</p>
     <div class="choices">children()</div>
   </div>
+}
+
+pub view RemoveButton(label: Str, ...button) {
+  <button ... class="small"><Icon name={icons.trash_2}/>{label}</button>
 }

@@ -1,15 +1,10 @@
 // The settings of whatever is selected, or else of the studio.
-import icons { Icon }
-
-import ../plan/edits { Grip, Item, retime, time_of }
+import ../plan/edits { Item }
 import ../plan/plan { Cloth, room_light_text }
 import ../plan/scale { width_text }
-import ../plan/ticks { time_text }
 import ../state/editing
-import ../state/playback
 import ../state/studio
-import ../state/timeline_drag { snap }
-import ./fields { AcrossSlider, Choices, Reading, Slider, Switch, TextField }
+import ./fields { AcrossSlider, Choices, Heading, Reading, RemoveButton, Slider, Switch, TextField, TimeSlider }
 import ./lamp_settings { LampSettings }
 import ./sitter_settings { SitterSettings }
 
@@ -24,36 +19,6 @@ pub view Inspector() {
       some(:spot(row, index)) => <LampSettings row={row} index={index}/>
     }
   </div>
-}
-
-pub view Heading(title: Str) {
-  <header>
-    <h2>{title}</h2>
-    <button class="small ghost" on.click={studio.select(none)}>"Done"</button>
-  </header>
-}
-
-pub view TimeSlider(label: Str, item: Item, grip: Grip = :whole) {
-  live tick = time_of(studio.plan, item, grip: grip)
-
-  fn slide(wanted: Int) {
-    studio.preview(it => retime(edit it, item, grip, wanted))
-    playback.seek(@tick)
-  }
-
-  <Slider
-    label={label}
-    shown={time_text(@tick)}
-    amount={@tick}
-    low={0}
-    high={studio.length}
-    step={snap}
-    on.slide={slide(value)}
-  />
-}
-
-pub view RemoveButton(label: Str, ...button) {
-  <button ... class="small"><Icon name={icons.trash_2}/>{label}</button>
 }
 
 view StudioSettings() {

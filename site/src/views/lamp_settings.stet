@@ -6,8 +6,7 @@ import ../plan/scale { height_text }
 import ../state/editing
 import ../state/room_drag
 import ../state/studio
-import ./fields { AcrossSlider, ButtonRow, Choices, Slider }
-import ./inspector { Heading, RemoveButton, TimeSlider }
+import ./fields { AcrossSlider, ButtonRow, Choices, Heading, RemoveButton, Slider, TimeSlider }
 import ./swatch { Swatch }
 
 pub view LampSettings(row: Int, index: Int) {

@@ -2,9 +2,7 @@
 import browser
 
 import ../plan/frame { height, width }
-import ../plan/ticks { to_seconds }
 import ../state/pictures
-import ../state/studio
 import ./faces { FaceList, FaceRings }
 
 pub view Photograph() {
@@ -46,14 +44,4 @@ pub view Photograph() {
     </div>
     <FaceList/>
   </section>
-}
-
-pub view Tally() {
-  live seconds = to_seconds(studio.plan.exposed_ticks(pictures.end))
-  live caught = studio.plan.flashes.count(flash => studio.plan.has_caught(flash, pictures.end))
-  live planned = studio.plan.flashes.size.with_noun("flash", "flashes")
-
-  <p id="tally" class="muted">
-    "On the film: {@seconds.to_fixed(2)} s of light, {@caught} of {@planned}"
-  </p>
 }

@@ -3,7 +3,7 @@ import widgets/dialog
 
 import ../state/playback
 import ../state/shoot
-import ../state/voice { Voice }
+import ./no_voice_note { NoVoiceNote }
 
 pub view ShootScreen() {
   <dialog.AlertDialog class="shoot" aria-label="The shoot" on.close={shoot.leave()}>
@@ -31,20 +31,4 @@ pub view ShootScreen() {
     </div>
     <NoVoiceNote/>
   </dialog.AlertDialog>
-}
-
-pub view NoVoiceNote() {
-  var has_voice = true
-
-  // A browser only begins to load its voices when it's first asked for them.
-  task look_for_voice {
-    while not Voice.is_available() {
-      await sleep(1s)
-      @has_voice = Voice.is_available()
-    }
-  }
-
-  if not @has_voice {
-    <p role="status">"This browser has no voice, so someone will have to read the count out."</p>
-  }
 }

@@ -4,8 +4,7 @@ import ../plan/ticks { per_second, time_text }
 import ../state/editing
 import ../state/studio
 import ../state/timeline_drag { snap }
-import ./fields { AcrossSlider, Choices, Slider, TextField }
-import ./inspector { Heading, RemoveButton, TimeSlider }
+import ./fields { AcrossSlider, Choices, Heading, RemoveButton, Slider, TextField, TimeSlider }
 import ./swatch { Swatch }
 
 pub view SitterSettings(row: Int, index: Int) {

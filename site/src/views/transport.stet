@@ -1,10 +1,11 @@
-// The row of buttons above the timeline, and the clock.
+// The row of buttons above the timeline, with the clock and a tally of what the film has.
 import icons { Icon }
 
 import ../plan/ticks { to_seconds }
 import ../state/editing
+import ../state/pictures
 import ../state/playback
-import ./photograph { Tally }
+import ../state/studio
 
 pub view Transport() {
   <div class="transport">
@@ -29,4 +30,14 @@ pub view Transport() {
       </button>
     </div>
   </div>
+}
+
+view Tally() {
+  live seconds = to_seconds(studio.plan.exposed_ticks(pictures.end))
+  live caught = studio.plan.flashes.count(flash => studio.plan.has_caught(flash, pictures.end))
+  live planned = studio.plan.flashes.size.with_noun("flash", "flashes")
+
+  <p id="tally" class="muted">
+    "On the film: {@seconds.to_fixed(2)} s of light, {@caught} of {@planned}"
+  </p>
 }
