@@ -5,9 +5,9 @@ import worker
 import widgets/toasts
 
 import ../picture/darkroom { finished_photograph }
-import ../plan/frame { height, width }
 import ../plan/plan { Plan }
 import ./editing
+import ./pictures
 import ./studio
 
 fn file_name(plan: Plan, extension: Str) -> Text {
@@ -36,8 +36,5 @@ pub action save_photograph(plan: Plan) {
 
   pixels = await worker.run(() => finished_photograph(plan))
     else return toasts.show("The photograph couldn't be made. Please reload.", kind: :error)
-  canvas = OffscreenCanvas(width, height)
-  pen = canvas.get_context("2d") else panic("a new canvas has a 2D context")
-  pen.put_image_data(ImageData(Uint8ClampedArray(pixels), width, height), 0, 0)
-  Files.download(File([await canvas.convert_to_blob()], file_name(plan, "png")))
+  Files.download(File([await pictures.png_of(pixels)], file_name(plan, "png")))
 }

@@ -114,5 +114,14 @@ fn develop(edit darkroom: worker.Kept<Darkroom>, subject: Subject) -> Bool {
 
 pub fn put(canvas: HTMLCanvasElement, pixels: [u8]) {
   pen = canvas.get_context("2d") else return
-  pen.put_image_data(ImageData(Uint8ClampedArray(pixels), width, height), 0, 0)
+  pen.put_image_data(image_of(pixels), 0, 0)
 }
+
+pub fn png_of(pixels: [u8]) -> Blob {
+  canvas = OffscreenCanvas(width, height)
+  pen = canvas.get_context("2d") else panic("a new canvas has a 2D context")
+  pen.put_image_data(image_of(pixels), 0, 0)
+  await canvas.convert_to_blob()
+}
+
+fn image_of(pixels: [u8]) -> ImageData { ImageData(Uint8ClampedArray(pixels), width, height) }

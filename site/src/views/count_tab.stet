@@ -1,38 +1,30 @@
 // The count, written out to read through or to print.
-import fields
 import icons { Icon }
 import extra/data_table
 
-import ../plan/ticks { time_text }
 import ../state/counting
 import ../state/playback
 import ../state/studio
+import ./call_rows
+import ./fields { Switch }
 import ./no_voice_note { NoVoiceNote }
 
-data Row is fields.Fields { time: Text, words: Text, at: Int }
-
 pub view CountTab() {
-  live calls = counting.written_calls
-  live rows = @calls.map(line => Row { time: time_text(line.at), words: line.words, at: line.at })
-  live latest = @calls.last_where(line => line.time() <= playback.now)?.at
+  live latest = counting.written_calls.last_where(line => line.time() <= playback.now)?.at
   live columns = [
     data_table.column("time", "At", sortable: false, width: 72),
     data_table.column("words", "Say", sortable: false),
   ]
-  live table = data_table.table(@rows, row => row.time, @columns, is_paged: false)
+  live table = data_table.table(call_rows.rows, row => row.time, @columns, is_paged: false)
 
   <div class="inspector">
     <h2 class="on-paper">{studio.plan.title}</h2>
     <header class="on-screen">
-      <label>
-        <input
-          type="checkbox"
-          role="switch"
-          checked={counting.is_aloud}
-          on.change={counting.set_aloud(checked)}
-        />
-        "Speak while playing"
-      </label>
+      <Switch
+        label="Speak while playing"
+        is_on={counting.is_aloud}
+        on.flip={counting.set_aloud(value)}
+      />
       <button class="small" on.click={Window.print()}><Icon name={icons.printer}/>"Print"</button>
     </header>
     if counting.is_aloud { <NoVoiceNote/> }

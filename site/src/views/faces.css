@@ -1,4 +1,4 @@
-label { grid-area: 1 / 2; height: 1.25rem; margin-left: 0.6rem; line-height: 1.25rem; }
+.ghost-switch { grid-area: 1 / 2; height: 1.25rem; margin-left: 0.6rem; line-height: 1.25rem; }
 
 .verdict-faint, .verdict-strong { color: var(--ghost); }
 .verdict-strong { font-weight: 700; }

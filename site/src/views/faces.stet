@@ -2,6 +2,7 @@
 import ../picture/ghosts { Face, Verdict, verdict }
 import ../plan/frame { height, width }
 import ../state/pictures
+import ./fields { Switch }
 import ./remarks { Remarks }
 
 pub view FaceList() {
@@ -15,15 +16,13 @@ pub view FaceList() {
     }
     if pictures.faces.is_empty() { <li class="muted">"No face is on the film yet."</li> }
     view control() {
-      <label data-tip="Color the parts of a face that the cloth shows through">
-        <input
-          type="checkbox"
-          role="switch"
-          checked={pictures.marks_ghosts}
-          on.change={pictures.mark_ghosts(checked)}
-        />
-        "Mark ghosts"
-      </label>
+      <Switch
+        class="ghost-switch"
+        data-tip="Color the parts of a face that the cloth shows through"
+        label="Mark ghosts"
+        is_on={pictures.marks_ghosts}
+        on.flip={pictures.mark_ghosts(value)}
+      />
     }
   </Remarks>
 }

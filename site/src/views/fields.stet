@@ -1,4 +1,4 @@
-// The controls that the side panel is made of.
+// The controls that the settings and the switches are made of.
 import icons { Icon }
 
 import ../plan/edits { Grip, Item, retime, time_of }
@@ -84,8 +84,8 @@ pub view Reading(label: Str, shown: Str) {
   <p class="fixed"><span>{label}</span>" "<span class="reading">{shown}</span></p>
 }
 
-pub view Switch(label: Str, is_on: Bool, on.flip: Bool) {
-  <label>
+pub view Switch(label: Str, is_on: Bool, on.flip: Bool, ...label) {
+  <label ...>
     <input type="checkbox" role="switch" checked={is_on} on.change={on.flip(checked)}/>
     {label}
   </label>

@@ -4,7 +4,9 @@ import ../plan/plan { Cloth, room_light_text }
 import ../plan/scale { width_text }
 import ../state/editing
 import ../state/studio
-import ./fields { AcrossSlider, Choices, Heading, Reading, RemoveButton, Slider, Switch, TextField, TimeSlider }
+import ./fields {
+  AcrossSlider, Choices, Heading, Reading, RemoveButton, Slider, Switch, TextField, TimeSlider,
+}
 import ./lamp_settings { LampSettings }
 import ./sitter_settings { SitterSettings }
 

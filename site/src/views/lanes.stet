@@ -105,7 +105,8 @@ pub view LampLane(row: Int, lamp: Lamp, name: Str) {
   </Tinted>
 }
 
-view Stretch(from: Int, to: Int, label: Str = "", ...div) {
+// A box that covers a time on the timeline.
+pub view Stretch(from: Int, to: Int, label: Str = "", ...div) {
   <div ... style.left="{percent(from)}%" style.width="{percent(to) - percent(from)}%">{label}</div>
 }
 

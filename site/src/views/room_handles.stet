@@ -8,6 +8,7 @@ import ../plan/sitter { Sitter }
 import ../state/playback
 import ../state/room_drag
 import ../state/studio
+import ./swatch { tint_of }
 
 pub view RoomHandles() {
   <svg
@@ -53,13 +54,7 @@ view SitterHandle(row: Int, sitter: Sitter) {
 view LampPath(row: Int, lamp: Lamp) {
   live is_selected = studio.selected is some(:spot(chosen, _)) and chosen == row
 
-  rgb = lamp.gel.rgb
-
-  <g
-    class="lamp"
-    class.selected={@is_selected}
-    style.color="rgb({rgb >> 16} {(rgb >> 8) & 255} {rgb & 255})"
-  >
+  <g class="lamp" class.selected={@is_selected} style.color="{tint_of(lamp.gel.rgb)}">
     for index, key in lamp.path.keys key index {
       <polyline class="way-{key.value.glow.name}" points={points_text(lamp.way_from(index))}/>
     }

@@ -8,8 +8,8 @@ import ../plan/plan { room_light_text }
 import ../plan/setup { flash_settings, starts_for, whereabouts }
 import ../plan/ticks { time_text }
 import ../plan/warnings { warnings_for }
-import ../state/counting
 import ../state/studio
+import ./call_rows
 import ./floor_plan { FloorPlan }
 import ./lamp_drawing { LampDrawing }
 import ./sheet_photograph { SheetPhotograph }
@@ -148,13 +148,9 @@ view LampStretches(row: Int) {
   </div>
 }
 
-data CallRow is fields.Fields { time: Text, words: Text }
-
 view Calls() {
-  live rows =
-    counting.written_calls.map(line => CallRow { time: time_text(line.at), words: line.words })
   live columns = [column("time", "At"), column("words", "Say")]
-  live table = data_table.table(@rows, row => row.time, @columns, is_paged: false)
+  live table = data_table.table(call_rows.rows, row => row.time, @columns, is_paged: false)
 
   <section id="sheet-calls">
     <h3>"The count"</h3>

@@ -51,6 +51,7 @@
 .ruler .fifth { color: var(--foreground); }
 .crowded span:not(.fifth) { color: transparent; }
 
+/* A time in which no light gets in. */
 .darkness { position: absolute; top: var(--ruler-height); bottom: 0; background: #0d0b09; }
 
 .playhead {

@@ -7,7 +7,7 @@ import ../state/editing
 import ../state/playback
 import ../state/studio
 import ../state/timeline_drag
-import ./lanes { CoverLane, FlashLane, LampLane, ShutterLane, SitterLane, percent }
+import ./lanes { CoverLane, FlashLane, LampLane, ShutterLane, SitterLane, Stretch, percent }
 
 pub view Timeline() {
   <section class="timeline" aria-label="Timeline">
@@ -67,9 +67,11 @@ view Lanes() {
       on.input={playback.seek(value)}
     />
     <Ruler/>
-    <Darkness from={0} to={studio.plan.shutter.from}/>
-    for i, cover in studio.plan.covers key i { <Darkness from={cover.from} to={cover.to}/> }
-    <Darkness from={studio.plan.shutter.to} to={studio.length}/>
+    <Stretch class="darkness" from={0} to={studio.plan.shutter.from}/>
+    for i, cover in studio.plan.covers key i {
+      <Stretch class="darkness" from={cover.from} to={cover.to}/>
+    }
+    <Stretch class="darkness" from={studio.plan.shutter.to} to={studio.length}/>
     <ShutterLane/>
     <CoverLane/>
     <FlashLane/>
@@ -93,13 +95,4 @@ view Ruler() {
       </span>
     }
   </div>
-}
-
-// Shades a time in which no light gets in.
-view Darkness(from: Int, to: Int) {
-  <div
-    class="darkness"
-    style.left="{percent(from)}%"
-    style.width="{percent(to) - percent(from)}%"
-  ></div>
 }

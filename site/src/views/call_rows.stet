@@ -1,0 +1,15 @@
+// The count's calls, as the rows of a table. The Count tab and the shoot sheet both list them.
+import fields
+
+import ../plan/ticks { time_text }
+import ../state/counting
+
+pub data CallRow { time: Text, words: Text, at: Int }
+
+pub CallRow is fields.Fields
+
+pub live rows = counting.written_calls.map(line => CallRow {
+  time: time_text(line.at),
+  words: line.words,
+  at: line.at,
+})
