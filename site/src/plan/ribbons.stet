@@ -65,31 +65,57 @@ pub fn follow(edit lamp: Lamp, spots: [Spot], from: Tick, pace: u8) -> Tick {
     trail_glow(lamp, tick) == trail_glow(old lamp, tick)
   }
 
+  timing = timing_for(lamp, spots.size, from, pace)
+  var piece = path_through(spots, timing, pace)
+
+  // If there's no time for the path, a cut or a rejoin lands on its only key. They're set after it,
+  // so that the old trail wins, and before the lamp is changed, since they read where it was.
+  if timing.cut_at is some(tick) { piece.set(tick, spot_on(lamp, tick, :off)) }
+  if timing.rejoin_at is some(tick) { piece.set(tick, spot_on(lamp, tick, lamp.glow(tick))) }
+
+  put_out_if_left_on(edit lamp, from)
+  lamp.splice(piece)
+  timing.off_at
+}
+
+// A new path's ticks, in order. The old trail is cut only if it runs up to the path, and rejoined
+// only if it goes on after it. The lamp takes `steps` from spot to spot.
+data Timing { cut_at: Tick?, on_at: Tick, steps: Size, off_at: Tick, rejoin_at: Tick? }
+
+fn timing_for(lamp: Lamp, spot_count: Size, from: Tick, pace: u8) -> Timing {
   // A lamp that has just been on a trail needs a moment to get to the new path.
-  is_cut = lamp.is_on_trail(from - 1)
-  start = if is_cut { min(from + per_second, last_tick) } else { from }
-  steps = min(spots.size - 1, (last_tick - start) / pace)
-  end = start + steps * pace
+  cut_at: Tick? = if lamp.is_on_trail(from - 1) { from } else { none }
+  on_at = if cut_at is none { from } else { min(from + per_second, last_tick) }
+  steps = min(spot_count - 1, (last_tick - on_at) / pace)
+  last_step_at = on_at + steps * pace
 
   // It needs a tick to get back to a trail that goes on.
-  goes_on = lamp.is_on_trail(end)
-  goes_off = if goes_on { max(end - 1, start) } else { end }
+  rejoin_at: Tick? = if lamp.is_on_trail(last_step_at) { last_step_at } else { none }
+  off_at = if rejoin_at is none { last_step_at } else { max(last_step_at - 1, on_at) }
+  Timing { cut_at, on_at, steps, off_at, rejoin_at }
+}
 
-  var piece = Track(start, spots[0])
-  for step in 1..steps {
-    invariant piece.keys[0].at == start and piece.end() <= goes_off
+fn path_through(spots: [Spot], timing: Timing, pace: u8) -> Track<Spot> {
+  // No step before the last is later than the lamp goes off.
+  proved require timing.on_at + max(timing.steps - 1, 0) * pace <= timing.off_at
+  claim result.keys[0].at == timing.on_at and result.end() == timing.off_at
+  claim result.last().glow == :off
 
-    piece.set(start + step * pace, spots[step])
+  var path = Track(timing.on_at, spots[0])
+  for step in 1..timing.steps {
+    invariant path.keys[0].at == timing.on_at and path.end() <= timing.off_at
+
+    path.set(timing.on_at + step * pace, spots[step])
   }
 
-  piece.set(goes_off, Spot { ..spots[steps], glow: :off })
-  if is_cut { piece.set(from, spot_at(lamp.position(from), :off)) }
-  if goes_on { piece.set(end, spot_at(lamp.position(end), lamp.glow(end))) }
-  prove piece.keys[0].at == from and piece.end() == end
+  // This can land on the key before it, and comes last so that the lamp always ends up off.
+  path.set(timing.off_at, Spot { ..spots[timing.steps], glow: :off })
+  path
+}
 
-  // One that was left on would draw a streak on its way to the path.
+fn spot_on(lamp: Lamp, tick: Tick, glow: Glow) -> Spot { spot_at(lamp.position(tick), glow) }
+
+// A lamp that was left on before `from` would draw a streak on its way to the path.
+fn put_out_if_left_on(edit lamp: Lamp, from: Tick) {
   if lamp.path.end() < from { lamp.path.value(lamp.path.keys.size - 1).glow = :off }
-  prove lamp.path.end() == old lamp.path.end()
-  lamp.splice(piece)
-  goes_off
 }

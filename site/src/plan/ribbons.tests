@@ -25,17 +25,17 @@ test "a path replaces the keys in its time, and a trail that it cuts gets a key 
 
 test "a second path leaves the whole of the first" {
   var lamp = lit_lamp()
-  end = follow(edit lamp, three_spots, 0, 10)
-  _ = follow(edit lamp, three_spots, end, 10)
+  off_at = follow(edit lamp, three_spots, 0, 10)
+  _ = follow(edit lamp, three_spots, off_at, 10)
   expect keys_of(lamp) == "0 1 front, 10 2 front, 20 3 off, 40 1 front, 50 2 front, 60 3 off"
 }
 
 test "a second ribbon doesn't bend the end of the first" {
   var lamp = lit_lamp()
-  end = follow(edit lamp, Ribbon.spiral.around(Point(195.0, 204.0)), 0, ribbon_pace)
-  alone = lamp.position(end - 3)
+  off_at = follow(edit lamp, Ribbon.spiral.around(Point(195.0, 204.0)), 0, ribbon_pace)
+  alone = lamp.position(off_at - 3)
   _ = follow(edit lamp, Ribbon.spiral.around(Point(525.0, 124.0)), 300, ribbon_pace)
-  expect lamp.position(end - 3) == alone
+  expect lamp.position(off_at - 3) == alone
 }
 
 test "a path is cut short at the end of the minute" {
@@ -49,6 +49,13 @@ test "a path that there's no time for leaves the end of a trail where it was" {
   lamp.path.set(last_tick, Spot { x: 7, y: 0 })
   expect follow(edit lamp, three_spots, last_tick, 10) == last_tick
   expect keys_of(lamp) == "0 9 front, 1200 7 off"
+}
+
+test "a path that there's no time for leaves the start of a trail lit, and where it was" {
+  var lamp = Lamp { gel: :gold, path: Track(1195, Spot { x: 9, y: 0 }) }
+  lamp.path.set(last_tick, Spot { x: 7, y: 0 })
+  expect follow(edit lamp, three_spots, 1195, 10) == 1195
+  expect keys_of(lamp) == "1195 9 front, 1200 7 front"
 }
 
 // Everything is on a coarse grid, so that points often fall on the playhead or the path's end.
@@ -67,21 +74,21 @@ fn trail_at(lamp: Lamp, tick: Int) -> Glow {
 
 fn expect_only_its_own_time(before: Lamp, spots: [Spot], from: Tick, pace: u8) {
   var lamp = copy before
-  goes_off = follow(edit lamp, spots, from, pace)
+  off_at = follow(edit lamp, spots, from, pace)
 
   is_cut = trail_at(before, from - 1) != :off
   start = if is_cut { min(from + 20, last_tick) } else { from }
   var end = start + (spots.size - 1) * pace
   while end > last_tick { end -= pace }
-  goes_on = trail_at(before, end) != :off
-  expect goes_off == if goes_on and end > start { end - 1 } else { end }
+  is_rejoined = trail_at(before, end) != :off
+  expect off_at == if is_rejoined and end > start { end - 1 } else { end }
 
   for tick in max(from - 100, 0)..=min(from + 100, last_tick) {
     if tick < from {
       expect lamp.glow(tick) == trail_at(before, tick)
     } else if tick >= end {
       expect trail_at(lamp, tick) == trail_at(before, tick)
-    } else if start <= tick < goes_off {
+    } else if start <= tick < off_at {
       spot = spots[(tick - start) / pace]
       expect lamp.glow(tick) == spot.glow
       if (tick - start) % pace == 0 { expect lamp.position(tick) == spot.point() }
@@ -94,7 +101,7 @@ fn expect_only_its_own_time(before: Lamp, spots: [Spot], from: Tick, pace: u8) {
     if key.at < from or key.at > end { expect lamp.position(key.at) == key.value.point() }
   }
 
-  for (is_kept, tick) in [(is_cut, from), (goes_on, end)] {
+  for (is_kept, tick) in [(is_cut, from), (is_rejoined, end)] {
     if is_kept {
       expect lamp.position(tick) == spot_at(before.position(tick), :off).point()
     }

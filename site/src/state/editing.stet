@@ -90,16 +90,16 @@ pub fn circle(row: Int, ribbon: Ribbon) {
   send_lamp(row, ribbon.around(head), ribbon_pace)
 }
 
-// The playhead goes to the end of the new path, so that its trail shows.
+// The playhead goes to where the lamp goes off, so that the new trail shows.
 pub fn send_lamp(row: Int, spots: [Spot], pace: u8) {
-  var end: Tick = 0
+  var off_at: Tick = 0
   studio.change_and_select(it => {
-    end = follow(edit it.lamps[row], spots, playback.playhead, pace)
-    hold_shutter(edit it, end)
-    :spot(row, try it.lamps[row].path.reached(end))
+    off_at = follow(edit it.lamps[row], spots, playback.playhead, pace)
+    hold_shutter(edit it, off_at)
+    :spot(row, try it.lamps[row].path.reached(off_at))
   })
 
-  playback.seek(end)
+  playback.seek(off_at)
 }
 
 // Light that's planned for after the shutter closes would be wasted, so the shutter waits for it.
