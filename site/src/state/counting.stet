@@ -8,13 +8,26 @@ import ./voice { Voice }
 const most_overdue = 2s
 
 pub live lines = count_for(studio.plan)
-pub live written_calls = @lines.filter(line => line.is_call and line.at >= 0)
 
 // Whether ordinary play speaks the count. A shoot always does.
 pub var is_aloud = false
 
 // The lines up to this time have had their turn, whether or not they were said.
 var spoken = to_duration(studio.plan.shutter.to)
+
+// How many lines have come due by a time. They're in order, and this is asked at every step of
+// play.
+fn due_by(time: Duration) -> Size { @lines.partition_point(line => line.time() <= time) }
+
+pub fn latest_line(time: Duration) -> Line? { @lines[..due_by(time)].last() }
+
+pub fn latest_call(time: Duration) -> Line? {
+  @lines[..due_by(time)].last_where(line => line.is_call)
+}
+
+pub fn next_call(time: Duration) -> Line? {
+  @lines[due_by(time)..].first_where(line => line.is_call)
+}
 
 pub fn set_aloud(is_wanted: Bool) {
   @is_aloud = is_wanted
@@ -35,14 +48,15 @@ pub fn go_on_to(time: Duration, is_aloud: Bool = true) {
   // The clock runs on past Close, but if Close is put later, the count goes on from the old one.
   since = replace(edit @spoken, min(time, to_duration(studio.plan.shutter.to)))
   if not is_aloud { return }
-  for line in @lines {
-    is_due = since < line.time() <= time and not is_stale(line, time)
-    if is_due and (line.is_call or not Voice.is_speaking()) { Voice.say(line.words) }
+  for index in due_by(since)..due_by(time) {
+    line = @lines[index]
+    if is_stale(line, time) { continue }
+    if line.is_call or not Voice.is_speaking() { Voice.say(line.words) }
   }
 }
 
 pub fn has_missed_call(time: Duration) -> Bool {
-  @lines.any(line => line.is_call and line.time() > @spoken and is_stale(line, time))
+  next_call(@spoken) is some(call) and is_stale(call, time)
 }
 
 fn is_stale(line: Line, time: Duration) -> Bool { time - line.time() > most_overdue }

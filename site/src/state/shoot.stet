@@ -15,8 +15,8 @@ pub type Phase = off | calling | over | lost_time
 pub var phase = Phase.off
 pub live is_on = @phase != :off
 
-pub live current_line = counting.lines.last_where(line => line.time() <= playback.now)
-pub live next_call = counting.lines.first_where(line => line.is_call and line.time() > playback.now)
+pub live current_line = counting.latest_line(playback.now)
+pub live next_call = counting.next_call(playback.now)
 
 // Gives a whole shoot from its lead-in, even if one is under way.
 pub action start() {

@@ -8,8 +8,7 @@ pub data CallRow { time: Text, words: Text, at: Int }
 
 pub CallRow is fields.Fields
 
-pub live rows = counting.written_calls.map(line => CallRow {
-  time: time_text(line.at),
-  words: line.words,
-  at: line.at,
-})
+// The lead-in is spoken, but isn't written.
+pub live rows = counting.lines
+  .filter(line => line.is_call and line.at >= 0)
+  .map(line => CallRow { time: time_text(line.at), words: line.words, at: line.at })

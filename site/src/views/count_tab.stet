@@ -10,7 +10,7 @@ import ./fields { Switch }
 import ./no_voice_note { NoVoiceNote }
 
 pub view CountTab() {
-  live latest = counting.written_calls.last_where(line => line.time() <= playback.now)?.at
+  live latest = counting.latest_call(playback.now)?.at
   live columns = [
     data_table.column("time", "At", sortable: false, width: 72),
     data_table.column("words", "Say", sortable: false),
