@@ -105,8 +105,9 @@ a new flash, and in a plan that doesn't mention it.
 - **Proved:** The count's last line is at Close, with one "Flash!" for each such flash, lost or not,
   as in "Flash! Close." On the sheet, its row says "at Close", and comes after the ordinary flashes
   before Close and ahead of the rest.
-- The timeline and the room show it at Close, whatever is done to the shutter. Flashes that share
-  Close with it go one below another, so that each can be picked.
+- The timeline and the room show it at Close, whatever is done to the shutter, though the photograph
+  has it with the playhead 0.05 s earlier. Flashes that share Close with it go one below another, so
+  that each can be picked.
 - Nothing is shown or called at its own time, until the switch is turned off and it goes back there.
   The playhead follows it when the switch is turned.
 
@@ -205,10 +206,10 @@ are the sitter's own, so facing Left is "face your right".
 - The phone is kept awake while the shoot's screen is up, and again each time that you come back to
   it.
 - If the voice is slow, it drops the seconds' numbers and never a call.
-- No call or number is given more than 2 s late. If the page is held up and finds a call that late,
-  ordinary play with the count aloud skips it and gives the rest. A shoot gives none of the overdue
-  calls. It stops, and says and shows "Stop. The count lost time. Close the shutter." *Start again*
-  then gives a whole shoot.
+- No call or number is handed to the voice more than 2 s late. If the page is held up and finds a
+  call that late, ordinary play with the count aloud skips it and gives the rest. A shoot gives none
+  of the overdue calls. It stops, and says and shows "Stop. The count lost time. Close the shutter."
+  *Start again* then gives a whole shoot.
 - A shorter delay, a late number or a slow voice doesn't stop a shoot. A device that goes right to
   sleep may stop the page's clock too, and the shoot then can't tell that it lost time.
 
