@@ -2,7 +2,7 @@
 import json { Json }
 
 import ./frame { Across }
-import ./ticks { Span, Tick, per_second }
+import ./ticks { Span, per_second }
 import ./track { Track }
 
 pub table Pose | label: Str      | call: Str {
