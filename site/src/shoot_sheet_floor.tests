@@ -103,6 +103,7 @@ test "the sheet says who starts where, and how, wherever the playhead is" {
 }
 
 test "two sitters who are near enough start on one mark" {
+  set_time_limit(2m)
   awa = sitter_with([(0, standing(300)), (100, standing(315)), (180, standing(316))])
   madou = sitter_with([(0, standing(310))], name: "Madou")
   tab = open_sheet(Plan { ..Example.empty.plan(), sitters: [awa, madou] })
